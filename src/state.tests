@@ -1,0 +1,21 @@
+// These tests break each rule in `State.rules` on purpose. The routes never do, so nothing else
+// would notice if a rule were weakened or removed.
+
+fn add_pit(edit state: State, id: Str) { state.pits.put(id, Private(id, Pit { name: "North" })) }
+
+// Returns whether the rules let `user` make this edit to a State that has the pit "north".
+fn is_allowed(user: Str, make_edit: fn(edit State)) -> Bool {
+  var before = State {}
+  add_pit(edit before, "north")
+  role = if user == "county" { officer_role } else { 0 }
+  var after = copy before, tx = saved_state.fake_tx(user, Moment.epoch(), role: role)
+  make_edit(edit after)
+  saved_state.run_rules(before, after, edit tx)
+  tx.broken_rule is none
+}
+
+test "only the county adds a pit, and nobody removes one" {
+  expect is_allowed("county", state => add_pit(edit state, "south"))
+  expect not is_allowed("operator", state => add_pit(edit state, "south"))
+  expect not is_allowed("county", state => state.pits.remove("north"))
+}
