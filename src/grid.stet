@@ -1,0 +1,54 @@
+// A site is a rectangle of square cells. Clients send and receive a grid as a list of rows, and
+// the program keeps it as one list, row after row.
+import error
+
+pub const max_cells = 100_000
+
+pub type Grid<T> = List<List<T>>
+
+// A cell's row and column, counted from 0.
+pub type Position = (Int, Int)
+
+pub type Extent = Int where 1 <= it <= max_cells
+pub data Shape { rows: Extent, columns: Extent } where rows * columns <= max_cells
+
+pub data Neighbour { at: Int, is_diagonal: Bool }
+
+// Takes the shape from the grid's first row. `flatten` checks the others.
+pub fn shape_of<T>(field: Str, grid: [List<T>]) -> Shape {
+  if grid.is_empty() or grid[0].is_empty() or grid.size > max_cells / grid[0].size {
+    fail error.with_field(error.bad_request("a grid has 1 to {max_cells} cells"), field)
+  }
+
+  Shape { rows: grid.size, columns: grid[0].size }
+}
+
+pub fn Shape.size(self) -> Int { @rows * @columns }
+
+pub fn Shape.position(self, at: Int) -> Position { (at / @columns, at % @columns) }
+
+// Fails with a 400 that names `field` unless the grid has this shape.
+pub fn Shape.flatten<T: Copy + Owned>(self, field: Str, grid: [List<T>]) -> List<T> {
+  if grid.size != @rows or grid.any(row => row.size != @columns) {
+    fail error.with_field(error.bad_request("must have {@rows} rows of {@columns} cells"), field)
+  }
+
+  var cells = List<T>()
+  for row in grid { cells.extend(row) }
+  cells
+}
+
+// The cells that touch this one, at a side or a corner.
+pub fn Shape.neighbours(self, at: Int) -> List<Neighbour> {
+  (row, column) = @position(at)
+  var found = List<Neighbour>()
+  for near_row in max(row - 1, 0)..min(row + 2, @rows) {
+    for near_column in max(column - 1, 0)..min(column + 2, @columns) {
+      near = near_row * @columns + near_column
+      is_diagonal = near_row != row and near_column != column
+      if near != at { found.push(Neighbour { at: near, is_diagonal }) }
+    }
+  }
+
+  found
+}

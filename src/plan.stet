@@ -1,0 +1,88 @@
+// The restoration plan: for each cell, where the ground was, how deep it may go and where it has
+// to end up. A plan that could never be carried out is refused.
+import error { Sentence }
+import json { Json }
+import ./grid { Grid, Shape }
+import ./terms { Terms }
+import ./units { Height }
+
+// Phases are dug in order from 1. A cell in phase 0 is never to be dug.
+pub type Phase = Int where 0 <= it <= 1_000
+
+// A plan as the county sends it. A target is the finished surface, with its topsoil on.
+pub data Plan {
+  terms: Terms,
+  original_m: Grid<Height>,
+  floor_m: Grid<Height>,
+  target_m: Grid<Height>,
+  phases: Grid<Phase>,
+}
+
+pub Plan is Json
+
+pub data CellPlan { original: Height, floor: Height, target: Height, phase: Phase }
+
+// A plan that has passed its checks.
+pub check Layout { pub terms: Terms, pub shape: Shape, pub cells: List<CellPlan> }
+
+// Fails with a 400 that says what's wrong with the plan.
+pub fn Plan.lay_out(self) -> Layout {
+  shape = grid.shape_of("plan.original_m", @original_m)
+  originals = shape.flatten("plan.original_m", @original_m)
+  floors = shape.flatten("plan.floor_m", @floor_m)
+  targets = shape.flatten("plan.target_m", @target_m)
+  phases = shape.flatten("plan.phases", @phases)
+  cells = List.filled_by(shape.size(), at => {
+    CellPlan { original: originals[at], floor: floors[at], target: targets[at], phase: phases[at] }
+  })
+
+  layout = Layout { terms: @terms, shape, cells }
+  layout.check_cells()
+  layout.check_phases()
+  layout
+}
+
+fn Layout.check_cells(self) {
+  for at in 0..@cells.size {
+    if @fault_at(at) is some(fault) {
+      (row, column) = @shape.position(at)
+      fail error.bad_request("at row {row}, column {column}, {fault}", code: "bad_plan")
+    }
+  }
+}
+
+fn Layout.fault_at(self, at: Int) -> Sentence? {
+  cell = @cells[at]
+  if cell.floor > cell.original { return "the floor is above the original ground" }
+  if cell.floor + @terms.topsoil_m > cell.target {
+    return "the target leaves no room for topsoil above the floor"
+  }
+
+  if cell.phase == 0 and cell.target != cell.original {
+    return "the cell is in no phase, so its target has to be its original height"
+  }
+
+  // Ground that's never to be dug may be as steep as nature left it.
+  is_steep = @shape.neighbours(at).any(near => {
+    other = @cells[near.at]
+    (cell.phase != 0 or other.phase != 0)
+      and @terms.is_too_steep(other.target - cell.target, near.is_diagonal)
+  })
+
+  if is_steep { "the target is steeper than the plan's own limit" } else { none }
+}
+
+fn Layout.check_phases(self) {
+  var sizes = Map<Int, Int>()
+  for cell in @cells {
+    if cell.phase != 0 { sizes.increment(cell.phase) }
+  }
+
+  for phase in 1..=max(sizes.size, 1) {
+    size =
+      sizes.get(phase) else fail error.bad_request("phase {phase} has no cells", code: "bad_plan")
+    if size * @terms.cell_area() > @terms.max_open_area_m2 {
+      fail error.bad_request("phase {phase} is larger than the permitted area", code: "bad_plan")
+    }
+  }
+}
