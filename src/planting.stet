@@ -1,0 +1,31 @@
+// Counting the successive seasons in which a cell's planting has passed inspection. A season is a
+// calendar year.
+import time { Date }
+
+// Without this, 31 December and 1 January would be two seasons.
+const min_days_between_passes = 180
+
+pub type Planting = unplanted | growing(seasons: Int, last_pass: Date)
+
+pub fn Planting.seasons(self) -> Int {
+  match self {
+    :unplanted => 0
+    :growing(seasons, _) => seasons
+  }
+}
+
+// A pass never counts twice in a season, and a season without one starts the count again. Planting
+// that is established needs no more passes.
+pub fn Planting.after_pass(self, today: Date, seasons_needed: Int) -> Planting {
+  claim result.seasons() <= max(@seasons(), 0) + 1
+  claim if self is :growing(seasons, last_pass) and seasons >= 1 and result.seasons() > seasons {
+    today.year == last_pass.year + 1 and today.day_number() - last_pass.day_number() >= 180
+  }
+
+  :growing(seasons, last_pass) = self else return :growing(1, today)
+  if seasons >= seasons_needed { return self }
+  if today.year > last_pass.year + 1 { return :growing(1, today) }
+  is_next_season =
+    today.year > last_pass.year and time.days_between(last_pass, today) >= min_days_between_passes
+  if is_next_season { :growing(seasons + 1, today) } else { self }
+}
