@@ -1,5 +1,8 @@
 // A small pit that the tests share.
-import ./plan { Plan }
+import time
+import ./cell { Cell, Reading }
+import ./plan { CellPlan, Plan }
+import ./units { Depth, Height }
 import ./terms { Rates, Terms }
 
 // A cell is 100 m², and two of them may be open at once.
@@ -31,4 +34,21 @@ pub fn plan() -> Plan {
     target_m: [[98, 98, 98, 100]],
     phases: [[1, 1, 2, 0]],
   }
+}
+
+pub fn day(number: Int) -> Moment { Moment.from_seconds(1_800_000_000) + 24h * number }
+
+// A cell of the sample plan's phase 1, as yet untouched.
+pub fn cell() -> Cell {
+  Cell(CellPlan { original: 100, floor: 90, target: 98, phase: 1 })
+}
+
+// That cell, after digging finished on day 0 and a survey on day 1.
+pub fn finished_cell(height: Height, topsoil: Depth) -> Cell {
+  finished = Cell { ..cell(), permit: :finished(day(0)) }
+  finished.surveyed(terms(), Reading { height, topsoil }, false, day(1))
+}
+
+pub fn restored_cell() -> Cell {
+  Cell { ..finished_cell(98, 0.3), planting: :growing(2, time.date(day(400))) }
 }

@@ -1,0 +1,110 @@
+// What is known about one cell, and how far it is from being restored.
+import ./plan { CellPlan }
+import ./planting { Planting }
+import ./terms { Terms }
+import ./units { Depth, Height, Metres }
+
+pub type Permit = not_approved | digging | finished(at: Moment)
+
+// What a survey found in a cell. The height is of the surface, with any topsoil on.
+pub data Reading { height: Height, topsoil: Depth }
+
+// Only verified surveys change a cell. The heights start at the original, and a survey that leaves
+// the cell out doesn't change them, so it can't hide what an earlier one found.
+pub data Cell {
+  plan: CellPlan,
+  height: Height,
+  lowest: Height,
+  highest: Height,
+  topsoil: Depth = 0,
+  surveyed_at: Moment? = none,  // none unless the latest survey measured it
+  is_steep: Bool = false,
+  permit: Permit = :not_approved,
+  planting: Planting = :unplanted,
+} where lowest <= height <= highest
+
+pub fn Cell.new(plan: CellPlan) -> Cell {
+  Cell { plan, height: plan.original, lowest: plan.original, highest: plan.original }
+}
+
+pub table Stage | is_open: Bool {
+  untouched     | false
+  digging       | true
+  unsurveyed    | true
+  earthworks    | true
+  aftercare     | true
+  restored      | false
+}
+
+pub fn Cell.stage(self, terms: Terms) -> Stage {
+  // Ground is restored when, and only when, all of this has been seen.
+  claim (result == :restored)
+    == (not @is_untouched(terms)
+      and @surveyed_at is some(surveyed)
+      and @permit is not :digging
+      and (if @permit is :finished(finished) { surveyed > finished })
+      and @height >= @plan.floor
+      and @plan.target - terms.tolerance_m <= @height <= @plan.target + terms.tolerance_m
+      and @topsoil >= terms.topsoil_m
+      and not @is_steep
+      and @planting.seasons() >= terms.planting_seasons)
+
+  // Ground that was approved, or was seen dug or piled up, is open until it's restored.
+  claim if @permit is not :not_approved or (@height - @plan.original).abs() > terms.tolerance_m {
+    result.is_open or result == :restored
+  }
+
+  if @is_untouched(terms) { return :untouched }
+  if @permit is :digging { return :digging }
+  if not @has_current_survey() { return :unsurveyed }
+  if not @has_finished_earthworks(terms) { return :earthworks }
+  if @planting.seasons() < terms.planting_seasons { :aftercare } else { :restored }
+}
+
+pub fn Cell.is_untouched(self, terms: Terms) -> Bool {
+  @permit is :not_approved
+    and @lowest >= max(@plan.original - terms.tolerance_m, @plan.floor)
+    and @highest <= @plan.original + terms.tolerance_m
+}
+
+// A survey from before the digging stopped doesn't say how the ground was left.
+fn Cell.has_current_survey(self) -> Bool {
+  surveyed = @surveyed_at else return false
+  if @permit is :finished(finished) { surveyed > finished } else { true }
+}
+
+fn Cell.has_finished_earthworks(self, terms: Terms) -> Bool {
+  @height >= @plan.floor
+    and (@height - @plan.target).abs() <= terms.tolerance_m
+    and @topsoil >= terms.topsoil_m
+    and not @is_steep
+}
+
+// The floor has no tolerance.
+pub fn Cell.depth_below_floor(self) -> Metres { max(@plan.floor - @height, 0) }
+
+// How deep the cell is dug, if its phase hasn't been approved.
+pub fn Cell.unapproved_depth(self, terms: Terms) -> Metres {
+  depth = @plan.original - @height
+  if @permit is :not_approved and depth > terms.tolerance_m { depth } else { 0 }
+}
+
+// The cell after a survey, which has no reading if it left the cell out.
+pub fn Cell.surveyed(self, terms: Terms, reading: Reading?, is_steep: Bool, at: Moment) -> Cell {
+  claim if reading is none { result.stage(terms) != :restored }
+
+  found = reading else return Cell { ..self, surveyed_at: none, is_steep }
+  var cell = Cell {
+    ..self,
+    height: found.height,
+    lowest: min(@lowest, found.height),
+    highest: max(@highest, found.height),
+    topsoil: found.topsoil,
+    surveyed_at: at,
+    is_steep,
+  }
+
+  // The earthworks will destroy whatever was growing.
+  if not cell.has_finished_earthworks(terms) { cell.planting = :unplanted }
+  cell
+}
