@@ -38,6 +38,13 @@ pub fn Shape.flatten<T: Copy + Owned>(self, field: Str, grid: [List<T>]) -> List
   cells
 }
 
+pub fn Shape.to_grid<T: Owned>(self, value_at: fn(Int) -> T) -> Grid<T> {
+  List.filled_by(
+    @rows,
+    row => List.filled_by(@columns, column => value_at(row * @columns + column)),
+  )
+}
+
 // The cells that touch this one, at a side or a corner.
 pub fn Shape.neighbours(self, at: Int) -> List<Neighbour> {
   (row, column) = @position(at)

@@ -4,6 +4,7 @@ test "a grid is kept row after row" {
   grid: Grid<Int> = [[1, 2, 3], [4, 5, 6]]
   expect shape_of("grid", grid) == shape
   expect shape.flatten("grid", grid) == [1, 2, 3, 4, 5, 6]
+  expect shape.to_grid(at => at + 1) == grid
   expect shape.position(5) == (1, 2)
 }
 

@@ -1,9 +1,10 @@
 // A small pit that the tests share.
 import time
 import ./cell { Cell, Reading }
+import ./pit { Pit }
 import ./plan { CellPlan, Plan }
-import ./units { Depth, Height }
 import ./terms { Rates, Terms }
+import ./units { Depth, Height }
 
 // A cell is 100 m², and two of them may be open at once.
 pub fn terms() -> Terms {
@@ -52,3 +53,5 @@ pub fn finished_cell(height: Height, topsoil: Depth) -> Cell {
 pub fn restored_cell() -> Cell {
   Cell { ..finished_cell(98, 0.3), planting: :growing(2, time.date(day(400))) }
 }
+
+pub fn new_pit() -> Pit { Pit("North", plan().lay_out()) }

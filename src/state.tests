@@ -1,7 +1,8 @@
 // These tests break each rule in `State.rules` on purpose. The routes never do, so nothing else
 // would notice if a rule were weakened or removed.
+import ./samples
 
-fn add_pit(edit state: State, id: Str) { state.pits.put(id, Private(id, Pit { name: "North" })) }
+fn add_pit(edit state: State, id: Str) { state.pits.put(id, Private(id, samples.new_pit())) }
 
 // Returns whether the rules let `user` make this edit to a State that has the pit "north".
 fn is_allowed(user: Str, make_edit: fn(edit State)) -> Bool {
