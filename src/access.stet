@@ -3,8 +3,9 @@
 import error
 import server/http { SignedIn }
 import server/private_rows { Private, Reader }
+import server/saved_state { Tx }
 import ./pit { Pit }
-import ./state { State, officer_role }
+import ./state { Role, State, officer_role }
 
 // Someone who may see one pit, and all of its records.
 pub check Viewer { reader: Reader }
@@ -12,11 +13,39 @@ pub check Viewer { reader: Reader }
 // A stranger gets 404, as if the pit didn't exist.
 pub fn viewer_for(state: State, caller: SignedIn<Text>, pit_id: Str) -> Viewer {
   claim if succeeds {
-    result.reader.owner == pit_id and caller.role >= officer_role
+    result.reader.owner == pit_id and state.role_at(pit_id, caller.id, caller.role) is not none
   }
 
-  if caller.role < officer_role or not state.pits.has(pit_id) { fail error.not_found() }
+  if not state.pits.has(pit_id) or state.role_at(pit_id, caller.id, caller.role) is none {
+    fail error.not_found()
+  }
+
   Viewer { reader: private_rows.read_as(pit_id) }
+}
+
+// Fails unless the change is made by someone who has this role at the pit.
+pub fn writer_for(state: State, tx: Tx, pit_id: Str, role: Role) -> Viewer {
+  claim if succeeds {
+    result.reader.owner == pit_id and state.role_at(pit_id, tx.user_id, tx.role) == role
+  }
+
+  if not state.pits.has(pit_id) { fail error.not_found() }
+  if error.found(state.role_at(pit_id, tx.user_id, tx.role)) != role {
+    fail error.forbidden("only the {role} may do this", code: "wrong_role")
+  }
+
+  Viewer { reader: private_rows.read_as(pit_id) }
+}
+
+// The ids of the pits that the caller may see, oldest first.
+pub fn visible_pits(state: State, caller: SignedIn<Text>) -> List<Text> {
+  ids = if caller.role >= officer_role {
+    state.pits.all().keys()
+  } else {
+    state.seats.all_with_key(it => it.member, caller.id).keys().map(key => key.0)
+  }
+
+  ids.filter(id => state.role_at(id, caller.id, caller.role) is not none)
 }
 
 pub fn Viewer.pit_id(self) -> Str { @reader.owner }
@@ -25,6 +54,7 @@ pub fn Viewer.open<T: Copy + Owned>(self, stored: Private<T>) -> read T {
   stored.read(@reader) else panic("a row is found by the key of the pit that owns it")
 }
 
-pub fn Viewer.pit(self, state: State) -> Pit {
-  state.pits.read(@pit_id(), stored => copy @open(stored)) else panic("a Viewer's pit exists")
+// Reads from the pit without copying its cells.
+pub fn Viewer.read_pit<T: Owned>(self, state: State, look: fn(Pit) -> T) -> T {
+  state.pits.read(@pit_id(), stored => look(@open(stored))) else panic("a Viewer's pit exists")
 }

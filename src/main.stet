@@ -13,15 +13,17 @@ import server/private_rows
 import server/saved_state
 import ./access
 import ./accounts
+import ./routes/people
 import ./routes/pits
 import ./state { database, officer_role }
 
 // A pit's rows can only be read through a Viewer, and access.stet's claims say who gets one.
-claim never uses private_rows.read_as except [access.viewer_for]
+claim never uses private_rows.read_as except [access.viewer_for, access.writer_for]
 
 fn add_routes(edit router: http.Router<Text>) {
   accounts.add_routes(edit router)
   pits.add_routes(edit router)
+  people.add_routes(edit router)
   router.health("/healthz", () => true)
 }
 

@@ -17,3 +17,30 @@ pub fn log_in(name: Str) -> TestClient { enter("/login", name) }
 pub fn register(client: TestClient, name: Str, plan: Plan = samples.plan()) -> Reply {
   client.post("/pits", json.object().put("name", name).put("plan", plan).finish())
 }
+
+// A registered pit, and a client for each of its roles.
+pub data Site {
+  path: Text,
+  county: TestClient,
+  operator: TestClient,
+  surveyor: TestClient,
+  ecologist: TestClient,
+}
+
+// Its people are called `name`, followed by their role.
+pub fn set_up_site(name: Str = "north", plan: Plan = samples.plan()) -> Site {
+  county = log_in("county")
+  path = "/pits/{register(county, name, plan).text_at("id")}"
+  people = ["operator", "surveyor", "ecologist"].map(role => {
+    person = sign_up("{name}_{role}")
+    expect county.put("{path}/people/{name}_{role}", role_body(role)).status() == 204
+    person
+  })
+
+  Site { path, county, operator: people[0], surveyor: people[1], ecologist: people[2] }
+}
+
+pub fn role_body(role: Str) -> Text { json.object().put("role", role).finish() }
+
+// The status and code of a refusal, as in "409 role_conflict".
+pub fn refusal(reply: Reply) -> Text { "{reply.status()} {reply.text_at("error")}" }

@@ -1,4 +1,5 @@
 // The stored data, and the rules that every change to it follows.
+import json { Json }
 import server/private_rows { Private }
 import server/saved_state { Tx }
 import server/store
@@ -7,24 +8,72 @@ import ./pit { Pit }
 // The account role of the county's officers. Everyone else has 0.
 pub const officer_role = 1
 
-// Each row's owner is the id of its pit, so it can only be read through access.stet.
-pub type State { pub pits: store.Table<Text, Private<Pit>> = store.Table() }
+pub type Role = operator | surveyor | ecologist | county
+pub Role is Json
+
+// A seat is kept after its holder is dismissed, so that they can never take another role at that
+// pit and check their own work.
+pub data Seat { role: Role, is_current: Bool } where role != :county
+
+pub data SeatIndexes { member: store.Index<Text> }
+
+SeatIndexes is store.Indexes<(Text, Text), Seat> {
+  fn add_keys(edit self, key: (Text, Text), seat: Seat) {
+    if seat.is_current { @member.add(key.1) }
+  }
+}
+
+// Each Private row's owner is the id of its pit, so it can only be read through access.stet.
+pub type State {
+  pub pits: store.Table<Text, Private<Pit>> = store.Table(),
+
+  // By pit and member.
+  pub seats: store.Table<(Text, Text), Seat, store.InMemory, SeatIndexes> = store.Table(),
+}
+
 pub State is store.Tables
 
 pub const database = saved_state.Database<State>.new()
+
+// An officer acts for the county at every pit where they have never had a seat.
+pub fn State.role_at(self, pit_id: Str, member_id: Str, account_role: Int) -> Role? {
+  claim (result == :county)
+    == (account_role >= officer_role and @seats.row((pit_id, member_id)) is none)
+  claim if result is some(role) and role != :county {
+    @seats.row((pit_id, member_id)) is some(seat) and seat.role == role and seat.is_current
+  }
+
+  match @seats.get((pit_id, member_id)) {
+    some(seat) => if seat.is_current { seat.role } else { none }
+    none => if account_role >= officer_role { :county } else { none }
+  }
+}
 
 pub State is saved_state.Stored {
   keeps_members = true
 
   fn rules(before: State, after: State, edit tx: Tx) {
     // A new table won't compile until it's listed here.
-    State { pits } = after
+    State { pits, seats } = after
 
-    is_officer = tx.role >= officer_role
     added_by_county = pits.all_changes(before.pits, (id, old_row, new_row) => {
-      new_row?.owner == id and (old_row is not none or is_officer)
+      new_row?.owner == id and (old_row is not none or before.acts_as(tx, id, :county))
     })
 
     tx.guard_rule("only the county adds a pit, and nobody removes one", added_by_county)
+
+    seated_by_county =
+      seats.all_changes(before.seats, ((id, _), _, _) => before.acts_as(tx, id, :county))
+    tx.guard_rule("only the county appoints and dismisses", seated_by_county)
+
+    role_is_kept = seats.all_changes(before.seats, (_, old_seat, new_seat) => {
+      old_seat is none or old_seat?.role == new_seat?.role
+    })
+
+    tx.guard_rule("a person has one role at a pit, for good", role_is_kept)
   }
+}
+
+fn State.acts_as(self, tx: Tx, pit_id: Str, role: Role) -> Bool {
+  @role_at(pit_id, tx.user_id, tx.role) == role
 }

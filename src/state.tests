@@ -4,10 +4,19 @@ import ./samples
 
 fn add_pit(edit state: State, id: Str) { state.pits.put(id, Private(id, samples.new_pit())) }
 
-// Returns whether the rules let `user` make this edit to a State that has the pit "north".
+fn seat(edit state: State, user: Str, role: Role) {
+  state.seats.put(("north", user), Seat { role, is_current: true })
+}
+
+// Returns whether the rules let `user` make this edit to a State that has the pit "north". Its
+// people are named after their roles.
 fn is_allowed(user: Str, make_edit: fn(edit State)) -> Bool {
   var before = State {}
   add_pit(edit before, "north")
+  for each in Role.all {
+    if each != :county { seat(edit before, each.name, each) }
+  }
+
   role = if user == "county" { officer_role } else { 0 }
   var after = copy before, tx = saved_state.fake_tx(user, Moment.epoch(), role: role)
   make_edit(edit after)
@@ -19,4 +28,14 @@ test "only the county adds a pit, and nobody removes one" {
   expect is_allowed("county", state => add_pit(edit state, "south"))
   expect not is_allowed("operator", state => add_pit(edit state, "south"))
   expect not is_allowed("county", state => state.pits.remove("north"))
+}
+
+test "only the county appoints and dismisses" {
+  expect is_allowed("county", state => seat(edit state, "ann", :surveyor))
+  expect not is_allowed("operator", state => seat(edit state, "ann", :surveyor))
+}
+
+test "a person has one role at a pit, for good" {
+  expect not is_allowed("county", state => seat(edit state, "operator", :surveyor))
+  expect not is_allowed("county", state => state.seats.remove(("north", "operator")))
 }

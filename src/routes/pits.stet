@@ -1,4 +1,4 @@
-// Registering a pit, and reading its plan.
+// Registering a pit, and reading what's known about it.
 import json { Json }
 import server/http { Created, Reply, Request, Response, SignedIn, Staff }
 import server/private_rows { Private }
@@ -10,6 +10,7 @@ import ../state { database }
 import ./limits
 
 pub fn add_routes(edit router: http.Router<Text>) {
+  router.read("GET /pits", list)
   router.with(limits.whole_site, group => {
     group.write("POST /pits", register)
     group.read("GET /pits/:pit_id/plan", show_plan)
@@ -28,6 +29,20 @@ fn register(caller: Staff<Text>, request: Request, new: NewPit) -> Response {
   })
 }
 
+data Pits is Json { pits: List<PitSummary> }
+
+fn list(caller: SignedIn<Text>, request: Request) -> Pits {
+  database.read(request, state => {
+    pits = access.visible_pits(state, caller).map(id => {
+      access.viewer_for(state, caller, id).read_pit(state, pit => PitSummary { id, name: pit.name })
+    })
+
+    Pits { pits }
+  })
+}
+
 fn show_plan(caller: SignedIn<Text>, request: Request, pit_id: Str) -> Plan {
-  database.read(request, state => access.viewer_for(state, caller, pit_id).pit(state).plan())
+  database.read(request, state => {
+    access.viewer_for(state, caller, pit_id).read_pit(state, pit => pit.plan())
+  })
 }
