@@ -27,6 +27,15 @@ pub fn Shape.size(self) -> Int { @rows * @columns }
 
 pub fn Shape.position(self, at: Int) -> Position { (at / @columns, at % @columns) }
 
+pub fn Shape.positions_where(self, is_wanted: fn(Int) -> Bool) -> List<Position> {
+  var positions = List<Position>()
+  for at in 0..@size() {
+    if is_wanted(at) { positions.push(@position(at)) }
+  }
+
+  positions
+}
+
 // Fails with a 400 that names `field` unless the grid has this shape.
 pub fn Shape.flatten<T: Copy + Owned>(self, field: Str, grid: [List<T>]) -> List<T> {
   if grid.size != @rows or grid.any(row => row.size != @columns) {

@@ -55,3 +55,8 @@ pub fn restored_cell() -> Cell {
 }
 
 pub fn new_pit() -> Pit { Pit("North", plan().lay_out()) }
+
+// Readings of ground with no topsoil.
+pub fn bare(heights: [Height?]) -> List<Reading?> {
+  heights.map(found => found.map(height => Reading { height, topsoil: 0 }))
+}

@@ -1,0 +1,85 @@
+// A survey, and the figures that come from comparing it with the plan.
+import json { Json }
+import ./cell { Cell, Reading }
+import ./grid { Position, Shape }
+import ./terms { Terms }
+import ./units { CubicMetres, Height }
+import ./work
+
+// It has a reading, or none, for each of the site's cells.
+pub data Survey { measured_at: Moment, readings: List<Reading?> }
+
+// The cells as this survey shows them.
+pub fn Survey.applied_to(self, cells: [Cell], shape: Shape, terms: Terms) -> List<Cell> {
+  claim result.size == cells.size
+  claim every at in 0..cells.size {
+    result[at].plan == cells[at].plan and result[at].permit == cells[at].permit
+  }
+
+  claim every at in 0..cells.size {
+    if @readings.get(at) is some(some(reading)) {
+      result[at].height == reading.height and result[at].topsoil == reading.topsoil
+    } else {
+      result[at].height == cells[at].height and result[at].surveyed_at is none
+    }
+  }
+
+  // A cell that's left out keeps its last height, so leaving out the top of a face doesn't hide it.
+  heights = List.filled_by(cells.size, at => @readings[at]?.height else cells[at].height)
+  steep = List.filled_by(cells.size, at => is_steep(at, heights, cells, shape, terms))
+  List.filled_by(
+    cells.size,
+    at => cells[at].surveyed(terms, @readings[at], steep[at], @measured_at),
+  )
+}
+
+// A slope counts against the cell at its foot. So a working face belongs to the ground that's being
+// dug, and not to restored ground beside it. Slopes that the plan leaves steep are natural ones.
+fn is_steep(at: Int, heights: [Height], cells: [Cell], shape: Shape, terms: Terms) -> Bool {
+  shape.neighbours(at).any(near => {
+    planned_rise = cells[near.at].plan.target - cells[at].plan.target
+    terms.is_too_steep(heights[near.at] - heights[at], near.is_diagonal)
+      and not terms.is_too_steep(planned_rise, near.is_diagonal)
+  })
+}
+
+// What the surveyor verifies. The volumes are totals since the pit was registered.
+pub data Figures {
+  dug_m3: CubicMetres,     // from the original ground down to the lowest that was seen
+  filled_m3: CubicMetres,  // from there up to the present surface
+  below_floor_m3: CubicMetres,
+  ever_below_floor_m3: CubicMetres,
+  dug_unapproved_m3: CubicMetres,
+  topsoil_needed_m3: CubicMetres,
+  unsurveyed_m2: Int,
+  steep_cells: List<Position>,
+  below_floor_cells: List<Position>,
+  dug_unapproved_cells: List<Position>,
+}
+
+pub Figures is Json
+
+pub fn figures_of(cells: [Cell], shape: Shape, terms: Terms) -> Figures {
+  claim result.below_floor_m3.units
+    == cells.sum(cell => max(cell.plan.floor.units - cell.height.units, 0)) * terms.cell_area()
+
+  // Whatever the other cells hold, each one that's too deep shows in full.
+  claim every cell in cells {
+    result.below_floor_m3.units >= (cell.plan.floor.units - cell.height.units) * terms.cell_area()
+  }
+
+  // Leaving out untouched ground keeps small errors of measurement from adding up to a volume.
+  worked = cells.filter(cell => not cell.is_untouched(terms))
+  Figures {
+    dug_m3: terms.volume(worked.sum(cell => cell.plan.original - cell.lowest)),
+    filled_m3: terms.volume(worked.sum(cell => cell.height - cell.lowest)),
+    below_floor_m3: terms.volume(cells.sum(cell => cell.depth_below_floor())),
+    ever_below_floor_m3: terms.volume(cells.sum(cell => max(cell.plan.floor - cell.lowest, 0))),
+    dug_unapproved_m3: terms.volume(cells.sum(cell => cell.unapproved_depth(terms))),
+    topsoil_needed_m3: work.remaining(cells, terms).topsoil_m3,
+    unsurveyed_m2: cells.count(cell => cell.surveyed_at is none) * terms.cell_area(),
+    steep_cells: shape.positions_where(at => cells[at].is_steep),
+    below_floor_cells: shape.positions_where(at => cells[at].depth_below_floor() > 0),
+    dug_unapproved_cells: shape.positions_where(at => cells[at].unapproved_depth(terms) > 0),
+  }
+}
