@@ -4,8 +4,11 @@ import error
 import server/http { SignedIn }
 import server/private_rows { Private, Reader }
 import server/saved_state { Tx }
+import ./grid { Shape }
 import ./pit { Pit }
-import ./state { Role, State, officer_role }
+import ./records { Signature }
+import ./refusal { Refusal }
+import ./state { Records, Role, State, officer_role }
 
 // Someone who may see one pit, and all of its records.
 pub check Viewer { reader: Reader }
@@ -57,4 +60,34 @@ pub fn Viewer.open<T: Copy + Owned>(self, stored: Private<T>) -> read T {
 // Reads from the pit without copying its cells.
 pub fn Viewer.read_pit<T: Owned>(self, state: State, look: fn(Pit) -> T) -> T {
   state.pits.read(@pit_id(), stored => look(@open(stored))) else panic("a Viewer's pit exists")
+}
+
+pub fn Viewer.shape(self, state: State) -> Shape { @read_pit(state, pit => pit.shape) }
+
+// Takes a step with the pit, and fails with a 409 if the pit refuses it.
+pub fn Viewer.change_pit<T: Owned>(
+  self,
+  edit state: State,
+  step: fn(edit Pit) -> T fails Refusal,
+) -> T {
+  var pit = @read_pit(state, stored => copy stored)
+  outcome = step(edit pit) catch refusal { fail refusal.to_error() }
+  state.pits.put(@pit_id(), Private(@pit_id(), pit))
+  outcome
+}
+
+pub fn Viewer.record<R: Copy + Owned>(self, records: Records<R>, number: Int) -> R? {
+  records.read((@pit_id(), number), stored => copy @open(stored))
+}
+
+// Returns the record's number. Each pit's records of one kind are numbered from 1.
+pub fn Viewer.add_record<R: Copy + Owned>(self, edit records: Records<R>, take record: R) -> Int {
+  number = records.count_under(@pit_id()) + 1
+  records.insert((@pit_id(), number), Private(@pit_id(), record))
+  number
+}
+
+pub fn signature(tx: Tx) -> Signature {
+  member = tx.members.get(tx.user_id) else panic("a signed-in caller has an account")
+  Signature { member_id: member.id, name: member.name, at: tx.now }
 }

@@ -15,6 +15,7 @@ import ./access
 import ./accounts
 import ./routes/people
 import ./routes/pits
+import ./routes/surveys
 import ./state { database, officer_role }
 
 // A pit's rows can only be read through a Viewer, and access.stet's claims say who gets one.
@@ -24,6 +25,7 @@ fn add_routes(edit router: http.Router<Text>) {
   accounts.add_routes(edit router)
   pits.add_routes(edit router)
   people.add_routes(edit router)
+  surveys.add_routes(edit router)
   router.health("/healthz", () => true)
 }
 

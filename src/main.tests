@@ -3,7 +3,7 @@ import json
 import server/scenarios { anonymous, kill, start }
 import ./plan { Plan }
 import ./samples
-import ./scenes { log_in, refusal, register, role_body, set_up_site, sign_up }
+import ./scenes { log_in, refusal, register, role_body, set_up_site, sign_up, survey_body }
 
 with scenarios
 
@@ -65,5 +65,39 @@ test "only the county appoints, and nobody gets a second role at a pit" {
     expect site.county.delete(seat).status() == 204
     expect refusal(site.county.put(seat, as_surveyor)) == "409 role_conflict"
     expect site.county.put(seat, role_body("operator")).status() == 204
+  })
+}
+
+test "a survey is answered with its figures, and kept" {
+  with_server(() => {
+    site = set_up_site()
+    reply = site.submit("[88.5, 100, null, 100]", "[0.1, null, null, 0.3]")
+    expect reply.status() == 201 and reply.text_at("submitted.name") == "north_operator"
+    expect reply.json_at("figures")
+      == `{"dug_m3":1150.000,"filled_m3":0.000,`
+        + `"below_floor_m3":150.000,"ever_below_floor_m3":150.000,"dug_unapproved_m3":1150.000,`
+        + `"topsoil_needed_m3":20.000,"unsurveyed_m2":100,"steep_cells":[[0,0]],`
+        + `"below_floor_cells":[[0,0]],"dug_unapproved_cells":[[0,0]]}`
+
+    expect site.surveyor.get("{site.path}/surveys/1").body == reply.body
+    expect site.surveyor.get("{site.path}/surveys/1/readings").json_at("heights_m")
+      == "[[88.500,100.000,null,100.000]]"
+    expect site.surveyor.get("{site.path}/surveys").int_at("items.size") == 1
+    expect site.surveyor.get("{site.path}/surveys/2").status() == 404
+    expect refusal(site.submit("[100, 100, 100, 100]")) == "409 survey_pending"
+  })
+}
+
+test "a survey that doesn't fit the site, or isn't the operator's, is refused" {
+  with_server(() => {
+    site = set_up_site()
+    for heights in ["[100]", "[null, null, null, null]", "[1, 1, 1, 5501]", "[1, 1, 1, 1.0001]"] {
+      expect site.submit(heights).status() == 400
+    }
+
+    expect site.submit("[1, 1, 1, null]", "[0, 0, 0, 0.3]").text_at("field") == "topsoil_m"
+    early = survey_body(Clock.now() + 1h, "[1, 1, 1, 1]")
+    expect refusal(site.operator.post("{site.path}/surveys", early)) == "409 survey_in_future"
+    expect refusal(site.surveyor.post("{site.path}/surveys", early)) == "403 wrong_role"
   })
 }

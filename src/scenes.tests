@@ -1,6 +1,6 @@
 // Steps that the scenes share. A scene runs the real server on a simulated network, disk and clock.
 import json
-import server/scenarios { Reply, TestClient, anonymous, as_user }
+import server/scenarios { Reply, TestClient, anonymous, as_user, wait }
 import ./plan { Plan }
 import ./samples
 
@@ -44,3 +44,20 @@ pub fn role_body(role: Str) -> Text { json.object().put("role", role).finish() }
 
 // The status and code of a refusal, as in "409 role_conflict".
 pub fn refusal(reply: Reply) -> Text { "{reply.status()} {reply.text_at("error")}" }
+
+// Submits a survey of one row, measured a minute from now. The rows are JSON, as in "[98, null]".
+pub fn Site.submit(self, heights: Str, topsoil: Str? = none) -> Reply {
+  wait(1m)
+  @operator.post("{@path}/surveys", survey_body(Clock.now(), heights, topsoil))
+}
+
+pub fn survey_body(measured_at: Moment, heights: Str, topsoil: Str? = none) -> Text {
+  depths = topsoil.map(row => "[{row}]") else "null"
+  `{"measured_at":"`
+    + "{measured_at}"
+    + `","heights_m":[`
+    + heights
+    + `],"topsoil_m":`
+    + depths
+    + "}"
+}

@@ -4,6 +4,7 @@ import server/private_rows { Private }
 import server/saved_state { Tx }
 import server/store
 import ./pit { Pit }
+import ./records { Submission }
 
 // The account role of the county's officers. Everyone else has 0.
 pub const officer_role = 1
@@ -23,9 +24,13 @@ SeatIndexes is store.Indexes<(Text, Text), Seat> {
   }
 }
 
+// Signed records of one kind, by pit and number.
+pub type Records<R: Copy + Owned> = store.Table<(Text, Int), Private<R>>
+
 // Each Private row's owner is the id of its pit, so it can only be read through access.stet.
 pub type State {
   pub pits: store.Table<Text, Private<Pit>> = store.Table(),
+  pub submissions: Records<Submission> = store.Table(),
 
   // By pit and member.
   pub seats: store.Table<(Text, Text), Seat, store.InMemory, SeatIndexes> = store.Table(),
@@ -54,7 +59,7 @@ pub State is saved_state.Stored {
 
   fn rules(before: State, after: State, edit tx: Tx) {
     // A new table won't compile until it's listed here.
-    State { pits, seats } = after
+    State { pits, seats, submissions } = after
 
     added_by_county = pits.all_changes(before.pits, (id, old_row, new_row) => {
       new_row?.owner == id and (old_row is not none or before.acts_as(tx, id, :county))
@@ -71,9 +76,24 @@ pub State is saved_state.Stored {
     })
 
     tx.guard_rule("a person has one role at a pit, for good", role_is_kept)
+
+    is_signed = before.only_adds(tx, :operator, before.submissions, submissions)
+    tx.guard_rule("a record is added by the right role, and never changed", is_signed)
   }
 }
 
 fn State.acts_as(self, tx: Tx, pit_id: Str, role: Role) -> Bool {
   @role_at(pit_id, tx.user_id, tx.role) == role
+}
+
+fn State.only_adds<R: Copy + Owned + Equal>(
+  self,
+  tx: Tx,
+  role: Role,
+  before: Records<R>,
+  after: Records<R>,
+) -> Bool {
+  after.all_changes(before, ((pit_id, _), old_row, new_row) => {
+    old_row is none and new_row?.owner == pit_id and @acts_as(tx, pit_id, role)
+  })
 }

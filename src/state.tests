@@ -1,6 +1,8 @@
 // These tests break each rule in `State.rules` on purpose. The routes never do, so nothing else
 // would notice if a rule were weakened or removed.
+import ./records { Signature }
 import ./samples
+import ./survey { Survey, figures_of }
 
 fn add_pit(edit state: State, id: Str) { state.pits.put(id, Private(id, samples.new_pit())) }
 
@@ -8,11 +10,22 @@ fn seat(edit state: State, user: Str, role: Role) {
   state.seats.put(("north", user), Seat { role, is_current: true })
 }
 
+fn signature(name: Str) -> Signature { Signature { member_id: name, name, at: Moment.epoch() } }
+
+fn add_submission(edit state: State, number: Int, by: Str) {
+  pit = samples.new_pit()
+  survey = Survey { measured_at: Moment.epoch(), readings: [] }
+  figures = figures_of(pit.cells, pit.shape, pit.terms)
+  submission = Submission { survey, figures, signed: signature(by) }
+  state.submissions.put(("north", number), Private("north", submission))
+}
+
 // Returns whether the rules let `user` make this edit to a State that has the pit "north". Its
 // people are named after their roles.
 fn is_allowed(user: Str, make_edit: fn(edit State)) -> Bool {
   var before = State {}
   add_pit(edit before, "north")
+  add_submission(edit before, 1, "ann")
   for each in Role.all {
     if each != :county { seat(edit before, each.name, each) }
   }
@@ -38,4 +51,11 @@ test "only the county appoints and dismisses" {
 test "a person has one role at a pit, for good" {
   expect not is_allowed("county", state => seat(edit state, "operator", :surveyor))
   expect not is_allowed("county", state => state.seats.remove(("north", "operator")))
+}
+
+test "a record is added by the right role, and never changed" {
+  expect is_allowed("operator", state => add_submission(edit state, 2, "bo"))
+  expect not is_allowed("surveyor", state => add_submission(edit state, 2, "bo"))
+  expect not is_allowed("operator", state => add_submission(edit state, 1, "bo"))
+  expect not is_allowed("operator", state => state.submissions.remove(("north", 1)))
 }

@@ -1,0 +1,101 @@
+// The operator submits surveys.
+import error
+import format
+import json { Json }
+import server/http { Created, Later, Reply, Request, Response, SignedIn }
+import server/verbs { Verbs }
+import ../access
+import ../cell { Reading }
+import ../grid { Grid, Shape }
+import ../records { Signature, Submission }
+import ../state { database }
+import ../survey { Figures, Survey }
+import ../units { Depth, Height }
+import ./limits
+import ./paging { Page, Wanted }
+
+pub fn add_routes(edit router: http.Router<Text>) {
+  router.read("GET /pits/:pit_id/surveys", list)
+  router.with(limits.whole_site, group => {
+    group.write("POST /pits/:pit_id/surveys", submit)
+    group.read("GET /pits/:pit_id/surveys/:number", show)
+    group.read("GET /pits/:pit_id/surveys/:number/readings", show_readings)
+  })
+}
+
+// A null height is a cell that wasn't surveyed. Topsoil that wasn't measured counts as none.
+data Readings is Json { measured_at: Moment, heights_m: Grid<Height?>, topsoil_m: Grid<Depth?>? }
+
+fn Readings.to_survey(self, shape: Shape) -> Survey {
+  heights = shape.flatten("heights_m", @heights_m)
+  depths = shape.flatten("topsoil_m", @topsoil_m else shape.to_grid<Depth?>(_ => none))
+  if heights.all(height => height is none) {
+    fail error.with_field(error.bad_request("at least one cell needs a height"), "heights_m")
+  }
+
+  var readings = List<Reading?>()
+  for at, found in heights {
+    if found is none and depths[at] is not none {
+      fail error.with_field(error.bad_request("a cell with topsoil needs a height"), "topsoil_m")
+    }
+
+    readings.push(found.map(height => Reading { height, topsoil: depths[at] else 0 }))
+  }
+
+  Survey { measured_at: @measured_at, readings }
+}
+
+data Summary is Json { number: Int, measured_at: Moment, submitted: Signature }
+data Report is Json { survey: format.Flat<Summary>, figures: Figures }
+
+fn summary(number: Int, submission: Submission) -> Summary {
+  Summary { number, measured_at: submission.survey.measured_at, submitted: submission.signed }
+}
+
+fn report(number: Int, submission: Submission) -> Report {
+  Report { survey: format.Flat(summary(number, submission)), figures: submission.figures }
+}
+
+fn submit(
+  caller: SignedIn<Text>,
+  request: Request,
+  pit_id: Str,
+  body: Later<Readings>,
+) -> Response {
+  // A pit's shape never changes, so the grids can be read before other writers are held up.
+  shape = database.read(request, state => access.viewer_for(state, caller, pit_id).shape(state))
+  survey = body.read().to_survey(shape)
+  database.write(request, caller, (state, tx) => {
+    viewer = access.writer_for(state, tx, pit_id, :operator)
+    figures = viewer.change_pit(edit state, pit => pit.submit_survey(survey, tx.now))
+    submission = Submission { survey, figures, signed: access.signature(tx) }
+    number = viewer.add_record(edit state.submissions, submission)
+    Created(report(number, submission)).respond()
+  })
+}
+
+fn list(caller: SignedIn<Text>, request: Request, pit_id: Str, wanted: Wanted) -> Page<Summary> {
+  database.read(request, state => {
+    paging.page(access.viewer_for(state, caller, pit_id), state.submissions, wanted, summary)
+  })
+}
+
+fn show(caller: SignedIn<Text>, request: Request, pit_id: Str, number: Int) -> Report {
+  database.read(request, state => {
+    viewer = access.viewer_for(state, caller, pit_id)
+    report(number, error.found(viewer.record(state.submissions, number)))
+  })
+}
+
+fn show_readings(caller: SignedIn<Text>, request: Request, pit_id: Str, number: Int) -> Readings {
+  database.read(request, state => {
+    viewer = access.viewer_for(state, caller, pit_id)
+    survey = error.found(viewer.record(state.submissions, number)).survey
+    shape = viewer.shape(state)
+    Readings {
+      measured_at: survey.measured_at,
+      heights_m: shape.to_grid(at => survey.readings[at]?.height),
+      topsoil_m: shape.to_grid(at => survey.readings[at]?.topsoil),
+    }
+  })
+}
