@@ -101,3 +101,37 @@ test "a survey that doesn't fit the site, or isn't the operator's, is refused" {
     expect refusal(site.surveyor.post("{site.path}/surveys", early)) == "403 wrong_role"
   })
 }
+
+test "a survey counts only once the surveyor has verified it" {
+  with_server(() => {
+    site = set_up_site()
+    for verdict in ["rejected", "verified"] {
+      number = site.submit("[97, 100, 100, null]").int_at("number")
+      expect site.standing().int_at("open_area_m2") == 0
+      own_review =
+        site.operator.post("{site.path}/surveys/{number}/review", `{"verdict":"verified"}`)
+      expect refusal(own_review) == "403 wrong_role"
+      expect site.review(number, verdict).status() == 201
+      expect site.operator.get("{site.path}/surveys/{number}").text_at("review.verdict") == verdict
+    }
+
+    expect site.stages() == `["earthworks","untouched","untouched","untouched"]`
+    standing = site.standing()
+    expect standing.int_at("verified_survey.number") == 2 and standing.int_at("open_area_m2") == 100
+    expect standing.json_at("remaining_cost") == "1180.00"
+  })
+}
+
+test "a review is final, and an older survey can't replace a newer one" {
+  with_server(() => {
+    site = set_up_site()
+    site.survey("[100, 100, 100, 100]")
+    stale = survey_body(Clock.now() - 1h, "[100, 100, 100, 100]")
+    expect refusal(site.operator.post("{site.path}/surveys", stale)) == "409 survey_out_of_order"
+
+    expect site.submit("[100, 100, 100, 100]").status() == 201
+    expect refusal(site.review(1, "rejected")) == "409 already_reviewed"
+    expect site.review(3, "verified").status() == 404
+    expect site.standing().json_at("has_pending_survey") == "true"
+  })
+}

@@ -1,4 +1,5 @@
 // A gravel pit, and every way in which it can change.
+import json { Json }
 import server/store
 import ./cell { Cell }
 import ./grid { Shape }
@@ -6,8 +7,13 @@ import ./plan { Layout, Plan }
 import ./refusal { Refusal }
 import ./survey { Figures, Survey, figures_of }
 import ./terms { Terms }
+import ./units { Money }
+import ./work { Work }
 
 pub type Name = Text where 1 <= it.char_count() <= 200
+
+pub data VerifiedSurvey { number: Int, measured_at: Moment }
+pub VerifiedSurvey is Json
 
 pub type Pit {
   pub readonly name: Name,
@@ -15,6 +21,7 @@ pub type Pit {
   pub readonly shape: Shape,
   pub readonly cells: List<Cell>,
   pub readonly pending_survey: Survey? = none,
+  pub readonly verified_survey: VerifiedSurvey? = none,  // the latest
 }
 
 pub Pit is store.Row
@@ -47,6 +54,40 @@ pub fn Pit.submit_survey(edit self, survey: Survey, now: Moment) -> Figures {
 
   if @pending_survey is not none { fail Refusal.survey_pending }
   if survey.measured_at > now { fail Refusal.survey_in_future }
+  if @verified_survey is some(last) and survey.measured_at <= last.measured_at {
+    fail Refusal.survey_out_of_order
+  }
+
   @pending_survey = survey
   figures_of(survey.applied_to(@cells, @shape, @terms), @shape, @terms)
 }
+
+pub fn Pit.verify_survey(edit self, number: Int) {
+  claim @pending_survey is none and @cells.size == (old @cells).size
+
+  // No cell that the survey left out is restored, whatever it was before.
+  claim if (old @pending_survey) is some(survey) {
+    every at in 0..@cells.size {
+      if survey.readings.get(at) is not some(some(_)) { @cells[at].stage(@terms) != :restored }
+    }
+  }
+
+  survey = @pending_survey.take() else panic("a survey without a review is pending")
+  @cells = survey.applied_to(@cells, @shape, @terms)
+  @verified_survey = VerifiedSurvey { number, measured_at: survey.measured_at }
+}
+
+pub fn Pit.reject_survey(edit self) {
+  claim identical(self, Pit { ..old self, pending_survey: none })
+
+  @pending_survey = none
+}
+
+// The ground that has been approved or disturbed, and isn't restored yet, in square metres.
+pub fn Pit.open_area(self) -> Int {
+  @cells.count(cell => cell.stage(@terms).is_open) * @terms.cell_area()
+}
+
+pub fn Pit.remaining_work(self) -> Work { work.remaining(@cells, @terms) }
+
+pub fn Pit.remaining_cost(self) -> Money { @remaining_work().cost(@terms) }

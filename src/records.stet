@@ -6,3 +6,12 @@ pub data Signature { member_id: Text, name: Text, at: Moment }
 pub Signature is Json
 
 pub data Submission { survey: Survey, figures: Figures, signed: Signature }
+
+pub type Note = Text where it.char_count() <= 2_000
+
+pub type Verdict = verified | rejected
+pub Verdict is Json
+
+// It has the same number as the survey that it's about.
+pub data Review { verdict: Verdict, note: Note, signed: Signature }
+pub Review is Json

@@ -1,9 +1,11 @@
 // The reasons why a pit can't take a step. A client gets one as a 409, with its name as the code.
 import error
 
-pub table Refusal  | message: Literal {
-  survey_pending   | "a survey is waiting for the surveyor"
-  survey_in_future | "a survey can't be measured in the future"
+pub table Refusal     | message: Literal {
+  survey_pending      | "a survey is waiting for the surveyor"
+  survey_in_future    | "a survey can't be measured in the future"
+  survey_out_of_order | "a survey has to be measured after the last verified one"
+  already_reviewed    | "that survey has been reviewed already"
 }
 
 pub fn Refusal.to_error(self) -> error.Error { error.conflict("{@message}", code: "{self}") }

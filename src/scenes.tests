@@ -61,3 +61,16 @@ pub fn survey_body(measured_at: Moment, heights: Str, topsoil: Str? = none) -> T
     + depths
     + "}"
 }
+
+pub fn Site.review(self, number: Int, verdict: Str) -> Reply {
+  @surveyor.post("{@path}/surveys/{number}/review", json.object().put("verdict", verdict).finish())
+}
+
+// Submits a survey, and has it verified.
+pub fn Site.survey(self, heights: Str, topsoil: Str? = none) {
+  expect @review(@submit(heights, topsoil).int_at("number"), "verified").status() == 201
+}
+
+pub fn Site.standing(self) -> Reply { @county.get(@path) }
+
+pub fn Site.stages(self) -> Text { @county.get("{@path}/map").json_at("stages.0") }

@@ -59,3 +59,10 @@ test "a record is added by the right role, and never changed" {
   expect not is_allowed("operator", state => add_submission(edit state, 1, "bo"))
   expect not is_allowed("operator", state => state.submissions.remove(("north", 1)))
 }
+
+test "only the surveyor adds a review" {
+  review = Private("north", Review { verdict: :verified, note: "", signed: signature("bo") })
+  role = each(Role.all)
+  expect is_allowed(role.name, state => state.reviews.put(("north", 1), review))
+    == (role == :surveyor)
+}

@@ -4,16 +4,22 @@ import server/http { Created, Reply, Request, Response, SignedIn, Staff }
 import server/private_rows { Private }
 import server/verbs { Verbs }
 import ../access
-import ../pit { Name, Pit }
+import ../cell { Stage }
+import ../grid { Grid }
+import ../pit { Name, Pit, VerifiedSurvey }
 import ../plan { Plan }
 import ../state { database }
+import ../units { Money }
+import ../work { Work }
 import ./limits
 
 pub fn add_routes(edit router: http.Router<Text>) {
   router.read("GET /pits", list)
   router.with(limits.whole_site, group => {
     group.write("POST /pits", register)
+    group.read("GET /pits/:pit_id", show_standing)
     group.read("GET /pits/:pit_id/plan", show_plan)
+    group.read("GET /pits/:pit_id/map", show_map)
   })
 }
 
@@ -39,6 +45,53 @@ fn list(caller: SignedIn<Text>, request: Request) -> Pits {
 
     Pits { pits }
   })
+}
+
+data Standing {
+  name: Text,
+  verified_survey: VerifiedSurvey?,
+  has_pending_survey: Bool,
+  open_area_m2: Int,
+  max_open_area_m2: Int,
+  remaining_work: Work,
+  remaining_cost: Money,
+}
+
+Standing is Json { writes_null = true }
+
+fn standing(pit: Pit) -> Standing {
+  Standing {
+    name: pit.name,
+    verified_survey: pit.verified_survey,
+    has_pending_survey: pit.pending_survey is not none,
+    open_area_m2: pit.open_area(),
+    max_open_area_m2: pit.terms.max_open_area_m2,
+    remaining_work: pit.remaining_work(),
+    remaining_cost: pit.remaining_cost(),
+  }
+}
+
+fn show_standing(caller: SignedIn<Text>, request: Request, pit_id: Str) -> Standing {
+  database.read(
+    request,
+    state => access.viewer_for(state, caller, pit_id).read_pit(state, standing),
+  )
+}
+
+data SiteMap is Json { stages: Grid<Stage>, planting_seasons: Grid<Int> }
+
+fn site_map(pit: Pit) -> SiteMap {
+  SiteMap {
+    stages: pit.shape.to_grid(at => pit.cells[at].stage(pit.terms)),
+    planting_seasons: pit.shape.to_grid(at => pit.cells[at].planting.seasons()),
+  }
+}
+
+fn show_map(caller: SignedIn<Text>, request: Request, pit_id: Str) -> SiteMap {
+  database.read(
+    request,
+    state => access.viewer_for(state, caller, pit_id).read_pit(state, site_map),
+  )
 }
 
 fn show_plan(caller: SignedIn<Text>, request: Request, pit_id: Str) -> Plan {

@@ -1,13 +1,15 @@
-// The operator submits surveys.
+// The operator submits surveys, and the surveyor verifies or rejects them.
 import error
 import format
 import json { Json }
 import server/http { Created, Later, Reply, Request, Response, SignedIn }
+import server/private_rows { Private }
 import server/verbs { Verbs }
 import ../access
 import ../cell { Reading }
 import ../grid { Grid, Shape }
-import ../records { Signature, Submission }
+import ../records { Note, Review, Signature, Submission, Verdict }
+import ../refusal { Refusal }
 import ../state { database }
 import ../survey { Figures, Survey }
 import ../units { Depth, Height }
@@ -18,6 +20,7 @@ pub fn add_routes(edit router: http.Router<Text>) {
   router.read("GET /pits/:pit_id/surveys", list)
   router.with(limits.whole_site, group => {
     group.write("POST /pits/:pit_id/surveys", submit)
+    group.write("POST /pits/:pit_id/surveys/:number/review", review_survey)
     group.read("GET /pits/:pit_id/surveys/:number", show)
     group.read("GET /pits/:pit_id/surveys/:number/readings", show_readings)
   })
@@ -42,18 +45,26 @@ fn Readings.to_survey(self, shape: Shape) -> Survey {
     readings.push(found.map(height => Reading { height, topsoil: depths[at] else 0 }))
   }
 
-  Survey { measured_at: @measured_at, readings }
+  // It's compared with the times of changes, which are in whole milliseconds.
+  Survey { measured_at: Moment.from_ms(@measured_at.ms()), readings }
 }
 
-data Summary is Json { number: Int, measured_at: Moment, submitted: Signature }
+data Summary { number: Int, measured_at: Moment, submitted: Signature, review: Review? }
+Summary is Json { writes_null = true }
+
 data Report is Json { survey: format.Flat<Summary>, figures: Figures }
 
-fn summary(number: Int, submission: Submission) -> Summary {
-  Summary { number, measured_at: submission.survey.measured_at, submitted: submission.signed }
+fn summary(number: Int, submission: Submission, review: Review?) -> Summary {
+  Summary {
+    number,
+    measured_at: submission.survey.measured_at,
+    submitted: submission.signed,
+    review,
+  }
 }
 
-fn report(number: Int, submission: Submission) -> Report {
-  Report { survey: format.Flat(summary(number, submission)), figures: submission.figures }
+fn report(number: Int, submission: Submission, review: Review?) -> Report {
+  Report { survey: format.Flat(summary(number, submission, review)), figures: submission.figures }
 }
 
 fn submit(
@@ -70,20 +81,48 @@ fn submit(
     figures = viewer.change_pit(edit state, pit => pit.submit_survey(survey, tx.now))
     submission = Submission { survey, figures, signed: access.signature(tx) }
     number = viewer.add_record(edit state.submissions, submission)
-    Created(report(number, submission)).respond()
+    Created(report(number, submission, none)).respond()
+  })
+}
+
+data NewReview is Json { verdict: Verdict, note: Note = "" }
+
+fn review_survey(
+  caller: SignedIn<Text>,
+  request: Request,
+  pit_id: Str,
+  number: Int,
+  new: NewReview,
+) -> Response {
+  database.write(request, caller, (state, tx) => {
+    viewer = access.writer_for(state, tx, pit_id, :surveyor)
+    if not state.submissions.has((pit_id, number)) { fail error.not_found() }
+    if state.reviews.has((pit_id, number)) { fail Refusal.already_reviewed.to_error() }
+    viewer.change_pit(edit state, pit => match new.verdict {
+      :verified => pit.verify_survey(number)
+      :rejected => pit.reject_survey()
+    })
+
+    review = Review { verdict: new.verdict, note: new.note, signed: access.signature(tx) }
+    state.reviews.insert((pit_id, number), Private(pit_id, review))
+    Created(review).respond()
   })
 }
 
 fn list(caller: SignedIn<Text>, request: Request, pit_id: Str, wanted: Wanted) -> Page<Summary> {
   database.read(request, state => {
-    paging.page(access.viewer_for(state, caller, pit_id), state.submissions, wanted, summary)
+    viewer = access.viewer_for(state, caller, pit_id)
+    paging.page(viewer, state.submissions, wanted, (number, submission) => {
+      summary(number, submission, viewer.record(state.reviews, number))
+    })
   })
 }
 
 fn show(caller: SignedIn<Text>, request: Request, pit_id: Str, number: Int) -> Report {
   database.read(request, state => {
     viewer = access.viewer_for(state, caller, pit_id)
-    report(number, error.found(viewer.record(state.submissions, number)))
+    submission = error.found(viewer.record(state.submissions, number))
+    report(number, submission, viewer.record(state.reviews, number))
   })
 }
 
