@@ -13,6 +13,7 @@ import server/private_rows
 import server/saved_state
 import ./access
 import ./accounts
+import ./routes/payments
 import ./routes/people
 import ./routes/pits
 import ./routes/surveys
@@ -26,6 +27,7 @@ fn add_routes(edit router: http.Router<Text>) {
   pits.add_routes(edit router)
   people.add_routes(edit router)
   surveys.add_routes(edit router)
+  payments.add_routes(edit router)
   router.health("/healthz", () => true)
 }
 

@@ -4,6 +4,7 @@ import server/scenarios { anonymous, kill, start }
 import ./plan { Plan }
 import ./samples
 import ./scenes { log_in, refusal, register, role_body, set_up_site, sign_up, survey_body }
+import ./units { Money }
 
 with scenarios
 
@@ -133,5 +134,33 @@ test "a review is final, and an older survey can't replace a newer one" {
     expect refusal(site.review(1, "rejected")) == "409 already_reviewed"
     expect site.review(3, "verified").status() == 404
     expect site.standing().json_at("has_pending_survey") == "true"
+  })
+}
+
+test "payments add up, and each is counted once" {
+  with_server(() => {
+    site = set_up_site()
+    site.survey("[97, 100, 100, 100]")
+    expect site.pay(1_000, "bond 1").status() == 201
+    expect site.standing().json_at("deposit.shortfall") == "180.00"
+    expect refusal(site.pay(1_000, "Bond 1 ")) == "409 duplicate_payment"
+    expect site.pay(200.5, "bond 2").status() == 201
+    expect site.standing().json_at("deposit")
+      == `{"paid":1200.50,"released":0.00,"retained":1200.50,"shortfall":0.00,"surplus":20.50}`
+
+    first = site.operator.get("{site.path}/payments?limit=1")
+    second = site.operator.get("{site.path}/payments?limit=1&from={first.text_at("next")}")
+    expect first.text_at("items.0.reference") == "bond 1" and second.int_at("items.0.number") == 2
+  })
+}
+
+test "a payment is recorded by the county, and has to be an amount that can be counted" {
+  with_server(() => {
+    site = set_up_site()
+    own_payment = site.operator.post("{site.path}/payments", `{"amount":1,"reference":"a"}`)
+    expect refusal(own_payment) == "403 wrong_role"
+    expect site.pay(0).status() == 400 and site.pay(-1).status() == 400
+    expect site.pay(Money.units(Int.max_value()), "a").status() == 201
+    expect refusal(site.pay(0.01, "b")) == "409 deposit_too_large"
   })
 }

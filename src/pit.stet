@@ -2,6 +2,7 @@
 import json { Json }
 import server/store
 import ./cell { Cell }
+import ./deposit { Amount, Deposit }
 import ./grid { Shape }
 import ./plan { Layout, Plan }
 import ./refusal { Refusal }
@@ -22,6 +23,7 @@ pub type Pit {
   pub readonly cells: List<Cell>,
   pub readonly pending_survey: Survey? = none,
   pub readonly verified_survey: VerifiedSurvey? = none,  // the latest
+  pub readonly deposit: Deposit = Deposit {},
 }
 
 pub Pit is store.Row
@@ -81,6 +83,14 @@ pub fn Pit.reject_survey(edit self) {
   claim identical(self, Pit { ..old self, pending_survey: none })
 
   @pending_survey = none
+}
+
+pub fn Pit.receive(edit self, amount: Amount) {
+  claim if succeeds { @deposit.paid == (old @deposit).paid + amount }
+  claim @deposit.released == (old @deposit).released
+
+  paid = @deposit.paid.checked_add(amount) else fail Refusal.deposit_too_large
+  @deposit = Deposit { ..@deposit, paid }
 }
 
 // The ground that has been approved or disturbed, and isn't restored yet, in square metres.

@@ -1,5 +1,6 @@
 // What people sign. Records are only ever added.
 import json { Json }
+import ./deposit { Amount }
 import ./survey { Figures, Survey }
 
 pub data Signature { member_id: Text, name: Text, at: Moment }
@@ -15,3 +16,9 @@ pub Verdict is Json
 // It has the same number as the survey that it's about.
 pub data Review { verdict: Verdict, note: Note, signed: Signature }
 pub Review is Json
+
+// The bank's or the bond's own name for a payment.
+pub type Reference = Text where 1 <= it.char_count() <= 200
+
+pub data Payment { amount: Amount, reference: Reference, signed: Signature }
+pub Payment is Json

@@ -6,6 +6,7 @@ pub table Refusal     | message: Literal {
   survey_in_future    | "a survey can't be measured in the future"
   survey_out_of_order | "a survey has to be measured after the last verified one"
   already_reviewed    | "that survey has been reviewed already"
+  deposit_too_large   | "the payments would add up to more than can be counted"
 }
 
 pub fn Refusal.to_error(self) -> error.Error { error.conflict("{@message}", code: "{self}") }

@@ -3,6 +3,7 @@ import json
 import server/scenarios { Reply, TestClient, anonymous, as_user, wait }
 import ./plan { Plan }
 import ./samples
+import ./units { Money }
 
 pub const settings: List<Text> = ["COUNTY_NAME=county", "COUNTY_PASSWORD=county password"]
 
@@ -74,3 +75,8 @@ pub fn Site.survey(self, heights: Str, topsoil: Str? = none) {
 pub fn Site.standing(self) -> Reply { @county.get(@path) }
 
 pub fn Site.stages(self) -> Text { @county.get("{@path}/map").json_at("stages.0") }
+
+pub fn Site.pay(self, amount: Money, reference: Str = "bond 1") -> Reply {
+  body = json.object().put("amount", amount).put("reference", reference).finish()
+  @county.post("{@path}/payments", body)
+}

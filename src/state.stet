@@ -4,7 +4,7 @@ import server/private_rows { Private }
 import server/saved_state { Tx }
 import server/store
 import ./pit { Pit }
-import ./records { Review, Submission }
+import ./records { Payment, Review, Submission }
 
 // The account role of the county's officers. Everyone else has 0.
 pub const officer_role = 1
@@ -32,6 +32,7 @@ pub type State {
   pub pits: store.Table<Text, Private<Pit>> = store.Table(),
   pub submissions: Records<Submission> = store.Table(),
   pub reviews: Records<Review> = store.Table(),
+  pub payments: Records<Payment> = store.Table(),
 
   // By pit and member.
   pub seats: store.Table<(Text, Text), Seat, store.InMemory, SeatIndexes> = store.Table(),
@@ -60,7 +61,7 @@ pub State is saved_state.Stored {
 
   fn rules(before: State, after: State, edit tx: Tx) {
     // A new table won't compile until it's listed here.
-    State { pits, seats, submissions, reviews } = after
+    State { pits, seats, submissions, reviews, payments } = after
 
     added_by_county = pits.all_changes(before.pits, (id, old_row, new_row) => {
       new_row?.owner == id and (old_row is not none or before.acts_as(tx, id, :county))
@@ -80,6 +81,7 @@ pub State is saved_state.Stored {
 
     is_signed = before.only_adds(tx, :operator, before.submissions, submissions)
       and before.only_adds(tx, :surveyor, before.reviews, reviews)
+      and before.only_adds(tx, :county, before.payments, payments)
     tx.guard_rule("a record is added by the right role, and never changed", is_signed)
   }
 }

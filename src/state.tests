@@ -66,3 +66,10 @@ test "only the surveyor adds a review" {
   expect is_allowed(role.name, state => state.reviews.put(("north", 1), review))
     == (role == :surveyor)
 }
+
+test "only the county adds a payment" {
+  payment = Private("north", Payment { amount: 1, reference: "a", signed: signature("bo") })
+  role = each(Role.all)
+  expect is_allowed(role.name, state => state.payments.put(("north", 1), payment))
+    == (role == :county)
+}

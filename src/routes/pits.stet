@@ -47,6 +47,14 @@ fn list(caller: SignedIn<Text>, request: Request) -> Pits {
   })
 }
 
+data DepositStanding {
+  paid: Money,
+  released: Money,
+  retained: Money,
+  shortfall: Money,
+  surplus: Money,
+}
+
 data Standing {
   name: Text,
   verified_survey: VerifiedSurvey?,
@@ -55,11 +63,13 @@ data Standing {
   max_open_area_m2: Int,
   remaining_work: Work,
   remaining_cost: Money,
+  deposit: DepositStanding,
 }
 
 Standing is Json { writes_null = true }
 
 fn standing(pit: Pit) -> Standing {
+  cost = pit.remaining_cost()
   Standing {
     name: pit.name,
     verified_survey: pit.verified_survey,
@@ -67,7 +77,14 @@ fn standing(pit: Pit) -> Standing {
     open_area_m2: pit.open_area(),
     max_open_area_m2: pit.terms.max_open_area_m2,
     remaining_work: pit.remaining_work(),
-    remaining_cost: pit.remaining_cost(),
+    remaining_cost: cost,
+    deposit: DepositStanding {
+      paid: pit.deposit.paid,
+      released: pit.deposit.released,
+      retained: pit.deposit.retained(),
+      shortfall: pit.deposit.shortfall(cost),
+      surplus: pit.deposit.surplus(cost),
+    },
   }
 }
 
