@@ -89,6 +89,8 @@ pub fn Cell.unapproved_depth(self, terms: Terms) -> Metres {
   if @permit is :not_approved and depth > terms.tolerance_m { depth } else { 0 }
 }
 
+pub fn Cell.approved(self) -> Cell { Cell { ..self, permit: :digging, planting: :unplanted } }
+
 // The cell after a survey, which has no reading if it left the cell out.
 pub fn Cell.surveyed(self, terms: Terms, reading: Reading?, is_steep: Bool, at: Moment) -> Cell {
   claim if reading is none { result.stage(terms) != :restored }

@@ -2,6 +2,7 @@
 import ./units { Money }
 
 pub type Amount = Money where it > 0
+pub type Release = Money where it >= 0
 
 pub data Deposit { paid: Money = 0, released: Money = 0 } where 0 <= released <= paid
 

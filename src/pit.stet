@@ -1,10 +1,10 @@
 // A gravel pit, and every way in which it can change.
 import json { Json }
 import server/store
-import ./cell { Cell }
-import ./deposit { Amount, Deposit }
-import ./grid { Shape }
-import ./plan { Layout, Plan }
+import ./cell { Cell, Permit }
+import ./deposit { Amount, Deposit, Release }
+import ./grid { Position, Shape }
+import ./plan { Layout, Phase, Plan }
 import ./refusal { Refusal }
 import ./survey { Figures, Survey, figures_of }
 import ./terms { Terms }
@@ -24,7 +24,15 @@ pub type Pit {
   pub readonly pending_survey: Survey? = none,
   pub readonly verified_survey: VerifiedSurvey? = none,  // the latest
   pub readonly deposit: Deposit = Deposit {},
+  pub readonly phases_approved: Int = 0,
 }
+  // These hold for every step, including those that are added later.
+  claim every method {
+    if @phases_approved != (old self).phases_approved { @is_within_area() and @is_covered() }
+  }
+  claim every method {
+    if @deposit.released != (old self).deposit.released { @is_covered() }
+  }
 
 pub Pit is store.Row
 pub Pit is Equal
@@ -101,3 +109,105 @@ pub fn Pit.open_area(self) -> Int {
 pub fn Pit.remaining_work(self) -> Work { work.remaining(@cells, @terms) }
 
 pub fn Pit.remaining_cost(self) -> Money { @remaining_work().cost(@terms) }
+
+pub fn Pit.is_within_area(self) -> Bool {
+  claim result
+    == (@cells.count(cell => cell.stage(@terms).is_open) * (@terms.cell_size_m * @terms.cell_size_m)
+      <= @terms.max_open_area_m2)
+
+  @open_area() <= @terms.max_open_area_m2
+}
+
+pub fn Pit.is_covered(self) -> Bool {
+  claim result == (@deposit.paid - @deposit.released >= work.remaining(@cells, @terms).cost(@terms))
+
+  @deposit.retained() >= @remaining_cost()
+}
+
+// It's none once every phase is approved.
+pub fn Pit.next_phase(self) -> Int? {
+  next = @phases_approved + 1
+  if @cells.any(cell => cell.plan.phase == next) { next } else { none }
+}
+
+// The pit as it would be with this phase approved, whether or not that's allowed.
+fn Pit.with_phase(self, phase: Int) -> Pit {
+  cells = @cells.map(cell => if cell.plan.phase == phase { cell.approved() } else { cell })
+  Pit { ..self, cells, phases_approved: phase }
+}
+
+// Returns the survey that a decision would rest on. Fails if there's none to trust, or if it shows
+// digging that has to be put right first.
+fn Pit.evidence(self, now: Moment) -> VerifiedSurvey {
+  if @pending_survey is not none { fail Refusal.survey_pending }
+  survey = @verified_survey else fail Refusal.survey_needed
+  if now - survey.measured_at > 24h * @terms.survey_valid_days { fail Refusal.survey_needed }
+  if @cells.any(cell => cell.depth_below_floor() > 0) { fail Refusal.below_floor }
+  if @cells.any(cell => cell.unapproved_depth(@terms) > 0) { fail Refusal.dug_unapproved }
+  survey
+}
+
+// What the county decided, and how that left the pit.
+pub data Ruling {
+  survey: Int,
+  approved_phase: Int?,
+  may_dig: List<Position>,  // every cell that may now be dug, including those of earlier phases
+  released: Money,
+  retained: Money,
+  open_area_m2: Int,
+  remaining_work: Work,
+  remaining_cost: Money,
+}
+
+pub Ruling is Json { writes_null = true }
+
+// Approves a phase, releases some of the deposit, or does both.
+pub fn Pit.decide(edit self, phase: Phase?, release: Release, now: Moment) -> Ruling {
+  claim if fails { identical(self, old self) }
+  claim if succeeds {
+    @is_covered()
+      and (if phase is not none { @is_within_area() })
+      and @deposit.paid == (old @deposit).paid
+      and @deposit.released == (old @deposit).released + release
+  }
+
+  claim if succeeds {
+    result.released == release
+      and result.retained == @deposit.paid - @deposit.released
+      and result.retained >= result.remaining_cost
+  }
+
+  // The only cells that become diggable are those of the phase that was named.
+  claim if succeeds {
+    @cells.size == (old @cells).size and every at in 0..@cells.size {
+      @cells[at].permit
+        == if phase == @cells[at].plan.phase { Permit.digging } else { (old @cells)[at].permit }
+    }
+  }
+
+  // Nothing is decided while even one cell is too deep, whatever the others hold.
+  claim if succeeds {
+    every cell in old @cells { cell.height >= cell.plan.floor }
+  }
+
+  survey = @evidence(now)
+  if phase is some(number) and @next_phase() != number { fail Refusal.not_next_phase }
+  var after = if phase is some(number) { @with_phase(number) } else { copy self }
+  if phase is not none and not after.is_within_area() { fail Refusal.too_much_open_ground }
+  remaining_work = after.remaining_work()
+  remaining_cost = remaining_work.cost(@terms)
+  if release > @deposit.retained() - remaining_cost { fail Refusal.deposit_short }
+
+  after.deposit = Deposit { ..@deposit, released: @deposit.released + release }
+  self = after
+  Ruling {
+    survey: survey.number,
+    approved_phase: phase,
+    may_dig: @shape.positions_where(at => @cells[at].permit is :digging),
+    released: release,
+    retained: @deposit.retained(),
+    open_area_m2: @open_area(),
+    remaining_work,
+    remaining_cost,
+  }
+}

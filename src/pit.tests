@@ -1,0 +1,77 @@
+import ./cell { Reading }
+import ./samples { bare, day }
+
+fn Pit.survey(edit self, on: Int, readings: List<Reading?>) {
+  _ = @submit_survey(Survey { measured_at: day(on), readings }, day(on))
+  @verify_survey(on)
+}
+
+// Phase 1 has two cells, each of which may cost 4,540 to restore.
+const first_phase_cost: Money = 9_080
+
+fn surveyed_pit(paid: Amount) -> Pit {
+  var pit = samples.new_pit()
+  pit.survey(1, bare([100, 100, 100, 100]))
+  pit.receive(paid)
+  pit
+}
+
+fn digging_pit() -> Pit {
+  var pit = surveyed_pit(100_000)
+  _ = pit.decide(1, 0, day(1))
+  pit
+}
+
+test "a phase is approved once the deposit covers digging it to the floor" {
+  var pit = surveyed_pit(first_phase_cost - 0.01)
+  expect pit.decide(1, 0, day(1)) fails :deposit_short
+  pit.receive(0.01)
+  expect pit.decide(1, 0.01, day(1)) fails :deposit_short
+  ruling = pit.decide(1, 0, day(1))
+  expect ruling.may_dig == [(0, 0), (0, 1)] and ruling.open_area_m2 == 200
+  expect ruling.retained == first_phase_cost and ruling.remaining_cost == first_phase_cost
+}
+
+test "approved ground is open, and its deposit is held, even before it's dug" {
+  var pit = digging_pit()
+  pit.survey(2, bare([100, 100, 100, 100]))
+  expect pit.decide(2, 0, day(2)) fails :too_much_open_ground
+  expect pit.decide(none, 100_000 - first_phase_cost + 0.01, day(2)) fails :deposit_short
+  expect pit.decide(none, 100_000 - first_phase_cost, day(2)).retained == first_phase_cost
+}
+
+test "phases are approved once each, and in order" {
+  var pit = digging_pit()
+  expect pit.decide(each(0, 1, 3), 0, day(1)) fails :not_next_phase
+}
+
+test "a decision needs a recent verified survey, and none that's waiting" {
+  var unsurveyed = samples.new_pit(), pit = surveyed_pit(100_000)
+  expect unsurveyed.decide(1, 0, day(1)) fails :survey_needed
+  expect pit.decide(none, 1, day(91)).survey == 1
+  expect pit.decide(none, 1, day(91) + 1ms) fails :survey_needed
+  _ = pit.submit_survey(Survey { measured_at: day(2), readings: bare([1, 1, 1, 1]) }, day(2))
+  expect pit.decide(none, 1, day(2)) fails :survey_pending
+}
+
+test "digging too deep stops every decision until that same cell is filled" {
+  var pit = digging_pit()
+  pit.survey(2, bare([89.999, 120, 100, 100]))
+  expect pit.decide(none, 1, day(2)) fails :below_floor
+  pit.survey(3, bare([none, 120, 100, 100]))
+  expect pit.decide(none, 1, day(3)) fails :below_floor
+  pit.survey(4, bare([90, 120, 100, 100]))
+  expect pit.decide(none, 1, day(4)).released == 1
+}
+
+test "digging ahead of approval stops every decision" {
+  var pit = surveyed_pit(100_000)
+  pit.survey(2, bare([99, 100, 100, 100]))
+  expect pit.decide(each(1, none), 1, day(2)) fails :dug_unapproved
+}
+
+test "a spoil heap outside the phase counts as open ground" {
+  var pit = surveyed_pit(100_000)
+  pit.survey(2, bare([100, 100, 100, 102]))
+  expect pit.decide(1, 0, day(2)) fails :too_much_open_ground
+}
