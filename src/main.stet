@@ -13,6 +13,7 @@ import server/private_rows
 import server/saved_state
 import ./access
 import ./accounts
+import ./routes/decisions
 import ./routes/payments
 import ./routes/people
 import ./routes/pits
@@ -28,6 +29,7 @@ fn add_routes(edit router: http.Router<Text>) {
   people.add_routes(edit router)
   surveys.add_routes(edit router)
   payments.add_routes(edit router)
+  decisions.add_routes(edit router)
   router.health("/healthz", () => true)
 }
 

@@ -1,9 +1,10 @@
 // These tests run the real server on a simulated network, disk and clock.
 import json
+import tasks
 import server/scenarios { anonymous, kill, start }
 import ./plan { Plan }
 import ./samples
-import ./scenes { log_in, refusal, register, role_body, set_up_site, sign_up, survey_body }
+import ./scenes { Site, log_in, refusal, register, role_body, set_up_site, sign_up, survey_body }
 import ./units { Money }
 
 with scenarios
@@ -162,5 +163,63 @@ test "a payment is recorded by the county, and has to be an amount that can be c
     expect site.pay(0).status() == 400 and site.pay(-1).status() == 400
     expect site.pay(Money.units(Int.max_value()), "a").status() == 201
     expect refusal(site.pay(0.01, "b")) == "409 deposit_too_large"
+  })
+}
+
+test "a decision states which cells may be dug, and how much is released" {
+  with_server(() => {
+    site = set_up_site()
+    site.survey("[100, 100, 100, 100]")
+    expect site.standing().json_at("next_phase")
+      == `{"phase":1,"open_area_m2":200,"deposit_needed":9080.00,"refusal":"deposit_short"}`
+    expect refusal(site.decide(`{"approve_phase":1}`)) == "409 deposit_short"
+    expect site.pay(10_000).status() == 201
+    expect site.standing().json_at("next_phase.refusal") == "null"
+
+    reply = site.decide(`{"approve_phase":1,"release":900,"note":"Dig from the west."}`)
+    expect reply.status() == 201 and reply.json_at("may_dig") == "[[0,0],[0,1]]"
+    expect reply.json_at("released") == "900.00" and reply.json_at("retained") == "9100.00"
+    expect site.operator.get("{site.path}/decisions/1").body == reply.body
+    expect site.operator.get("{site.path}/decisions").int_at("items.0.approved_phase") == 1
+    expect site.stages() == `["digging","digging","untouched","untouched"]`
+  })
+}
+
+test "only the county decides, and a decision has to decide something" {
+  with_server(() => {
+    site = set_up_site()
+    site.start_digging()
+    for person in [site.operator, site.surveyor, site.ecologist] {
+      expect refusal(person.post("{site.path}/decisions", `{"release":1}`)) == "403 wrong_role"
+    }
+
+    expect site.decide(`{}`).status() == 400 and site.decide(`{"release":-1}`).status() == 400
+    expect refusal(site.decide(`{"release":92233720368547758.07}`)) == "409 deposit_short"
+  })
+}
+
+test "releases that race can't take more than the surplus between them" {
+  with_server(() => {
+    site = set_up_site()
+    site.start_digging()
+    replies = simulate(only: [], () => tasks.map_index(3, _ => site.decide(`{"release":5000}`)))
+    expect replies.count(reply => reply.status() == 201) == 2
+    expect site.standing().json_at("deposit.retained") == "10000.00"
+  })
+}
+
+test "whatever fails, a release that's acknowledged is kept, and a retry doesn't repeat it" {
+  with_server(() => {
+    site = set_up_site()
+    site.start_digging()
+    retrier = Site { ..site, county: site.county.with_header("idempotency-key", "k") }
+    reply = simulate(() => retrier.decide(`{"release":100}`))
+    if reply.end is :status(201) {
+      expect site.standing().json_at("deposit.released") == "100.00"
+    }
+
+    expect retrier.decide(`{"release":100}`).int_at("number") == 2
+    expect site.standing().json_at("deposit.released") == "100.00"
+    expect site.county.get("{site.path}/decisions").int_at("items.size") == 2
   })
 }

@@ -211,3 +211,20 @@ pub fn Pit.decide(edit self, phase: Phase?, release: Release, now: Moment) -> Ru
     remaining_cost,
   }
 }
+
+// What approving the next phase would mean, and why it would be refused now, if it would.
+pub data Outlook { phase: Int, open_area_m2: Int, deposit_needed: Money, refusal: Refusal? }
+pub Outlook is Json { writes_null = true }
+
+pub fn Pit.outlook(self, now: Moment) -> Outlook? {
+  phase = try @next_phase()
+  var trial = copy self, refusal: Refusal? = none
+  _ = trial.decide(phase, 0, now) catch reason { refusal = reason }
+  approved = @with_phase(phase)
+  Outlook {
+    phase,
+    open_area_m2: approved.open_area(),
+    deposit_needed: approved.remaining_cost(),
+    refusal,
+  }
+}

@@ -1,6 +1,7 @@
 // What people sign. Records are only ever added.
 import json { Json }
 import ./deposit { Amount }
+import ./pit { Ruling }
 import ./survey { Figures, Survey }
 
 pub data Signature { member_id: Text, name: Text, at: Moment }
@@ -22,3 +23,5 @@ pub type Reference = Text where 1 <= it.char_count() <= 200
 
 pub data Payment { amount: Amount, reference: Reference, signed: Signature }
 pub Payment is Json
+
+pub data Decision { ruling: Ruling, note: Note, signed: Signature }

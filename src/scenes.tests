@@ -80,3 +80,12 @@ pub fn Site.pay(self, amount: Money, reference: Str = "bond 1") -> Reply {
   body = json.object().put("amount", amount).put("reference", reference).finish()
   @county.post("{@path}/payments", body)
 }
+
+pub fn Site.decide(self, body: Str) -> Reply { @county.post("{@path}/decisions", body) }
+
+// Surveys the sample site, pays 20,000 and approves phase 1, which holds 9,080 of that.
+pub fn Site.start_digging(self) {
+  @survey("[100, 100, 100, 100]")
+  expect @pay(20_000).status() == 201
+  expect @decide(`{"approve_phase":1}`).status() == 201
+}

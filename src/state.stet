@@ -4,7 +4,7 @@ import server/private_rows { Private }
 import server/saved_state { Tx }
 import server/store
 import ./pit { Pit }
-import ./records { Payment, Review, Submission }
+import ./records { Decision, Payment, Review, Submission }
 
 // The account role of the county's officers. Everyone else has 0.
 pub const officer_role = 1
@@ -33,6 +33,7 @@ pub type State {
   pub submissions: Records<Submission> = store.Table(),
   pub reviews: Records<Review> = store.Table(),
   pub payments: Records<Payment> = store.Table(),
+  pub decisions: Records<Decision> = store.Table(),
 
   // By pit and member.
   pub seats: store.Table<(Text, Text), Seat, store.InMemory, SeatIndexes> = store.Table(),
@@ -61,7 +62,7 @@ pub State is saved_state.Stored {
 
   fn rules(before: State, after: State, edit tx: Tx) {
     // A new table won't compile until it's listed here.
-    State { pits, seats, submissions, reviews, payments } = after
+    State { pits, seats, submissions, reviews, payments, decisions } = after
 
     added_by_county = pits.all_changes(before.pits, (id, old_row, new_row) => {
       new_row?.owner == id and (old_row is not none or before.acts_as(tx, id, :county))
@@ -82,6 +83,7 @@ pub State is saved_state.Stored {
     is_signed = before.only_adds(tx, :operator, before.submissions, submissions)
       and before.only_adds(tx, :surveyor, before.reviews, reviews)
       and before.only_adds(tx, :county, before.payments, payments)
+      and before.only_adds(tx, :county, before.decisions, decisions)
     tx.guard_rule("a record is added by the right role, and never changed", is_signed)
   }
 }

@@ -6,7 +6,7 @@ import server/verbs { Verbs }
 import ../access
 import ../cell { Stage }
 import ../grid { Grid }
-import ../pit { Name, Pit, VerifiedSurvey }
+import ../pit { Name, Outlook, Pit, VerifiedSurvey }
 import ../plan { Plan }
 import ../state { database }
 import ../units { Money }
@@ -57,6 +57,7 @@ data DepositStanding {
 
 data Standing {
   name: Text,
+  phases_approved: Int,
   verified_survey: VerifiedSurvey?,
   has_pending_survey: Bool,
   open_area_m2: Int,
@@ -64,14 +65,16 @@ data Standing {
   remaining_work: Work,
   remaining_cost: Money,
   deposit: DepositStanding,
+  next_phase: Outlook?,
 }
 
 Standing is Json { writes_null = true }
 
-fn standing(pit: Pit) -> Standing {
+fn standing(pit: Pit, now: Moment) -> Standing {
   cost = pit.remaining_cost()
   Standing {
     name: pit.name,
+    phases_approved: pit.phases_approved,
     verified_survey: pit.verified_survey,
     has_pending_survey: pit.pending_survey is not none,
     open_area_m2: pit.open_area(),
@@ -85,13 +88,15 @@ fn standing(pit: Pit) -> Standing {
       shortfall: pit.deposit.shortfall(cost),
       surplus: pit.deposit.surplus(cost),
     },
+    next_phase: pit.outlook(now),
   }
 }
 
 fn show_standing(caller: SignedIn<Text>, request: Request, pit_id: Str) -> Standing {
+  now = Clock.now()
   database.read(
     request,
-    state => access.viewer_for(state, caller, pit_id).read_pit(state, standing),
+    state => access.viewer_for(state, caller, pit_id).read_pit(state, pit => standing(pit, now)),
   )
 }
 
