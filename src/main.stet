@@ -16,6 +16,7 @@ import ./accounts
 import ./routes/decisions
 import ./routes/payments
 import ./routes/people
+import ./routes/phases
 import ./routes/pits
 import ./routes/surveys
 import ./state { database, officer_role }
@@ -30,6 +31,7 @@ fn add_routes(edit router: http.Router<Text>) {
   surveys.add_routes(edit router)
   payments.add_routes(edit router)
   decisions.add_routes(edit router)
+  phases.add_routes(edit router)
   router.health("/healthz", () => true)
 }
 

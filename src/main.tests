@@ -223,3 +223,16 @@ test "whatever fails, a release that's acknowledged is kept, and a retry doesn't
     expect site.county.get("{site.path}/decisions").int_at("items.size") == 2
   })
 }
+
+test "the operator finishes a phase, and it then needs a new survey" {
+  with_server(() => {
+    site = set_up_site()
+    site.start_digging()
+    expect site.standing().json_at("phases_being_dug") == "[1]"
+    expect refusal(site.surveyor.post("{site.path}/phases/1/finish", "")) == "403 wrong_role"
+    expect site.finish(1).status() == 204
+    expect refusal(site.finish(1)) == "409 not_being_dug"
+    expect site.standing().json_at("phases_being_dug") == "[]"
+    expect site.stages() == `["unsurveyed","unsurveyed","untouched","untouched"]`
+  })
+}

@@ -93,6 +93,27 @@ pub fn Pit.reject_survey(edit self) {
   @pending_survey = none
 }
 
+// Ends the right to dig a phase, for good. Later surveys of it then count towards its restoration.
+pub fn Pit.finish_digging(edit self, phase: Phase, now: Moment) {
+  claim if succeeds {
+    every cell in @cells { cell.plan.phase != phase or cell.permit is not :digging }
+  }
+
+  if not @phases_being_dug().has(phase) { fail Refusal.not_being_dug }
+  @cells = @cells.map(cell => {
+    if cell.plan.phase == phase { Cell { ..cell, permit: :finished(now) } } else { cell }
+  })
+}
+
+pub fn Pit.phases_being_dug(self) -> List<Int> {
+  var phases = Set<Int>()
+  for cell in @cells {
+    if cell.permit is :digging { phases.add(cell.plan.phase) }
+  }
+
+  phases.keys().sorted()
+}
+
 pub fn Pit.receive(edit self, amount: Amount) {
   claim if succeeds { @deposit.paid == (old @deposit).paid + amount }
   claim @deposit.released == (old @deposit).released

@@ -75,3 +75,20 @@ test "a spoil heap outside the phase counts as open ground" {
   pit.survey(2, bare([100, 100, 100, 102]))
   expect pit.decide(1, 0, day(2)) fails :too_much_open_ground
 }
+
+test "a finished phase is priced as it's found by a survey from after it finished" {
+  var pit = digging_pit()
+  _ = pit.submit_survey(Survey { measured_at: day(2), readings: bare([96, 96, 100, 100]) }, day(2))
+  pit.finish_digging(1, day(3))
+  pit.verify_survey(2)
+  expect pit.remaining_work().fill_m3 == 1_540
+  pit.survey(4, bare([96, 96, 100, 100]))
+  expect pit.remaining_work().fill_m3 == 340
+  expect pit.decide(none, 1, day(4)).may_dig.is_empty()
+}
+
+test "only a phase that's being dug can be finished" {
+  var pit = digging_pit()
+  pit.finish_digging(1, day(2))
+  expect pit.finish_digging(each(0, 1, 2), day(3)) fails :not_being_dug
+}

@@ -13,6 +13,7 @@ pub table Refusal      | message: Literal {
   not_next_phase       | "phases are approved once each, and in order"
   too_much_open_ground | "that would leave more ground open than is permitted"
   deposit_short        | "the deposit that is kept wouldn't cover the remaining work"
+  not_being_dug        | "that phase isn't being dug"
 }
 
 pub fn Refusal.to_error(self) -> error.Error { error.conflict("{@message}", code: "{self}") }

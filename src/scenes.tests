@@ -89,3 +89,7 @@ pub fn Site.start_digging(self) {
   expect @pay(20_000).status() == 201
   expect @decide(`{"approve_phase":1}`).status() == 201
 }
+
+pub fn Site.finish(self, phase: Int) -> Reply {
+  @operator.post("{@path}/phases/{phase}/finish", "")
+}

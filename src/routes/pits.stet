@@ -58,6 +58,7 @@ data DepositStanding {
 data Standing {
   name: Text,
   phases_approved: Int,
+  phases_being_dug: List<Int>,
   verified_survey: VerifiedSurvey?,
   has_pending_survey: Bool,
   open_area_m2: Int,
@@ -75,6 +76,7 @@ fn standing(pit: Pit, now: Moment) -> Standing {
   Standing {
     name: pit.name,
     phases_approved: pit.phases_approved,
+    phases_being_dug: pit.phases_being_dug(),
     verified_survey: pit.verified_survey,
     has_pending_survey: pit.pending_survey is not none,
     open_area_m2: pit.open_area(),
