@@ -1,6 +1,7 @@
 // What is known about one cell, and how far it is from being restored.
+import time { Date }
 import ./plan { CellPlan }
-import ./planting { Planting }
+import ./planting { Finding, Planting }
 import ./terms { Terms }
 import ./units { Depth, Height, Metres }
 
@@ -109,4 +110,19 @@ pub fn Cell.surveyed(self, terms: Terms, reading: Reading?, is_steep: Bool, at: 
   // The earthworks will destroy whatever was growing.
   if not cell.has_finished_earthworks(terms) { cell.planting = :unplanted }
   cell
+}
+
+// The cell after an inspection, which has no finding if it left the cell out.
+pub fn Cell.inspected(self, terms: Terms, finding: Finding?, today: Date) -> Cell {
+  planting = match finding {
+    none => @planting
+    some(:passed) => @planting.after_pass(today, terms.planting_seasons)
+    some(:failed) => :unplanted
+  }
+
+  Cell { ..self, planting }
+}
+
+pub fn Cell.is_ready_for_planting(self, terms: Terms) -> Bool {
+  @stage(terms) is :aftercare | :restored
 }

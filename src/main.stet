@@ -14,6 +14,7 @@ import server/saved_state
 import ./access
 import ./accounts
 import ./routes/decisions
+import ./routes/inspections
 import ./routes/payments
 import ./routes/people
 import ./routes/phases
@@ -32,6 +33,7 @@ fn add_routes(edit router: http.Router<Text>) {
   payments.add_routes(edit router)
   decisions.add_routes(edit router)
   phases.add_routes(edit router)
+  inspections.add_routes(edit router)
   router.health("/healthz", () => true)
 }
 

@@ -236,3 +236,54 @@ test "the operator finishes a phase, and it then needs a new survey" {
     expect site.stages() == `["unsurveyed","unsurveyed","untouched","untouched"]`
   })
 }
+
+test "only the ecologist inspects, and an inspection is kept" {
+  with_server(() => {
+    site = set_up_site()
+    body = `{"planting":[["failed",null,null,null]]}`
+    expect refusal(site.operator.post("{site.path}/inspections", body)) == "403 wrong_role"
+    expect site.inspect("[null, null, null, null]").status() == 400
+    expect site.inspect(`["failed"]`).status() == 400
+    expect refusal(site.inspect(`["passed", null, null, null]`)) == "409 earthworks_unfinished"
+    expect site.inspect(`["failed", null, null, null]`).int_at("failed") == 1
+    expect site.operator.get("{site.path}/inspections").int_at("items.size") == 1
+    expect site.operator.get("{site.path}/inspections/1").json_at("planting")
+      == `[["failed",null,null,null]]`
+  })
+}
+
+test "a pit opens new ground as it restores the old, and ends with its whole deposit back" {
+  with_server(() => {
+    var site = set_up_site()
+    site.start_digging()
+    site.survey("[90, 90, 100, 100]")
+    expect site.finish(1).status() == 204
+    site.survey("[98, 98, 100, 100]", "[0.3, 0.3, null, null]")
+    expect site.inspect(`["passed", "passed", null, null]`).status() == 201
+    expect refusal(site.decide(`{"approve_phase":2}`)) == "409 too_much_open_ground"
+
+    site.wait_a_year()
+    expect site.inspect(`["passed", "passed", null, null]`).status() == 201
+    expect refusal(site.decide(`{"approve_phase":2}`)) == "409 survey_needed"
+    site.survey("[null, null, 100, 100]")
+    expect refusal(site.decide(`{"approve_phase":2}`)) == "409 too_much_open_ground"
+    site.survey("[98, 98, 100, 100]", "[0.3, 0.3, null, null]")
+    expect site.decide(`{"approve_phase":2,"release":15460}`).json_at("may_dig") == "[[0,2]]"
+
+    // Digging beside the restored ground leaves it restored, and the deposit enough.
+    site.survey("[98, 98, 90, 100]", "[0.3, 0.3, null, null]")
+    expect site.stages() == `["restored","restored","digging","untouched"]`
+    expect site.standing().json_at("deposit.shortfall") == "0.00"
+
+    expect site.finish(2).status() == 204
+    site.survey("[98, 98, 98, 100]", "[0.3, 0.3, 0.3, null]")
+    expect site.inspect(`[null, null, "passed", null]`).status() == 201
+    expect refusal(site.decide(`{"release":4540}`)) == "409 deposit_short"
+
+    site.wait_a_year()
+    expect site.inspect(`[null, null, "passed", null]`).status() == 201
+    site.survey("[98, 98, 98, 100]", "[0.3, 0.3, 0.3, null]")
+    expect site.decide(`{"release":4540}`).json_at("retained") == "0.00"
+    expect site.standing().json_at("next_phase") == "null"
+  })
+}

@@ -1,10 +1,12 @@
 // A gravel pit, and every way in which it can change.
 import json { Json }
+import time { Date }
 import server/store
 import ./cell { Cell, Permit }
 import ./deposit { Amount, Deposit, Release }
 import ./grid { Position, Shape }
 import ./plan { Layout, Phase, Plan }
+import ./planting { Finding }
 import ./refusal { Refusal }
 import ./survey { Figures, Survey, figures_of }
 import ./terms { Terms }
@@ -112,6 +114,26 @@ pub fn Pit.phases_being_dug(self) -> List<Int> {
   }
 
   phases.keys().sorted()
+}
+
+pub fn Pit.inspect(edit self, findings: [Finding?], today: Date) {
+  require findings.size == @cells.size
+  claim if fails { identical(self, old self) }
+
+  // A cell whose planting fails isn't restored, even if it was before.
+  claim if succeeds {
+    every at in 0..@cells.size {
+      if findings[at] == :failed { @cells[at].stage(@terms) != :restored }
+    }
+  }
+
+  for at, cell in @cells {
+    if findings[at] == :passed and not cell.is_ready_for_planting(@terms) {
+      fail Refusal.earthworks_unfinished
+    }
+  }
+
+  @cells = List.filled_by(@cells.size, at => @cells[at].inspected(@terms, findings[at], today))
 }
 
 pub fn Pit.receive(edit self, amount: Amount) {

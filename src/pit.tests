@@ -92,3 +92,19 @@ test "only a phase that's being dug can be finished" {
   pit.finish_digging(1, day(2))
   expect pit.finish_digging(each(0, 1, 2), day(3)) fails :not_being_dug
 }
+
+test "planting passes only on finished earthworks, and a failure opens the ground again" {
+  var pit = digging_pit()
+  pit.finish_digging(1, day(2))
+  pit.survey(3, [
+    Reading { height: 98, topsoil: 0.3 },
+    Reading { height: 98, topsoil: 0 },
+    none,
+    none,
+  ])
+  expect pit.inspect([:passed, :passed, none, none], time.date(day(3))) fails :earthworks_unfinished
+  for on in [3, 400] { pit.inspect([:passed, none, none, none], time.date(day(on))) }
+  expect pit.open_area() == 100
+  pit.inspect([:failed, none, none, none], time.date(day(401)))
+  expect pit.open_area() == 200 and pit.cells[0].planting == :unplanted
+}

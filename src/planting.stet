@@ -5,6 +5,8 @@ import time { Date }
 // Without this, 31 December and 1 January would be two seasons.
 const min_days_between_passes = 180
 
+pub type Finding = passed | failed
+
 pub type Planting = unplanted | growing(seasons: Int, last_pass: Date)
 
 pub fn Planting.seasons(self) -> Int {

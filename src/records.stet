@@ -2,6 +2,7 @@
 import json { Json }
 import ./deposit { Amount }
 import ./pit { Ruling }
+import ./planting { Finding }
 import ./survey { Figures, Survey }
 
 pub data Signature { member_id: Text, name: Text, at: Moment }
@@ -25,3 +26,6 @@ pub data Payment { amount: Amount, reference: Reference, signed: Signature }
 pub Payment is Json
 
 pub data Decision { ruling: Ruling, note: Note, signed: Signature }
+
+// It has a finding, or none, for each of the site's cells.
+pub data Inspection { findings: List<Finding?>, note: Note, signed: Signature }

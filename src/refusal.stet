@@ -1,19 +1,20 @@
 // The reasons why a pit can't take a step. A client gets one as a 409, with its name as the code.
 import error
 
-pub table Refusal      | message: Literal {
-  survey_pending       | "a survey is waiting for the surveyor"
-  survey_in_future     | "a survey can't be measured in the future"
-  survey_out_of_order  | "a survey has to be measured after the last verified one"
-  already_reviewed     | "that survey has been reviewed already"
-  deposit_too_large    | "the payments would add up to more than can be counted"
-  survey_needed        | "a decision needs a verified survey that is recent enough"
-  below_floor          | "ground is dug below the floor, and has to be filled first"
-  dug_unapproved       | "ground is dug without approval, and has to be filled first"
-  not_next_phase       | "phases are approved once each, and in order"
-  too_much_open_ground | "that would leave more ground open than is permitted"
-  deposit_short        | "the deposit that is kept wouldn't cover the remaining work"
-  not_being_dug        | "that phase isn't being dug"
+pub table Refusal       | message: Literal {
+  survey_pending        | "a survey is waiting for the surveyor"
+  survey_in_future      | "a survey can't be measured in the future"
+  survey_out_of_order   | "a survey has to be measured after the last verified one"
+  already_reviewed      | "that survey has been reviewed already"
+  deposit_too_large     | "the payments would add up to more than can be counted"
+  survey_needed         | "a decision needs a verified survey that is recent enough"
+  below_floor           | "ground is dug below the floor, and has to be filled first"
+  dug_unapproved        | "ground is dug without approval, and has to be filled first"
+  not_next_phase        | "phases are approved once each, and in order"
+  too_much_open_ground  | "that would leave more ground open than is permitted"
+  deposit_short         | "the deposit that is kept wouldn't cover the remaining work"
+  not_being_dug         | "that phase isn't being dug"
+  earthworks_unfinished | "planting passes only where a verified survey shows finished earthworks"
 }
 
 pub fn Refusal.to_error(self) -> error.Error { error.conflict("{@message}", code: "{self}") }

@@ -93,3 +93,17 @@ pub fn Site.start_digging(self) {
 pub fn Site.finish(self, phase: Int) -> Reply {
   @operator.post("{@path}/phases/{phase}/finish", "")
 }
+
+// `findings` is one row, as in `["passed", null]`.
+pub fn Site.inspect(self, findings: Str) -> Reply {
+  @ecologist.post("{@path}/inspections", `{"planting":[` + findings + "]}")
+}
+
+// A year outlasts every session, so everyone logs in again.
+pub fn Site.wait_a_year(edit self) {
+  wait(24h * 365)
+  @county = log_in(@county.name)
+  @operator = log_in(@operator.name)
+  @surveyor = log_in(@surveyor.name)
+  @ecologist = log_in(@ecologist.name)
+}

@@ -4,7 +4,7 @@ import server/private_rows { Private }
 import server/saved_state { Tx }
 import server/store
 import ./pit { Pit }
-import ./records { Decision, Payment, Review, Submission }
+import ./records { Decision, Inspection, Payment, Review, Submission }
 
 // The account role of the county's officers. Everyone else has 0.
 pub const officer_role = 1
@@ -32,6 +32,7 @@ pub type State {
   pub pits: store.Table<Text, Private<Pit>> = store.Table(),
   pub submissions: Records<Submission> = store.Table(),
   pub reviews: Records<Review> = store.Table(),
+  pub inspections: Records<Inspection> = store.Table(),
   pub payments: Records<Payment> = store.Table(),
   pub decisions: Records<Decision> = store.Table(),
 
@@ -62,7 +63,7 @@ pub State is saved_state.Stored {
 
   fn rules(before: State, after: State, edit tx: Tx) {
     // A new table won't compile until it's listed here.
-    State { pits, seats, submissions, reviews, payments, decisions } = after
+    State { pits, seats, submissions, reviews, inspections, payments, decisions } = after
 
     added_by_county = pits.all_changes(before.pits, (id, old_row, new_row) => {
       new_row?.owner == id and (old_row is not none or before.acts_as(tx, id, :county))
@@ -82,6 +83,7 @@ pub State is saved_state.Stored {
 
     is_signed = before.only_adds(tx, :operator, before.submissions, submissions)
       and before.only_adds(tx, :surveyor, before.reviews, reviews)
+      and before.only_adds(tx, :ecologist, before.inspections, inspections)
       and before.only_adds(tx, :county, before.payments, payments)
       and before.only_adds(tx, :county, before.decisions, decisions)
     tx.guard_rule("a record is added by the right role, and never changed", is_signed)
