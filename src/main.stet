@@ -23,7 +23,11 @@ import ./routes/surveys
 import ./state { database, officer_role }
 
 // A pit's rows can only be read through a Viewer, and access.stet's claims say who gets one.
-claim never uses private_rows.read_as except [access.viewer_for, access.writer_for]
+claim never uses private_rows.read_as except [
+  access.viewer_for,
+  access.writer_for,
+  state.State.rules,
+]
 
 fn add_routes(edit router: http.Router<Text>) {
   accounts.add_routes(edit router)

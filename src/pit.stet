@@ -58,6 +58,12 @@ pub fn Pit.plan(self) -> Plan {
   }
 }
 
+pub fn Pit.has_plan_of(self, other: Pit) -> Bool {
+  @terms == other.terms
+    and @shape == other.shape
+    and every at in 0..@cells.size { @cells[at].plan == other.cells[at].plan }
+}
+
 // Holds a survey for the surveyor, and returns its figures. Only one waits at a time, so nothing
 // can change those figures before they're verified.
 pub fn Pit.submit_survey(edit self, survey: Survey, now: Moment) -> Figures {

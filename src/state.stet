@@ -87,6 +87,17 @@ pub State is saved_state.Stored {
       and before.only_adds(tx, :county, before.payments, payments)
       and before.only_adds(tx, :county, before.decisions, decisions)
     tx.guard_rule("a record is added by the right role, and never changed", is_signed)
+
+    is_recorded = pits.all_changes(before.pits, (id, old_row, new_row) => {
+      (some(old_stored), some(new_stored)) = (old_row, new_row) else return true
+      reader = private_rows.read_as(id)
+      old_stored.read(reader) is some(old_pit)
+        and new_stored.read(reader) is some(new_pit)
+        and new_pit.has_plan_of(old_pit)
+        and has_records_for(before, after, id, old_pit, new_pit)
+    })
+
+    tx.guard_rule("a pit keeps its plan, and gains nothing without a signed record", is_recorded)
   }
 }
 
@@ -104,4 +115,23 @@ fn State.only_adds<R: Copy + Owned + Equal>(
   after.all_changes(before, ((pit_id, _), old_row, new_row) => {
     old_row is none and new_row?.owner == pit_id and @acts_as(tx, pit_id, role)
   })
+}
+
+fn has_records_for(before: State, after: State, id: Str, old_pit: Pit, new_pit: Pit) -> Bool {
+  is_decided = new_pit.phases_approved != old_pit.phases_approved
+    or new_pit.deposit.released != old_pit.deposit.released
+  is_paid = new_pit.deposit.paid != old_pit.deposit.paid
+  is_verified = new_pit.verified_survey != old_pit.verified_survey
+  has_grown = any at in 0..new_pit.cells.size {
+    new_pit.cells[at].planting.seasons() > old_pit.cells[at].planting.seasons()
+  }
+
+  (not is_decided or gains_record(before.decisions, after.decisions, id))
+    and (not is_paid or gains_record(before.payments, after.payments, id))
+    and (not is_verified or gains_record(before.reviews, after.reviews, id))
+    and (not has_grown or gains_record(before.inspections, after.inspections, id))
+}
+
+fn gains_record<R: Copy + Owned>(before: Records<R>, after: Records<R>, pit_id: Str) -> Bool {
+  after.count_under(pit_id) > before.count_under(pit_id)
 }

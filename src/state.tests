@@ -1,10 +1,30 @@
 // These tests break each rule in `State.rules` on purpose. The routes never do, so nothing else
 // would notice if a rule were weakened or removed.
+import time
+import ./cell { Reading }
 import ./records { Signature }
-import ./samples
+import ./samples { day }
 import ./survey { Survey, figures_of }
 
-fn add_pit(edit state: State, id: Str) { state.pits.put(id, Private(id, samples.new_pit())) }
+fn put_pit(edit state: State, id: Str, pit: Pit) { state.pits.put(id, Private(id, pit)) }
+
+fn add_pit(edit state: State, id: Str) { put_pit(edit state, id, working_pit()) }
+
+// It has a deposit, and its first cell is ready for planting.
+fn working_pit() -> Pit {
+  var pit = samples.new_pit()
+  pit.receive(100_000)
+  verify(edit pit, 1, samples.bare([100, 100, 100, 100]))
+  _ = pit.decide(1, 0, day(1))
+  pit.finish_digging(1, day(1))
+  verify(edit pit, 2, [Reading { height: 98, topsoil: 0.3 }, none, none, none])
+  pit
+}
+
+fn verify(edit pit: Pit, on: Int, readings: List<Reading?>) {
+  _ = pit.submit_survey(Survey { measured_at: day(on), readings }, day(on))
+  pit.verify_survey(on)
+}
 
 fn seat(edit state: State, user: Str, role: Role) {
   state.seats.put(("north", user), Seat { role, is_current: true })
@@ -72,4 +92,40 @@ test "only the county adds a payment" {
   role = each(Role.all)
   expect is_allowed(role.name, state => state.payments.put(("north", 1), payment))
     == (role == :county)
+}
+
+type Gain = payment | release | survey | season
+
+test "a pit gains nothing without a signed record" {
+  var pit = working_pit()
+  match each(Gain.all) {
+    :payment => pit.receive(1)
+    :release => _ = pit.decide(none, 1, day(2))
+    :survey => verify(edit pit, 3, samples.bare([98, 98, 100, 100]))
+    :season => pit.inspect([:passed, none, none, none], time.date(day(2)))
+  }
+
+  expect not is_allowed(each(Role.all).name, state => put_pit(edit state, "north", pit))
+}
+
+test "only the county adds a decision, and only the ecologist an inspection" {
+  var pit = working_pit()
+  signed = signature("bo")
+  decision = Private("north", Decision { ruling: pit.decide(none, 1, day(2)), note: "", signed })
+  inspection = Private("north", Inspection { findings: [], note: "", signed })
+  role = each(Role.all)
+  expect is_allowed(role.name, state => state.decisions.put(("north", 1), decision))
+    == (role == :county)
+  expect is_allowed(role.name, state => state.inspections.put(("north", 1), inspection))
+    == (role == :ecologist)
+}
+
+test "a pit keeps its plan" {
+  var plan = samples.plan(), before = State {}
+  put_pit(edit before, "north", samples.new_pit())
+  if each(true, false) { plan.floor_m[0][0] = 80 } else { plan.terms.max_open_area_m2 = 900 }
+  var after = copy before, tx = saved_state.fake_tx("county", Moment.epoch(), role: officer_role)
+  put_pit(edit after, "north", Pit("North", plan.lay_out()))
+  saved_state.run_rules(before, after, edit tx)
+  expect tx.broken_rule?.text().contains("keeps its plan") == true
 }
