@@ -8,7 +8,7 @@ import ./grid { Shape }
 import ./pit { Pit }
 import ./records { Signature }
 import ./refusal { Refusal }
-import ./state { Records, Role, State, officer_role }
+import ./state { Records, Role, State, chief_role, officer_role }
 
 // Someone who may see one pit, and all of its records.
 pub check Viewer { reader: Reader }
@@ -38,6 +38,12 @@ pub fn writer_for(state: State, tx: Tx, pit_id: Str, role: Role) -> Viewer {
   }
 
   Viewer { reader: private_rows.read_as(pit_id) }
+}
+
+pub fn check_is_chief(tx: Tx) {
+  if tx.role < chief_role {
+    fail error.forbidden("only a chief officer may do this", code: "wrong_role")
+  }
 }
 
 // The ids of the pits that the caller may see, oldest first.

@@ -1,17 +1,24 @@
 // Signing up and logging in. An account has no rights until the county gives it some. Accounts
 // can't be deleted, so a name on a record always means the same person.
-import server/http { Anyone, NoLimit, Request, Response, SignedIn }
+import error
+import json { Json }
+import server/account { Password }
+import server/http { Anyone, NoLimit, Request, Response, SignedIn, Staff }
 import server/members
 import server/verbs { Verbs }
-import ./state { database }
+import ./access
+import ./state { database, officer_role }
 
 pub fn add_routes(edit router: http.Router<Text>) {
   router.write("POST /logout", log_out)
+  router.write("PUT /officers/:name", appoint_officer)
+  router.write("DELETE /officers/:name", dismiss_officer)
 
   // These hash a password, so they get a longer time limit.
   router.with(members.slow, group => {
     group.write("POST /join", join)
     group.write("POST /login", log_in)
+    group.write("PUT /password", change_password)
   })
 }
 
@@ -26,4 +33,36 @@ fn log_in(_: Anyone<NoLimit>, request: Request) -> Response {
 
 fn log_out(caller: SignedIn<Text>, request: Request) -> Response {
   members.log_out(request, caller, database)
+}
+
+data Passwords is Json { old_password: Password, new_password: Password }
+
+// This ends all of the caller's sessions, and answers with a new one.
+fn change_password(caller: SignedIn<Text>, request: Request, sent: Passwords) -> Response {
+  members.new_password(
+    request,
+    caller,
+    sent.old_password,
+    sent.new_password,
+    database,
+    (_, member) => member.to_response(),
+  )
+}
+
+fn appoint_officer(caller: Staff<Text>, request: Request, name: Str) -> Response {
+  set_role(caller, request, name, officer_role)
+}
+
+fn dismiss_officer(caller: Staff<Text>, request: Request, name: Str) -> Response {
+  set_role(caller, request, name, 0)
+}
+
+fn set_role(caller: Staff<Text>, request: Request, name: Str, role: Int) -> Response {
+  database.write(request, caller, (_, tx) => {
+    access.check_is_chief(tx)
+    member = error.found(tx.members.by_name(name))
+    members.set_role(edit tx, member.id, role, members.as_staff(caller), database)
+    tx.withhold_stored_responses(member.id)
+    http.empty(204)
+  })
 }

@@ -1,7 +1,7 @@
 // These tests run the real server on a simulated network, disk and clock.
 import json
 import tasks
-import server/scenarios { anonymous, kill, start }
+import server/scenarios { anonymous, as_user, kill, start }
 import ./plan { Plan }
 import ./samples
 import ./scenes { Site, log_in, refusal, register, role_body, set_up_site, sign_up, survey_body }
@@ -285,5 +285,39 @@ test "a pit opens new ground as it restores the old, and ends with its whole dep
     site.survey("[98, 98, 98, 100]", "[0.3, 0.3, 0.3, null]")
     expect site.decide(`{"release":4540}`).json_at("retained") == "0.00"
     expect site.standing().json_at("next_phase") == "null"
+  })
+}
+
+test "the chief officer appoints and dismisses officers" {
+  with_server(() => {
+    (site, ann) = (set_up_site(), sign_up("ann"))
+    expect ann.put("/officers/ann", "").status() == 403
+    expect site.county.put("/officers/ann", "").status() == 204
+    expect Site { ..site, county: ann }.pay(1).status() == 201
+    expect refusal(ann.put("/officers/north_operator", "")) == "403 wrong_role"
+    expect site.county.delete("/officers/ann").status() == 204
+    expect ann.get(site.path).status() == 404
+  })
+}
+
+test "an operator who becomes an officer can never decide on their own pit" {
+  with_server(() => {
+    site = set_up_site()
+    site.start_digging()
+    expect site.county.put("/officers/north_operator", "").status() == 204
+    promoted = Site { ..site, county: site.operator }
+    expect refusal(promoted.decide(`{"release":1}`)) == "403 wrong_role"
+    expect site.county.delete("{site.path}/people/north_operator").status() == 204
+    expect promoted.decide(`{"release":1}`).status() == 404
+  })
+}
+
+test "a new password ends the old sessions" {
+  with_server(() => {
+    ann = sign_up("ann")
+    reply =
+      ann.put("/password", `{"old_password":"ann password","new_password":"a better password"}`)
+    expect ann.get("/pits").status() == 401
+    expect as_user("ann").with_login(reply).get("/pits").status() == 200
   })
 }

@@ -6,8 +6,9 @@ import server/store
 import ./pit { Pit }
 import ./records { Decision, Inspection, Payment, Review, Submission }
 
-// The account role of the county's officers. Everyone else has 0.
+// The account roles of the county's officers, and of those who appoint them. Everyone else has 0.
 pub const officer_role = 1
+pub const chief_role = 2
 
 pub type Role = operator | surveyor | ecologist | county
 pub Role is Json
