@@ -58,9 +58,15 @@ fn dismiss_officer(caller: Staff<Text>, request: Request, name: Str) -> Response
 }
 
 fn set_role(caller: Staff<Text>, request: Request, name: Str, role: Int) -> Response {
-  database.write(request, caller, (_, tx) => {
+  database.write(request, caller, (state, tx) => {
     access.check_is_chief(tx)
     member = error.found(tx.members.by_name(name))
+
+    // An officer sees every pit, including those of an operator's rivals.
+    if role >= officer_role and state.seats.count_by(it => it.member, member.id) > 0 {
+      fail error.conflict("that person has, or has had, a role at a pit", code: "role_conflict")
+    }
+
     members.set_role(edit tx, member.id, role, members.as_staff(caller), database)
     tx.withhold_stored_responses(member.id)
     http.empty(204)

@@ -1,6 +1,8 @@
 // These tests run the real server on a simulated network, disk and clock.
 import json
 import tasks
+import server/access_test { Customer }
+import server/request_search
 import server/scenarios { anonymous, as_user, kill, start }
 import ./plan { Plan }
 import ./samples
@@ -300,15 +302,12 @@ test "the chief officer appoints and dismisses officers" {
   })
 }
 
-test "an operator who becomes an officer can never decide on their own pit" {
+test "nobody who has had a role at a pit becomes an officer" {
   with_server(() => {
     site = set_up_site()
-    site.start_digging()
-    expect site.county.put("/officers/north_operator", "").status() == 204
-    promoted = Site { ..site, county: site.operator }
-    expect refusal(promoted.decide(`{"release":1}`)) == "403 wrong_role"
+    expect refusal(site.county.put("/officers/north_operator", "")) == "409 role_conflict"
     expect site.county.delete("{site.path}/people/north_operator").status() == 204
-    expect promoted.decide(`{"release":1}`).status() == 404
+    expect refusal(site.county.put("/officers/north_operator", "")) == "409 role_conflict"
   })
 }
 
@@ -320,4 +319,58 @@ test "a new password ends the old sessions" {
     expect ann.get("/pits").status() == 401
     expect as_user("ann").with_login(reply).get("/pits").status() == 200
   })
+}
+
+// A customer is one pit's people. The set-up uses every route, so that the next two tests have a
+// working request for each.
+fn set_up_customer(name: Str) -> Customer {
+  site = set_up_site(name)
+  site.start_digging()
+  expect site.finish(1).status() == 204
+  site.survey("[98, 98, 100, 100]", "[0.3, 0.3, null, null]")
+  expect site.inspect(`["passed", "failed", null, null]`).status() == 201
+  expect site.decide(`{"release":100}`).status() == 201
+
+  _ = sign_up("{name}_clerk")
+  expect site.county.put("/officers/{name}_clerk", "").status() == 204
+  expect site.county.delete("/officers/{name}_clerk").status() == 204
+
+  password = "{name}_spare password"
+  passwords = json.object().put("old_password", password).put("new_password", password).finish()
+  expect sign_up("{name}_spare").put("/password", passwords).status() == 200
+  (spare, spare_seat) = (log_in("{name}_spare"), "{site.path}/people/{name}_spare")
+  expect site.county.put(spare_seat, role_body("operator")).status() == 204
+  Customer {
+    people: [site.operator, site.surveyor, site.ecologist],
+    staff: [site.county],
+    staff_only: [
+      "POST /pits",
+      "/officers/*",
+      "/pits/:pit_id/people/:name",
+      "POST /pits/:pit_id/payments",
+      "POST /pits/:pit_id/decisions",
+    ],
+    leavers: [(spare, site.county.new_request("DELETE", spare_seat, ""))],
+  }
+}
+
+test "each route keeps pits apart" {
+  set_time_limit(5m)
+  access_test.run(with_server, set_up_customer)
+}
+
+// The test above knows a leak by a name, and these two replies have only numbers and stages.
+test "another pit's operator can't see a plan or a map" {
+  with_server(() => {
+    (north, south) = (set_up_site("north"), set_up_site("south"))
+    for page in ["plan", "map"] {
+      expect north.operator.get("{north.path}/{page}").status() == 200
+      expect south.operator.get("{north.path}/{page}").status() == 404
+    }
+  })
+}
+
+test "no sequence of requests breaks a rule or causes a panic" (seed: request_search.Seed) {
+  set_time_limit(5m)
+  request_search.run(with_server, seed, set_up_customer)
 }

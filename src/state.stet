@@ -20,9 +20,7 @@ pub data Seat { role: Role, is_current: Bool } where role != :county
 pub data SeatIndexes { member: store.Index<Text> }
 
 SeatIndexes is store.Indexes<(Text, Text), Seat> {
-  fn add_keys(edit self, key: (Text, Text), seat: Seat) {
-    if seat.is_current { @member.add(key.1) }
-  }
+  fn add_keys(edit self, key: (Text, Text), _seat: Seat) { @member.add(key.1) }
 }
 
 // Signed records of one kind, by pit and number.

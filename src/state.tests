@@ -129,3 +129,11 @@ test "a pit keeps its plan" {
   saved_state.run_rules(before, after, edit tx)
   expect tx.broken_rule?.text().contains("keeps its plan") == true
 }
+
+test "an officer who has had a seat never acts for the county at that pit" {
+  var state = State {}
+  seat(edit state, "ann", :operator)
+  expect state.role_at("north", "ann", officer_role) == :operator
+  state.seats.put(("north", "ann"), Seat { role: :operator, is_current: false })
+  expect state.role_at("north", "ann", officer_role) is none
+}
