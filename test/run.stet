@@ -1,31 +1,139 @@
-// Checks the built server, with real sockets and files.
+// Takes a site of the largest size through the built server, with real sockets and files.
 import exec
-import json { Json }
+import json
 import settings
 import web
 
-data Login is Json { name: Text, password: Text }
-data Session is Json { token: Text }
+const rows = 250
+const columns = 400
 
 // Starts the server, and waits until it says that it's ready.
 fn start() -> exec.Child {
   program = settings.program("PROGRAM") else panic("PROGRAM isn't set")
-  options = exec.Start { output: :pipe, error: :inherit, overrides: exec.any_environment() }
+  options = exec.Start {
+    output: :pipe,
+    error: :inherit,
+    overrides: exec.any_environment(),
+    settings: [
+      exec.EnvVar { name: "COUNTY_NAME", value: "county" },
+      exec.EnvVar { name: "COUNTY_PASSWORD", value: "a long password" },
+    ],
+  }
+
   :started(server) = exec.start(program, options) else panic("the server didn't start")
   if Exec.stream(server, :output)?.next() is none { panic("the server didn't start") }
   server
 }
 
-fn main() {
-  url = settings.url("URL") else panic("URL isn't set")
-  api = web.Client { site: web.site(url) }
-  var server = start()
-  login = json.encode(Login { name: "ann", password: "a long password" })
-  _ = api.post_json<Session>("/join", login)
+// Sends a request that has to succeed, and prints how long it took.
+fn call(client: web.Client, method: Str, path: Url, body: Str = "") -> json.Doc {
+  began = Clock.monotonic()
+  request = if method == "GET" {
+    web.Request {}
+  } else {
+    web.Request { method, body: :bytes("application/json", copy body.bytes) }
+  }
 
-  // The account is really on the disk.
+  reply = client.request(path, request)
+  Console.print("{method} {Str(path)}: {Clock.monotonic() - began}")
+  json.parse(if reply.body.is_empty() { "null" } else { reply.body })
+}
+
+fn enter(path: Url, name: Str) -> web.Client {
+  url = settings.url("URL") else panic("URL isn't set")
+  var client = web.Client { site: web.site(url) }
+  login = json.object().put("name", name).put("password", "a long password").finish()
+  client.auth =
+    web.bearer_from_secret(copy call(client, "POST", path, login).at("token").text(), url)
+  client
+}
+
+// A grid in which every cell has this JSON.
+fn grid(cell: Str) -> Text {
+  row = "[" + List.filled(columns, copy cell).join(", ") + "]"
+  "[" + List.filled(rows, row).join(",\n") + "]"
+}
+
+fn plan() -> Text {
+  `{"name": "Largest", "plan": {"terms": {"cell_size_m": 50, "max_open_area_m2": 250000000,`
+    + `"max_slope_percent": 50, "tolerance_m": 0.1, "topsoil_m": 0.3, "planting_seasons": 1,`
+    + `"survey_valid_days": 90, "rates": {"fill_per_m3": 4, "cut_per_m3": 2, "topsoil_per_m3": 20,`
+    + `"regrading_per_m2": 1, "planting_per_m2": 3}},`
+    + `"original_m": `
+    + grid("1100.001")
+    + `, "floor_m": `
+    + grid("1090.001")
+    + `, "target_m": `
+    + grid("1098.001")
+    + `, "phases": `
+    + grid("1")
+    + "}}"
+}
+
+data People {
+  county: web.Client,
+  operator: web.Client,
+  surveyor: web.Client,
+  ecologist: web.Client,
+}
+
+// Returns the survey's figures, once it's verified.
+fn survey(people: People, pit: Url, height: Str) -> json.Doc {
+  body = `{"heights_m": `
+    + grid(height)
+    + `, "topsoil_m": `
+    + grid("0.300")
+    + `, "measured_at": "`
+    + "{Clock.now()}"
+    + `"}`
+  report = call(people.operator, "POST", "{pit}/surveys", body)
+  review: Url = "{pit}/surveys/{report.at("number").int()}/review"
+  _ = call(people.surveyor, "POST", review, `{"verdict": "verified"}`)
+  report
+}
+
+fn main() {
+  var server = start()
+  people = People {
+    county: enter("/login", "county"),
+    operator: enter("/join", "operator"),
+    surveyor: enter("/join", "surveyor"),
+    ecologist: enter("/join", "ecologist"),
+  }
+
+  county = people.county
+  pit: Url = "/pits/{call(county, "POST", "/pits", plan()).at("id").text()}"
+  for role in ["operator", "surveyor", "ecologist"] {
+    _ = call(county, "PUT", "{pit}/people/{role}", json.object().put("role", role).finish())
+  }
+
+  _ = survey(people, pit, "1100.001")
+  _ = call(county, "POST", "{pit}/payments", `{"amount": 11350000000, "reference": "bond"}`)
+  if call(county, "GET", pit).at("next_phase").at("deposit_needed").float() != 11_350_000_000 {
+    panic("the phase is priced wrongly")
+  }
+
+  approval = call(county, "POST", "{pit}/decisions", `{"approve_phase": 1}`)
+  if approval.at("may_dig").items().count() != rows * columns { panic("a cell isn't approved") }
+  too_deep = survey(people, pit, "1089.001").at("figures").at("below_floor_m3").float()
+  if too_deep != 250_000_000 { panic("digging below the floor is missed") }
+
+  _ = call(people.operator, "POST", "{pit}/phases/1/finish")
+  _ = survey(people, pit, "1098.001")
+  _ = call(people.ecologist, "POST", "{pit}/inspections", `{"planting": ` + grid(`"passed"`) + "}")
+  _ = call(county, "POST", "{pit}/decisions", `{"release": 11350000000}`)
+
+  // It's all really on the disk.
   _ = exec.stop(server, :kill, 0s)
   server = start()
-  _ = api.post_json<Session>("/login", login)
+  standing = call(county, "GET", pit)
+  if standing.at("open_area_m2").int() != 0 or standing.at("deposit").at("retained").float() != 0 {
+    panic("the pit's progress is lost")
+  }
+
+  for page in ["plan", "map", "surveys"] { _ = call(county, "GET", "{pit}/{page}") }
+  for kind in ["surveys", "inspections", "decisions"] { _ = call(county, "GET", "{pit}/{kind}/1") }
+  _ = call(county, "GET", "{pit}/surveys/2/readings")
+
   if exec.stop(server, :term, 10s) is not :exited(0) { panic("the server didn't stop cleanly") }
 }
