@@ -234,6 +234,9 @@ pub fn Pit.decide(edit self, phase: Phase?, release: Release, now: Moment) -> Ru
     }
   }
 
+  // The deposit is never all given back while any ground is open.
+  claim if succeeds and @cells.any(cell => cell.stage(@terms).is_open) { @deposit.retained() > 0 }
+
   // Nothing is decided while even one cell is too deep, whatever the others hold.
   claim if succeeds {
     every cell in old @cells { cell.height >= cell.plan.floor }

@@ -82,6 +82,7 @@ pub fn remaining(cells: [Cell], terms: Terms) -> Work {
   claim result.regrading_m2
     == cells.count(cell => needs_of(cell, terms).regrading) * terms.cell_area()
   claim result.planting_m2 == cells.count(cell => cell.stage(terms).is_open) * terms.cell_area()
+  claim result.fill_m3 >= 0 and result.cut_m3 >= 0 and result.topsoil_m3 >= 0
 
   needs = cells.map(cell => needs_of(cell, terms))
   Work {
