@@ -123,6 +123,17 @@ fn main() {
   _ = call(people.ecologist, "POST", "{pit}/inspections", `{"planting": ` + grid(`"passed"`) + "}")
   _ = call(county, "POST", "{pit}/decisions", `{"release": 11350000000}`)
 
+  tiny_rows =
+    `{"measured_at": "2020-01-01T00:00:00Z", "heights_m": [` + "[0],".repeat(1_048_000) + "[0]]}"
+  oversized = web.Request {
+    method: "POST",
+    body: :bytes("application/json", tiny_rows.into_bytes()),
+  }
+
+  if people.operator.send("{pit}/surveys", oversized).status() != 400 {
+    panic("a body of tiny rows isn't refused as a bad request")
+  }
+
   // It's all really on the disk.
   _ = exec.stop(server, :kill, 0s)
   server = start()

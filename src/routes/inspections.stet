@@ -14,8 +14,8 @@ import ./limits
 import ./paging { Page, Wanted }
 
 pub fn add_routes(edit router: http.Router<Text>) {
+  router.with(limits.with_readings, group => group.write("POST /pits/:pit_id/inspections", inspect))
   router.with(limits.whole_site, group => {
-    group.write("POST /pits/:pit_id/inspections", inspect)
     group.read("GET /pits/:pit_id/inspections", list)
     group.read("GET /pits/:pit_id/inspections/:number", show)
   })

@@ -15,8 +15,8 @@ import ./limits
 
 pub fn add_routes(edit router: http.Router<Text>) {
   router.read("GET /pits", list)
+  router.with(limits.with_plan, group => group.write("POST /pits", register))
   router.with(limits.whole_site, group => {
-    group.write("POST /pits", register)
     group.read("GET /pits/:pit_id", show_standing)
     group.read("GET /pits/:pit_id/plan", show_plan)
     group.read("GET /pits/:pit_id/map", show_map)

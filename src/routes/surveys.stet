@@ -18,8 +18,8 @@ import ./paging { Page, Wanted }
 
 pub fn add_routes(edit router: http.Router<Text>) {
   router.read("GET /pits/:pit_id/surveys", list)
+  router.with(limits.with_readings, group => group.write("POST /pits/:pit_id/surveys", submit))
   router.with(limits.whole_site, group => {
-    group.write("POST /pits/:pit_id/surveys", submit)
     group.write("POST /pits/:pit_id/surveys/:number/review", review_survey)
     group.read("GET /pits/:pit_id/surveys/:number", show)
     group.read("GET /pits/:pit_id/surveys/:number/readings", show_readings)
