@@ -12,7 +12,8 @@
    180 days apart.
 4. **Is a cell "unsurveyed" if an earlier survey measured it?** We say yes if the latest verified
    survey left it out, since it may have been dug again. Ground that was never approved, and never
-   seen disturbed, is taken to be untouched even when it is left out.
+   seen disturbed, is taken to be untouched even when it is left out. A survey with gaps
+   doesn't stop a decision, so the surveyor should look at its `unsurveyed_m2`.
 5. **Can digging too deep be put right?** We say yes, by filling that same cell. The volume that
    was once below the floor stays in the figures for good.
 
@@ -27,3 +28,30 @@
    for planting, the county for a decision. Nobody checks their own work.
 6. What was signed is never changed or lost.
 7. Only the county and a pit's own people can see that pit.
+
+## Other rules
+
+- Anyone may make an account, and it has no rights until the county appoints it by name. The county
+  has to make sure whose name it is. Accounts can't be deleted.
+- A person keeps one role at a pit for good, even after a dismissal. An officer can't be given a
+  role at a pit, and nobody who has had one can become an officer.
+- A plan and its rates can't be amended, and no record can be corrected. A wrong survey is rejected,
+  or followed by a new one.
+- A plan is refused if a floor is above the ground or leaves no room for topsoil, a target is too
+  steep beside a cell that's to be dug, a cell in phase 0 isn't to stay at its original height, a
+  phase number is skipped, or one phase is larger than the permitted area.
+- One survey waits for review at a time. It can't be dated in the future, and has to be later than
+  the last verified one. Topsoil that isn't measured counts as none.
+- Dug and filled volumes are totals since registration: from the original ground down to the lowest
+  that was seen, and from there up to the surface. Untouched ground adds nothing to them.
+- The tolerance applies to the original and target heights, and not to the floor or the topsoil.
+- A slope is measured between the centres of cells that share a side or a corner, with the last
+  known height of any that's left out. A slope that the plan itself leaves steep isn't reported.
+- Digging in a finished phase makes its cells open again, but isn't reported as unapproved.
+- An inspection is dated when it arrives, and is refused whole if it passes a cell that isn't in
+  aftercare or restored.
+- A cell's count of seasons starts again if it fails, if it misses a year before it's established,
+  if a survey finds its earthworks unfinished, or when its phase is approved.
+- A payment's reference is used once at a pit, whatever its case or the spaces around it.
+- Heights are -500 to 5,500 m, topsoil and tolerance up to 10 m, cells 1 to 50 m wide, and rates
+  0.01 to 10,000. A plan has up to 1,000 phases, and asks for 1 to 30 seasons.

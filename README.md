@@ -2,3 +2,130 @@
 
 An HTTP service that compares ground surveys with a gravel pit's restoration plan, before the county
 approves the next phase of digging or releases part of the deposit.
+
+The **county** registers the plan, appoints the pit's people, records payments and decides. The
+**operator** submits surveys, the **surveyor** verifies their figures, and the **ecologist** checks
+the planting, season by season.
+
+## Running it
+
+    stet build
+    COUNTY_NAME=county COUNTY_PASSWORD='a long password' tmp/main
+
+That makes the county's chief officer, if the name is new. The server listens on `HOST` and `PORT`
+(127.0.0.1:8080), and keeps its data in the folder `DATA` (data). In another shell:
+
+```sh
+call() { curl -s -X "$2" "127.0.0.1:8080$3" -H "Authorization: Bearer $1" ${4:+--json "$4"}; echo; }
+field() { sed -E "s/.*\"$1\":\"([^\"]*)\".*/\1/"; }
+enter() { curl -s "127.0.0.1:8080/$1" -d "name=$2&password=a+long+password" | field token; }
+
+county=$(enter login county) operator=$(enter join olga) surveyor=$(enter join sam)
+pit=/pits/$(call $county POST /pits '{"name": "North", "plan": {
+  "terms": {"cell_size_m": 10, "max_open_area_m2": 200, "max_slope_percent": 50,
+    "tolerance_m": 0.1, "topsoil_m": 0.3, "planting_seasons": 2, "survey_valid_days": 90,
+    "rates": {"fill_per_m3": 4, "cut_per_m3": 2, "topsoil_per_m3": 20,
+      "regrading_per_m2": 1, "planting_per_m2": 3}},
+  "original_m": [[100, 100], [100, 100]], "floor_m": [[90, 90], [90, 90]],
+  "target_m": [[98, 98], [98, 100]], "phases": [[1, 1], [2, 0]]}}' | field id)
+call $county PUT $pit/people/olga '{"role": "operator"}'
+call $county PUT $pit/people/sam '{"role": "surveyor"}'
+
+now=$(date -u +%FT%TZ)
+call $operator POST $pit/surveys '{"measured_at": "'$now'", "heights_m": [[100, 100], [100, null]]}'
+call $surveyor POST $pit/surveys/1/review '{"verdict": "verified"}'
+call $county POST $pit/payments '{"amount": 10000, "reference": "bond 1"}'
+
+# "may_dig":[[0,0],[0,1]],"released":920.00,"retained":9080.00
+call $county POST $pit/decisions '{"approve_phase": 1, "release": 920}'
+
+# "error":"too_much_open_ground"
+call $county POST $pit/decisions '{"approve_phase": 2}'
+```
+
+## Routes
+
+| Route | Who | What |
+|-|-|-|
+| `POST /join`, `POST /login` | anyone | `name`, `password`. Answers with a bearer `token` |
+| `POST /logout`, `PUT /password` | signed in | The second takes `old_password`, `new_password` |
+| `PUT`, `DELETE /officers/:name` | chief officer | Appoints or dismisses a county officer |
+| `POST /pits` | county | `name`, `plan` |
+| `GET /pits` | signed in | The pits that you may see |
+
+The rest are under `/pits/:id`. The county and all of that pit's people may use each `GET`.
+
+| Route | Who | What |
+|-|-|-|
+| `GET` (the pit itself) | | Open area, remaining work, deposit, and what the next phase needs |
+| `GET /plan`, `/map`, `/people` | | The plan; each cell's stage and seasons; who has which role |
+| `PUT`, `DELETE /people/:name` | county | `role`: `operator`, `surveyor` or `ecologist` |
+| `POST /payments` | county | `amount`, `reference` |
+| `POST /surveys` | operator | `measured_at`, `heights_m`, optionally `topsoil_m`. Answers with the figures |
+| `POST /surveys/:n/review` | surveyor | `verdict`: `verified` or `rejected`, optionally `note` |
+| `POST /phases/:n/finish` | operator | Gives up the right to dig that phase, for good |
+| `POST /inspections` | ecologist | `planting`: a grid of `"passed"` and `"failed"`, optionally `note` |
+| `POST /decisions` | county | `approve_phase`, `release` or both, optionally `note` |
+| `GET /surveys`, `/inspections`, `/payments`, `/decisions` | | Oldest first. Pass `next` as `?from=` |
+| `GET /surveys/:n`, `/surveys/:n/readings`, `/inspections/:n`, `/decisions/:n` | | One record |
+
+A grid is a list of rows, of up to 100,000 cells in all, and a cell is named `[row, column]`, from 0.
+In a survey or an inspection, `null` leaves a cell out. Heights are in metres, to the millimetre, and
+money has two decimal places. A step that the pit refuses gets a 409, with one of the codes in
+src/refusal.stet. To retry a write safely, such as a release, send an `Idempotency-Key` header.
+
+## How a pit is judged
+
+The plan gives each cell its original height, its floor, its target (the finished surface, with
+topsoil on) and its phase. Phase 0 is never dug. A cell is in one of these stages:
+
+| Stage | Meaning | The deposit covers |
+|-|-|-|
+| `untouched` | Not approved, and never seen off its original height by more than the tolerance | nothing |
+| `digging` | Approved, and the phase isn't finished | the worst case |
+| `unsurveyed` | Not in the latest verified survey, or that's from before the phase finished | the worst case |
+| `earthworks` | Off its target, below the floor, short of topsoil or at the foot of a steep slope | what was measured, and planting |
+| `aftercare` | Shaped and topsoiled, but planting hasn't passed in enough successive seasons | planting |
+| `restored` | All of that is done | nothing |
+
+Every stage but the first and the last is **open ground**. The worst case is filling from the floor
+(or from lower, if it was last seen there), cutting what was last seen above the target's subsoil,
+and all of the topsoil, regrading and planting.
+
+A decision needs a verified survey within the plan's `survey_valid_days`, no survey waiting, and no
+cell dug below the floor or without approval. What's kept of the deposit has to cover the remaining
+work, including the new phase's. Phases go in order, and each has to fit the permitted area.
+
+## What's proved, and what's tested
+
+Proved, for every plan and survey:
+
+- An approval leaves no more ground open than is permitted, and makes only that phase diggable.
+  Ground that's approved, or seen off its original height, is open until it's restored.
+- A cell that the latest verified survey left out isn't restored. Nor is one that may still be dug,
+  is below the floor, is off its target, lacks topsoil, or has just failed its inspection.
+- After a decision, the deposit that's kept covers the calculated remaining work, and is never zero
+  while ground is open. A refused decision changes nothing.
+- The remaining work is the sum of each cell's needs, none of which is negative, and its price is
+  never rounded down. Digging an approved cell, with its subsoil no lower than the floor, never
+  raises that cell's needs. The exact amount that a cell needs is only tested.
+- The volume below the floor includes every cell that's too deep, whatever the others hold, and no
+  decision is made while there's one.
+- A pass adds at most one season, and only in the year after the last that counted, at least 180
+  days later.
+- Outside the store's own rules, a pit and its records are only read for the county or someone with
+  a current role there. This trusts sign-in and the store. It doesn't cover the list of a pit's
+  people, which is only tested.
+
+Checked on every write: no more is released than was paid; records are added only by the right role,
+and never changed; a plan never changes; nobody changes role at a pit; and no approval, release,
+payment, verification or season is saved without a signed record.
+
+Only tested: finding steep slopes; the other survey figures; the checks on a plan; that a decision
+needs a recent survey and no unapproved digging; that one which meets the rules is accepted, and
+lists the right cells; what the routes read and send; and races, crashes and retries. Open area,
+costs and decisions are also compared with a plain model over long random histories, and
+test/run.stet takes a site of 100,000 cells through the built server.
+
+The deposit isn't guaranteed to cover bad news from a later survey or inspection. See the first
+question in NOTES.md.
