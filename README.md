@@ -101,7 +101,7 @@ work, including the new phase's. Phases go in order, and each has to fit the per
 Proved, for every plan and survey:
 
 - An approval leaves no more ground open than is permitted, and makes only that phase diggable.
-  Ground that's approved, or seen off its original height, is open until it's restored.
+  Ground that's approved, or was last seen off its original height, is open until it's restored.
 - A cell that the latest verified survey left out isn't restored. Nor is one that may still be dug,
   is below the floor, is off its target, lacks topsoil, or has just failed its inspection.
 - After a decision, the deposit that's kept covers the calculated remaining work, and is never zero
@@ -111,8 +111,8 @@ Proved, for every plan and survey:
   raises that cell's needs. The exact amount that a cell needs is only tested.
 - The volume below the floor includes every cell that's too deep, whatever the others hold, and no
   decision is made while there's one.
-- A pass adds at most one season, and only in the year after the last that counted, at least 180
-  days later.
+- A pass adds at most one season. After the first, it adds one only in the year after the last that
+  counted, and at least 180 days later.
 - Outside the store's own rules, a pit and its records are only read for the county or someone with
   a current role there. This trusts sign-in and the store. It doesn't cover the list of a pit's
   people, which is only tested.
