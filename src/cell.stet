@@ -55,6 +55,28 @@ pub fn Cell.stage(self, terms: Terms) -> Stage {
     result.is_open or result == :restored
   }
 
+  // These stages decide whether a cell is priced at nothing, or at its worst.
+  claim (result == :untouched)
+    == (@permit is :not_approved
+      and @lowest >= @plan.floor
+      and @lowest >= @plan.original - terms.tolerance_m
+      and @highest <= @plan.original + terms.tolerance_m)
+  claim (result == :digging) == (@permit is :digging)
+  claim if result is not :untouched | :digging {
+    (result == :unsurveyed)
+      == not (@surveyed_at is some(surveyed)
+        and (if @permit is :finished(finished) { surveyed > finished }))
+  }
+
+  // Planting can pass only in aftercare, or once it's restored.
+  claim if result is :earthworks | :aftercare | :restored {
+    (result != :earthworks)
+      == (@height >= @plan.floor
+        and @plan.target - terms.tolerance_m <= @height <= @plan.target + terms.tolerance_m
+        and @topsoil >= terms.topsoil_m
+        and not @is_steep)
+  }
+
   if @is_untouched(terms) { return :untouched }
   if @permit is :digging { return :digging }
   if not @has_current_survey() { return :unsurveyed }

@@ -22,6 +22,10 @@ pub Plan is Json
 
 pub data CellPlan { original: Height, floor: Height, target: Height, phase: Phase }
 
+pub spec fn CellPlan.has_room_for_topsoil(self, terms: Terms) -> Bool {
+  @floor + terms.topsoil_m <= @target
+}
+
 // A plan that has passed its checks.
 pub check Layout { pub terms: Terms, pub shape: Shape, pub cells: List<CellPlan> }
 

@@ -13,12 +13,59 @@ pub data Needs {
   planting: Bool = false,
 }
 
+// The height of the cell's surface once this work is done, in millimetres.
+spec fn surface_after(needs: Needs, cell: Cell) -> Int {
+  cell.height.units + needs.fill.units - needs.cut.units + needs.topsoil.units
+}
+
+// The work leaves the cell at its target, out of any hole below the floor, topsoiled and level.
+spec fn is_enough(needs: Needs, cell: Cell, terms: Terms) -> Bool {
+  (surface_after(needs, cell) - cell.plan.target.units).abs() <= terms.tolerance_m.units
+    and cell.height + needs.fill >= cell.plan.floor
+    and cell.topsoil + needs.topsoil >= terms.topsoil_m
+    and (needs.regrading or not cell.is_steep)
+}
+
+// Earth is moved right up to the target if topsoil alone would leave the cell outside the
+// tolerance. Otherwise only a hole below the floor is filled.
+spec fn is_all_needed(needs: Needs, cell: Cell, terms: Terms) -> Bool {
+  off_target = (cell.height.units + needs.topsoil.units - cell.plan.target.units).abs()
+  is_earth_needed = if off_target > terms.tolerance_m.units {
+    surface_after(needs, cell) == cell.plan.target.units and (needs.fill == 0 or needs.cut == 0)
+  } else {
+    needs.cut == 0 and (needs.fill == 0 or cell.height + needs.fill == cell.plan.floor)
+  }
+
+  is_earth_needed
+    and (needs.topsoil == 0 or cell.topsoil + needs.topsoil == terms.topsoil_m)
+    and (cell.is_steep or not needs.regrading)
+}
+
+// The fill is for bare ground at its deepest, and the cut for bare ground at its highest.
+spec fn is_worst_case(needs: Needs, cell: Cell, terms: Terms) -> Bool {
+  deepest = min(cell.plan.floor, cell.height)
+  needs.topsoil == terms.topsoil_m
+    and deepest + needs.fill + needs.topsoil == cell.plan.target
+    and cell.height - needs.cut + needs.topsoil
+      == min(cell.height + needs.topsoil, cell.plan.target)
+    and needs.regrading
+}
+
 pub fn needs_of(cell: Cell, terms: Terms) -> Needs {
   claim result.fill >= 0 and result.cut >= 0 and result.topsoil >= 0
   claim result.fill >= cell.plan.floor - cell.height
 
   // Planting is held in full until it's established, since it may fail in any season.
   claim result.planting == cell.stage(terms).is_open
+
+  claim if not cell.stage(terms).is_open { result == Needs {} }
+  claim if cell.stage(terms) is :earthworks | :aftercare and cell.plan.has_room_for_topsoil(terms) {
+    is_enough(result, cell, terms) and is_all_needed(result, cell, terms)
+  }
+
+  claim if cell.stage(terms) is :digging | :unsurveyed and cell.plan.has_room_for_topsoil(terms) {
+    is_worst_case(result, cell, terms)
+  }
 
   match cell.stage(terms) {
     :untouched | :restored => Needs {}
@@ -49,6 +96,18 @@ fn measured_needs(cell: Cell, terms: Terms) -> Needs {
     regrading: cell.is_steep,
     planting: true,
   }
+}
+
+// Whatever a measured cell needs, a survey that finds just that work done leaves only the planting.
+pub proof fn needs_restore_the_cell(cell: Cell, done: Cell, terms: Terms) {
+  require cell.stage(terms) is :earthworks | :aftercare and cell.plan.has_room_for_topsoil(terms)
+  require done.plan == cell.plan and done.permit == cell.permit
+  require done.surveyed_at == cell.surveyed_at
+  require done.lowest <= cell.lowest and done.highest >= cell.highest
+  require done.height.units == surface_after(needs_of(cell, terms), cell)
+  require done.topsoil == cell.topsoil + needs_of(cell, terms).topsoil
+  require done.is_steep == (cell.is_steep and not needs_of(cell, terms).regrading)
+  claim done.stage(terms) is :aftercare | :restored
 }
 
 // However an approved cell is dug, it needs no more than was allowed for while it could be dug, so
