@@ -54,12 +54,46 @@ pub fn Shape.to_grid<T: Owned>(self, value_at: fn(Int) -> T) -> Grid<T> {
   )
 }
 
+// Whether two cells share a side or a corner.
+pub spec fn Shape.touches(self, at: Int, other: Int) -> Bool {
+  at != other
+    and (at / @columns - other / @columns).abs() <= 1
+    and (at % @columns - other % @columns).abs() <= 1
+}
+
+pub spec fn Shape.is_diagonal(self, at: Int, other: Int) -> Bool {
+  at / @columns != other / @columns and at % @columns != other % @columns
+}
+
 // The cells that touch this one, at a side or a corner.
 pub fn Shape.neighbours(self, at: Int) -> List<Neighbour> {
+  require 0 <= at < @size()
+  claim every near in result {
+    0 <= near.at < @size()
+      and @touches(at, near.at)
+      and near.is_diagonal == @is_diagonal(at, near.at)
+  }
+
+  claim every other in 0..@size() {
+    if @touches(at, other) { result.any(near => near.at == other) }
+  }
+
   (row, column) = @position(at)
   var found = List<Neighbour>()
   for near_row in max(row - 1, 0)..min(row + 2, @rows) {
+    invariant every other in 0..@size() {
+      if @touches(at, other) and other / @columns < near_row { found.any(each => each.at == other) }
+    }
+
     for near_column in max(column - 1, 0)..min(column + 2, @columns) {
+      invariant every other in 0..@size() {
+        if @touches(at, other)
+            and (other / @columns < near_row
+              or (other / @columns == near_row and other % @columns < near_column)) {
+          found.any(each => each.at == other)
+        }
+      }
+
       near = near_row * @columns + near_column
       is_diagonal = near_row != row and near_column != column
       if near != at { found.push(Neighbour { at: near, is_diagonal }) }

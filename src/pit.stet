@@ -8,7 +8,7 @@ import ./grid { Position, Shape }
 import ./plan { Layout, Phase, Plan }
 import ./planting { Finding }
 import ./refusal { Refusal }
-import ./survey { Figures, Survey, figures_of }
+import ./survey { Figures, Survey, figures_of, is_at_foot_of_slope }
 import ./terms { Terms }
 import ./units { Money }
 import ./work { Work }
@@ -88,6 +88,11 @@ pub fn Pit.verify_survey(edit self, number: Int) {
     every at in 0..@cells.size {
       if survey.readings.get(at) is not some(some(_)) { @cells[at].stage(@terms) != :restored }
     }
+  }
+
+  // Nor is one at the foot of a slope that's too steep, whether or not its top was measured.
+  claim every at in 0..@cells.size {
+    if is_at_foot_of_slope(at, @cells, @shape, @terms) { @cells[at].stage(@terms) != :restored }
   }
 
   survey = @pending_survey.take() else panic("a survey without a review is pending")

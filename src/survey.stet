@@ -9,8 +9,23 @@ import ./work
 // It has a reading, or none, for each of the site's cells.
 pub data Survey { measured_at: Moment, readings: List<Reading?> }
 
+// Whether the ground climbs too steeply from this cell to one that it touches, where the plan's
+// own targets don't.
+pub spec fn is_at_foot_of_slope(at: Int, cells: [Cell], shape: Shape, terms: Terms) -> Bool {
+  any other in 0..cells.size {
+    shape.touches(at, other)
+      and is_unplanned_slope(cells[at], cells[other], shape.is_diagonal(at, other), terms)
+  }
+}
+
+spec fn is_unplanned_slope(foot: Cell, top: Cell, is_diagonal: Bool, terms: Terms) -> Bool {
+  terms.exceeds_slope(top.height.units - foot.height.units, is_diagonal)
+    and not terms.exceeds_slope(top.plan.target.units - foot.plan.target.units, is_diagonal)
+}
+
 // The cells as this survey shows them.
 pub fn Survey.applied_to(self, cells: [Cell], shape: Shape, terms: Terms) -> List<Cell> {
+  require cells.size == shape.size()
   claim result.size == cells.size
   claim every at in 0..cells.size {
     result[at].plan == cells[at].plan and result[at].permit == cells[at].permit
@@ -22,6 +37,10 @@ pub fn Survey.applied_to(self, cells: [Cell], shape: Shape, terms: Terms) -> Lis
     } else {
       result[at].height == cells[at].height and result[at].surveyed_at is none
     }
+  }
+
+  claim every at in 0..cells.size {
+    result[at].is_steep == is_at_foot_of_slope(at, result, shape, terms)
   }
 
   // A cell that's left out keeps its last height, so leaving out the top of a face doesn't hide it.

@@ -40,8 +40,18 @@ pub fn Terms.volume(self, depth: Metres) -> CubicMetres {
   CubicMetres.units(depth.units * @cell_area())
 }
 
+// Whether a rise, as a percentage of the distance between two cells' centres, is over the limit.
+pub spec fn Terms.exceeds_slope(self, rise_mm: Int, is_diagonal: Bool) -> Bool {
+  side_mm = @cell_size_m * 1000
+  if not is_diagonal { return 100 * rise_mm > @max_slope_percent * side_mm }
+  limit = @max_slope_percent * side_mm
+  rise_mm > 0 and (100 * rise_mm) * (100 * rise_mm) > limit * limit + limit * limit
+}
+
 // Whether the ground is too steep if it climbs by `rise` from one cell's centre to the next.
 pub fn Terms.is_too_steep(self, rise: Metres, is_diagonal: Bool) -> Bool {
+  claim result == @exceeds_slope(rise.units, is_diagonal)
+
   allowed_mm = @cell_size_m * 10 * @max_slope_percent
 
   // A diagonal is longer by the root of 2, so comparing squares keeps this exact.
