@@ -38,12 +38,24 @@ pub fn Shape.positions_where(self, is_wanted: fn(Int) -> Bool) -> List<Position>
 
 // Fails with a 400 that names `field` unless the grid has this shape.
 pub fn Shape.flatten<T: Copy + Owned>(self, field: Str, grid: [List<T>]) -> List<T> {
+  claim succeeds == (grid.size == @rows and every row in grid { row.size == @columns })
+  claim if succeeds {
+    result.size == @size()
+      and every at in 0..@size() { identical(result[at], grid[at / @columns][at % @columns]) }
+  }
+
   if grid.size != @rows or grid.any(row => row.size != @columns) {
     fail error.with_field(error.bad_request("must have {@rows} rows of {@columns} cells"), field)
   }
 
   var cells = List<T>()
-  for row in grid { cells.extend(row) }
+  for done, row in grid {
+    invariant cells.size == done * @columns
+    invariant every at in 0..cells.size { identical(cells[at], grid[at / @columns][at % @columns]) }
+
+    cells.extend(row)
+  }
+
   cells
 }
 

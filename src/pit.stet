@@ -28,6 +28,14 @@ pub type Pit {
   pub readonly deposit: Deposit = Deposit {},
   pub readonly phases_approved: Int = 0,
 }
+  claim @cells.size == @shape.size()
+  // So every cell can be restored, and the claims on `needs_of` apply to it.
+  claim every cell in @cells { cell.plan.has_room_for_topsoil(@terms) }
+  // Ground has a permit if, and only if, its phase has been approved. Phase 0 never is.
+  claim @phases_approved >= 0
+  claim every cell in @cells {
+    (cell.permit is not :not_approved) == (1 <= cell.plan.phase <= @phases_approved)
+  }
   // These hold for every step, including those that are added later.
   claim every method {
     if @phases_approved != (old self).phases_approved { @is_within_area() and @is_covered() }
@@ -40,6 +48,11 @@ pub Pit is store.Row
 pub Pit is Equal
 
 pub fn Pit.new(name: Name, layout: Layout) -> Pit {
+  claim result.terms == layout.terms and result.shape == layout.shape
+  claim every at in 0..layout.cells.size {
+    result.cells[at].plan == layout.cells[at] and result.cells[at].stage(layout.terms) == :untouched
+  }
+
   Pit {
     name,
     terms: layout.terms,
@@ -119,6 +132,10 @@ pub fn Pit.finish_digging(edit self, phase: Phase, now: Moment) {
 }
 
 pub fn Pit.phases_being_dug(self) -> List<Int> {
+  claim every phase: Int {
+    result.has(phase) == @cells.any(cell => cell.plan.phase == phase and cell.permit is :digging)
+  }
+
   var phases = Set<Int>()
   for cell in @cells {
     if cell.permit is :digging { phases.add(cell.plan.phase) }
@@ -184,8 +201,9 @@ pub fn Pit.next_phase(self) -> Int? {
   if @cells.any(cell => cell.plan.phase == next) { next } else { none }
 }
 
-// The pit as it would be with this phase approved, whether or not that's allowed.
-fn Pit.with_phase(self, phase: Int) -> Pit {
+// The pit as it would be with the next phase approved, whether or not that's allowed.
+fn Pit.with_next_phase(self) -> Pit {
+  phase = @phases_approved + 1
   cells = @cells.map(cell => if cell.plan.phase == phase { cell.approved() } else { cell })
   Pit { ..self, cells, phases_approved: phase }
 }
@@ -249,7 +267,7 @@ pub fn Pit.decide(edit self, phase: Phase?, release: Release, now: Moment) -> Ru
 
   survey = @evidence(now)
   if phase is some(number) and @next_phase() != number { fail Refusal.not_next_phase }
-  var after = if phase is some(number) { @with_phase(number) } else { copy self }
+  var after = if phase is not none { @with_next_phase() } else { copy self }
   if phase is not none and not after.is_within_area() { fail Refusal.too_much_open_ground }
   remaining_work = after.remaining_work()
   remaining_cost = remaining_work.cost(@terms)
@@ -277,7 +295,7 @@ pub fn Pit.outlook(self, now: Moment) -> Outlook? {
   phase = try @next_phase()
   var trial = copy self, refusal: Refusal? = none
   _ = trial.decide(phase, 0, now) catch reason { refusal = reason }
-  approved = @with_phase(phase)
+  approved = @with_next_phase()
   Outlook {
     phase,
     open_area_m2: approved.open_area(),

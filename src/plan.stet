@@ -27,10 +27,46 @@ pub spec fn CellPlan.has_room_for_topsoil(self, terms: Terms) -> Bool {
 }
 
 // A plan that has passed its checks.
-pub check Layout { pub terms: Terms, pub shape: Shape, pub cells: List<CellPlan> }
+pub type Layout {
+  pub readonly terms: Terms,
+  pub readonly shape: Shape,
+  pub readonly cells: List<CellPlan>,
+}
+  claim @cells.size == @shape.size()
+  claim every cell in @cells {
+    cell.floor <= cell.original
+      and cell.has_room_for_topsoil(@terms)
+      and (cell.phase != 0 or cell.target == cell.original)
+  }
+  // Only slopes between cells that are never dug can be left steep, and so go unreported.
+  claim every at in 0..@cells.size {
+    every other in 0..@cells.size {
+      if @shape.touches(at, other) and (@cells[at].phase != 0 or @cells[other].phase != 0) {
+        not @terms.exceeds_slope(
+          @cells[other].target.units - @cells[at].target.units,
+          @shape.is_diagonal(at, other),
+        )
+      }
+    }
+  }
+
+// The same, before its checks.
+type Draft { terms: Terms, shape: Shape, cells: List<CellPlan> } where cells.size == shape.size()
 
 // Fails with a 400 that says what's wrong with the plan.
 pub fn Plan.lay_out(self) -> Layout {
+  claim if succeeds {
+    result.terms == @terms and every at in 0..result.cells.size {
+      (row, column) = result.shape.position(at)
+      result.cells[at] == CellPlan {
+        original: @original_m[row][column],
+        floor: @floor_m[row][column],
+        target: @target_m[row][column],
+        phase: @phases[row][column],
+      }
+    }
+  }
+
   shape = grid.shape_of("plan.original_m", @original_m)
   originals = shape.flatten("plan.original_m", @original_m)
   floors = shape.flatten("plan.floor_m", @floor_m)
@@ -40,13 +76,13 @@ pub fn Plan.lay_out(self) -> Layout {
     CellPlan { original: originals[at], floor: floors[at], target: targets[at], phase: phases[at] }
   })
 
-  layout = Layout { terms: @terms, shape, cells }
-  layout.check_cells()
-  layout.check_phases()
-  layout
+  draft = Draft { terms: @terms, shape, cells }
+  draft.check_cells()
+  draft.check_phases()
+  Layout { terms: @terms, shape, cells: draft.cells }
 }
 
-fn Layout.check_cells(self) {
+fn Draft.check_cells(self) {
   for at in 0..@cells.size {
     if @fault_at(at) is some(fault) {
       (row, column) = @shape.position(at)
@@ -55,7 +91,7 @@ fn Layout.check_cells(self) {
   }
 }
 
-fn Layout.fault_at(self, at: Int) -> Sentence? {
+fn Draft.fault_at(self, at: Int) -> Sentence? {
   cell = @cells[at]
   if cell.floor > cell.original { return "the floor is above the original ground" }
   if cell.floor + @terms.topsoil_m > cell.target {
@@ -76,7 +112,7 @@ fn Layout.fault_at(self, at: Int) -> Sentence? {
   if is_steep { "the target is steeper than the plan's own limit" } else { none }
 }
 
-fn Layout.check_phases(self) {
+fn Draft.check_phases(self) {
   var sizes = Map<Int, Int>()
   for cell in @cells {
     if cell.phase != 0 { sizes.increment(cell.phase) }
