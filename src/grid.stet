@@ -25,9 +25,25 @@ pub fn shape_of<T>(field: Str, grid: [List<T>]) -> Shape {
 
 pub fn Shape.size(self) -> Int { @rows * @columns }
 
-pub fn Shape.position(self, at: Int) -> Position { (at / @columns, at % @columns) }
+pub fn Shape.position(self, at: Int) -> Position {
+  claim if 0 <= at < @size() {
+    0 <= result.0 < @rows and 0 <= result.1 < @columns and result.0 * @columns + result.1 == at
+  }
+
+  (at / @columns, at % @columns)
+}
 
 pub fn Shape.positions_where(self, is_wanted: fn(Int) -> Bool) -> List<Position> {
+  claim every position in result {
+    0 <= position.0 < @rows
+      and 0 <= position.1 < @columns
+      and is_wanted(position.0 * @columns + position.1)
+  }
+
+  claim every at in 0..@size() {
+    if is_wanted(at) { result.has(@position(at)) }
+  }
+
   var positions = List<Position>()
   for at in 0..@size() {
     if is_wanted(at) { positions.push(@position(at)) }

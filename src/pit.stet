@@ -203,9 +203,37 @@ pub fn Pit.next_phase(self) -> Int? {
 
 // The pit as it would be with the next phase approved, whether or not that's allowed.
 fn Pit.with_next_phase(self) -> Pit {
+  claim identical(result, Pit {
+    ..self,
+    cells: result.cells,
+    phases_approved: @phases_approved + 1,
+  })
+
+  claim every at, cell in @cells {
+    result.cells[at]
+      == if cell.plan.phase == @phases_approved + 1 {
+        Cell { ..cell, permit: :digging, planting: :unplanted }
+      } else {
+        cell
+      }
+  }
+
   phase = @phases_approved + 1
   cells = @cells.map(cell => if cell.plan.phase == phase { cell.approved() } else { cell })
   Pit { ..self, cells, phases_approved: phase }
+}
+
+// A verified survey is recent enough, none is waiting, and no cell was last seen below its floor
+// or dug without approval.
+spec fn Pit.has_clean_survey(self, now: Moment) -> Bool {
+  @pending_survey is none
+    and @verified_survey is some(survey)
+    and now <= survey.measured_at + 24h * @terms.survey_valid_days
+    and every cell in @cells {
+      cell.height >= cell.plan.floor
+        and (cell.permit is not :not_approved
+          or cell.height >= cell.plan.original - @terms.tolerance_m)
+    }
 }
 
 // Returns the survey that a decision would rest on. Fails if there's none to trust, or if it shows
@@ -217,6 +245,16 @@ fn Pit.evidence(self, now: Moment) -> VerifiedSurvey {
   if @cells.any(cell => cell.depth_below_floor() > 0) { fail Refusal.below_floor }
   if @cells.any(cell => cell.unapproved_depth(@terms) > 0) { fail Refusal.dug_unapproved }
   survey
+}
+
+// The phase is the next one and fits the permitted area, and the deposit can spare the release.
+spec fn Pit.has_room_for(self, phase: Phase?, release: Release) -> Bool {
+  kept = @deposit.paid.units - @deposit.released.units - release.units
+  number = phase else return kept >= @remaining_cost().units
+  number == @phases_approved + 1
+    and @cells.any(cell => cell.plan.phase == number)
+    and @with_next_phase().is_within_area()
+    and kept >= @with_next_phase().remaining_cost().units
 }
 
 // What the county decided, and how that left the pit.
@@ -263,6 +301,33 @@ pub fn Pit.decide(edit self, phase: Phase?, release: Release, now: Moment) -> Ru
   // Nothing is decided while even one cell is too deep, whatever the others hold.
   claim if succeeds {
     every cell in old @cells { cell.height >= cell.plan.floor }
+  }
+
+  claim if succeeds { result.survey == @verified_survey?.number }
+
+  // It's refused only for the reasons that README.md gives.
+  claim succeeds == ((old self).has_clean_survey(now) and (old self).has_room_for(phase, release))
+
+  // The ruling lists every cell that may be dug, and no other.
+  claim if succeeds {
+    every at, cell in @cells {
+      if cell.permit is :digging { result.may_dig.has(@shape.position(at)) }
+    }
+  }
+
+  claim if succeeds {
+    every position in result.may_dig {
+      0 <= position.0 < @shape.rows
+        and 0 <= position.1 < @shape.columns
+        and @cells[position.0 * @shape.columns + position.1].permit is :digging
+    }
+  }
+
+  claim if succeeds {
+    result.approved_phase == phase
+      and result.open_area_m2 == @open_area()
+      and result.remaining_work == @remaining_work()
+      and result.remaining_cost == @remaining_cost()
   }
 
   survey = @evidence(now)
