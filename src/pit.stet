@@ -179,7 +179,12 @@ pub fn Pit.open_area(self) -> Int {
 
 pub fn Pit.remaining_work(self) -> Work { work.remaining(@cells, @terms) }
 
-pub fn Pit.remaining_cost(self) -> Money { @remaining_work().cost(@terms) }
+pub fn Pit.remaining_cost(self) -> Money {
+  // No site is too large, too deep or too dear to be priced.
+  claim never panics
+
+  @remaining_work().cost(@terms)
+}
 
 pub fn Pit.is_within_area(self) -> Bool {
   claim result

@@ -1,6 +1,7 @@
 // The work that remains before a site is restored, and what it would cost.
 import json { Json }
 import ./cell { Cell }
+import ./grid
 import ./terms { Rate, Terms }
 import ./units { CubicMetres, Metres, Money }
 
@@ -53,6 +54,7 @@ spec fn is_worst_case(needs: Needs, cell: Cell, terms: Terms) -> Bool {
 
 pub fn needs_of(cell: Cell, terms: Terms) -> Needs {
   claim result.fill >= 0 and result.cut >= 0 and result.topsoil >= 0
+  claim result.fill <= 6_000 and result.cut <= 6_010 and result.topsoil <= 10
   claim result.fill >= cell.plan.floor - cell.height
 
   // Planting is held in full until it's established, since it may fail in any season.
@@ -131,7 +133,17 @@ pub data Work {
 
 pub Work is Json
 
+// This much work can be priced at the highest rates, within an Int.
+fn Work.fits_largest_site(self) -> Bool {
+  0 <= @fill_m3 <= 1_500_000_000_000
+    and 0 <= @cut_m3 <= 1_502_500_000_000
+    and 0 <= @topsoil_m3 <= 2_500_000_000
+    and 0 <= @regrading_m2 <= 250_000_000
+    and 0 <= @planting_m2 <= 250_000_000
+}
+
 pub fn remaining(cells: [Cell], terms: Terms) -> Work {
+  require cells.size <= grid.max_cells
   claim result.fill_m3.units
     == cells.sum(cell => needs_of(cell, terms).fill.units) * terms.cell_area()
   claim result.cut_m3.units
@@ -143,7 +155,18 @@ pub fn remaining(cells: [Cell], terms: Terms) -> Work {
   claim result.planting_m2 == cells.count(cell => cell.stage(terms).is_open) * terms.cell_area()
   claim result.fill_m3 >= 0 and result.cut_m3 >= 0 and result.topsoil_m3 >= 0
 
+  claim never panics
+  claim result.fits_largest_site()
+
   needs = cells.map(cell => needs_of(cell, terms))
+  prove every need in needs {
+    0 <= need.fill <= 6_000 and 0 <= need.cut <= 6_010 and 0 <= need.topsoil <= 10
+  }
+
+  prove 1 <= terms.cell_area() <= 2_500
+  prove 0 <= needs.sum(need => need.fill.units) <= 6_000_000 * needs.size
+  prove 0 <= needs.sum(need => need.cut.units) <= 6_010_000 * needs.size
+  prove 0 <= needs.sum(need => need.topsoil.units) <= 10_000 * needs.size
   Work {
     fill_m3: terms.volume(needs.sum(need => need.fill)),
     cut_m3: terms.volume(needs.sum(need => need.cut)),
@@ -164,6 +187,9 @@ spec fn exact_cost(work: Work, terms: Terms) -> Int {
 }
 
 pub fn Work.cost(self, terms: Terms) -> Money {
+  require @fits_largest_site()
+  claim never panics
+
   // It's never less than the exact cost, and is within three cents of it.
   claim exact_cost(self, terms) <= result.units * 1000 < exact_cost(self, terms) + 3000
 
