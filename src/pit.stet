@@ -6,7 +6,7 @@ import ./cell { Cell, Permit }
 import ./deposit { Amount, Deposit, Release }
 import ./grid { Position, Shape }
 import ./plan { Layout, Phase, Plan }
-import ./planting { Finding }
+import ./planting { Finding, Planting }
 import ./refusal { Refusal }
 import ./survey { Figures, Survey, figures_of, is_at_foot_of_slope }
 import ./terms { Terms }
@@ -42,6 +42,12 @@ pub type Pit {
   }
   claim every method {
     if @deposit.released != (old self).deposit.released { @is_covered() }
+  }
+  // Only an inspection adds to a cell's planting.
+  claim every method except [inspect] {
+    every at, cell in @cells {
+      cell.planting == (old @cells)[at].planting or cell.planting is :unplanted
+    }
   }
 
 pub Pit is store.Row
@@ -152,6 +158,35 @@ pub fn Pit.inspect(edit self, findings: [Finding?], today: Date) {
   claim if succeeds {
     every at in 0..@cells.size {
       if findings[at] == :failed { @cells[at].stage(@terms) != :restored }
+    }
+  }
+
+  // It's refused only if it passes ground that isn't ready.
+  claim succeeds == every at, cell in old @cells {
+    findings[at] != :passed or cell.stage(@terms) is :aftercare | :restored
+  }
+
+  claim if succeeds {
+    every at, cell in old @cells {
+      @cells[at].planting == match findings[at] {
+        some(:passed) => cell.planting.after_pass(today, @terms.planting_seasons)
+        some(:failed) => Planting.unplanted
+        none => cell.planting
+      }
+    }
+  }
+
+  // A cell gains a season only by a pass, on earthworks that the latest survey found finished.
+  claim every at, cell in old @cells {
+    if @cells[at].planting.seasons() > max(cell.planting.seasons(), 0) {
+      findings[at] == :passed
+        and cell.permit is not :digging
+        and cell.surveyed_at is some(surveyed)
+        and (if cell.permit is :finished(finished) { surveyed > finished })
+        and cell.height >= cell.plan.floor
+        and (cell.height - cell.plan.target).abs() <= @terms.tolerance_m
+        and cell.topsoil >= @terms.topsoil_m
+        and not cell.is_steep
     }
   }
 

@@ -24,6 +24,20 @@ pub fn Planting.after_pass(self, today: Date, seasons_needed: Int) -> Planting {
     today.year == last_pass.year + 1 and today.day_number() - last_pass.day_number() >= 180
   }
 
+  // A pass that counts is dated today, so the next has to wait for another season.
+  claim result == self or (result is :growing(_, last_pass) and last_pass == today)
+
+  // A pass that's due counts, a missed year starts again, and established planting stays so.
+  claim match self {
+    :unplanted => result.seasons() == 1
+    :growing(seasons, _) if seasons >= seasons_needed => result == self
+    :growing(_, last_pass) if today.year > last_pass.year + 1 => result.seasons() == 1
+    :growing(seasons, last_pass)
+      if today.year == last_pass.year + 1 and today.day_number() - last_pass.day_number() >= 180 =>
+        result.seasons() == seasons + 1
+    else => result == self
+  }
+
   :growing(seasons, last_pass) = self else return :growing(1, today)
   if seasons >= seasons_needed { return self }
   if today.year > last_pass.year + 1 { return :growing(1, today) }

@@ -2,6 +2,7 @@
 import json { Json }
 import ./cell { Cell, Reading }
 import ./grid { Position, Shape }
+import ./planting { Planting }
 import ./terms { Terms }
 import ./units { CubicMetres, Height }
 import ./work
@@ -41,6 +42,20 @@ pub fn Survey.applied_to(self, cells: [Cell], shape: Shape, terms: Terms) -> Lis
 
   claim every at in 0..cells.size {
     result[at].is_steep == is_at_foot_of_slope(at, result, shape, terms)
+  }
+
+  // Planting is lost only where the survey finds the earthworks unfinished, and always there.
+  claim every at, cell in result {
+    is_finished = cell.height >= cell.plan.floor
+      and (cell.height - cell.plan.target).abs() <= terms.tolerance_m
+      and cell.topsoil >= terms.topsoil_m
+      and not cell.is_steep
+    cell.planting
+      == if cell.surveyed_at is none or is_finished {
+        cells[at].planting
+      } else {
+        Planting.unplanted
+      }
   }
 
   // A cell that's left out keeps its last height, so leaving out the top of a face doesn't hide it.
