@@ -36,12 +36,52 @@ pub type Pit {
   claim every cell in @cells {
     (cell.permit is not :not_approved) == (1 <= cell.plan.phase <= @phases_approved)
   }
-  // These hold for every step, including those that are added later.
+  // The rest hold for every step, including those that are added later. No step changes the plan.
+  claim every method {
+    @terms == (old self).terms
+      and @shape == (old self).shape
+      and every at, cell in old @cells { @cells[at].plan == cell.plan }
+  }
+  // A permit goes from not approved to digging to finished, and never back.
+  claim every method {
+    every at, cell in old @cells {
+      @cells[at].permit == cell.permit or match cell.permit {
+        :not_approved => @cells[at].permit is :digging
+        :digging => @cells[at].permit is :finished(_)
+        :finished(_) => false
+      }
+    }
+  }
+  // Making even one cell diggable is an approval, whatever the count of phases says.
+  claim every method {
+    if any at, cell in old @cells {
+      cell.permit is not :digging and @cells[at].permit is :digging
+    } {
+      @is_within_area() and @is_covered()
+    }
+  }
   claim every method {
     if @phases_approved != (old self).phases_approved { @is_within_area() and @is_covered() }
   }
   claim every method {
     if @deposit.released != (old self).deposit.released { @is_covered() }
+  }
+  // Only a decision approves or releases, so all that `decide` claims is true of both.
+  claim every method except [decide] {
+    @phases_approved == (old self).phases_approved
+      and @deposit.released == (old self).deposit.released
+  }
+  // Only a payment adds to the deposit.
+  claim every method except [receive] { @deposit.paid == (old self).deposit.paid }
+  // Only a verified survey changes what's known of the ground.
+  claim every method except [verify_survey] {
+    @verified_survey == (old self).verified_survey and every at, cell in old @cells {
+      @cells[at] == Cell { ..cell, permit: @cells[at].permit, planting: @cells[at].planting }
+    }
+  }
+  // A survey waits, as it was submitted, until it's reviewed.
+  claim every method except [submit_survey, verify_survey, reject_survey] {
+    @pending_survey == (old self).pending_survey
   }
   // Only an inspection adds to a cell's planting.
   claim every method except [inspect] {
@@ -88,6 +128,16 @@ pub fn Pit.has_plan_of(self, other: Pit) -> Bool {
 pub fn Pit.submit_survey(edit self, survey: Survey, now: Moment) -> Figures {
   require survey.readings.size == @cells.size
   claim identical(self, Pit { ..old self, pending_survey: @pending_survey })
+  claim @pending_survey == if succeeds { some(survey) } else { old @pending_survey }
+  claim succeeds
+    == (old @pending_survey is none
+      and survey.measured_at <= now
+      and (if @verified_survey is some(last) { survey.measured_at > last.measured_at }))
+
+  // The figures that the surveyor sees are those of the cells that a verification would save.
+  claim if succeeds {
+    result == figures_of(survey.applied_to(@cells, @shape, @terms), @shape, @terms)
+  }
 
   if @pending_survey is not none { fail Refusal.survey_pending }
   if survey.measured_at > now { fail Refusal.survey_in_future }
@@ -101,6 +151,10 @@ pub fn Pit.submit_survey(edit self, survey: Survey, now: Moment) -> Figures {
 
 pub fn Pit.verify_survey(edit self, number: Int) {
   claim @pending_survey is none and @cells.size == (old @cells).size
+
+  claim (old @pending_survey) is some(survey)
+    and @verified_survey == VerifiedSurvey { number, measured_at: survey.measured_at }
+    and @cells == survey.applied_to(old @cells, @shape, @terms)
 
   // No cell that the survey left out is restored, whatever it was before.
   claim if (old @pending_survey) is some(survey) {
@@ -131,9 +185,20 @@ pub fn Pit.finish_digging(edit self, phase: Phase, now: Moment) {
     every cell in @cells { cell.plan.phase != phase or cell.permit is not :digging }
   }
 
+  claim succeeds == (old @cells).any(cell => cell.plan.phase == phase and cell.permit is :digging)
+  claim every at, cell in old @cells {
+    @cells[at]
+      == if cell.plan.phase == phase and cell.permit is :digging {
+        Cell { ..cell, permit: :finished(now) }
+      } else {
+        cell
+      }
+  }
+
   if not @phases_being_dug().has(phase) { fail Refusal.not_being_dug }
   @cells = @cells.map(cell => {
-    if cell.plan.phase == phase { Cell { ..cell, permit: :finished(now) } } else { cell }
+    is_ending = cell.plan.phase == phase and cell.permit is :digging
+    if is_ending { Cell { ..cell, permit: :finished(now) } } else { cell }
   })
 }
 

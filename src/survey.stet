@@ -34,10 +34,20 @@ pub fn Survey.applied_to(self, cells: [Cell], shape: Shape, terms: Terms) -> Lis
 
   claim every at in 0..cells.size {
     if @readings.get(at) is some(some(reading)) {
-      result[at].height == reading.height and result[at].topsoil == reading.topsoil
+      result[at].height == reading.height
+        and result[at].topsoil == reading.topsoil
+        and result[at].surveyed_at == @measured_at
     } else {
-      result[at].height == cells[at].height and result[at].surveyed_at is none
+      result[at].height == cells[at].height
+        and result[at].topsoil == cells[at].topsoil
+        and result[at].surveyed_at is none
     }
+  }
+
+  // Ground that was once seen disturbed can't become untouched again.
+  claim every at, cell in result {
+    cell.lowest == min(cells[at].lowest, cell.height)
+      and cell.highest == max(cells[at].highest, cell.height)
   }
 
   claim every at in 0..cells.size {
