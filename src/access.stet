@@ -40,6 +40,13 @@ pub fn writer_for(state: State, tx: Tx, pit_id: Str, role: Role) -> Viewer {
   Viewer { reader: private_rows.read_as(pit_id) }
 }
 
+// Fails unless the change is made by the county. The pit needn't exist yet.
+pub fn check_is_county(state: State, tx: Tx, pit_id: Str) {
+  if state.role_at(pit_id, tx.user_id, tx.role) != :county {
+    fail error.forbidden("only the county may do this", code: "wrong_role")
+  }
+}
+
 pub fn check_is_chief(tx: Tx) {
   if tx.role < chief_role {
     fail error.forbidden("only a chief officer may do this", code: "wrong_role")

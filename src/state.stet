@@ -68,24 +68,29 @@ pub State is saved_state.Stored {
       new_row?.owner == id and (old_row is not none or before.acts_as(tx, id, :county))
     })
 
-    tx.guard_rule("only the county adds a pit, and nobody removes one", added_by_county)
+    kept_pits = tx.keeps_rule("only the county adds a pit, and nobody removes one", added_by_county)
+    proved require kept_pits
 
     seated_by_county =
       seats.all_changes(before.seats, ((id, _), _, _) => before.acts_as(tx, id, :county))
-    tx.guard_rule("only the county appoints and dismisses", seated_by_county)
+    kept_seats = tx.keeps_rule("only the county appoints and dismisses", seated_by_county)
+    proved require kept_seats
 
     role_is_kept = seats.all_changes(before.seats, (_, old_seat, new_seat) => {
       old_seat is none or old_seat?.role == new_seat?.role
     })
 
-    tx.guard_rule("a person has one role at a pit, for good", role_is_kept)
+    kept_roles = tx.keeps_rule("a person has one role at a pit, for good", role_is_kept)
+    proved require kept_roles
 
     is_signed = before.only_adds(tx, :operator, before.submissions, submissions)
       and before.only_adds(tx, :surveyor, before.reviews, reviews)
       and before.only_adds(tx, :ecologist, before.inspections, inspections)
       and before.only_adds(tx, :county, before.payments, payments)
       and before.only_adds(tx, :county, before.decisions, decisions)
-    tx.guard_rule("a record is added by the right role, and never changed", is_signed)
+    kept_records =
+      tx.keeps_rule("a record is added by the right role, and never changed", is_signed)
+    proved require kept_records
 
     is_recorded = pits.all_changes(before.pits, (id, old_row, new_row) => {
       (some(old_stored), some(new_stored)) = (old_row, new_row) else return true

@@ -30,6 +30,7 @@ fn register(caller: Staff<Text>, request: Request, new: NewPit) -> Response {
   pit = Pit(new.name, new.plan.lay_out())
   database.write(request, caller, (state, tx) => {
     id = tx.new_id()
+    access.check_is_county(state, tx, id)
     state.pits.insert(id, Private(id, pit))
     Created(PitSummary { id, name: new.name }).respond()
   })
