@@ -2,6 +2,7 @@
 import json { Json }
 import time { Date }
 import server/store
+import ./audit
 import ./cell { Cell, Permit }
 import ./deposit { Amount, Deposit, Release }
 import ./grid { Position, Shape }
@@ -70,6 +71,9 @@ pub type Pit {
   claim every method except [decide] {
     @phases_approved == (old self).phases_approved
       and @deposit.released == (old self).deposit.released
+  }
+  claim every method except [decide, finish_digging] {
+    every at, cell in old @cells { @cells[at].permit == cell.permit }
   }
   // Only a payment adds to the deposit.
   claim every method except [receive] { @deposit.paid == (old self).deposit.paid }
@@ -362,6 +366,20 @@ spec fn Pit.has_room_for(self, phase: Phase?, release: Release) -> Bool {
     and kept >= @with_next_phase().remaining_cost().units
 }
 
+// The list has every cell that may be dug, and no other.
+spec fn Pit.may_dig_just(self, listed: [Position]) -> Bool {
+  opaque
+  is_complete = every at, cell in @cells {
+    if cell.permit is :digging { listed.has(@shape.position(at)) }
+  }
+
+  is_complete and every position in listed {
+    0 <= position.0 < @shape.rows
+      and 0 <= position.1 < @shape.columns
+      and @cells[position.0 * @shape.columns + position.1].permit is :digging
+  }
+}
+
 // What the county decided, and how that left the pit.
 pub data Ruling {
   survey: Int,
@@ -382,6 +400,7 @@ pub fn Pit.decide(edit self, phase: Phase?, release: Release, now: Moment) -> Ru
   claim if succeeds {
     @is_covered()
       and (if phase is not none { @is_within_area() })
+      and @phases_approved == (phase else old @phases_approved)
       and @deposit.paid == (old @deposit).paid
       and @deposit.released == (old @deposit).released + release
   }
@@ -413,27 +432,16 @@ pub fn Pit.decide(edit self, phase: Phase?, release: Release, now: Moment) -> Ru
   // It's refused only for the reasons that README.md gives.
   claim succeeds == ((old self).has_clean_survey(now) and (old self).has_room_for(phase, release))
 
-  // The ruling lists every cell that may be dug, and no other.
-  claim if succeeds {
-    every at, cell in @cells {
-      if cell.permit is :digging { result.may_dig.has(@shape.position(at)) }
-    }
-  }
-
-  claim if succeeds {
-    every position in result.may_dig {
-      0 <= position.0 < @shape.rows
-        and 0 <= position.1 < @shape.columns
-        and @cells[position.0 * @shape.columns + position.1].permit is :digging
-    }
-  }
-
+  claim if succeeds { @may_dig_just(result.may_dig) }
   claim if succeeds {
     result.approved_phase == phase
       and result.open_area_m2 == @open_area()
       and result.remaining_work == @remaining_work()
       and result.remaining_cost == @remaining_cost()
   }
+
+  // This is what the store asks of it.
+  claim if succeeds { audit.follows_ruling(old self, self, result) }
 
   survey = @evidence(now)
   if phase is some(number) and @next_phase() != number { fail Refusal.not_next_phase }

@@ -3,6 +3,7 @@ import json { Json }
 import server/private_rows { Private }
 import server/saved_state { Tx }
 import server/store
+import ./audit
 import ./pit { Pit }
 import ./records { Decision, Inspection, Payment, Review, Submission }
 
@@ -92,16 +93,44 @@ pub State is saved_state.Stored {
       tx.keeps_rule("a record is added by the right role, and never changed", is_signed)
     proved require kept_records
 
-    is_recorded = pits.all_changes(before.pits, (id, old_row, new_row) => {
-      (some(old_stored), some(new_stored)) = (old_row, new_row) else return true
-      reader = private_rows.read_as(id)
-      old_stored.read(reader) is some(old_pit)
-        and new_stored.read(reader) is some(new_pit)
-        and new_pit.has_plan_of(old_pit)
-        and has_records_for(before, after, id, old_pit, new_pit)
+    has_same_plan = all_steps(before, after, (_, old_pit, new_pit) => new_pit.has_plan_of(old_pit))
+    kept_plans = tx.keeps_rule("a pit keeps its plan", has_same_plan)
+    proved require kept_plans
+
+    // The rules below compare a pit's cells one by one.
+    if not has_same_plan { return }
+
+    is_paid = matches_records(before, after, before.payments, payments, audit.follows_payment)
+    kept_payments = tx.keeps_rule("a deposit grows by just its payments", is_paid)
+    proved require kept_payments
+
+    is_decided = matches_records(
+      before,
+      after,
+      before.decisions,
+      decisions,
+      (old_pit, new_pit, decision) => audit.follows_ruling(old_pit, new_pit, decision?.ruling),
+    )
+    kept_decisions =
+      tx.keeps_rule("approvals and releases are as decided, and within the limits", is_decided)
+    proved require kept_decisions
+
+    finished_by_operator = all_steps(before, after, (id, old_pit, new_pit) => {
+      audit.only_finishes_now(old_pit, new_pit, before.acts_as(tx, id, :operator), tx.now)
     })
 
-    tx.guard_rule("a pit keeps its plan, and gains nothing without a signed record", is_recorded)
+    kept_finishes = tx.keeps_rule(
+      "only the operator finishes a phase, and can't backdate that",
+      finished_by_operator,
+    )
+    proved require kept_finishes
+
+    is_recorded = all_steps(
+      before,
+      after,
+      (id, old_pit, new_pit) => has_records_for(before, after, id, old_pit, new_pit),
+    )
+    tx.guard_rule("a pit gains nothing without a signed record", is_recorded)
   }
 }
 
@@ -121,18 +150,53 @@ fn State.only_adds<R: Copy + Owned + Equal>(
   })
 }
 
+// Compares a pit as it was with how it is. That's false unless it's there both times.
+fn compare_pit(before: State, after: State, id: Str, holds: fn(Pit, Pit) -> Bool) -> Bool {
+  reader = private_rows.read_as(id)
+  before.pits.read(id, old_row => {
+    after.pits.read(id, new_row => {
+      old_row.read(reader) is some(old_pit)
+        and new_row.read(reader) is some(new_pit)
+        and holds(old_pit, new_pit)
+    }) == true
+  }) == true
+}
+
+// Whether this is true of each pit that was there before, and has changed.
+fn all_steps(before: State, after: State, holds: fn(Str, Pit, Pit) -> Bool) -> Bool {
+  after.pits.all_changes(before.pits, (id, old_row, _) => {
+    old_row is none
+      or compare_pit(before, after, id, (old_pit, new_pit) => holds(id, old_pit, new_pit))
+  })
+}
+
+// A new record has to have its effect on the pit, and a pit can't have that effect without one.
+fn matches_records<R: Copy + Owned + Equal>(
+  before: State,
+  after: State,
+  old_records: Records<R>,
+  new_records: Records<R>,
+  follows: fn(Pit, Pit, R?) -> Bool,
+) -> Bool {
+  have_effect = new_records.all_changes(old_records, ((id, _), _, row) => {
+    new_records.count_under(id) == old_records.count_under(id) + 1
+      and row is some(stored)
+      and stored.read(private_rows.read_as(id)) is some(record)
+      and compare_pit(before, after, id, (old_pit, new_pit) => follows(old_pit, new_pit, record))
+  })
+
+  have_effect and all_steps(before, after, (id, old_pit, new_pit) => {
+    gains_record(old_records, new_records, id) or follows(old_pit, new_pit, none)
+  })
+}
+
 fn has_records_for(before: State, after: State, id: Str, old_pit: Pit, new_pit: Pit) -> Bool {
-  is_decided = new_pit.phases_approved != old_pit.phases_approved
-    or new_pit.deposit.released != old_pit.deposit.released
-  is_paid = new_pit.deposit.paid != old_pit.deposit.paid
   is_verified = new_pit.verified_survey != old_pit.verified_survey
   has_grown = any at in 0..new_pit.cells.size {
     new_pit.cells[at].planting.seasons() > old_pit.cells[at].planting.seasons()
   }
 
-  (not is_decided or gains_record(before.decisions, after.decisions, id))
-    and (not is_paid or gains_record(before.payments, after.payments, id))
-    and (not is_verified or gains_record(before.reviews, after.reviews, id))
+  (not is_verified or gains_record(before.reviews, after.reviews, id))
     and (not has_grown or gains_record(before.inspections, after.inspections, id))
 }
 

@@ -2,20 +2,33 @@
 // would notice if a rule were weakened or removed.
 import time
 import ./cell { Reading }
+import ./deposit { Amount }
+import ./pit { Ruling }
 import ./records { Signature }
 import ./samples { day }
 import ./survey { Survey, figures_of }
+import ./units { Height, Money }
 
 fn put_pit(edit state: State, id: Str, pit: Pit) { state.pits.put(id, Private(id, pit)) }
 
 fn add_pit(edit state: State, id: Str) { put_pit(edit state, id, working_pit()) }
 
-// It has a deposit, and its first cell is ready for planting.
-fn working_pit() -> Pit {
+fn surveyed_pit() -> Pit {
   var pit = samples.new_pit()
   pit.receive(100_000)
   verify(edit pit, 1, samples.bare([100, 100, 100, 100]))
+  pit
+}
+
+fn digging_pit() -> Pit {
+  var pit = surveyed_pit()
   _ = pit.decide(1, 0, day(1))
+  pit
+}
+
+// It has a deposit, and its first cell is ready for planting.
+fn working_pit() -> Pit {
+  var pit = digging_pit()
   pit.finish_digging(1, day(1))
   verify(edit pit, 2, [Reading { height: 98, topsoil: 0.3 }, none, none, none])
   pit
@@ -40,21 +53,25 @@ fn add_submission(edit state: State, number: Int, by: Str) {
   state.submissions.put(("north", number), Private("north", submission))
 }
 
-// Returns whether the rules let `user` make this edit to a State that has the pit "north". Its
-// people are named after their roles.
-fn is_allowed(user: Str, make_edit: fn(edit State)) -> Bool {
+// The first rule that `user` breaks by making this edit on day 2, to a State that has this pit as
+// "north". It's "" if there's none. The pit's people are named after their roles.
+fn broken_rule(user: Str, pit: Pit, make_edit: fn(edit State)) -> Text {
   var before = State {}
-  add_pit(edit before, "north")
+  put_pit(edit before, "north", pit)
   add_submission(edit before, 1, "ann")
   for each in Role.all {
     if each != :county { seat(edit before, each.name, each) }
   }
 
   role = if user == "county" { officer_role } else { 0 }
-  var after = copy before, tx = saved_state.fake_tx(user, Moment.epoch(), role: role)
+  var after = copy before, tx = saved_state.fake_tx(user, day(2), role: role)
   make_edit(edit after)
   saved_state.run_rules(before, after, edit tx)
-  tx.broken_rule is none
+  tx.broken_rule?.text() else ""
+}
+
+fn is_allowed(user: Str, make_edit: fn(edit State)) -> Bool {
+  broken_rule(user, working_pit(), make_edit) == ""
 }
 
 test "only the county adds a pit, and nobody removes one" {
@@ -87,11 +104,92 @@ test "only the surveyor adds a review" {
     == (role == :surveyor)
 }
 
+// Adds `received` to the working pit's deposit, and a record of each of these amounts.
+fn pay(edit state: State, by: Str, received: Money, recorded: [Amount]) {
+  var pit = working_pit()
+  if received > 0 { pit.receive(received) }
+  put_pit(edit state, "north", pit)
+  for at, amount in recorded {
+    payment = Payment { amount, reference: "bond {at}", signed: signature(by) }
+    state.payments.put(("north", at + 1), Private("north", payment))
+  }
+}
+
 test "only the county adds a payment" {
-  payment = Private("north", Payment { amount: 1, reference: "a", signed: signature("bo") })
   role = each(Role.all)
-  expect is_allowed(role.name, state => state.payments.put(("north", 1), payment))
-    == (role == :county)
+  expect is_allowed(role.name, state => pay(edit state, role.name, 1, [1])) == (role == :county)
+}
+
+test "a deposit grows by just its payments" {
+  cases: List<(Money, List<Amount>)> = [(5, []), (0, [5]), (5.01, [5]), (4.99, [5]), (5, [5, 5])]
+  for (received, recorded) in cases {
+    expect broken_rule(
+      "county",
+      working_pit(),
+      state => pay(edit state, "county", received, recorded),
+    ).contains("just its payments")
+  }
+}
+
+fn decide(edit state: State, by: Str, after: Pit, ruling: Ruling?) {
+  put_pit(edit state, "north", after)
+  decision = Decision { ruling: ruling else return, note: "", signed: signature(by) }
+  state.decisions.put(("north", 1), Private("north", decision))
+}
+
+fn breaks_decision_rule(before: Pit, after: Pit, ruling: Ruling?) -> Bool {
+  broken_rule("county", before, state => decide(edit state, "county", after, ruling))
+    .contains("as decided")
+}
+
+test "approvals and releases are as the decision states them" {
+  var approved = surveyed_pit()
+  ruling = approved.decide(1, 5, day(2))
+  expect broken_rule(
+    "county",
+    surveyed_pit(),
+    state => decide(edit state, "county", approved, ruling),
+  ) == ""
+  expect breaks_decision_rule(surveyed_pit(), approved, none)
+  expect breaks_decision_rule(surveyed_pit(), surveyed_pit(), ruling)
+  expect breaks_decision_rule(surveyed_pit(), approved, Ruling { ..ruling, released: 4.99 })
+  expect breaks_decision_rule(surveyed_pit(), approved, Ruling {
+    ..ruling,
+    approved_phase: each(none, 2),
+  })
+}
+
+test "finished ground isn't made diggable again, though the count of phases stays the same" {
+  var finished = digging_pit(), reopened = digging_pit()
+  finished.finish_digging(1, day(1))
+  expect breaks_decision_rule(finished, reopened, none)
+  ruling = reopened.decide(none, 5, day(2))
+  expect breaks_decision_rule(finished, reopened, Ruling {
+    ..ruling,
+    approved_phase: each(none, 1),
+  })
+}
+
+test "a decision doesn't leave too much ground open, or too little of the deposit" {
+  // A heap opens a third cell, and a hole costs more than is kept.
+  (release, heights): (Money, List<Height?>) =
+    each((0, [100, 100, 100, 101]), (90_920, [80, 100, 100, 100]))
+  var after = surveyed_pit()
+  ruling = after.decide(1, release, day(1))
+  verify(edit after, 2, samples.bare(heights))
+  expect breaks_decision_rule(surveyed_pit(), after, ruling)
+}
+
+test "only the operator finishes a phase, and can't backdate that" {
+  (role, on) = (each(Role.all), each(1, 2))
+  var finished = digging_pit()
+  finished.finish_digging(1, day(on))
+  broken = broken_rule(role.name, digging_pit(), state => put_pit(edit state, "north", finished))
+  expect if role == :operator and on == 2 {
+    broken == ""
+  } else {
+    broken.contains("finishes a phase")
+  }
 }
 
 type Gain = payment | release | survey | season
@@ -111,10 +209,10 @@ test "a pit gains nothing without a signed record" {
 test "only the county adds a decision, and only the ecologist an inspection" {
   var pit = working_pit()
   signed = signature("bo")
-  decision = Private("north", Decision { ruling: pit.decide(none, 1, day(2)), note: "", signed })
+  ruling = pit.decide(none, 1, day(2))
   inspection = Private("north", Inspection { findings: [], note: "", signed })
   role = each(Role.all)
-  expect is_allowed(role.name, state => state.decisions.put(("north", 1), decision))
+  expect is_allowed(role.name, state => decide(edit state, role.name, pit, ruling))
     == (role == :county)
   expect is_allowed(role.name, state => state.inspections.put(("north", 1), inspection))
     == (role == :ecologist)
