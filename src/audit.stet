@@ -1,8 +1,9 @@
 // Compares a pit before and after a change with the record that the change adds, which is none if
 // it adds none of that kind. The store's rules use these. They don't call the pit's own steps, so a
 // mistake in one of those isn't repeated here.
-import ./pit { Pit, Ruling }
-import ./records { Payment }
+import ./cell { Cell, Reading }
+import ./pit { Pit, Ruling, VerifiedSurvey }
+import ./records { Inspection, Payment, Submission, Verdict }
 
 pub fn follows_payment(before: Pit, after: Pit, payment: Payment?) -> Bool {
   after.deposit.paid - before.deposit.paid == (payment?.amount else 0)
@@ -32,5 +33,59 @@ pub fn only_finishes_now(before: Pit, after: Pit, may_finish: Bool, now: Moment)
     permit == cell.permit
       or permit is :digging
       or (may_finish and cell.permit is :digging and permit == :finished(now))
+  }
+}
+
+// Only a submission leaves a survey waiting, and it can't replace one. So the survey that waits is
+// the one submission that has no review.
+pub fn follows_submission(before: Pit, after: Pit, submission: Submission?) -> Bool {
+  if submission is some(submitted) {
+    before.pending_survey is none and after.pending_survey == submitted.survey
+  } else {
+    after.pending_survey is none or after.pending_survey == before.pending_survey
+  }
+}
+
+// The ground changes only when the waiting survey is verified, and then to what that survey found.
+pub fn follows_review(before: Pit, after: Pit, number: Int, verdict: Verdict?) -> Bool {
+  if verdict is none {
+    is_still_waiting = before.pending_survey is none or after.pending_survey is not none
+    return is_still_waiting and has_same_ground(before, after)
+  }
+
+  survey = before.pending_survey else return false
+  if after.pending_survey is not none { return false }
+  if verdict == :rejected { return has_same_ground(before, after) }
+  after.verified_survey == VerifiedSurvey { number, measured_at: survey.measured_at }
+    and every at, cell in before.cells {
+      shows_reading(cell, after.cells[at], survey.readings.get(at) else none, survey.measured_at)
+    }
+}
+
+fn has_same_ground(before: Pit, after: Pit) -> Bool {
+  after.verified_survey == before.verified_survey and every at, cell in after.cells {
+    cell == Cell { ..before.cells[at], permit: cell.permit, planting: cell.planting }
+  }
+}
+
+fn shows_reading(before: Cell, after: Cell, reading: Reading?, measured_at: Moment) -> Bool {
+  after.height == (reading?.height else before.height)
+    and after.topsoil == (reading?.topsoil else before.topsoil)
+    and after.surveyed_at == reading.map(_ => measured_at)
+    and after.lowest == min(before.lowest, after.height)
+    and after.highest == max(before.highest, after.height)
+}
+
+// Planting can be lost at any step. It gains at most one season, where it passed on ready ground.
+pub fn follows_inspection(before: Pit, after: Pit, inspection: Inspection?) -> Bool {
+  every at, cell in before.cells {
+    planting = after.cells[at].planting
+    finding = if inspection is some(made) { made.findings.get(at) else none } else { none }
+    planting is :unplanted or match finding {
+      none => planting == cell.planting
+      some(:failed) => false
+      some(:passed) => cell.stage(before.terms) is :aftercare | :restored
+        and planting.seasons() - 1 <= max(cell.planting.seasons(), 0)
+    }
   }
 }

@@ -172,12 +172,16 @@ pub fn Pit.verify_survey(edit self, number: Int) {
     if is_at_foot_of_slope(at, @cells, @shape, @terms) { @cells[at].stage(@terms) != :restored }
   }
 
+  // This is what the store asks of it.
+  claim audit.follows_review(old self, self, number, :verified)
+
   survey = @pending_survey.take() else panic("a survey without a review is pending")
   @cells = survey.applied_to(@cells, @shape, @terms)
   @verified_survey = VerifiedSurvey { number, measured_at: survey.measured_at }
 }
 
 pub fn Pit.reject_survey(edit self) {
+  require @pending_survey is not none
   claim identical(self, Pit { ..old self, pending_survey: none })
 
   @pending_survey = none
@@ -441,7 +445,11 @@ pub fn Pit.decide(edit self, phase: Phase?, release: Release, now: Moment) -> Ru
   }
 
   // This is what the store asks of it.
-  claim if succeeds { audit.follows_ruling(old self, self, result) }
+  claim if succeeds {
+    audit.follows_ruling(old self, self, result)
+      and audit.follows_review(old self, self, 0, none)
+      and audit.follows_inspection(old self, self, none)
+  }
 
   survey = @evidence(now)
   if phase is some(number) and @next_phase() != number { fail Refusal.not_next_phase }

@@ -100,7 +100,13 @@ pub State is saved_state.Stored {
     // The rules below compare a pit's cells one by one.
     if not has_same_plan { return }
 
-    is_paid = matches_records(before, after, before.payments, payments, audit.follows_payment)
+    is_paid = matches_records(
+      before,
+      after,
+      before.payments,
+      payments,
+      (old_pit, new_pit, _, payment) => audit.follows_payment(old_pit, new_pit, payment),
+    )
     kept_payments = tx.keeps_rule("a deposit grows by just its payments", is_paid)
     proved require kept_payments
 
@@ -109,7 +115,7 @@ pub State is saved_state.Stored {
       after,
       before.decisions,
       decisions,
-      (old_pit, new_pit, decision) => audit.follows_ruling(old_pit, new_pit, decision?.ruling),
+      (old_pit, new_pit, _, decision) => audit.follows_ruling(old_pit, new_pit, decision?.ruling),
     )
     kept_decisions =
       tx.keeps_rule("approvals and releases are as decided, and within the limits", is_decided)
@@ -125,12 +131,42 @@ pub State is saved_state.Stored {
     )
     proved require kept_finishes
 
-    is_recorded = all_steps(
+    is_submitted = matches_records(
       before,
       after,
-      (id, old_pit, new_pit) => has_records_for(before, after, id, old_pit, new_pit),
+      before.submissions,
+      submissions,
+      (old_pit, new_pit, _, submission) => audit.follows_submission(old_pit, new_pit, submission),
     )
-    tx.guard_rule("a pit gains nothing without a signed record", is_recorded)
+    kept_submissions =
+      tx.keeps_rule("the survey that waits is the one that was submitted", is_submitted)
+    proved require kept_submissions
+
+    is_reviewed = reviews.all_changes(before.reviews, (key, _, _) => before.submissions.has(key))
+      and matches_records(
+        before,
+        after,
+        before.reviews,
+        reviews,
+        (old_pit, new_pit, number, review) => audit.follows_review(
+          old_pit,
+          new_pit,
+          number,
+          review?.verdict,
+        ),
+      )
+    kept_reviews = tx.keeps_rule("the ground is as the verified surveys found it", is_reviewed)
+    proved require kept_reviews
+
+    is_inspected = matches_records(
+      before,
+      after,
+      before.inspections,
+      inspections,
+      (old_pit, new_pit, _, inspection) => audit.follows_inspection(old_pit, new_pit, inspection),
+    )
+    kept_inspections = tx.keeps_rule("planting is as the inspections found it", is_inspected)
+    proved require kept_inspections
   }
 }
 
@@ -171,33 +207,29 @@ fn all_steps(before: State, after: State, holds: fn(Str, Pit, Pit) -> Bool) -> B
 }
 
 // A new record has to have its effect on the pit, and a pit can't have that effect without one.
+// `follows` is given the record's number, or 0 if there's none.
 fn matches_records<R: Copy + Owned + Equal>(
   before: State,
   after: State,
   old_records: Records<R>,
   new_records: Records<R>,
-  follows: fn(Pit, Pit, R?) -> Bool,
+  follows: fn(Pit, Pit, Int, R?) -> Bool,
 ) -> Bool {
-  have_effect = new_records.all_changes(old_records, ((id, _), _, row) => {
+  have_effect = new_records.all_changes(old_records, ((id, number), _, row) => {
     new_records.count_under(id) == old_records.count_under(id) + 1
       and row is some(stored)
       and stored.read(private_rows.read_as(id)) is some(record)
-      and compare_pit(before, after, id, (old_pit, new_pit) => follows(old_pit, new_pit, record))
+      and compare_pit(
+        before,
+        after,
+        id,
+        (old_pit, new_pit) => follows(old_pit, new_pit, number, record),
+      )
   })
 
   have_effect and all_steps(before, after, (id, old_pit, new_pit) => {
-    gains_record(old_records, new_records, id) or follows(old_pit, new_pit, none)
+    gains_record(old_records, new_records, id) or follows(old_pit, new_pit, 0, none)
   })
-}
-
-fn has_records_for(before: State, after: State, id: Str, old_pit: Pit, new_pit: Pit) -> Bool {
-  is_verified = new_pit.verified_survey != old_pit.verified_survey
-  has_grown = any at in 0..new_pit.cells.size {
-    new_pit.cells[at].planting.seasons() > old_pit.cells[at].planting.seasons()
-  }
-
-  (not is_verified or gains_record(before.reviews, after.reviews, id))
-    and (not has_grown or gains_record(before.inspections, after.inspections, id))
 }
 
 fn gains_record<R: Copy + Owned>(before: Records<R>, after: Records<R>, pit_id: Str) -> Bool {

@@ -4,7 +4,8 @@ import time
 import ./cell { Reading }
 import ./deposit { Amount }
 import ./pit { Ruling }
-import ./records { Signature }
+import ./planting { Finding }
+import ./records { Signature, Verdict }
 import ./samples { day }
 import ./survey { Survey, figures_of }
 import ./units { Height, Money }
@@ -45,9 +46,26 @@ fn seat(edit state: State, user: Str, role: Role) {
 
 fn signature(name: Str) -> Signature { Signature { member_id: name, name, at: Moment.epoch() } }
 
+fn survey_of(heights: [Height?]) -> Survey {
+  Survey { measured_at: day(3), readings: samples.bare(heights) }
+}
+
+const usual_heights: List<Height?> = [96, 96, 100, none]
+
+// The working pit, with a survey waiting.
+fn waiting_pit(heights: [Height?] = usual_heights) -> Pit {
+  var pit = working_pit()
+  _ = pit.submit_survey(survey_of(heights), day(3))
+  pit
+}
+
+fn submit(edit state: State, number: Int, by: Str, after: Pit = waiting_pit()) {
+  put_pit(edit state, "north", after)
+  add_submission(edit state, number, by)
+}
+
 fn add_submission(edit state: State, number: Int, by: Str) {
-  pit = samples.new_pit()
-  survey = Survey { measured_at: Moment.epoch(), readings: [] }
+  (pit, survey) = (samples.new_pit(), survey_of(usual_heights))
   figures = figures_of(pit.cells, pit.shape, pit.terms)
   submission = Submission { survey, figures, signed: signature(by) }
   state.submissions.put(("north", number), Private("north", submission))
@@ -91,17 +109,105 @@ test "a person has one role at a pit, for good" {
 }
 
 test "a record is added by the right role, and never changed" {
-  expect is_allowed("operator", state => add_submission(edit state, 2, "bo"))
-  expect not is_allowed("surveyor", state => add_submission(edit state, 2, "bo"))
-  expect not is_allowed("operator", state => add_submission(edit state, 1, "bo"))
+  expect is_allowed("operator", state => submit(edit state, 2, "bo"))
+  expect not is_allowed("surveyor", state => submit(edit state, 2, "bo"))
+  expect not is_allowed("operator", state => submit(edit state, 1, "bo"))
   expect not is_allowed("operator", state => state.submissions.remove(("north", 1)))
 }
 
+test "the survey that waits is the one that was submitted" {
+  (rule, other) = ("the one that was submitted", waiting_pit([97, 96, 100, none]))
+  for before in [working_pit(), waiting_pit()] {
+    expect broken_rule("operator", before, state => put_pit(edit state, "north", other))
+      .contains(rule)
+  }
+
+  for (before, after) in [
+    (working_pit(), other),
+    (working_pit(), working_pit()),
+    (other, waiting_pit()),
+  ] {
+    expect broken_rule("operator", before, state => submit(edit state, 2, "operator", after))
+      .contains(rule)
+  }
+}
+
+// The working pit, once this survey is verified.
+fn verified_pit(heights: [Height?] = usual_heights, number: Int = 1) -> Pit {
+  var pit = waiting_pit(heights)
+  pit.verify_survey(number)
+  pit
+}
+
+fn review(edit state: State, by: Str, after: Pit, verdict: Verdict?, number: Int = 1) {
+  put_pit(edit state, "north", after)
+  record = Review { verdict: verdict else return, note: "", signed: signature(by) }
+  state.reviews.put(("north", number), Private("north", record))
+}
+
 test "only the surveyor adds a review" {
-  review = Private("north", Review { verdict: :verified, note: "", signed: signature("bo") })
   role = each(Role.all)
-  expect is_allowed(role.name, state => state.reviews.put(("north", 1), review))
-    == (role == :surveyor)
+  for (after, verdict) in [(verified_pit(), Verdict.verified), (working_pit(), Verdict.rejected)] {
+    broken =
+      broken_rule(role.name, waiting_pit(), state => review(edit state, role.name, after, verdict))
+    expect (broken == "") == (role == :surveyor)
+  }
+}
+
+fn breaks_ground_rule(before: Pit, after: Pit, verdict: Verdict?, number: Int = 1) -> Bool {
+  broken_rule("surveyor", before, state => review(edit state, "surveyor", after, verdict, number))
+    .contains("the verified surveys")
+}
+
+test "a height doesn't change without a review, though the latest survey's number stays the same" {
+  expect breaks_ground_rule(verified_pit(), verified_pit([96, 98, 100, none]), none)
+}
+
+test "a verification saves just what the waiting survey found" {
+  others: List<List<Height?>> = [[96, 98, 100, none], [96, 96, 100, 100], [96, 96, none, none]]
+  for heights in others {
+    expect breaks_ground_rule(waiting_pit(), verified_pit(heights), :verified)
+  }
+
+  expect breaks_ground_rule(waiting_pit(), verified_pit(), each(none, :rejected))
+  expect breaks_ground_rule(waiting_pit(), verified_pit(number: 2), :verified)
+  expect breaks_ground_rule(waiting_pit(), working_pit(), :verified)
+}
+
+test "a review ends the wait of a survey that was submitted, and nothing else does" {
+  expect breaks_ground_rule(waiting_pit(), working_pit(), none)
+  expect breaks_ground_rule(waiting_pit(), waiting_pit(), :rejected)
+  expect breaks_ground_rule(working_pit(), working_pit(), :rejected)
+  expect breaks_ground_rule(waiting_pit(), working_pit(), :rejected, number: 2)
+}
+
+// The working pit, once its first cell has passed on these days.
+fn planted_pit(days: [Int]) -> Pit {
+  var pit = working_pit()
+  for on in days { pit.inspect([:passed, none, none, none], time.date(day(on))) }
+  pit
+}
+
+fn rule_broken_by_inspection(before: Pit, after: Pit, findings: List<Finding?>) -> Text {
+  inspection = Inspection { findings, note: "", signed: signature("ecologist") }
+  broken_rule("ecologist", before, state => {
+    put_pit(edit state, "north", after)
+    state.inspections.put(("north", 1), Private("north", inspection))
+  })
+}
+
+test "a cell gains one season by its own pass, and loses them all by a failure" {
+  (rule, bare, grown) = ("the inspections", planted_pit([]), planted_pit([2]))
+  expect rule_broken_by_inspection(bare, grown, [:passed, none, none, none]) == ""
+  expect rule_broken_by_inspection(bare, grown, [none, :passed, none, none]).contains(rule)
+  expect rule_broken_by_inspection(grown, grown, [:failed, none, none, none]).contains(rule)
+  expect rule_broken_by_inspection(bare, planted_pit([2, 400]), [:passed, none, none, none])
+    .contains(rule)
+}
+
+test "a pass adds nothing on unfinished earthworks" {
+  passed = Inspection { findings: [:passed, none, none, none], note: "", signed: signature("bo") }
+  expect not audit.follows_inspection(verified_pit(), planted_pit([2]), passed)
 }
 
 // Adds `received` to the working pit's deposit, and a record of each of these amounts.
