@@ -102,5 +102,5 @@ pub fn Viewer.add_record<R: Copy + Owned>(self, edit records: Records<R>, take r
 
 pub fn signature(tx: Tx) -> Signature {
   member = tx.members.get(tx.user_id) else panic("a signed-in caller has an account")
-  Signature { member_id: member.id, name: member.name, at: tx.now }
+  Signature { member_id: tx.user_id, name: member.name, at: tx.now }
 }

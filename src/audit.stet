@@ -5,6 +5,17 @@ import ./cell { Cell, Reading }
 import ./pit { Pit, Ruling, VerifiedSurvey }
 import ./records { Inspection, Payment, Submission, Verdict }
 
+pub fn is_blank(pit: Pit) -> Bool {
+  pit.phases_approved == 0
+    and pit.deposit.paid == 0
+    and pit.pending_survey is none
+    and pit.verified_survey is none
+    and pit.cells.all(cell => {
+      ground = cell.plan.original
+      cell == Cell { plan: cell.plan, height: ground, lowest: ground, highest: ground }
+    })
+}
+
 pub fn follows_payment(before: Pit, after: Pit, payment: Payment?) -> Bool {
   after.deposit.paid - before.deposit.paid == (payment?.amount else 0)
 }

@@ -98,7 +98,7 @@ pub Pit is store.Row
 pub Pit is Equal
 
 pub fn Pit.new(name: Name, layout: Layout) -> Pit {
-  claim result.terms == layout.terms and result.shape == layout.shape
+  claim result.terms == layout.terms and result.shape == layout.shape and audit.is_blank(result)
   claim every at in 0..layout.cells.size {
     result.cells[at].plan == layout.cells[at] and result.cells[at].stage(layout.terms) == :untouched
   }

@@ -5,7 +5,7 @@ import server/saved_state { Tx }
 import server/store
 import ./audit
 import ./pit { Pit }
-import ./records { Decision, Inspection, Payment, Review, Submission }
+import ./records { Decision, Inspection, Payment, Review, Signature, Submission }
 
 // The account roles of the county's officers, and of those who appoint them. Everyone else has 0.
 pub const officer_role = 1
@@ -72,6 +72,14 @@ pub State is saved_state.Stored {
     kept_pits = tx.keeps_rule("only the county adds a pit, and nobody removes one", added_by_county)
     proved require kept_pits
 
+    starts_blank = pits.all_changes(before.pits, (id, old_row, new_row) => {
+      (none, some(stored)) = (old_row, new_row) else return true
+      stored.read(private_rows.read_as(id)) is some(pit) and audit.is_blank(pit)
+    })
+
+    kept_start = tx.keeps_rule("a pit starts with nothing but its plan", starts_blank)
+    proved require kept_start
+
     seated_by_county =
       seats.all_changes(before.seats, ((id, _), _, _) => before.acts_as(tx, id, :county))
     kept_seats = tx.keeps_rule("only the county appoints and dismisses", seated_by_county)
@@ -84,13 +92,13 @@ pub State is saved_state.Stored {
     kept_roles = tx.keeps_rule("a person has one role at a pit, for good", role_is_kept)
     proved require kept_roles
 
-    is_signed = before.only_adds(tx, :operator, before.submissions, submissions)
-      and before.only_adds(tx, :surveyor, before.reviews, reviews)
-      and before.only_adds(tx, :ecologist, before.inspections, inspections)
-      and before.only_adds(tx, :county, before.payments, payments)
-      and before.only_adds(tx, :county, before.decisions, decisions)
+    is_signed = before.only_adds(tx, :operator, before.submissions, submissions, it => it.signed)
+      and before.only_adds(tx, :surveyor, before.reviews, reviews, it => it.signed)
+      and before.only_adds(tx, :ecologist, before.inspections, inspections, it => it.signed)
+      and before.only_adds(tx, :county, before.payments, payments, it => it.signed)
+      and before.only_adds(tx, :county, before.decisions, decisions, it => it.signed)
     kept_records =
-      tx.keeps_rule("a record is added by the right role, and never changed", is_signed)
+      tx.keeps_rule("a record is signed by the right role, and never changed", is_signed)
     proved require kept_records
 
     has_same_plan = all_steps(before, after, (_, old_pit, new_pit) => new_pit.has_plan_of(old_pit))
@@ -180,9 +188,12 @@ fn State.only_adds<R: Copy + Owned + Equal>(
   role: Role,
   before: Records<R>,
   after: Records<R>,
+  signature_of: fn(R) -> Signature,
 ) -> Bool {
   after.all_changes(before, ((pit_id, _), old_row, new_row) => {
-    old_row is none and new_row?.owner == pit_id and @acts_as(tx, pit_id, role)
+    (none, some(stored)) = (old_row, new_row) else return false
+    signed = signature_of(stored.read(private_rows.read_as(pit_id)) else return false)
+    @acts_as(tx, pit_id, role) and signed.member_id == tx.user_id and signed.at == tx.now
   })
 }
 

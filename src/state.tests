@@ -5,14 +5,14 @@ import ./cell { Reading }
 import ./deposit { Amount }
 import ./pit { Ruling }
 import ./planting { Finding }
-import ./records { Signature, Verdict }
+import ./records { Verdict }
 import ./samples { day }
 import ./survey { Survey, figures_of }
 import ./units { Height, Money }
 
 fn put_pit(edit state: State, id: Str, pit: Pit) { state.pits.put(id, Private(id, pit)) }
 
-fn add_pit(edit state: State, id: Str) { put_pit(edit state, id, working_pit()) }
+fn add_pit(edit state: State, id: Str) { put_pit(edit state, id, samples.new_pit()) }
 
 fn surveyed_pit() -> Pit {
   var pit = samples.new_pit()
@@ -44,7 +44,7 @@ fn seat(edit state: State, user: Str, role: Role) {
   state.seats.put(("north", user), Seat { role, is_current: true })
 }
 
-fn signature(name: Str) -> Signature { Signature { member_id: name, name, at: Moment.epoch() } }
+fn signature(name: Str) -> Signature { Signature { member_id: name, name, at: day(2) } }
 
 fn survey_of(heights: [Height?]) -> Survey {
   Survey { measured_at: day(3), readings: samples.bare(heights) }
@@ -61,13 +61,13 @@ fn waiting_pit(heights: [Height?] = usual_heights) -> Pit {
 
 fn submit(edit state: State, number: Int, by: Str, after: Pit = waiting_pit()) {
   put_pit(edit state, "north", after)
-  add_submission(edit state, number, by)
+  add_submission(edit state, number, signature(by))
 }
 
-fn add_submission(edit state: State, number: Int, by: Str) {
+fn add_submission(edit state: State, number: Int, signed: Signature) {
   (pit, survey) = (samples.new_pit(), survey_of(usual_heights))
   figures = figures_of(pit.cells, pit.shape, pit.terms)
-  submission = Submission { survey, figures, signed: signature(by) }
+  submission = Submission { survey, figures, signed }
   state.submissions.put(("north", number), Private("north", submission))
 }
 
@@ -76,7 +76,7 @@ fn add_submission(edit state: State, number: Int, by: Str) {
 fn broken_rule(user: Str, pit: Pit, make_edit: fn(edit State)) -> Text {
   var before = State {}
   put_pit(edit before, "north", pit)
-  add_submission(edit before, 1, "ann")
+  add_submission(edit before, 1, signature("ann"))
   for each in Role.all {
     if each != :county { seat(edit before, each.name, each) }
   }
@@ -98,6 +98,18 @@ test "only the county adds a pit, and nobody removes one" {
   expect not is_allowed("county", state => state.pits.remove("north"))
 }
 
+test "a pit starts with nothing but its plan" {
+  var pit = samples.new_pit()
+  match each(0..3) {
+    0 => pit.receive(1)
+    1 => _ = pit.submit_survey(survey_of(usual_heights), day(3))
+    else => verify(edit pit, 1, samples.bare(usual_heights))
+  }
+
+  expect broken_rule("county", working_pit(), state => put_pit(edit state, "south", pit))
+    .contains("nothing but its plan")
+}
+
 test "only the county appoints and dismisses" {
   expect is_allowed("county", state => seat(edit state, "ann", :surveyor))
   expect not is_allowed("operator", state => seat(edit state, "ann", :surveyor))
@@ -109,10 +121,19 @@ test "a person has one role at a pit, for good" {
 }
 
 test "a record is added by the right role, and never changed" {
-  expect is_allowed("operator", state => submit(edit state, 2, "bo"))
-  expect not is_allowed("surveyor", state => submit(edit state, 2, "bo"))
-  expect not is_allowed("operator", state => submit(edit state, 1, "bo"))
+  expect is_allowed("operator", state => submit(edit state, 2, "operator"))
+  expect not is_allowed("surveyor", state => submit(edit state, 2, "surveyor"))
+  expect broken_rule("operator", working_pit(), state => submit(edit state, 1, "operator"))
+    .contains("never changed")
   expect not is_allowed("operator", state => state.submissions.remove(("north", 1)))
+}
+
+test "nobody signs in another's name, or for another time" {
+  signed = each(signature("surveyor"), Signature { ..signature("operator"), at: day(1) })
+  expect broken_rule("operator", working_pit(), state => {
+    put_pit(edit state, "north", waiting_pit())
+    add_submission(edit state, 2, signed)
+  }).contains("is signed by")
 }
 
 test "the survey that waits is the one that was submitted" {
@@ -314,10 +335,9 @@ test "a pit gains nothing without a signed record" {
 
 test "only the county adds a decision, and only the ecologist an inspection" {
   var pit = working_pit()
-  signed = signature("bo")
-  ruling = pit.decide(none, 1, day(2))
-  inspection = Private("north", Inspection { findings: [], note: "", signed })
   role = each(Role.all)
+  ruling = pit.decide(none, 1, day(2))
+  inspection = Private("north", Inspection { findings: [], note: "", signed: signature(role.name) })
   expect is_allowed(role.name, state => decide(edit state, role.name, pit, ruling))
     == (role == :county)
   expect is_allowed(role.name, state => state.inspections.put(("north", 1), inspection))

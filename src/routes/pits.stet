@@ -27,11 +27,11 @@ data NewPit is Json { name: Name, plan: Plan }
 data PitSummary is Json { id: Text, name: Text }
 
 fn register(caller: Staff<Text>, request: Request, new: NewPit) -> Response {
-  pit = Pit(new.name, new.plan.lay_out())
+  layout = new.plan.lay_out()
   database.write(request, caller, (state, tx) => {
     id = tx.new_id()
     access.check_is_county(state, tx, id)
-    state.pits.insert(id, Private(id, pit))
+    state.pits.insert(id, Private(id, Pit(new.name, layout)))
     Created(PitSummary { id, name: new.name }).respond()
   })
 }
