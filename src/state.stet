@@ -65,20 +65,18 @@ pub State is saved_state.Stored {
     // A new table won't compile until it's listed here.
     State { pits, seats, submissions, reviews, inspections, payments, decisions } = after
 
+    // Each pass over the changed pits copies them, so there are only two: this and `is_recorded`.
     added_by_county = pits.all_changes(before.pits, (id, old_row, new_row) => {
-      new_row?.owner == id and (old_row is not none or before.acts_as(tx, id, :county))
+      stored = new_row else return false
+      pit = stored.read(private_rows.read_as(id)) else return false
+      old_row is not none or (before.acts_as(tx, id, :county) and audit.is_blank(pit))
     })
 
-    kept_pits = tx.keeps_rule("only the county adds a pit, and nobody removes one", added_by_county)
+    kept_pits = tx.keeps_rule(
+      "only the county adds a pit, with nothing but its plan, and nobody removes one",
+      added_by_county,
+    )
     proved require kept_pits
-
-    starts_blank = pits.all_changes(before.pits, (id, old_row, new_row) => {
-      (none, some(stored)) = (old_row, new_row) else return true
-      stored.read(private_rows.read_as(id)) is some(pit) and audit.is_blank(pit)
-    })
-
-    kept_start = tx.keeps_rule("a pit starts with nothing but its plan", starts_blank)
-    proved require kept_start
 
     seated_by_county =
       seats.all_changes(before.seats, ((id, _), _, _) => before.acts_as(tx, id, :county))
@@ -101,77 +99,70 @@ pub State is saved_state.Stored {
       tx.keeps_rule("a record is signed by the right role, and never changed", is_signed)
     proved require kept_records
 
-    has_same_plan = all_steps(before, after, (_, old_pit, new_pit) => new_pit.has_plan_of(old_pit))
-    kept_plans = tx.keeps_rule("a pit keeps its plan", has_same_plan)
-    proved require kept_plans
+    is_recorded = pits.all_changes(before.pits, (id, old_row, _) => {
+      old_row is none or compare_pit(before, after, id, (old_pit, new_pit) => {
+        new_pit.has_plan_of(old_pit)
+          and audit.only_finishes_now(old_pit, new_pit, before.acts_as(tx, id, :operator), tx.now)
+          and has_records_for(before, after, id, old_pit, new_pit)
+      })
+    })
 
-    // The rules below compare a pit's cells one by one.
-    if not has_same_plan { return }
-
-    is_paid = matches_records(
-      before,
-      after,
-      before.payments,
-      payments,
-      (old_pit, new_pit, _, payment) => audit.follows_payment(old_pit, new_pit, payment),
+    kept_steps = tx.keeps_rule(
+      "a pit keeps its plan, and changes only by a record or by its operator's finishing a phase",
+      is_recorded,
     )
+    proved require kept_steps
+
+    // The rest compare a pit's cells one by one, so it has to have kept its plan.
+    if not is_recorded { return }
+
+    is_paid = take_effect(before, after, before.payments, payments, (was, now, _, payment) => {
+      audit.follows_payment(was, now, payment)
+    })
+
     kept_payments = tx.keeps_rule("a deposit grows by just its payments", is_paid)
     proved require kept_payments
 
-    is_decided = matches_records(
+    is_decided = take_effect(
       before,
       after,
       before.decisions,
       decisions,
-      (old_pit, new_pit, _, decision) => audit.follows_ruling(old_pit, new_pit, decision?.ruling),
+      (was, now, _, decision) => { audit.follows_ruling(was, now, decision.ruling) },
     )
     kept_decisions =
       tx.keeps_rule("approvals and releases are as decided, and within the limits", is_decided)
     proved require kept_decisions
 
-    finished_by_operator = all_steps(before, after, (id, old_pit, new_pit) => {
-      audit.only_finishes_now(old_pit, new_pit, before.acts_as(tx, id, :operator), tx.now)
-    })
-
-    kept_finishes = tx.keeps_rule(
-      "only the operator finishes a phase, and can't backdate that",
-      finished_by_operator,
-    )
-    proved require kept_finishes
-
-    is_submitted = matches_records(
+    is_submitted = take_effect(
       before,
       after,
       before.submissions,
       submissions,
-      (old_pit, new_pit, _, submission) => audit.follows_submission(old_pit, new_pit, submission),
+      (was, now, _, sent) => { audit.follows_submission(was, now, sent) },
     )
     kept_submissions =
       tx.keeps_rule("the survey that waits is the one that was submitted", is_submitted)
     proved require kept_submissions
 
-    is_reviewed = reviews.all_changes(before.reviews, (key, _, _) => before.submissions.has(key))
-      and matches_records(
-        before,
-        after,
-        before.reviews,
-        reviews,
-        (old_pit, new_pit, number, review) => audit.follows_review(
-          old_pit,
-          new_pit,
-          number,
-          review?.verdict,
-        ),
-      )
-    kept_reviews = tx.keeps_rule("the ground is as the verified surveys found it", is_reviewed)
+    has_survey = reviews.all_changes(before.reviews, (key, _, _) => before.submissions.has(key))
+    is_reviewed = take_effect(
+      before,
+      after,
+      before.reviews,
+      reviews,
+      (was, now, number, review) => { audit.follows_review(was, now, number, review.verdict) },
+    )
+    kept_reviews =
+      tx.keeps_rule("the ground is as the verified surveys found it", has_survey and is_reviewed)
     proved require kept_reviews
 
-    is_inspected = matches_records(
+    is_inspected = take_effect(
       before,
       after,
       before.inspections,
       inspections,
-      (old_pit, new_pit, _, inspection) => audit.follows_inspection(old_pit, new_pit, inspection),
+      (was, now, _, made) => { audit.follows_inspection(was, now, made) },
     )
     kept_inspections = tx.keeps_rule("planting is as the inspections found it", is_inspected)
     proved require kept_inspections
@@ -209,38 +200,33 @@ fn compare_pit(before: State, after: State, id: Str, holds: fn(Pit, Pit) -> Bool
   }) == true
 }
 
-// Whether this is true of each pit that was there before, and has changed.
-fn all_steps(before: State, after: State, holds: fn(Str, Pit, Pit) -> Bool) -> Bool {
-  after.pits.all_changes(before.pits, (id, old_row, _) => {
-    old_row is none
-      or compare_pit(before, after, id, (old_pit, new_pit) => holds(id, old_pit, new_pit))
-  })
-}
-
-// A new record has to have its effect on the pit, and a pit can't have that effect without one.
-// `follows` is given the record's number, or 0 if there's none.
-fn matches_records<R: Copy + Owned + Equal>(
+// Whether each new record is its pit's only one of that kind in this change, and has its effect.
+// `follows` is given the pit as it was and as it is, the record's number and the record.
+fn take_effect<R: Copy + Owned + Equal>(
   before: State,
   after: State,
   old_records: Records<R>,
   new_records: Records<R>,
-  follows: fn(Pit, Pit, Int, R?) -> Bool,
+  follows: fn(Pit, Pit, Int, R) -> Bool,
 ) -> Bool {
-  have_effect = new_records.all_changes(old_records, ((id, number), _, row) => {
+  new_records.all_changes(old_records, ((id, number), _, row) => {
     new_records.count_under(id) == old_records.count_under(id) + 1
       and row is some(stored)
       and stored.read(private_rows.read_as(id)) is some(record)
-      and compare_pit(
-        before,
-        after,
-        id,
-        (old_pit, new_pit) => follows(old_pit, new_pit, number, record),
-      )
+      and compare_pit(before, after, id, (was, now) => follows(was, now, number, record))
   })
+}
 
-  have_effect and all_steps(before, after, (id, old_pit, new_pit) => {
-    gains_record(old_records, new_records, id) or follows(old_pit, new_pit, 0, none)
-  })
+// A pit that gains no record of some kind shows none of that kind's effects.
+fn has_records_for(before: State, after: State, id: Str, was: Pit, now: Pit) -> Bool {
+  (gains_record(before.payments, after.payments, id) or audit.follows_payment(was, now, none))
+    and (gains_record(before.decisions, after.decisions, id)
+      or audit.follows_ruling(was, now, none))
+    and (gains_record(before.submissions, after.submissions, id)
+      or audit.follows_submission(was, now, none))
+    and (gains_record(before.reviews, after.reviews, id) or audit.follows_review(was, now, 0, none))
+    and (gains_record(before.inspections, after.inspections, id)
+      or audit.follows_inspection(was, now, none))
 }
 
 fn gains_record<R: Copy + Owned>(before: Records<R>, after: Records<R>, pit_id: Str) -> Bool {

@@ -88,6 +88,9 @@ fn broken_rule(user: Str, pit: Pit, make_edit: fn(edit State)) -> Text {
   tx.broken_rule?.text() else ""
 }
 
+// Part of the name of the rule that's broken by a step with no record.
+const unrecorded = "changes only by a record"
+
 fn is_allowed(user: Str, make_edit: fn(edit State)) -> Bool {
   broken_rule(user, working_pit(), make_edit) == ""
 }
@@ -140,7 +143,7 @@ test "the survey that waits is the one that was submitted" {
   (rule, other) = ("the one that was submitted", waiting_pit([97, 96, 100, none]))
   for before in [working_pit(), waiting_pit()] {
     expect broken_rule("operator", before, state => put_pit(edit state, "north", other))
-      .contains(rule)
+      .contains(unrecorded)
   }
 
   for (before, after) in [
@@ -177,7 +180,7 @@ test "only the surveyor adds a review" {
 
 fn breaks_ground_rule(before: Pit, after: Pit, verdict: Verdict?, number: Int = 1) -> Bool {
   broken_rule("surveyor", before, state => review(edit state, "surveyor", after, verdict, number))
-    .contains("the verified surveys")
+    .contains(if verdict is none { unrecorded } else { "the verified surveys" })
 }
 
 test "a height doesn't change without a review, though the latest survey's number stays the same" {
@@ -254,7 +257,7 @@ test "a deposit grows by just its payments" {
       "county",
       working_pit(),
       state => pay(edit state, "county", received, recorded),
-    ).contains("just its payments")
+    ).contains(if recorded.is_empty() { unrecorded } else { "just its payments" })
   }
 }
 
@@ -266,7 +269,7 @@ fn decide(edit state: State, by: Str, after: Pit, ruling: Ruling?) {
 
 fn breaks_decision_rule(before: Pit, after: Pit, ruling: Ruling?) -> Bool {
   broken_rule("county", before, state => decide(edit state, "county", after, ruling))
-    .contains("as decided")
+    .contains(if ruling is none { unrecorded } else { "as decided" })
 }
 
 test "approvals and releases are as the decision states them" {
@@ -303,8 +306,9 @@ test "a decision doesn't leave too much ground open, or too little of the deposi
     each((0, [100, 100, 100, 101]), (90_920, [80, 100, 100, 100]))
   var after = surveyed_pit()
   ruling = after.decide(1, release, day(1))
+  expect audit.follows_ruling(surveyed_pit(), after, ruling)
   verify(edit after, 2, samples.bare(heights))
-  expect breaks_decision_rule(surveyed_pit(), after, ruling)
+  expect not audit.follows_ruling(surveyed_pit(), after, ruling)
 }
 
 test "only the operator finishes a phase, and can't backdate that" {
@@ -315,7 +319,7 @@ test "only the operator finishes a phase, and can't backdate that" {
   expect if role == :operator and on == 2 {
     broken == ""
   } else {
-    broken.contains("finishes a phase")
+    broken.contains("finishing a phase")
   }
 }
 
