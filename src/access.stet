@@ -19,6 +19,11 @@ pub fn viewer_for(state: State, caller: SignedIn<Text>, pit_id: Str) -> Viewer {
     result.reader.owner == pit_id and state.role_at(pit_id, caller.id, caller.role) is not none
   }
 
+  claim succeeds
+    == (state.pits.row(pit_id) is not none
+      and state.role_at(pit_id, caller.id, caller.role) is not none)
+  claim if fails refusal { identical(refusal, error.not_found()) }
+
   if not state.pits.has(pit_id) or state.role_at(pit_id, caller.id, caller.role) is none {
     fail error.not_found()
   }
@@ -30,6 +35,12 @@ pub fn viewer_for(state: State, caller: SignedIn<Text>, pit_id: Str) -> Viewer {
 pub fn writer_for(state: State, tx: Tx, pit_id: Str, role: Role) -> Viewer {
   claim if succeeds {
     result.reader.owner == pit_id and state.role_at(pit_id, tx.user_id, tx.role) == role
+  }
+
+  claim succeeds
+    == (state.pits.row(pit_id) is not none and state.role_at(pit_id, tx.user_id, tx.role) == role)
+  claim if state.pits.row(pit_id) is none or state.role_at(pit_id, tx.user_id, tx.role) is none {
+    fails refusal and identical(refusal, error.not_found())
   }
 
   if not state.pits.has(pit_id) { fail error.not_found() }

@@ -4,6 +4,7 @@ import tasks
 import server/access_test { Customer }
 import server/request_search
 import server/scenarios { anonymous, as_user, kill, start }
+import server/two_worlds
 import ./plan { Plan }
 import ./samples
 import ./scenes { Site, log_in, refusal, register, role_body, set_up_site, sign_up, survey_body }
@@ -373,4 +374,45 @@ test "another pit's operator can't see a plan or a map" {
 test "no sequence of requests breaks a rule or causes a panic" (seed: request_search.Seed) {
   set_time_limit(5m)
   request_search.run(with_server, seed, set_up_customer)
+}
+
+// These two play a scene with a secret and without it, and then call every route as each outsider.
+// Any difference in a reply is a leak, even in a count, an id or a refusal.
+test "an outsider can't tell that a pit exists" {
+  set_time_limit(5m)
+  two_worlds.run(with_server, worlds => {
+    (north, ann) = (set_up_site("north"), sign_up("ann"))
+    north.start_digging()
+    outsiders = [north.operator, north.surveyor, north.ecologist, ann, anonymous()]
+    south = worlds.secretly(north.county, outsiders, () => register(north.county, "south"))
+    for outsider in outsiders {
+      _ = Site { ..north, path: "/pits/{south.text_at("id")}", ecologist: outsider }.inspect(
+        `["failed", null, null, null]`
+      )
+    }
+
+    // A later pit's id mustn't count the hidden one.
+    east = "/pits/{register(north.county, "east").text_at("id")}"
+    expect north.county.put("{east}/people/ann", role_body("operator")).status() == 204
+  })
+}
+
+test "an outsider can't tell what happens at a pit, even if they once worked there" {
+  set_time_limit(5m)
+  two_worlds.run(with_server, worlds => {
+    (north, south, ann) = (set_up_site("north"), set_up_site("south"), sign_up("ann"))
+    expect south.county.put("{south.path}/people/ann", role_body("surveyor")).status() == 204
+    expect south.county.delete("{south.path}/people/ann").status() == 204
+    _ = sign_up("bo")
+    outsiders = [north.operator, north.surveyor, north.ecologist, ann, anonymous()]
+    _ = worlds.secretly(south.operator, outsiders, () => {
+      south.start_digging()
+      expect south.inspect(`["failed", null, null, null]`).status() == 201
+      expect south.county.put("{south.path}/people/bo", role_body("operator")).status() == 204
+      south.submit("[90, 90, 100, 100]")
+    })
+
+    // Nor may the numbers of another pit's records count the hidden ones.
+    north.start_digging()
+  })
 }

@@ -52,6 +52,8 @@ pub fn State.role_at(self, pit_id: Str, member_id: Str, account_role: Int) -> Ro
     @seats.row((pit_id, member_id)) is some(seat) and seat.role == role and seat.is_current
   }
 
+  claim if @seats.row((pit_id, member_id)) is some(seat) and seat.is_current { result == seat.role }
+
   match @seats.get((pit_id, member_id)) {
     some(seat) => if seat.is_current { seat.role } else { none }
     none => if account_role >= officer_role { :county } else { none }
