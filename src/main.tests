@@ -291,6 +291,35 @@ test "a pit opens new ground as it restores the old, and ends with its whole dep
   })
 }
 
+test "rows and columns keep their places, from the plan to the ruling and the map" {
+  with_server(() => {
+    plan = Plan {
+      terms: samples.terms(),
+      original_m: [[100, 101, 102], [99, 100, 101]],
+      floor_m: [[90, 91, 92], [89, 90, 91]],
+      target_m: [[100, 101, 98], [97, 98, 101]],
+      phases: [[0, 0, 1], [1, 2, 0]],
+    }
+
+    site = set_up_site("north", plan)
+    expect json.decode<Plan>(site.operator.get("{site.path}/plan").body) == plan
+    site.survey("[100, 101, 102], [99, 100, 101]")
+    expect site.pay(20_000).status() == 201
+    expect site.decide(`{"approve_phase":1}`).json_at("may_dig") == "[[0,2],[1,0]]"
+    expect site.finish(1).status() == 204
+
+    reply = site.submit("[100, null, 91], [97, 100, 101]", "[null, null, 0.1], [0.3, null, null]")
+    expect reply.json_at("figures.below_floor_cells") == "[[0,2]]"
+    expect site.review(2, "verified").status() == 201
+    expect site.inspect(`[null, null, "failed"], ["passed", null, null]`).status() == 201
+    expect site.operator.get("{site.path}/map").body
+      == `{"stages":[["untouched","untouched","earthworks"],["aftercare","untouched","untouched"]],`
+        + `"planting_seasons":[[0,0,0],[1,0,0]]}`
+    expect site.operator.get("{site.path}/surveys/2/readings").json_at("topsoil_m")
+      == "[[0.000,null,0.100],[0.300,0.000,0.000]]"
+  })
+}
+
 test "the chief officer appoints and dismisses officers" {
   with_server(() => {
     (site, ann) = (set_up_site(), sign_up("ann"))

@@ -104,12 +104,19 @@ pub data Figures {
 pub Figures is Json
 
 pub fn figures_of(cells: [Cell], shape: Shape, terms: Terms) -> Figures {
+  require cells.size == shape.size()
   claim result.below_floor_m3.units
     == cells.sum(cell => max(cell.plan.floor.units - cell.height.units, 0)) * terms.cell_area()
 
   // Whatever the other cells hold, each one that's too deep shows in full.
   claim every cell in cells {
     result.below_floor_m3.units >= (cell.plan.floor.units - cell.height.units) * terms.cell_area()
+  }
+
+  // Each cell that's too deep or too steep is named.
+  claim every at in 0..shape.size() {
+    (cells[at].height >= cells[at].plan.floor or result.below_floor_cells.has(shape.position(at)))
+      and (not cells[at].is_steep or result.steep_cells.has(shape.position(at)))
   }
 
   // Leaving out untouched ground keeps small errors of measurement from adding up to a volume.

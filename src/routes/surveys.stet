@@ -30,6 +30,16 @@ pub fn add_routes(edit router: http.Router<Text>) {
 data Readings is Json { measured_at: Moment, heights_m: Grid<Height?>, topsoil_m: Grid<Depth?>? }
 
 fn Readings.to_survey(self, shape: Shape) -> Survey {
+  // Each cell has what was sent at its row and column, so a null never becomes a reading.
+  claim if succeeds {
+    result.readings.size == shape.size() and every at, reading in result.readings {
+      (row, column) = shape.position(at)
+      sent_topsoil = if @topsoil_m is some(depths) { depths[row][column] } else { none }
+      reading?.height == @heights_m[row][column]
+        and (if reading is some(found) { found.topsoil == (sent_topsoil else 0) })
+    }
+  }
+
   heights = shape.flatten("heights_m", @heights_m)
   depths = shape.flatten("topsoil_m", @topsoil_m else shape.to_grid<Depth?>(_ => none))
   if heights.all(height => height is none) {
