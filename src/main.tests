@@ -3,7 +3,7 @@ import json
 import tasks
 import server/access_test { Customer }
 import server/request_search
-import server/scenarios { anonymous, as_user, kill, start }
+import server/scenarios { anonymous, as_user, kill, start, wait }
 import server/two_worlds
 import ./plan { Plan }
 import ./samples
@@ -208,6 +208,68 @@ test "releases that race can't take more than the surplus between them" {
     replies = simulate(only: [], () => tasks.map_index(3, _ => site.decide(`{"release":5000}`)))
     expect replies.count(reply => reply.status() == 201) == 2
     expect site.standing().json_at("deposit.retained") == "10000.00"
+  })
+}
+
+type Race = approval | payment | survey
+
+test "when the same approval, payment or survey is sent three times at once, one counts" {
+  race = each(Race.all)
+  with_server(() => {
+    site = set_up_site()
+    site.survey("[100, 100, 100, 100]")
+    expect site.pay(20_000).status() == 201
+    wait(1m)
+    survey = survey_body(Clock.now(), "[100, 100, 100, 100]")
+    replies = simulate(only: [], () => tasks.map_index(3, _ => match race {
+      :approval => site.decide(`{"approve_phase":1,"release":100}`)
+      :payment => site.pay(100, "bond 2")
+      :survey => site.operator.post("{site.path}/surveys", survey)
+    }))
+
+    expect replies.map(reply => reply.status()).sorted() == [201, 409, 409]
+    expect site.standing().json_at("deposit.retained") == match race {
+      :approval => "19900.00"
+      :payment => "20100.00"
+      :survey => "20000.00"
+    }
+  })
+}
+
+test "of two verdicts that race, the ground follows the one that's recorded" {
+  with_server(() => {
+    site = set_up_site()
+    expect site.submit("[97, 100, 100, 100]").status() == 201
+    verdicts = ["verified", "rejected"]
+    replies = simulate(only: [], () => tasks.map_index(2, at => site.review(1, verdicts[at])))
+    expect replies.map(reply => reply.status()).sorted() == [201, 409]
+    is_verified = replies[0].status() == 201
+    recorded = site.operator.get("{site.path}/surveys/1").text_at("review.verdict")
+    expect (recorded == "verified") == is_verified
+    expect site.standing().int_at("open_area_m2") == if is_verified { 100 } else { 0 }
+  })
+}
+
+test "someone who's offered a seat and an office at once gets just one" {
+  with_server(() => {
+    (site, _) = (set_up_site(), sign_up("ann"))
+    offers = [("{site.path}/people/ann", role_body("operator")), ("/officers/ann", "")]
+    replies =
+      simulate(only: [], () => tasks.map(offers, ((path, body)) => site.county.put(path, body)))
+    expect replies.map(reply => reply.status()).sorted() == [204, 409]
+  })
+}
+
+test "whatever fails, a review and its effect on the ground are saved together or not at all" {
+  with_server(() => {
+    site = set_up_site()
+    expect site.submit("[97, 100, 100, 100]").status() == 201
+    reply = simulate(() => site.review(1, "verified"))
+    is_saved = site.operator.get("{site.path}/surveys/1").json_at("review") != "null"
+    expect is_saved or reply.end is not :status(201)
+    standing = site.standing()
+    expect standing.int_at("open_area_m2") == if is_saved { 100 } else { 0 }
+    expect standing.json_at("has_pending_survey") == "{not is_saved}"
   })
 }
 
