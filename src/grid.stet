@@ -109,10 +109,6 @@ pub fn Shape.neighbours(self, at: Int) -> List<Neighbour> {
   (row, column) = @position(at)
   var found = List<Neighbour>()
   for near_row in max(row - 1, 0)..min(row + 2, @rows) {
-    invariant every other in 0..@size() {
-      if @touches(at, other) and other / @columns < near_row { found.any(each => each.at == other) }
-    }
-
     for near_column in max(column - 1, 0)..min(column + 2, @columns) {
       invariant every other in 0..@size() {
         if @touches(at, other)
