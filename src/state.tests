@@ -187,6 +187,10 @@ test "a height doesn't change without a review, though the latest survey's numbe
   expect breaks_ground_rule(verified_pit(), verified_pit([96, 98, 100, none]), none)
 }
 
+test "the latest verified survey doesn't change without a review, though the ground stays the same" {
+  expect breaks_ground_rule(verified_pit(), verified_pit(number: 2), none)
+}
+
 test "a verification saves just what the waiting survey found" {
   others: List<List<Height?>> = [[96, 98, 100, none], [96, 96, 100, 100], [96, 96, none, none]]
   for heights in others {
@@ -196,6 +200,23 @@ test "a verification saves just what the waiting survey found" {
   expect breaks_ground_rule(waiting_pit(), verified_pit(), each(none, :rejected))
   expect breaks_ground_rule(waiting_pit(), verified_pit(number: 2), :verified)
   expect breaks_ground_rule(waiting_pit(), working_pit(), :verified)
+}
+
+test "a verification doesn't invent topsoil, or rewrite how low or high a cell has been" {
+  var topsoiled = working_pit(), detoured = working_pit()
+  var readings = samples.bare(usual_heights)
+  readings[0] = Reading { height: 96, topsoil: 0.3 }
+  _ = topsoiled.submit_survey(Survey { measured_at: day(3), readings }, day(3))
+  topsoiled.verify_survey(1)
+  expect breaks_ground_rule(waiting_pit(), topsoiled, :verified)
+
+  earlier = Survey { ..survey_of([each(90, 110), none, none, none]), measured_at: day(3) - 1h }
+  for survey in [earlier, survey_of(usual_heights)] {
+    _ = detoured.submit_survey(survey, day(3))
+    detoured.verify_survey(1)
+  }
+
+  expect breaks_ground_rule(waiting_pit(), detoured, :verified)
 }
 
 test "a review ends the wait of a survey that was submitted, and nothing else does" {
@@ -287,6 +308,12 @@ test "approvals and releases are as the decision states them" {
     ..ruling,
     approved_phase: each(none, 2),
   })
+}
+
+test "a decision can't record the approval of a phase that has no cells" {
+  var released = surveyed_pit()
+  ruling = released.decide(none, 5, day(2))
+  expect breaks_decision_rule(surveyed_pit(), released, Ruling { ..ruling, approved_phase: 3 })
 }
 
 test "finished ground isn't made diggable again, though the count of phases stays the same" {
