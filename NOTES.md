@@ -16,6 +16,12 @@
    doesn't stop a decision, so the surveyor should look at its `unsurveyed_m2`.
 5. **Can digging too deep be put right?** We say yes, by filling that same cell. The volume that
    was once below the floor stays in the figures for good.
+6. **Should topsoil count before the ground under it is shaped?** We say yes: topsoil that's on a
+   cell is taken to be lifted and put back, at no cost. So an operator who spreads it on the pit's
+   floor has that part of the deposit freed, though the cell still needs metres of fill.
+7. **Should a plan be refused if its phases block each other?** Today it isn't. Ground at the foot
+   of a later phase's steep face can't be restored until that phase is dug. If the permitted area
+   has no room for both, that phase can never be approved, and a plan can't be amended.
 
 ## Rules that must always hold
 

@@ -108,3 +108,31 @@ test "planting passes only on finished earthworks, and a failure opens the groun
   pit.inspect([:failed, none, none, none], time.date(day(401)))
   expect pit.open_area() == 200 and pit.cells[0].planting == :unplanted
 }
+
+// NOTES.md asks the owner about the next two.
+test "ground at the foot of a later phase's face stays open, even if that blocks the phase" {
+  plan = Plan {
+    terms: Terms { ..samples.terms(), max_open_area_m2: 100 },
+    original_m: [[100, 100]],
+    floor_m: [[90, 90]],
+    target_m: [[92, 92]],
+    phases: [[1, 2]],
+  }
+
+  var pit = Pit("North", plan.lay_out())
+  pit.survey(1, bare([100, 100]))
+  pit.receive(100_000)
+  _ = pit.decide(1, 0, day(1))
+  pit.finish_digging(1, day(2))
+  pit.survey(3, [Reading { height: 92, topsoil: 0.3 }, Reading { height: 100, topsoil: 0 }])
+  expect pit.inspect([:passed, none], time.date(day(3))) fails :earthworks_unfinished
+  expect pit.decide(2, 0, day(3)) fails :too_much_open_ground
+}
+
+test "topsoil that's on a cell isn't priced again, though it has to be lifted for the fill" {
+  var pit = digging_pit()
+  pit.finish_digging(1, day(2))
+  on_the_floor = Reading { height: 90.3, topsoil: 0.3 }
+  pit.survey(3, [on_the_floor, on_the_floor, none, none])
+  expect pit.remaining_work().fill_m3 == 1_540 and pit.remaining_work().topsoil_m3 == 0
+}

@@ -1,5 +1,5 @@
 // The restoration plan: for each cell, where the ground was, how deep it may go and where it has
-// to end up. A plan that could never be carried out is refused.
+// to end up. NOTES.md lists the faults for which a plan is refused.
 import error { Sentence }
 import json { Json }
 import ./grid { Grid, Shape }
