@@ -98,34 +98,66 @@ work, including the new phase's. Phases go in order, and each has to fit the per
 
 ## What's proved, and what's tested
 
-Proved, for every plan and survey:
+A proof covers the calls that return. It trusts the store, sign-in and the server's clock.
 
-- An approval leaves no more ground open than is permitted, and makes only that phase diggable.
-  Ground that's approved, or was last seen off its original height, is open until it's restored.
-- A cell that the latest verified survey left out isn't restored. Nor is one that may still be dug,
-  is below the floor, is off its target, lacks topsoil, or has just failed its inspection.
-- After a decision, the deposit that's kept covers the calculated remaining work, and is never zero
-  while ground is open. A refused decision changes nothing.
-- The remaining work is the sum of each cell's needs, none of which is negative, and its price is
-  never rounded down. Digging an approved cell, with its subsoil no lower than the floor, never
-  raises that cell's needs. The exact amount that a cell needs is only tested.
-- The volume below the floor includes every cell that's too deep, whatever the others hold, and no
-  decision is made while there's one.
-- A pass adds at most one season. After the first, it adds one only in the year after the last that
-  counted, and at least 180 days later.
-- Outside the store's own rules, a pit and its records are only read for the county or someone with
-  a current role there. This trusts sign-in and the store. It doesn't cover the list of a pit's
-  people, which is only tested.
+### Proved of a pit, for every plan and survey
 
-Checked on every write: no more is released than was paid; records are added only by the right role,
-and never changed; a plan never changes; nobody changes role at a pit; and no approval, release,
-payment, verification or season is saved without a signed record.
+- **Open ground.** An approval leaves no more open than is permitted, and makes only that phase
+  diggable. Phase 0 never is, and nor is a finished phase again. Ground that's approved, or was ever
+  seen off its original height, is open until it's restored.
+- **Restored ground.** A cell that the latest verified survey left out isn't restored. Nor is one
+  that may still be dug, is below the floor, is off its target, lacks topsoil, is at the foot of a
+  steep slope, or has too few seasons. A survey marks just the cells at the foot of such a slope.
+- **The remaining work.** In earthworks or aftercare, a cell's work brings it within the tolerance
+  of its target with its topsoil on, and fills any hole below the floor. Earth is moved no further
+  than the target. Other open ground is priced at the worst case above. The total is the sum over
+  the cells, none of which is negative, and its price never overflows or is rounded down. Digging an
+  approved cell, with its subsoil no lower than the floor, never raises that cell's needs. This
+  takes it that regrading cures a slope, and that topsoil which is on a cell can be used again.
+- **The deposit.** After a decision, what's kept covers that work, and is never zero while ground is
+  open. It isn't guaranteed to cover bad news from a later survey or inspection (see NOTES.md).
+- **Decisions.** One is accepted if it meets the rules for a decision above, and otherwise is
+  refused and changes nothing. Its `may_dig` has every cell that may be dug, and no other.
+- **Digging too deep.** The volume below the floor includes every cell that's too deep, whatever the
+  others hold. The figures name each one, and no decision is made while there's one.
+- **Seasons.** A cell gains one only by a pass on finished earthworks, and one at a time. After the
+  first, a pass adds one just when it's in the year after the last that counted, and at least 180
+  days later, until the planting is established. A failure, or a survey that finds the earthworks
+  unfinished, starts the count again.
+- **Plans and readings.** A plan that's accepted has the heights and phases that were sent, room for
+  topsoil, and no steep target beside a cell that's to be dug. A survey's readings are the ones that
+  were sent, and a `null` never becomes one. These start from the decoded request.
 
-Only tested: finding steep slopes; the other survey figures; the checks on a plan; that a decision
-needs a recent survey and no unapproved digging; that one which meets the rules is accepted, and
-lists the right cells; what the routes read and send; and races, crashes and retries. Open area,
-costs and decisions are also compared with a plain model over long random histories, and
-test/run.stet takes a site of 100,000 cells through the built server.
+### Proved for every route, and checked again on every write
 
-The deposit isn't guaranteed to cover bad news from a later survey or inspection. See the first
-question in NOTES.md.
+- Only the county adds a pit, which starts with nothing but its plan. No pit is removed, and no plan
+  changes. Only the county appoints and dismisses, and nobody changes role at a pit.
+- A record is added only by the right role, with that person's id and the time. It's never changed
+  or removed.
+- A deposit grows by just its recorded payments, and shrinks by just its recorded releases. No more
+  is released than was paid.
+- Ground becomes diggable just when a recorded decision approves its phase, which has to fit the
+  area. Every recorded decision leaves the work covered. Only the operator finishes a phase.
+- Heights and topsoil change only when the surveyor verifies the survey that was waiting, and then
+  to its readings. A season is added only where a recorded inspection passed that cell.
+
+### Proved of who sees a pit
+
+Outside the store's own rules, what a pit and its records hold is only read for the county or
+someone with a current role there. The check that lets them in gives anyone else the same 404 as for
+a pit that doesn't exist. It's only tested that no route gives away a count, or the list of a pit's
+people, without that check. Those tests compare every reply to outsiders, with and without a hidden
+pit and its records.
+
+### Only tested
+
+- That each route passes the pit what was asked for, with the right date, and sends its answer back.
+- Which code a refusal gives, and the next phase's outlook.
+- The other survey figures, and that they name no cell wrongly.
+- That a sound plan is accepted, and the checks on its phases' numbers and sizes.
+- That a payment's reference is used once, and that a pit's people can't be officers.
+- Races, crashes and retries.
+
+Open area, costs, figures and decisions are also compared with a plain model over long random
+histories, on a level site and a hilly one. test/run.stet takes a site of 100,000 cells through the
+built server.

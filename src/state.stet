@@ -130,7 +130,7 @@ pub State is saved_state.Stored {
       after,
       before.decisions,
       decisions,
-      (was, now, _, decision) => { audit.follows_ruling(was, now, decision.ruling) },
+      (was, now, _, decision) => audit.follows_ruling(was, now, decision.ruling),
     )
     kept_decisions =
       tx.keeps_rule("approvals and releases are as decided, and within the limits", is_decided)
@@ -141,7 +141,7 @@ pub State is saved_state.Stored {
       after,
       before.submissions,
       submissions,
-      (was, now, _, sent) => { audit.follows_submission(was, now, sent) },
+      (was, now, _, sent) => audit.follows_submission(was, now, sent),
     )
     kept_submissions =
       tx.keeps_rule("the survey that waits is the one that was submitted", is_submitted)
@@ -153,7 +153,7 @@ pub State is saved_state.Stored {
       after,
       before.reviews,
       reviews,
-      (was, now, number, review) => { audit.follows_review(was, now, number, review.verdict) },
+      (was, now, number, review) => audit.follows_review(was, now, number, review.verdict),
     )
     kept_reviews =
       tx.keeps_rule("the ground is as the verified surveys found it", has_survey and is_reviewed)
@@ -164,7 +164,7 @@ pub State is saved_state.Stored {
       after,
       before.inspections,
       inspections,
-      (was, now, _, made) => { audit.follows_inspection(was, now, made) },
+      (was, now, _, made) => audit.follows_inspection(was, now, made),
     )
     kept_inspections = tx.keeps_rule("planting is as the inspections found it", is_inspected)
     proved require kept_inspections
