@@ -1,5 +1,6 @@
 import ./cell { Reading }
 import ./samples { bare, day }
+import ./terms { Rates }
 
 fn Pit.survey(edit self, on: Int, readings: List<Reading?>) {
   _ = @submit_survey(Survey { measured_at: day(on), readings }, day(on))
@@ -85,6 +86,23 @@ test "a finished phase is priced as it's found by a survey from after it finishe
   pit.survey(4, bare([96, 96, 100, 100]))
   expect pit.remaining_work().fill_m3 == 340
   expect pit.decide(none, 1, day(4)).may_dig.is_empty()
+}
+
+test "leaving a cell out of a survey doesn't free any of its deposit" {
+  rates = Rates { ..samples.terms().rates, fill_per_m3: 20, topsoil_per_m3: 4 }
+  var pit =
+    Pit("North", Plan { ..samples.plan(), terms: Terms { ..samples.terms(), rates } }.lay_out())
+  pit.survey(1, bare([100, 100, 100, 100]))
+  pit.receive(100_000)
+  _ = pit.decide(1, 0, day(1))
+  pit.finish_digging(1, day(2))
+  over_a_hole = Reading { height: 90, topsoil: 0.3 }
+  pit.survey(3, [over_a_hole, over_a_hole, none, none])
+  kept = pit.remaining_cost()
+  _ = pit.decide(none, 100_000 - kept, day(3))
+
+  pit.survey(4, bare([none, none, 100, 100]))
+  expect pit.decide(none, 0.01, day(4)) fails :deposit_short
 }
 
 test "only a phase that's being dug can be finished" {
