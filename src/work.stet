@@ -112,6 +112,18 @@ pub proof fn needs_restore_the_cell(cell: Cell, done: Cell, terms: Terms) {
   claim done.stage(terms) is :aftercare | :restored
 }
 
+// Knowing less never frees any of the deposit. A cell that's left out of a survey, or may be dug,
+// needs at least as much of each kind of work as it did when it was last seen.
+pub proof fn doubt_saves_no_work(seen: Cell, in_doubt: Cell, terms: Terms) {
+  require in_doubt.stage(terms) is :digging | :unsurveyed
+  require in_doubt.plan == seen.plan and seen.plan.has_room_for_topsoil(terms)
+  require in_doubt.height == seen.height and in_doubt.topsoil == seen.topsoil
+  claim needs_of(in_doubt, terms).fill >= needs_of(seen, terms).fill
+  claim needs_of(in_doubt, terms).cut >= needs_of(seen, terms).cut
+  claim needs_of(in_doubt, terms).topsoil >= needs_of(seen, terms).topsoil
+  claim needs_of(in_doubt, terms).regrading and needs_of(in_doubt, terms).planting
+}
+
 // However an approved cell is dug, it needs no more than was allowed for while it could be dug, so
 // long as its subsoil stays at or above the floor.
 pub proof fn digging_is_allowed_for(before: Cell, after: Cell, terms: Terms) {
