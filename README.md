@@ -89,8 +89,8 @@ topsoil on) and its phase. Phase 0 is never dug. A cell is in one of these stage
 | `restored` | All of that is done | nothing |
 
 Every stage but the first and the last is **open ground**. The worst case is filling from the floor
-(or from lower, if it was last seen there), cutting what was last seen above the target's subsoil,
-and all of the topsoil, regrading and planting.
+(or from lower, if it was last seen there, less the plan's topsoil that it had), cutting what was
+last seen above the target's subsoil, and all of the topsoil, regrading and planting.
 
 A decision needs a verified survey within the plan's `survey_valid_days`, no survey waiting, and no
 cell dug below the floor or without approval. What's kept of the deposit has to cover the remaining
@@ -110,10 +110,11 @@ A proof covers the calls that return. It trusts the store, sign-in and the serve
   steep slope, or has too few seasons. A survey marks just the cells at the foot of such a slope.
 - **The remaining work.** In earthworks or aftercare, a cell's work brings it within the tolerance
   of its target with its topsoil on, and fills any hole below the floor. Earth is moved no further
-  than the target. Other open ground is priced at the worst case above. The total is the sum over
-  the cells, none of which is negative, and its price never overflows or is rounded down. Digging an
-  approved cell, with its subsoil no lower than the floor, never raises that cell's needs. This
-  takes it that regrading cures a slope, and that topsoil which is on a cell can be used again.
+  than the target. Other open ground is priced at the worst case above, which is never less work
+  than was last measured there. The total is the sum over the cells, none of which is negative, and
+  its price never overflows or is rounded down. Digging an approved cell, with its subsoil no lower
+  than the floor, never raises that cell's needs. This takes it that regrading cures a slope, and
+  that topsoil which is on a cell can be used again.
 - **The deposit.** After a decision, what's kept covers that work, and is never zero while ground is
   open. It isn't guaranteed to cover bad news from a later survey or inspection (see NOTES.md).
 - **Decisions.** One is accepted if it meets the rules for a decision above, and otherwise is

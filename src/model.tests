@@ -102,7 +102,7 @@ fn Model.cost_of(self, patch: Patch) -> Int {
   if not @is_open(patch) { return 0 }
   (height, topsoil, planting, regrading) = (patch.height(), @topsoil_for(patch), 30_000, 10_000)
   if patch.is_digging or not patch.is_measured {
-    fill = patch.target - 300 - min(patch.floor, height)
+    fill = patch.target - 300 - min(patch.floor, height - min(patch.topsoil, 300))
     return 40 * fill + 20 * max(height + 300 - patch.target, 0) + 200 * 300 + regrading + planting
   }
 

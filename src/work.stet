@@ -44,7 +44,7 @@ spec fn is_all_needed(needs: Needs, cell: Cell, terms: Terms) -> Bool {
 
 // The fill is for bare ground at its deepest, and the cut for bare ground at its highest.
 spec fn is_worst_case(needs: Needs, cell: Cell, terms: Terms) -> Bool {
-  deepest = min(cell.plan.floor, cell.height)
+  deepest = min(cell.plan.floor, cell.height - cell.topsoil.clamp(0, terms.topsoil_m))
   needs.topsoil == terms.topsoil_m
     and deepest + needs.fill + needs.topsoil == cell.plan.target
     and cell.height - needs.cut + needs.topsoil
@@ -76,11 +76,13 @@ pub fn needs_of(cell: Cell, terms: Terms) -> Needs {
   }
 }
 
-// The cell may be anywhere from its last known height down to the floor, with no topsoil.
+// The cell may be anywhere from its last known height down to the floor, with no topsoil. Losing
+// the topsoil that it had may leave it lower still. Any beyond what the plan asks for is just fill.
 fn worst_needs(cell: Cell, terms: Terms) -> Needs {
   subsoil_target = cell.plan.target - terms.topsoil_m
+  subsoil = cell.height - min(cell.topsoil, terms.topsoil_m)
   Needs {
-    fill: max(subsoil_target - cell.plan.floor, 0) + cell.depth_below_floor(),
+    fill: max(subsoil_target - min(cell.plan.floor, subsoil), cell.depth_below_floor()),
     cut: max(cell.height - subsoil_target, 0),
     topsoil: terms.topsoil_m,
     regrading: true,

@@ -26,6 +26,7 @@ test "unsurveyed ground is priced at its worst, and as deep as it was last seen"
   expect needs(Cell { ..restored_cell(), surveyed_at: none })
     == Needs { ..dug_to_the_floor, cut: 0.3 }
   expect needs(Cell { ..finished_cell(88, 0), surveyed_at: none }).fill == 9.7
+  expect needs(Cell { ..finished_cell(90, each(0.3, 3)), surveyed_at: none }).fill == 8
 }
 
 test "fill and cut leave room for the topsoil" {
