@@ -24,6 +24,13 @@ test "passes have to be 180 days apart, and one that's too early does no harm" {
   expect seasons_after(["2027-12-31", "2028-06-27", "2028-06-28"]) == 2
 }
 
+test "a year whose only pass was too early isn't a missed one" {
+  expect seasons_after(["2028-03-20", "2029-03-20"]) == 2
+  expect seasons_after(["2027-10-15", "2028-03-20", "2029-03-20"]) == 2
+  expect seasons_after(["2027-10-15", "2028-03-20", "2029-03-20", "2030-03-20"]) == 3
+  expect seasons_after(["2027-10-15", "2028-03-20", "2030-03-20"]) == 1
+}
+
 test "a missed season starts the count again, unless the planting is established" {
   expect seasons_after(["2027-06-01", "2028-06-01", "2030-06-01"]) == 1
   expect seasons_after(["2027-06-01", "2028-06-01", "2029-06-01", "2090-06-01"]) == 3
