@@ -45,3 +45,23 @@ pub fn Planting.after_pass(self, today: Date, seasons_needed: Int) -> Planting {
     today.year > last_pass.year and time.days_between(last_pass, today) >= min_days_between_passes
   if is_next_season { :growing(seasons + 1, today) } else { self }
 }
+
+// Whatever came before, planting that passes in one year and again by the next loses no season. It
+// has two, or is established, if those passes are in successive years and 180 days apart.
+pub proof fn passing_every_year_loses_nothing(
+  planting: Planting,
+  first: Date,
+  second: Date,
+  needed: Int,
+) {
+  require if planting is :growing(seasons, last_pass) {
+    seasons >= 1 and last_pass.year <= first.year and last_pass.day_number() <= first.day_number()
+  }
+
+  require second.year <= first.year + 1
+  claim planting.after_pass(first, needed).after_pass(second, needed).seasons()
+    >= planting.after_pass(first, needed).seasons()
+  claim if second.year > first.year and second.day_number() - first.day_number() >= 180 {
+    planting.after_pass(first, needed).after_pass(second, needed).seasons() >= min(2, needed)
+  }
+}
