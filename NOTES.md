@@ -9,7 +9,7 @@
 2. **Does ground stay open until its planting is established?** We say yes, which is the stricter
    reading. A cell in aftercare still counts against the permitted area.
 3. **What is a season?** We take a calendar year (UTC), and passes count only if they are at least
-   180 days apart.
+   180 days apart. One that comes too soon adds no season, but its year isn't a missed one.
 4. **Is a cell "unsurveyed" if an earlier survey measured it?** We say yes if the latest verified
    survey left it out, since it may have been dug again. Ground that was never approved, and never
    seen disturbed, is taken to be untouched even when it is left out. A survey with gaps

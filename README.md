@@ -122,9 +122,10 @@ A proof covers the calls that return. It trusts the store, sign-in and the serve
 - **Digging too deep.** The volume below the floor includes every cell that's too deep, whatever the
   others hold. The figures name each one, and no decision is made while there's one.
 - **Seasons.** A cell gains one only by a pass on finished earthworks, and one at a time. After the
-  first, a pass adds one just when it's in the year after the last that counted, and at least 180
-  days later, until the planting is established. A failure, or a survey that finds the earthworks
-  unfinished, starts the count again.
+  first, a pass adds one just when it's in a later year than the last that counted, at least 180
+  days after it, with no year between them missed, until the planting is established. No pass loses
+  a season unless a year was missed. A failure, or a survey that finds the earthworks unfinished,
+  starts the count again.
 - **Plans and readings.** A plan that's accepted has the heights and phases that were sent, room for
   topsoil, and no steep target beside a cell that's to be dug. A survey's readings are the ones that
   were sent, and a `null` never becomes one. These start from the decoded request.

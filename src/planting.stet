@@ -7,12 +7,26 @@ const min_days_between_passes = 180
 
 pub type Finding = passed | failed
 
-pub type Planting = unplanted | growing(seasons: Int, last_pass: Date)
+// `last_pass` is the last that counted. Planting is held over if it passed in the year after that
+// too, but too soon to count.
+pub type Planting =
+  | unplanted
+  | growing(seasons: Int, last_pass: Date)
+  | held_over(seasons: Int, last_pass: Date)
 
 pub fn Planting.seasons(self) -> Int {
   match self {
     :unplanted => 0
-    :growing(seasons, _) => seasons
+    :growing(seasons, _) | :held_over(seasons, _) => seasons
+  }
+}
+
+// The year after the latest pass, whether or not that one counted.
+spec fn Planting.due_year(self) -> Int {
+  match self {
+    :unplanted => 0
+    :growing(_, last_pass) => last_pass.year + 1
+    :held_over(_, last_pass) => last_pass.year + 2
   }
 }
 
@@ -20,30 +34,40 @@ pub fn Planting.seasons(self) -> Int {
 // that is established needs no more passes.
 pub fn Planting.after_pass(self, today: Date, seasons_needed: Int) -> Planting {
   claim result.seasons() <= max(@seasons(), 0) + 1
-  claim if self is :growing(seasons, last_pass) and seasons >= 1 and result.seasons() > seasons {
-    today.year == last_pass.year + 1 and today.day_number() - last_pass.day_number() >= 180
+  claim if self is :growing(seasons, last_pass) | :held_over(seasons, last_pass)
+      and seasons >= 1
+      and result.seasons() > seasons {
+    last_pass.year < today.year <= @due_year()
+      and today.day_number() - last_pass.day_number() >= 180
   }
 
-  // A pass that counts is dated today, so the next has to wait for another season.
-  claim result == self or (result is :growing(_, last_pass) and last_pass == today)
-
-  // A pass that's due counts, a missed year starts again, and established planting stays so.
+  // Established planting stays so, a missed year starts again, and a pass that's due counts. That
+  // one is dated today, so the next has to wait for another season.
   claim match self {
-    :unplanted => result.seasons() == 1
-    :growing(seasons, _) if seasons >= seasons_needed => result == self
-    :growing(_, last_pass) if today.year > last_pass.year + 1 => result.seasons() == 1
-    :growing(seasons, last_pass)
-      if today.year == last_pass.year + 1 and today.day_number() - last_pass.day_number() >= 180 =>
-        result.seasons() == seasons + 1
-    else => result == self
+    :unplanted => result == :growing(1, today)
+    :growing(seasons, last_pass) | :held_over(seasons, last_pass) => {
+      if seasons >= seasons_needed or today.year <= last_pass.year {
+        result == self
+      } else if today.year > @due_year() {
+        result == :growing(1, today)
+      } else if today.day_number() - last_pass.day_number() >= 180 {
+        result == :growing(seasons + 1, today)
+      } else {
+        result == :held_over(seasons, last_pass) and today.year == last_pass.year + 1
+      }
+    }
   }
 
-  :growing(seasons, last_pass) = self else return :growing(1, today)
-  if seasons >= seasons_needed { return self }
-  if today.year > last_pass.year + 1 { return :growing(1, today) }
-  is_next_season =
-    today.year > last_pass.year and time.days_between(last_pass, today) >= min_days_between_passes
-  if is_next_season { :growing(seasons + 1, today) } else { self }
+  (seasons, last_pass, latest_year) = match self {
+    :unplanted => return :growing(1, today)
+    :growing(count, counted) => (count, counted, Int(counted.year))
+    :held_over(count, counted) => (count, counted, counted.year + 1)
+  }
+
+  if seasons >= seasons_needed or today.year <= last_pass.year { return self }
+  if today.year > latest_year + 1 { return :growing(1, today) }
+  is_too_soon = time.days_between(last_pass, today) < min_days_between_passes
+  if is_too_soon { :held_over(seasons, last_pass) } else { :growing(seasons + 1, today) }
 }
 
 // Whatever came before, planting that passes in one year and again by the next loses no season. It
@@ -54,7 +78,7 @@ pub proof fn passing_every_year_loses_nothing(
   second: Date,
   needed: Int,
 ) {
-  require if planting is :growing(seasons, last_pass) {
+  require if planting is :growing(seasons, last_pass) | :held_over(seasons, last_pass) {
     seasons >= 1 and last_pass.year <= first.year and last_pass.day_number() <= first.day_number()
   }
 
