@@ -1,6 +1,6 @@
 // Steps that the scenes share. A scene runs the real server on a simulated network, disk and clock.
 import json
-import server/scenarios { Reply, TestClient, anonymous, as_user, wait }
+import server/scenarios { Reply, TestClient, anonymous, as_user, move_clock, wait }
 import ./plan { Plan }
 import ./samples
 import ./units { Money }
@@ -102,6 +102,16 @@ pub fn Site.inspect(self, findings: Str) -> Reply {
 // A year outlasts every session, so everyone logs in again.
 pub fn Site.wait_a_year(edit self) {
   wait(24h * 365)
+  @log_in_again()
+}
+
+// Sets the server's clock forward or back, which may end the sessions too.
+pub fn Site.shift_clock(edit self, by: Duration) {
+  move_clock(by)
+  @log_in_again()
+}
+
+fn Site.log_in_again(edit self) {
   @county = log_in(@county.name)
   @operator = log_in(@operator.name)
   @surveyor = log_in(@surveyor.name)
