@@ -219,7 +219,7 @@ fn Run.inspect(edit self) {
   tried = @rng.below(size)
   if not @model.is_plantable(@model.patches[tried]) {
     too_early = List.filled_by(size, at => if at == tried { some(Finding.passed) } else { none })
-    expect @pit.inspect(too_early, today) fails :earthworks_unfinished
+    expect @pit.inspect(too_early, @now) fails :earthworks_unfinished
   }
 
   var findings = List<Finding?>()
@@ -235,7 +235,7 @@ fn Run.inspect(edit self) {
     }
   }
 
-  @pit.inspect(findings, today)
+  @pit.inspect(findings, @now)
 }
 
 fn Run.finish(edit self) {

@@ -1,6 +1,6 @@
 // A gravel pit, and every way in which it can change.
 import json { Json }
-import time { Date }
+import time
 import server/store
 import ./audit
 import ./cell { Cell, Permit }
@@ -37,6 +37,10 @@ pub type Pit {
   claim every cell in @cells {
     (cell.permit is not :not_approved) == (1 <= cell.plan.phase <= @phases_approved)
   }
+  // A cell's reading is the latest verified survey's, or it has none.
+  claim every cell in @cells {
+    cell.surveyed_at is none or cell.surveyed_at == @verified_survey?.measured_at
+  }
   // The rest hold for every step, including those that are added later. No step changes the plan.
   claim every method {
     @terms == (old self).terms
@@ -50,6 +54,15 @@ pub type Pit {
         :not_approved => @cells[at].permit is :digging
         :digging => @cells[at].permit is :finished(_)
         :finished(_) => false
+      }
+    }
+  }
+  // Whatever the clock says, no survey that the pit holds when digging ends shows how it ended.
+  claim every method {
+    every at, cell in old @cells {
+      if cell.permit is :digging and @cells[at].permit is :finished(finished) {
+        @cells[at].stage(@terms) == :unsurveyed
+          and (if @pending_survey is some(waiting) { waiting.measured_at <= finished })
       }
     }
   }
@@ -223,7 +236,7 @@ pub fn Pit.phases_being_dug(self) -> List<Int> {
   phases.keys().sorted()
 }
 
-pub fn Pit.inspect(edit self, findings: [Finding?], today: Date) {
+pub fn Pit.inspect(edit self, findings: [Finding?], now: Moment) {
   require findings.size == @cells.size
   claim if fails { identical(self, old self) }
 
@@ -242,7 +255,7 @@ pub fn Pit.inspect(edit self, findings: [Finding?], today: Date) {
   claim if succeeds {
     every at, cell in old @cells {
       @cells[at].planting == match findings[at] {
-        some(:passed) => cell.planting.after_pass(today, @terms.planting_seasons)
+        some(:passed) => cell.planting.after_pass(time.date(now), @terms.planting_seasons)
         some(:failed) => Planting.unplanted
         none => cell.planting
       }
@@ -255,6 +268,7 @@ pub fn Pit.inspect(edit self, findings: [Finding?], today: Date) {
       findings[at] == :passed
         and cell.permit is not :digging
         and cell.surveyed_at is some(surveyed)
+        and surveyed <= now
         and (if cell.permit is :finished(finished) { surveyed > finished })
         and cell.height >= cell.plan.floor
         and (cell.height - cell.plan.target).abs() <= @terms.tolerance_m
@@ -269,6 +283,7 @@ pub fn Pit.inspect(edit self, findings: [Finding?], today: Date) {
     }
   }
 
+  today = time.date(now)
   @cells = List.filled_by(@cells.size, at => @cells[at].inspected(@terms, findings[at], today))
 }
 
@@ -431,7 +446,12 @@ pub fn Pit.decide(edit self, phase: Phase?, release: Release, now: Moment) -> Ru
     every cell in old @cells { cell.height >= cell.plan.floor }
   }
 
-  claim if succeeds { result.survey == @verified_survey?.number }
+  // It rests on the latest survey, which was measured by then.
+  claim if succeeds {
+    @verified_survey is some(latest)
+      and result.survey == latest.number
+      and latest.measured_at <= now
+  }
 
   // It's refused only for the reasons that README.md gives.
   claim succeeds == ((old self).has_clean_survey(now) and (old self).has_room_for(phase, release))

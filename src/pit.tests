@@ -120,10 +120,10 @@ test "planting passes only on finished earthworks, and a failure opens the groun
     none,
     none,
   ])
-  expect pit.inspect([:passed, :passed, none, none], time.date(day(3))) fails :earthworks_unfinished
-  for on in [3, 400] { pit.inspect([:passed, none, none, none], time.date(day(on))) }
+  expect pit.inspect([:passed, :passed, none, none], day(3)) fails :earthworks_unfinished
+  for on in [3, 400] { pit.inspect([:passed, none, none, none], day(on)) }
   expect pit.open_area() == 100
-  pit.inspect([:failed, none, none, none], time.date(day(401)))
+  pit.inspect([:failed, none, none, none], day(401))
   expect pit.open_area() == 200 and pit.cells[0].planting == :unplanted
 }
 
@@ -143,7 +143,7 @@ test "ground at the foot of a later phase's face stays open, even if that blocks
   _ = pit.decide(1, 0, day(1))
   pit.finish_digging(1, day(2))
   pit.survey(3, [Reading { height: 92, topsoil: 0.3 }, Reading { height: 100, topsoil: 0 }])
-  expect pit.inspect([:passed, none], time.date(day(3))) fails :earthworks_unfinished
+  expect pit.inspect([:passed, none], day(3)) fails :earthworks_unfinished
   expect pit.decide(2, 0, day(3)) fails :too_much_open_ground
 }
 

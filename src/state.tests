@@ -1,6 +1,5 @@
 // These tests break each rule in `State.rules` on purpose. The routes never do, so nothing else
 // would notice if a rule were weakened or removed.
-import time
 import ./cell { Reading }
 import ./deposit { Amount }
 import ./pit { Ruling }
@@ -229,7 +228,7 @@ test "a review ends the wait of a survey that was submitted, and nothing else do
 // The working pit, once its first cell has passed on these days.
 fn planted_pit(days: [Int]) -> Pit {
   var pit = working_pit()
-  for on in days { pit.inspect([:passed, none, none, none], time.date(day(on))) }
+  for on in days { pit.inspect([:passed, none, none, none], day(on)) }
   pit
 }
 
@@ -358,7 +357,7 @@ test "a pit gains nothing without a signed record" {
     :payment => pit.receive(1)
     :release => _ = pit.decide(none, 1, day(2))
     :survey => verify(edit pit, 3, samples.bare([98, 98, 100, 100]))
-    :season => pit.inspect([:passed, none, none, none], time.date(day(2)))
+    :season => pit.inspect([:passed, none, none, none], day(2))
   }
 
   expect not is_allowed(each(Role.all).name, state => put_pit(edit state, "north", pit))

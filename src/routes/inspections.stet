@@ -2,7 +2,6 @@
 import error
 import format
 import json { Json }
-import time
 import server/http { Created, Later, Reply, Request, Response, SignedIn }
 import server/verbs { Verbs }
 import ../access
@@ -51,7 +50,7 @@ fn inspect(
 
   database.write(request, caller, (state, tx) => {
     viewer = access.writer_for(state, tx, pit_id, :ecologist)
-    viewer.change_pit(edit state, pit => pit.inspect(findings, time.date(tx.now)))
+    viewer.change_pit(edit state, pit => pit.inspect(findings, tx.now))
     inspection = Inspection { findings, note: new.note, signed: access.signature(tx) }
     number = viewer.add_record(edit state.inspections, inspection)
     Created(summary(number, inspection)).respond()
