@@ -54,6 +54,8 @@
 - A slope is measured between the centres of cells that share a side or a corner, with the last
   known height of any that's left out. A slope that the plan itself leaves steep isn't reported.
 - Digging in a finished phase makes its cells open again, but isn't reported as unapproved.
+- While the server's clock is earlier than a verified or waiting survey, that pit takes no decision,
+  inspection or end of a phase.
 - An inspection is dated when it arrives, and is refused whole if it passes a cell that isn't in
   aftercare or restored.
 - A cell's count of seasons starts again if it fails, if it misses a year before it's established,

@@ -126,6 +126,9 @@ A proof covers the calls that return. It trusts the store, sign-in and the serve
   days after it, with no year between them missed, until the planting is established. No pass loses
   a season unless a year was missed. A failure, or a survey that finds the earthworks unfinished,
   starts the count again.
+- **The order of events.** A survey that the pit holds when a phase is finished never counts for how
+  it was left. No season or decision is dated before the survey that it rests on. Both hold even if
+  the clock is set back. The pit can't notice a wrong clock that's later than its surveys.
 - **Plans and readings.** A plan that's accepted has the heights and phases that were sent, room for
   topsoil, and no steep target beside a cell that's to be dug. A survey's readings are the ones that
   were sent, and a `null` never becomes one. These start from the decoded request.

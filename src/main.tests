@@ -307,7 +307,7 @@ test "a clock that's set back can't make an earlier survey count for a finished 
     var site = set_up_site()
     site.start_digging()
     site.shift_clock(-1h)
-    _ = site.finish(1)
+    expect refusal(site.finish(1)) == "409 clock_behind"
     site.shift_clock(1h)
     expect site.standing().json_at("remaining_cost") == "9080.00"
     expect site.finish(1).status() == 204
@@ -321,7 +321,7 @@ test "a clock that's set back can't date a pass before the earthworks were surve
     expect site.finish(1).status() == 204
     site.survey("[98, 98, 100, 100]", "[0.3, 0.3, null, null]")
     site.shift_clock(-24h * 365)
-    _ = site.inspect(`["passed", "passed", null, null]`)
+    expect refusal(site.inspect(`["passed", "passed", null, null]`)) == "409 clock_behind"
     site.shift_clock(24h * 365)
     expect site.inspect(`["passed", "passed", null, null]`).status() == 201
     expect site.stages() == `["aftercare","aftercare","untouched","untouched"]`
@@ -334,7 +334,7 @@ test "a clock that's set back to before a survey can't make it recent again" {
     site.start_digging()
     site.wait_a_year()
     site.shift_clock(-24h * 366)
-    expect site.decide(`{"release":1}`).status() == 409
+    expect refusal(site.decide(`{"release":1}`)) == "409 clock_behind"
   })
 }
 

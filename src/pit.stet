@@ -200,22 +200,32 @@ pub fn Pit.reject_survey(edit self) {
   @pending_survey = none
 }
 
+// No survey is accepted from the future, so the clock must have been set back. A step dated by it
+// would seem to come before that survey.
+fn Pit.is_clock_behind(self, now: Moment) -> Bool {
+  (@verified_survey is some(latest) and now < latest.measured_at)
+    or (@pending_survey is some(waiting) and now < waiting.measured_at)
+}
+
 // Ends the right to dig a phase, for good. Later surveys of it then count towards its restoration.
 pub fn Pit.finish_digging(edit self, phase: Phase, now: Moment) {
   claim if succeeds {
     every cell in @cells { cell.plan.phase != phase or cell.permit is not :digging }
   }
 
-  claim succeeds == (old @cells).any(cell => cell.plan.phase == phase and cell.permit is :digging)
+  claim succeeds
+    == (not (old self).is_clock_behind(now)
+      and (old @cells).any(cell => cell.plan.phase == phase and cell.permit is :digging))
   claim every at, cell in old @cells {
     @cells[at]
-      == if cell.plan.phase == phase and cell.permit is :digging {
+      == if succeeds and cell.plan.phase == phase and cell.permit is :digging {
         Cell { ..cell, permit: :finished(now) }
       } else {
         cell
       }
   }
 
+  if @is_clock_behind(now) { fail Refusal.clock_behind }
   if not @phases_being_dug().has(phase) { fail Refusal.not_being_dug }
   @cells = @cells.map(cell => {
     is_ending = cell.plan.phase == phase and cell.permit is :digging
@@ -247,10 +257,11 @@ pub fn Pit.inspect(edit self, findings: [Finding?], now: Moment) {
     }
   }
 
-  // It's refused only if it passes ground that isn't ready.
-  claim succeeds == every at, cell in old @cells {
-    findings[at] != :passed or cell.stage(@terms) is :aftercare | :restored
-  }
+  // It's refused only if the clock is behind, or it passes ground that isn't ready.
+  claim succeeds
+    == (not (old self).is_clock_behind(now) and every at, cell in old @cells {
+      findings[at] != :passed or cell.stage(@terms) is :aftercare | :restored
+    })
 
   claim if succeeds {
     every at, cell in old @cells {
@@ -277,6 +288,7 @@ pub fn Pit.inspect(edit self, findings: [Finding?], now: Moment) {
     }
   }
 
+  if @is_clock_behind(now) { fail Refusal.clock_behind }
   for at, cell in @cells {
     if findings[at] == :passed and not cell.is_ready_for_planting(@terms) {
       fail Refusal.earthworks_unfinished
@@ -356,7 +368,7 @@ fn Pit.with_next_phase(self) -> Pit {
 spec fn Pit.has_clean_survey(self, now: Moment) -> Bool {
   @pending_survey is none
     and @verified_survey is some(survey)
-    and now <= survey.measured_at + 24h * @terms.survey_valid_days
+    and survey.measured_at <= now <= survey.measured_at + 24h * @terms.survey_valid_days
     and every cell in @cells {
       cell.height >= cell.plan.floor
         and (cell.permit is not :not_approved
@@ -368,6 +380,7 @@ spec fn Pit.has_clean_survey(self, now: Moment) -> Bool {
 // digging that has to be put right first.
 fn Pit.evidence(self, now: Moment) -> VerifiedSurvey {
   if @pending_survey is not none { fail Refusal.survey_pending }
+  if @is_clock_behind(now) { fail Refusal.clock_behind }
   survey = @verified_survey else fail Refusal.survey_needed
   if now - survey.measured_at > 24h * @terms.survey_valid_days { fail Refusal.survey_needed }
   if @cells.any(cell => cell.depth_below_floor() > 0) { fail Refusal.below_floor }

@@ -105,6 +105,13 @@ test "leaving a cell out of a survey doesn't free any of its deposit" {
   expect pit.decide(none, 0.01, day(4)) fails :deposit_short
 }
 
+test "a phase can't be finished before a waiting survey was measured" {
+  var pit = digging_pit()
+  _ = pit.submit_survey(Survey { measured_at: day(2), readings: bare([96, 96, 100, 100]) }, day(2))
+  expect pit.finish_digging(1, day(2) - 1ms) fails :clock_behind
+  pit.finish_digging(1, day(2))
+}
+
 test "only a phase that's being dug can be finished" {
   var pit = digging_pit()
   pit.finish_digging(1, day(2))

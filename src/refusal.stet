@@ -6,6 +6,7 @@ pub table Refusal       | message: Literal {
   survey_in_future      | "a survey can't be measured in the future"
   survey_out_of_order   | "a survey has to be measured after the last verified one"
   already_reviewed      | "that survey has been reviewed already"
+  clock_behind          | "the server's clock is earlier than a survey that the pit already has"
   deposit_too_large     | "the payments would add up to more than can be counted"
   survey_needed         | "a decision needs a verified survey that is recent enough"
   below_floor           | "ground is dug below the floor, and has to be filled first"
