@@ -52,9 +52,13 @@ pub fn Shape.positions_where(self, is_wanted: fn(Int) -> Bool) -> List<Position>
   positions
 }
 
+pub spec fn Shape.fits<T>(self, grid: [List<T>]) -> Bool {
+  grid.size == @rows and every row in grid { row.size == @columns }
+}
+
 // Fails with a 400 that names `field` unless the grid has this shape.
 pub fn Shape.flatten<T: Copy + Owned>(self, field: Str, grid: [List<T>]) -> List<T> {
-  claim succeeds == (grid.size == @rows and every row in grid { row.size == @columns })
+  claim succeeds == @fits(grid)
   claim if succeeds {
     result.size == @size()
       and every at in 0..@size() { identical(result[at], grid[at / @columns][at % @columns]) }

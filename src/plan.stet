@@ -67,6 +67,14 @@ pub fn Plan.lay_out(self) -> Layout {
     }
   }
 
+  // Nothing that was sent is dropped.
+  claim if succeeds {
+    result.shape.fits(@original_m)
+      and result.shape.fits(@floor_m)
+      and result.shape.fits(@target_m)
+      and result.shape.fits(@phases)
+  }
+
   shape = grid.shape_of("plan.original_m", @original_m)
   originals = shape.flatten("plan.original_m", @original_m)
   floors = shape.flatten("plan.floor_m", @floor_m)

@@ -40,6 +40,13 @@ fn Readings.to_survey(self, shape: Shape) -> Survey {
     }
   }
 
+  // Nothing that was sent is dropped, and the date is the one that was sent, to the millisecond.
+  claim if succeeds {
+    shape.fits(@heights_m)
+      and (if @topsoil_m is some(depths) { shape.fits(depths) })
+      and result.measured_at.ms() == @measured_at.ms()
+  }
+
   heights = shape.flatten("heights_m", @heights_m)
   depths = shape.flatten("topsoil_m", @topsoil_m else shape.to_grid<Depth?>(_ => none))
   if heights.all(height => height is none) {
