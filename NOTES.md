@@ -13,7 +13,9 @@
 4. **Is a cell "unsurveyed" if an earlier survey measured it?** We say yes if the latest verified
    survey left it out, since it may have been dug again. Ground that was never approved, and never
    seen disturbed, is taken to be untouched even when it is left out. A survey with gaps
-   doesn't stop a decision, so the surveyor should look at its `unsurveyed_m2`.
+   doesn't stop a decision, so the surveyor should look at its `unsurveyed_m2`. Even one cell is
+   enough, so an operator can leave out new digging that's too deep or unapproved. A decision could
+   instead need a reading of every cell.
 5. **Can digging too deep be put right?** We say yes, by filling that same cell. The volume that
    was once below the floor stays in the figures for good.
 6. **Should topsoil count before the ground under it is shaped?** We say yes: topsoil that's on a
@@ -22,6 +24,27 @@
 7. **Should a plan be refused if its phases block each other?** Today it isn't. Ground at the foot
    of a later phase's steep face can't be restored until that phase is dug. If the permitted area
    has no room for both, that phase can never be approved, and a plan can't be amended.
+8. **Should the deposit pay to cut back a steep face?** Today a slope holds only the regrading rate
+   for the cell at its foot, however high it is, and nothing if that cell is untouched. So a bank
+   that's built 10 m above a later phase counts as restored, and the whole deposit can be released
+   while the survey lists it as steep. Its top could instead stay open, and the earth be priced.
+9. **Can ground in a later phase be put back as it was?** Today it can't. Once a heap, or an error
+   in a verified survey, takes it past the tolerance, it's open until it's at its target, which may
+   need digging that isn't approved. If the permitted area has no room for it beside the next phase,
+   the pit is stopped for good. Unapproved ground could instead be restored at its original height.
+10. **Is digging a finished phase digging without approval?** Today it isn't, since earthworks also
+    move ground. An operator can finish a phase undug, have most of its deposit released, and then
+    dig it to the floor. That shows only as a shortfall, and once that's paid the next phase can be
+    approved. Going below both the target's subsoil and the finished level could instead be refused.
+11. **Is the floor a limit on the surface, or on the ground under the topsoil?** We say the surface.
+    So a hole 3 m below the floor, with 3 m of topsoil in it, is never reported, and may cost more
+    than the worst case that was held. The other reading would also report deep natural topsoil.
+12. **How is a chief officer removed?** Today nobody can do it, not even a new chief, so one who
+    leaves or whose password is stolen can still approve and release. A setting at startup could.
+13. **Should finishing a phase be a signed record?** Today only the server's log says who did it.
+14. **Should a pit's records have a quota?** They have none, and are kept in memory for good. At
+    100,000 cells a survey takes up to 6 MB, and any change writes the whole pit to disk again. So a
+    pit's own people could fill the server, and stop writes at every pit.
 
 ## Rules that must always hold
 
@@ -53,7 +76,6 @@
 - The tolerance applies to the original and target heights, and not to the floor or the topsoil.
 - A slope is measured between the centres of cells that share a side or a corner, with the last
   known height of any that's left out. A slope that the plan itself leaves steep isn't reported.
-- Digging in a finished phase makes its cells open again, but isn't reported as unapproved.
 - While the server's clock is earlier than a verified or waiting survey, that pit takes no decision,
   inspection or end of a phase.
 - An inspection is dated when it arrives, and is refused whole if it passes a cell that isn't in

@@ -72,7 +72,8 @@ The rest are under `/pits/:id`. The county and all of that pit's people may use 
 A grid is a list of rows, of up to 100,000 cells in all, and a cell is named `[row, column]`, from 0.
 In a survey or an inspection, `null` leaves a cell out. Heights are in metres, to the millimetre, and
 money has two decimal places. A step that the pit refuses gets a 409, with one of the codes in
-src/refusal.stet. To retry a write safely, such as a release, send an `Idempotency-Key` header.
+src/refusal.stet. To retry a write safely, such as a release, send an `Idempotency-Key` header. A
+key lasts for a day, and a repeat gets 409 `already_done` if the first reply was too large to keep.
 
 ## How a pit is judged
 
@@ -98,7 +99,8 @@ work, including the new phase's. Phases go in order, and each has to fit the per
 
 ## What's proved, and what's tested
 
-A proof covers the calls that return. It trusts the store, sign-in and the server's clock.
+A proof covers the calls that return. It trusts the store and sign-in, and the server's clock except
+where it says otherwise.
 
 ### Proved of a pit, for every plan and survey
 
@@ -107,7 +109,8 @@ A proof covers the calls that return. It trusts the store, sign-in and the serve
   seen off its original height, is open until it's restored.
 - **Restored ground.** A cell that the latest verified survey left out isn't restored. Nor is one
   that may still be dug, is below the floor, is off its target, lacks topsoil, is at the foot of a
-  steep slope, or has too few seasons. A survey marks just the cells at the foot of such a slope.
+  steep slope, or has too few seasons. A survey marks just the cells at the foot of such a slope,
+  unless the plan itself leaves it steep. A cell at the top of one can be restored (see NOTES.md).
 - **The remaining work.** In earthworks or aftercare, a cell's work brings it within the tolerance
   of its target with its topsoil on, and fills any hole below the floor. Earth is moved no further
   than the target. Other open ground is priced at the worst case above, which is never less work
@@ -120,7 +123,8 @@ A proof covers the calls that return. It trusts the store, sign-in and the serve
 - **Decisions.** One is accepted if it meets the rules for a decision above, and otherwise is
   refused and changes nothing. Its `may_dig` has every cell that may be dug, and no other.
 - **Digging too deep.** The volume below the floor includes every cell that's too deep, whatever the
-  others hold. The figures name each one, and no decision is made while there's one.
+  others hold. The figures name each one, and no decision is made while there's one. A cell is
+  judged by its surface, with any topsoil on, as it was last surveyed.
 - **Seasons.** A cell gains one only by a pass on finished earthworks, and one at a time. After the
   first, a pass adds one just when it's in a later year than the last that counted, at least 180
   days after it, with no year between them missed, until the planting is established. No pass loses

@@ -430,6 +430,17 @@ test "the chief officer appoints and dismisses officers" {
   })
 }
 
+// NOTES.md asks the owner about this.
+test "a chief officer can't be dismissed, even by a new one" {
+  with_server(() => {
+    kill()
+    start(["COUNTY_NAME=heir", "COUNTY_PASSWORD=heir password"])
+    for chief in [log_in("heir"), log_in("county")] {
+      expect refusal(chief.delete("/officers/county")) == "403 outranked"
+    }
+  })
+}
+
 test "nobody who has had a role at a pit becomes an officer" {
   with_server(() => {
     site = set_up_site()

@@ -1,6 +1,7 @@
 import ./cell { Reading }
 import ./samples { bare, day }
 import ./terms { Rates }
+import ./units { Height }
 
 fn Pit.survey(edit self, on: Int, readings: List<Reading?>) {
   _ = @submit_survey(Survey { measured_at: day(on), readings }, day(on))
@@ -134,7 +135,7 @@ test "planting passes only on finished earthworks, and a failure opens the groun
   expect pit.open_area() == 200 and pit.cells[0].planting == :unplanted
 }
 
-// NOTES.md asks the owner about the next two.
+// NOTES.md asks the owner about each of the rest.
 test "ground at the foot of a later phase's face stays open, even if that blocks the phase" {
   plan = Plan {
     terms: Terms { ..samples.terms(), max_open_area_m2: 100 },
@@ -160,4 +161,64 @@ test "topsoil that's on a cell isn't priced again, though it has to be lifted fo
   on_the_floor = Reading { height: 90.3, topsoil: 0.3 }
   pit.survey(3, [on_the_floor, on_the_floor, none, none])
   expect pit.remaining_work().fill_m3 == 1_540 and pit.remaining_work().topsoil_m3 == 0
+}
+
+// A pit of one row, with phase 1 approved, and room for one open cell.
+fn narrow_pit(targets: List<Height>) -> Pit {
+  plan = Plan {
+    terms: Terms { ..samples.terms(), max_open_area_m2: 100, planting_seasons: 1 },
+    original_m: [[100, 100, 100]],
+    floor_m: [[90, 90, 90]],
+    target_m: [targets],
+    phases: [[1, 2, 3]],
+  }
+
+  var pit = Pit("North", plan.lay_out())
+  pit.survey(1, bare([100, 100, 100]))
+  pit.receive(100_000)
+  _ = pit.decide(1, 0, day(1))
+  pit.finish_digging(1, day(2))
+  pit
+}
+
+fn topsoiled(heights: [Height]) -> List<Reading?> {
+  heights.map(height => some(Reading { height, topsoil: 0.3 }))
+}
+
+test "a steep bank above untouched ground holds none of the deposit" {
+  var pit = narrow_pit([110, 108, 104])
+  pit.survey(3, topsoiled([110, 100, 100]))
+  pit.inspect([:passed, none, none], day(3))
+  expect pit.cells[1].is_steep and pit.decide(none, 100_000, day(3)).retained == 0
+}
+
+test "a heap on a later phase stays open once it's cleared, even if that stops the pit for good" {
+  var pit = narrow_pit([98, 98, 98])
+  pit.survey(3, topsoiled([98, 100, 100.2]))
+  pit.survey(4, topsoiled([98, 100, 100]))
+  pit.inspect([:passed, none, none], day(4))
+  expect pit.decide(2, 0, day(4)) fails :too_much_open_ground
+  pit.survey(5, topsoiled([98, 100, 98]))
+  expect pit.decide(2, 0, day(5)) fails :dug_unapproved
+}
+
+test "digging a finished phase raises its cost, but doesn't stop a decision" {
+  var pit = narrow_pit([98, 98, 98])
+  pit.survey(3, bare([100, 100, 100]))
+  expect pit.remaining_cost() == 1_360
+  pit.survey(4, bare([90, 100, 100]))
+  expect pit.decide(none, 1, day(4)).remaining_cost == 4_080
+}
+
+test "a hole below the floor isn't seen if topsoil brings its surface up to the floor" {
+  var pit = digging_pit()
+  pit.survey(2, [Reading { height: 90, topsoil: 3 }, none, none, none])
+  expect figures_of(pit.cells, pit.shape, pit.terms).ever_below_floor_m3 == 0
+  expect pit.decide(none, 1, day(2)).released == 1
+}
+
+test "a survey of one cell is enough for a decision, though it's not of the ground being dug" {
+  var pit = digging_pit()
+  pit.survey(200, bare([none, none, none, 100]))
+  expect pit.decide(none, 1, day(200)).survey == 200
 }
