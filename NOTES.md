@@ -44,7 +44,7 @@
 13. **Should finishing a phase be a signed record?** Today only the server's log says who did it.
 14. **Should a pit's records have a quota?** They have none, and are kept in memory for good. At
     100,000 cells a survey takes up to 6 MB, and any change writes the whole pit to disk again. So a
-    pit's own people could fill the server, and stop writes at every pit.
+    pit's own people could fill the server. With 512 MB, large requests got 503 after 55 surveys.
 
 ## Rules that must always hold
 
