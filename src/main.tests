@@ -302,6 +302,45 @@ test "the operator finishes a phase, and it then needs a new survey" {
   })
 }
 
+// A site whose first phase has been approved, and then finished before any survey saw it dug.
+fn finished_site(plan: Plan = samples.narrow_plan()) -> Site {
+  site = set_up_site("north", plan)
+  site.start_digging()
+  expect site.finish(1).status() == 204
+  site
+}
+
+test "a finished phase may be cut down to its target's subsoil, but not dug again" {
+  with_server(() => {
+    site = finished_site()
+    expect site.report("[100, 100, 100, 100]").json_at("figures.dug_unapproved_m3") == "0.000"
+    expect site.decide(`{"release":1}`).json_at("remaining_cost") == "1360.00"
+
+    dug = site.report("[90, 100, 100, 100]")
+    expect dug.json_at("figures.dug_unapproved_m3") == "770.000"
+    expect dug.json_at("figures.dug_unapproved_cells") == "[[0,0]]"
+    expect refusal(site.decide(`{"release":1}`)) == "409 dug_unapproved"
+
+    expect site.report("[97.6, 100, 100, 100]").json_at("figures.dug_unapproved_m3") == "0.000"
+    expect site.decide(`{"release":1}`).json_at("remaining_cost") == "900.00"
+  })
+}
+
+test "fill can't be taken out again bit by bit, or hidden by a restart or a gap in a survey" {
+  with_server(() => {
+    site = finished_site()
+    volumes = ["90", "95", "94.9", "94.899"].map(height => {
+      site.report("[{height}, 100, 100, 100]").json_at("figures.dug_unapproved_m3")
+    })
+
+    expect volumes == ["0.000", "0.000", "0.000", "10.100"]
+    kill()
+    start([])
+    expect site.report("[null, 100, 100, 100]").json_at("figures.dug_unapproved_m3") == "10.100"
+    expect refusal(site.decide(`{"release":1}`)) == "409 dug_unapproved"
+  })
+}
+
 test "a clock that's set back can't make an earlier survey count for a finished phase" {
   with_server(() => {
     var site = set_up_site()

@@ -202,12 +202,13 @@ test "a heap on a later phase stays open once it's cleared, even if that stops t
   expect pit.decide(2, 0, day(5)) fails :dug_unapproved
 }
 
-test "digging a finished phase raises its cost, but doesn't stop a decision" {
+test "digging a finished phase raises its cost, and stops every decision" {
   var pit = narrow_pit([98, 98, 98])
   pit.survey(3, bare([100, 100, 100]))
   expect pit.remaining_cost() == 1_360
   pit.survey(4, bare([90, 100, 100]))
-  expect pit.decide(none, 1, day(4)).remaining_cost == 4_080
+  expect pit.remaining_cost() == 4_080
+  expect pit.decide(each(2, none), 1, day(4)) fails :dug_unapproved
 }
 
 test "a hole below the floor isn't seen if topsoil brings its surface up to the floor" {

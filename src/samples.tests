@@ -37,6 +37,16 @@ pub fn plan() -> Plan {
   }
 }
 
+// The same ground with a phase for each of the first three cells, and room for one to be open.
+pub fn narrow_plan(targets: List<Height> = [98, 98, 98, 100]) -> Plan {
+  Plan {
+    ..plan(),
+    terms: Terms { ..terms(), max_open_area_m2: 100, planting_seasons: 1 },
+    target_m: [targets],
+    phases: [[1, 2, 3, 0]],
+  }
+}
+
 pub fn day(number: Int) -> Moment { Moment.from_seconds(1_800_000_000) + 24h * number }
 
 // A cell of the sample plan's phase 1, as yet untouched.

@@ -67,10 +67,14 @@ pub fn Site.review(self, number: Int, verdict: Str) -> Reply {
   @surveyor.post("{@path}/surveys/{number}/review", json.object().put("verdict", verdict).finish())
 }
 
-// Submits a survey, and has it verified.
-pub fn Site.survey(self, heights: Str, topsoil: Str? = none) {
-  expect @review(@submit(heights, topsoil).int_at("number"), "verified").status() == 201
+// Submits a survey, has it verified, and returns its report.
+pub fn Site.report(self, heights: Str, topsoil: Str? = none) -> Reply {
+  report = @submit(heights, topsoil)
+  expect @review(report.int_at("number"), "verified").status() == 201
+  report
 }
+
+pub fn Site.survey(self, heights: Str, topsoil: Str? = none) { _ = @report(heights, topsoil) }
 
 pub fn Site.standing(self) -> Reply { @county.get(@path) }
 
