@@ -134,6 +134,28 @@ pub fn Cell.surveyed(self, terms: Terms, reading: Reading?, is_steep: Bool, at: 
   cell
 }
 
+// Once a finished cell has been seen, all digging below both that height and its target's subsoil
+// is found. A survey in between can't excuse it, by finding part of it or by leaving the cell out.
+pub proof fn digging_again_is_found(
+  cell: Cell,
+  terms: Terms,
+  first: Reading,
+  between: Reading?,
+  last: Reading,
+  times: [Moment; 3],
+  steep: [Bool; 3],
+) {
+  require cell.permit is :finished(finished) and finished < times[0] < times[1] < times[2]
+  claim {
+    depth = min(first.height, cell.plan.target - terms.topsoil_m) - last.height
+    dug = cell
+      .surveyed(terms, first, steep[0], times[0])
+      .surveyed(terms, between, steep[1], times[1])
+      .surveyed(terms, last, steep[2], times[2])
+    depth <= terms.tolerance_m or dug.unapproved_depth(terms) >= depth
+  }
+}
+
 // The cell after an inspection, which has no finding if it left the cell out.
 pub fn Cell.inspected(self, terms: Terms, finding: Finding?, today: Date) -> Cell {
   planting = match finding {

@@ -19,6 +19,7 @@ type Patch {
   target: Int,
   phase: Int,
   heights: List<Int>,  // the original, and then every verified height
+  heights_since_finish: List<Int> = [],
   topsoil: Int = 0,
   is_approved: Bool = false,
   is_digging: Bool = false,
@@ -37,7 +38,14 @@ fn Patch.is_worked(self) -> Bool {
   @is_approved or @heights.any(height => (height - @original()).abs() > 100)
 }
 
-fn Patch.is_dug_unapproved(self) -> Bool { not @is_approved and @height() < @original() - 100 }
+// How far it's below the height that it may not be dug from, if it has one.
+fn Patch.depth_below_level(self) -> Int {
+  if not @is_approved { return @original() - @height() }
+  highest = @heights_since_finish.max() else return 0
+  min(highest, @target - 300) - @height()
+}
+
+fn Patch.is_dug_unapproved(self) -> Bool { @depth_below_level() > 100 }
 
 type Model {
   patches: List<Patch>,
@@ -129,7 +137,7 @@ fn Model.figures(self) -> Figures {
     below_floor_m3: @volume(it => max(it.floor - it.height(), 0)),
     ever_below_floor_m3: @volume(it => max(it.floor - it.lowest(), 0)),
     dug_unapproved_m3: @volume(it => if it.is_dug_unapproved() {
-      it.original() - it.height()
+      it.depth_below_level()
     } else {
       0
     }),
@@ -200,6 +208,7 @@ fn Run.survey(edit self) {
     patch.is_measured = reading is not none
     (height, topsoil) = reading else continue
     patch.heights.push(height)
+    if patch.is_approved and not patch.is_digging { patch.heights_since_finish.push(height) }
     patch.topsoil = topsoil
   }
 
