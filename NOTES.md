@@ -32,10 +32,6 @@
    in a verified survey, takes it past the tolerance, it's open until it's at its target, which may
    need digging that isn't approved. If the permitted area has no room for it beside the next phase,
    the pit is stopped for good. Unapproved ground could instead be restored at its original height.
-10. **Is digging a finished phase digging without approval?** Today it isn't, since earthworks also
-    move ground. An operator can finish a phase undug, have most of its deposit released, and then
-    dig it to the floor. That shows only as a shortfall, and once that's paid the next phase can be
-    approved. Going below both the target's subsoil and the finished level could instead be refused.
 11. **Is the floor a limit on the surface, or on the ground under the topsoil?** We say the surface.
     So a hole 3 m below the floor, with 3 m of topsoil in it, is never reported, and may cost more
     than the worst case that was held. The other reading would also report deep natural topsoil.
@@ -57,6 +53,7 @@
    for planting, the county for a decision. Nobody checks their own work.
 6. What was signed is never changed or lost.
 7. Only the county and a pit's own people can see that pit.
+8. Nothing is approved or released while a finished phase stands dug again.
 
 ## Other rules
 
@@ -85,3 +82,4 @@
 - A payment's reference is used once at a pit, whatever its case or the spaces around it.
 - Heights are -500 to 5,500 m, topsoil and tolerance up to 10 m, cells 1 to 50 m wide, and rates
   0.01 to 10,000. A plan has up to 1,000 phases, and asks for 1 to 30 seasons.
+- A pit that was stored before cells had levels takes them from its latest verified survey.

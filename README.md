@@ -93,6 +93,11 @@ Every stage but the first and the last is **open ground**. The worst case is fil
 (or from lower, if it was last seen there, less the plan's topsoil that it had), cutting what was
 last seen above the target's subsoil, and all of the topsoil, regrading and planting.
 
+A cell is **dug without approval** if it was last seen more than the tolerance below its level, and
+then by its whole depth below it. Until its phase is approved, its level is its original height. A
+finished cell's is its highest height in any verified survey measured after the finish, or its target
+less the plan's topsoil if that's lower. It has none until there is such a survey.
+
 A decision needs a verified survey within the plan's `survey_valid_days`, no survey waiting, and no
 cell dug below the floor or without approval. What's kept of the deposit has to cover the remaining
 work, including the new phase's. Phases go in order, and each has to fit the permitted area.

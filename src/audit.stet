@@ -80,11 +80,20 @@ fn has_same_ground(before: Pit, after: Pit) -> Bool {
 }
 
 fn shows_reading(before: Cell, after: Cell, reading: Reading?, measured_at: Moment) -> Bool {
+  highest_since_finish = if reading is some(found)
+      and before.permit is :finished(finished)
+      and measured_at > finished {
+    some(max(before.highest_since_finish else found.height, found.height))
+  } else {
+    before.highest_since_finish
+  }
+
   after.height == (reading?.height else before.height)
     and after.topsoil == (reading?.topsoil else before.topsoil)
     and after.surveyed_at == reading.map(_ => measured_at)
     and after.lowest == min(before.lowest, after.height)
     and after.highest == max(before.highest, after.height)
+    and after.highest_since_finish == highest_since_finish
 }
 
 // Planting can be lost at any step. It gains at most one season, where it passed on ready ground.

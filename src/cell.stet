@@ -22,6 +22,7 @@ pub data Cell {
   is_steep: Bool = false,
   permit: Permit = :not_approved,
   planting: Planting = :unplanted,
+  highest_since_finish: Height? = none,  // none until it's measured after its phase finished
 } where lowest <= height <= highest
 
 pub fn Cell.new(plan: CellPlan) -> Cell {
@@ -106,10 +107,24 @@ fn Cell.has_finished_earthworks(self, terms: Terms) -> Bool {
 // The floor has no tolerance.
 pub fn Cell.depth_below_floor(self) -> Metres { max(@plan.floor - @height, 0) }
 
-// How deep the cell is dug, if its phase hasn't been approved.
+// How deep the cell is dug without approval. Earthworks may cut a finished cell down to its
+// target's subsoil, but any that's lower can only be raised.
 pub fn Cell.unapproved_depth(self, terms: Terms) -> Metres {
-  depth = @plan.original - @height
-  if @permit is :not_approved and depth > terms.tolerance_m { depth } else { 0 }
+  level: Metres = match @permit {
+    :not_approved => @plan.original
+    :digging => return 0
+    :finished(_) => min(@highest_since_finish else return 0, @plan.target - terms.topsoil_m)
+  }
+
+  depth = level - @height
+  if depth > terms.tolerance_m { depth } else { 0 }
+}
+
+// Counts the cell's height towards its level, if that was measured after its phase finished.
+pub fn Cell.raise_level(edit self) {
+  if @permit is :finished(_) and @has_current_survey() {
+    @highest_since_finish = max(@highest_since_finish else @height, @height)
+  }
 }
 
 pub fn Cell.approved(self) -> Cell { Cell { ..self, permit: :digging, planting: :unplanted } }
@@ -128,6 +143,8 @@ pub fn Cell.surveyed(self, terms: Terms, reading: Reading?, is_steep: Bool, at: 
     surveyed_at: at,
     is_steep,
   }
+
+  cell.raise_level()
 
   // The earthworks will destroy whatever was growing.
   if not cell.has_finished_earthworks(terms) { cell.planting = :unplanted }

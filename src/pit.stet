@@ -107,8 +107,55 @@ pub type Pit {
     }
   }
 
-pub Pit is store.Row
 pub Pit is Equal
+
+pub Pit is store.Row {
+  version = 2
+  fn upgrade(take old: PitV1) -> Pit { upgraded(old) }
+}
+
+// A pit as it was stored before finished cells had a level.
+type PitV1 {
+  name: Name,
+  terms: Terms,
+  shape: Shape,
+  cells: List<Cell>,
+  pending_survey: Survey? = none,
+  verified_survey: VerifiedSurvey? = none,
+  deposit: Deposit = Deposit {},
+  phases_approved: Int = 0,
+}
+  claim @cells.size == @shape.size()
+  claim every cell in @cells { cell.plan.has_room_for_topsoil(@terms) }
+  claim @phases_approved >= 0
+  claim every cell in @cells {
+    (cell.permit is not :not_approved) == (1 <= cell.plan.phase <= @phases_approved)
+  }
+  claim every cell in @cells {
+    cell.surveyed_at is none or cell.surveyed_at == @verified_survey?.measured_at
+  }
+
+pub PitV1 is store.Row
+
+// Its levels start from its latest verified survey.
+fn upgraded(stored: PitV1) -> Pit {
+  cells = stored.cells.map(cell => {
+    var judged = cell
+    judged.raise_level()
+    judged
+  })
+
+  Pit {
+    name: stored.name,
+    terms: stored.terms,
+    shape: stored.shape,
+    cells,
+    pending_survey: stored.pending_survey,
+    verified_survey: stored.verified_survey,
+    deposit: stored.deposit,
+    phases_approved: stored.phases_approved,
+  }
+}
 
 pub fn Pit.new(name: Name, layout: Layout) -> Pit {
   claim result.terms == layout.terms and result.shape == layout.shape and audit.is_blank(result)
@@ -373,6 +420,9 @@ spec fn Pit.has_clean_survey(self, now: Moment) -> Bool {
       cell.height >= cell.plan.floor
         and (cell.permit is not :not_approved
           or cell.height >= cell.plan.original - @terms.tolerance_m)
+        and (if cell.permit is :finished(_) and cell.highest_since_finish is some(highest) {
+          cell.height >= min(highest, cell.plan.target - @terms.topsoil_m) - @terms.tolerance_m
+        })
     }
 }
 

@@ -211,6 +211,40 @@ test "digging a finished phase raises its cost, and stops every decision" {
   expect pit.decide(each(2, none), 1, day(4)) fails :dug_unapproved
 }
 
+test "a survey from before a phase finished sets no level, though it's verified afterwards" {
+  var pit = digging_pit()
+  _ = pit.submit_survey(Survey { measured_at: day(2), readings: bare([97, 97, 100, 100]) }, day(2))
+  pit.finish_digging(1, day(each(2, 3)))
+  pit.verify_survey(2)
+  pit.survey(4, bare([90, 90, 100, 100]))
+  expect pit.decide(none, 1, day(4)).released == 1
+}
+
+// The pit as the first version stored it.
+fn Pit.as_v1(self) -> PitV1 {
+  PitV1 {
+    name: @name,
+    terms: @terms,
+    shape: @shape,
+    cells: @cells.map(cell => Cell { ..cell, highest_since_finish: none }),
+    pending_survey: @pending_survey,
+    verified_survey: @verified_survey,
+    deposit: @deposit,
+    phases_approved: @phases_approved,
+  }
+}
+
+test "a stored pit keeps all that it had, and takes its levels from its latest survey" {
+  var pit = narrow_pit([98, 98, 98])
+  expect upgraded(pit.as_v1()) == pit
+  pit.survey(3, bare([95, 100, 100]))
+  _ = pit.submit_survey(Survey { measured_at: day(4), readings: bare([94, 100, 100]) }, day(4))
+  var reopened = upgraded(pit.as_v1())
+  expect reopened == pit
+  reopened.verify_survey(4)
+  expect reopened.decide(none, 1, day(4)) fails :dug_unapproved
+}
+
 test "a hole below the floor isn't seen if topsoil brings its surface up to the floor" {
   var pit = digging_pit()
   pit.survey(2, [Reading { height: 90, topsoil: 3 }, none, none, none])

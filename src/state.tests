@@ -218,6 +218,18 @@ test "a verification doesn't invent topsoil, or rewrite how low or high a cell h
   expect breaks_ground_rule(waiting_pit(), detoured, :verified)
 }
 
+test "a verification doesn't rewrite a finished cell's level" {
+  // 99 is within the heights that the cell has had, but is its highest since the finish.
+  var detoured = working_pit()
+  earlier = Survey { ..survey_of([99, none, none, none]), measured_at: day(3) - 1h }
+  for survey in [earlier, survey_of(usual_heights)] {
+    _ = detoured.submit_survey(survey, day(3))
+    detoured.verify_survey(1)
+  }
+
+  expect breaks_ground_rule(waiting_pit(), detoured, :verified)
+}
+
 test "a review ends the wait of a survey that was submitted, and nothing else does" {
   expect breaks_ground_rule(waiting_pit(), working_pit(), none)
   expect breaks_ground_rule(waiting_pit(), waiting_pit(), :rejected)

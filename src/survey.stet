@@ -50,6 +50,18 @@ pub fn Survey.applied_to(self, cells: [Cell], shape: Shape, terms: Terms) -> Lis
       and cell.highest == max(cells[at].highest, cell.height)
   }
 
+  // Only a reading from after the finish counts towards a cell's level, and none lowers it.
+  claim every at, cell in result {
+    earlier = cells[at].highest_since_finish
+    if cell.surveyed_at is not none
+        and cell.permit is :finished(finished)
+        and @measured_at > finished {
+      cell.highest_since_finish == max(earlier else cell.height, cell.height)
+    } else {
+      cell.highest_since_finish == earlier
+    }
+  }
+
   claim every at in 0..cells.size {
     result[at].is_steep == is_at_foot_of_slope(at, result, shape, terms)
   }
