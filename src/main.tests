@@ -341,6 +341,26 @@ test "fill can't be taken out again bit by bit, or hidden by a restart or a gap 
   })
 }
 
+test "a decision needs a survey of every phase that isn't finished" {
+  with_server(() => {
+    site = set_up_site("north", samples.narrow_plan())
+    site.start_digging()
+    for heights in ["[null, 100, 100, 100]", "[95, 100, null, 100]"] {
+      site.survey(heights)
+      expect refusal(site.decide(`{"release":1}`)) == "409 survey_incomplete"
+      expect site.standing().text_at("next_phase.refusal") == "survey_incomplete"
+    }
+
+    site.survey("[95, 100, 100, null]")
+    expect site.decide(`{"release":1}`).status() == 201
+
+    expect site.finish(1).status() == 204
+    site.survey("[null, 100, 100, null]")
+    expect site.stages() == `["unsurveyed","untouched","untouched","untouched"]`
+    expect site.decide(`{"release":1}`).json_at("remaining_cost") == "4080.00"
+  })
+}
+
 test "a clock that's set back can't make an earlier survey count for a finished phase" {
   with_server(() => {
     var site = set_up_site()

@@ -252,8 +252,10 @@ test "a hole below the floor isn't seen if topsoil brings its surface up to the 
   expect pit.decide(none, 1, day(2)).released == 1
 }
 
-test "a survey of one cell is enough for a decision, though it's not of the ground being dug" {
+test "a gap in a survey stops a decision, after any digging that was found and before the rest" {
   var pit = digging_pit()
-  pit.survey(200, bare([none, none, none, 100]))
-  expect pit.decide(none, 1, day(200)).survey == 200
+  pit.survey(2, bare([none, none, none, 99]))
+  expect pit.decide(none, 1, day(2)) fails :dug_unapproved
+  pit.survey(3, bare([none, none, none, 100]))
+  expect pit.decide(each(none, 1, 2), 100_000, day(3)) fails :survey_incomplete
 }

@@ -11,6 +11,7 @@ pub table Refusal       | message: Literal {
   survey_needed         | "a decision needs a verified survey that is recent enough"
   below_floor           | "ground is dug below the floor, and has to be filled first"
   dug_unapproved        | "ground is dug without approval, and has to be filled first"
+  survey_incomplete     | "the latest verified survey leaves out ground whose phase isn't finished"
   not_next_phase        | "phases are approved once each, and in order"
   too_much_open_ground  | "that would leave more ground open than is permitted"
   deposit_short         | "the deposit that is kept wouldn't cover the remaining work"
