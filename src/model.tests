@@ -38,6 +38,8 @@ fn Patch.is_worked(self) -> Bool {
   @is_approved or @heights.any(height => (height - @original()).abs() > 100)
 }
 
+fn Patch.is_unfinished(self) -> Bool { @is_digging or (@phase > 0 and not @is_approved) }
+
 // How far it's below the height that it may not be dug from, if it has one.
 fn Patch.depth_below_level(self) -> Int {
   if not @is_approved { return @original() - @height() }
@@ -149,13 +151,14 @@ fn Model.figures(self) -> Figures {
   }
 }
 
-// Every reason to refuse a decision that would change this model into `after`.
+// Every reason to refuse a decision that would change this model into `after`, in order.
 fn Model.objections(self, after: Model, is_approval: Bool, now: Moment) -> List<Refusal> {
   reasons: List<(Refusal, Bool)> = [
     (:survey_pending, @is_survey_waiting),
     (:survey_needed, not (@surveyed_at is some(surveyed) and now <= surveyed + 24h * 90)),
     (:below_floor, @patches.any(patch => patch.height() < patch.floor)),
     (:dug_unapproved, @patches.any(patch => patch.is_dug_unapproved())),
+    (:survey_incomplete, @patches.any(it => it.is_unfinished() and not it.is_in_latest_survey)),
     (:too_much_open_ground, is_approval and after.open_cells() > @max_open_cells),
     (:deposit_short, after.retained < after.cost()),
   ]
@@ -271,7 +274,7 @@ fn Run.decide(edit self) {
   after.retained -= release
   objections = @model.objections(after, next is not none, @now)
   ruling = @pit.decide(next, Money.units(release), @now) catch refusal {
-    expect objections.has(refusal)
+    expect objections.first() == refusal
     @refusals.add(refusal)
     return
   }
@@ -357,5 +360,5 @@ test "a pit agrees with a plain model, year after year" {
 
   // Otherwise the histories would be too short, or too tame, to try every stage and refusal.
   expect restored_pits >= 10
-  expect refusals.size == 6
+  expect refusals.size == 7
 }

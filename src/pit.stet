@@ -80,6 +80,15 @@ pub type Pit {
   claim every method {
     if @deposit.released != (old self).deposit.released { @is_covered() }
   }
+  // No digging can be kept from a decision by leaving it out of a survey, until it's finished.
+  claim every method {
+    if @phases_approved != (old self).phases_approved
+        or @deposit.released != (old self).deposit.released {
+      every cell in old @cells {
+        cell.plan.phase == 0 or cell.permit is :finished(_) or cell.surveyed_at is not none
+      }
+    }
+  }
   // Only a decision approves or releases, so all that `decide` claims is true of both.
   claim every method except [decide] {
     @phases_approved == (old self).phases_approved
