@@ -10,12 +10,6 @@
    reading. A cell in aftercare still counts against the permitted area.
 3. **What is a season?** We take a calendar year (UTC), and passes count only if they are at least
    180 days apart. One that comes too soon adds no season, but its year isn't a missed one.
-4. **Is a cell "unsurveyed" if an earlier survey measured it?** We say yes if the latest verified
-   survey left it out, since it may have been dug again. Ground that was never approved, and never
-   seen disturbed, is taken to be untouched even when it is left out. A survey with gaps
-   doesn't stop a decision, so the surveyor should look at its `unsurveyed_m2`. Even one cell is
-   enough, so an operator can leave out new digging that's too deep or unapproved. A decision could
-   instead need a reading of every cell.
 5. **Can digging too deep be put right?** We say yes, by filling that same cell. The volume that
    was once below the floor stays in the figures for good.
 6. **Should topsoil count before the ground under it is shaped?** We say yes: topsoil that's on a
@@ -53,7 +47,8 @@
    for planting, the county for a decision. Nobody checks their own work.
 6. What was signed is never changed or lost.
 7. Only the county and a pit's own people can see that pit.
-8. Nothing is approved or released while a finished phase stands dug again.
+8. Nothing is approved or released while a finished phase stands dug again, or the latest verified
+   survey leaves out any of an unfinished phase.
 
 ## Other rules
 

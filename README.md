@@ -99,8 +99,19 @@ finished cell's is its highest height in any verified survey measured after the 
 less the plan's topsoil if that's lower. It has none until there is such a survey.
 
 A decision needs a verified survey within the plan's `survey_valid_days`, no survey waiting, and no
-cell dug below the floor or without approval. What's kept of the deposit has to cover the remaining
+cell dug below the floor or without approval. The latest verified survey has to have every cell whose
+phase is being dug or is still to be approved. What's kept of the deposit has to cover the remaining
 work, including the new phase's. Phases go in order, and each has to fit the permitted area.
+
+**A survey may still leave out phase 0 and finished phases, and that can hide things** until one
+measures them, so the surveyor should look at its `unsurveyed_m2`.
+
+- An untouched cell in phase 0 stays so, and holds no deposit, even if it has been dug or tipped on.
+- A finished cell is open and priced at the worst case. But digging it again, even below its floor,
+  stops no decision, and the worst case doesn't cover such a hole or a new heap.
+- Digging between the finish and a cell's first reading after it is never counted as unapproved,
+  since that reading sets its level.
+- A slope beside a cell that's left out is judged by that cell's last known height.
 
 ## What's proved, and what's tested
 

@@ -127,6 +127,11 @@ pub fn Cell.raise_level(edit self) {
   }
 }
 
+// Whether its phase is being dug, or is still to be approved.
+pub fn Cell.is_in_unfinished_phase(self) -> Bool {
+  @plan.phase != 0 and @permit is not :finished(_)
+}
+
 pub fn Cell.approved(self) -> Cell { Cell { ..self, permit: :digging, planting: :unplanted } }
 
 // The cell after a survey, which has no reading if it left the cell out.

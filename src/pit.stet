@@ -419,8 +419,8 @@ fn Pit.with_next_phase(self) -> Pit {
   Pit { ..self, cells, phases_approved: phase }
 }
 
-// A verified survey is recent enough, none is waiting, and no cell was last seen below its floor
-// or dug without approval.
+// A verified survey is recent enough and has all of each unfinished phase, none is waiting, and no
+// cell was last seen below its floor or dug without approval.
 spec fn Pit.has_clean_survey(self, now: Moment) -> Bool {
   @pending_survey is none
     and @verified_survey is some(survey)
@@ -432,6 +432,7 @@ spec fn Pit.has_clean_survey(self, now: Moment) -> Bool {
         and (if cell.permit is :finished(_) and cell.highest_since_finish is some(highest) {
           cell.height >= min(highest, cell.plan.target - @terms.topsoil_m) - @terms.tolerance_m
         })
+        and (cell.plan.phase == 0 or cell.permit is :finished(_) or cell.surveyed_at is not none)
     }
 }
 
@@ -444,6 +445,10 @@ fn Pit.evidence(self, now: Moment) -> VerifiedSurvey {
   if now - survey.measured_at > 24h * @terms.survey_valid_days { fail Refusal.survey_needed }
   if @cells.any(cell => cell.depth_below_floor() > 0) { fail Refusal.below_floor }
   if @cells.any(cell => cell.unapproved_depth(@terms) > 0) { fail Refusal.dug_unapproved }
+  if @cells.any(cell => cell.is_in_unfinished_phase() and cell.surveyed_at is none) {
+    fail Refusal.survey_incomplete
+  }
+
   survey
 }
 

@@ -98,7 +98,7 @@ test "leaving a cell out of a survey doesn't free any of its deposit" {
   _ = pit.decide(1, 0, day(1))
   pit.finish_digging(1, day(2))
   over_a_hole = Reading { height: 90, topsoil: 0.3 }
-  pit.survey(3, [over_a_hole, over_a_hole, none, none])
+  pit.survey(3, [over_a_hole, over_a_hole, Reading { height: 100, topsoil: 0 }, none])
   kept = pit.remaining_cost()
   _ = pit.decide(none, 100_000 - kept, day(3))
 
@@ -247,7 +247,7 @@ test "a stored pit keeps all that it had, and takes its levels from its latest s
 
 test "a hole below the floor isn't seen if topsoil brings its surface up to the floor" {
   var pit = digging_pit()
-  pit.survey(2, [Reading { height: 90, topsoil: 3 }, none, none, none])
+  pit.survey(2, [some(Reading { height: 90, topsoil: 3 })] + bare([100, 100, none]))
   expect figures_of(pit.cells, pit.shape, pit.terms).ever_below_floor_m3 == 0
   expect pit.decide(none, 1, day(2)).released == 1
 }

@@ -30,7 +30,11 @@ fn digging_pit() -> Pit {
 fn working_pit() -> Pit {
   var pit = digging_pit()
   pit.finish_digging(1, day(1))
-  verify(edit pit, 2, [Reading { height: 98, topsoil: 0.3 }, none, none, none])
+  verify(
+    edit pit,
+    2,
+    [some(Reading { height: 98, topsoil: 0.3 })] + samples.bare([none, 100, none]),
+  )
   pit
 }
 
