@@ -361,6 +361,21 @@ test "a decision needs a survey of every phase that isn't finished" {
   })
 }
 
+const topsoil_everywhere = "[0.3, 0.3, 0.3, 0.3]"
+
+test "the top of a steep bank above untouched ground stays open, and holds its regrading" {
+  with_server(() => {
+    site = finished_site(samples.narrow_plan([110, 108, 104, 100]))
+    report = site.report("[110, 100, 100, 100]", topsoil_everywhere)
+    expect report.json_at("figures.steep_cells") == "[[0,0],[0,1]]"
+    expect site.stages() == `["earthworks","untouched","untouched","untouched"]`
+    expect site.standing().json_at("remaining_cost") == "400.00"
+    expect refusal(site.inspect(`["passed", null, null, null]`)) == "409 earthworks_unfinished"
+    expect refusal(site.decide(`{"release":20000}`)) == "409 deposit_short"
+    expect site.decide(`{"release":19600}`).status() == 201
+  })
+}
+
 test "a clock that's set back can't make an earlier survey count for a finished phase" {
   with_server(() => {
     var site = set_up_site()

@@ -185,11 +185,14 @@ fn topsoiled(heights: [Height]) -> List<Reading?> {
   heights.map(height => some(Reading { height, topsoil: 0.3 }))
 }
 
-test "a steep bank above untouched ground holds none of the deposit" {
+test "a bank's top is steep until a survey finds that its foot is no longer untouched" {
   var pit = narrow_pit([110, 108, 104])
   pit.survey(3, topsoiled([110, 100, 100]))
-  pit.inspect([:passed, none, none], day(3))
-  expect pit.cells[1].is_steep and pit.decide(none, 100_000, day(3)).retained == 0
+  expect pit.inspect([:passed, none, none], day(3)) fails :earthworks_unfinished
+  pit.survey(4, [Reading { height: 110, topsoil: 0.3 }, none, none])
+  expect pit.cells[0].is_steep
+  pit.survey(5, topsoiled([110, 101, 100]))
+  expect pit.cells.map(cell => cell.is_steep) == [false, true, false]
 }
 
 test "a heap on a later phase stays open once it's cleared, even if that stops the pit for good" {
