@@ -26,6 +26,7 @@ type Patch {
   is_in_latest_survey: Bool = false,
   is_measured: Bool = false,  // by the latest survey, and since any digging ended
   pass_years: List<Int> = [],
+  is_steep: Bool = false,  // as the latest survey judged it
 }
 
 fn Patch.original(self) -> Int { @heights[0] }
@@ -75,24 +76,32 @@ fn Model.new(plan: Plan) -> Model {
   Model { patches, max_open_cells: plan.terms.max_open_area_m2 / 100 }
 }
 
-fn Model.is_steep(self, foot: Patch) -> Bool {
-  @patches.any(top => {
-    limit = match ((top.row - foot.row).abs(), (top.column - foot.column).abs()) {
-      (0, 1) | (1, 0) => 5_000
-      (1, 1) => 7_071
-      else => return false
-    }
+fn is_steep_slope(foot: Patch, top: Patch) -> Bool {
+  limit = match ((top.row - foot.row).abs(), (top.column - foot.column).abs()) {
+    (0, 1) | (1, 0) => 5_000
+    (1, 1) => 7_071
+    else => return false
+  }
 
-    top.height() - foot.height() > limit and top.target - foot.target <= limit
-  })
+  top.height() - foot.height() > limit and top.target - foot.target <= limit
 }
 
-fn Model.is_shaped(self, patch: Patch) -> Bool {
-  (patch.height() - patch.target).abs() <= 100 and patch.topsoil >= 300 and not @is_steep(patch)
+fn Model.judge_slopes(edit self) {
+  patches = copy @patches
+  for edit patch in @patches {
+    patch.is_steep = patches.any(other => {
+      is_steep_slope(patch, other)
+        or (is_steep_slope(other, patch) and patch.is_worked() and not other.is_worked())
+    })
+  }
+}
+
+fn Patch.is_shaped(self) -> Bool {
+  (@height() - @target).abs() <= 100 and @topsoil >= 300 and not @is_steep
 }
 
 fn Model.is_plantable(self, patch: Patch) -> Bool {
-  patch.is_worked() and patch.is_measured and not patch.is_digging and @is_shaped(patch)
+  patch.is_worked() and patch.is_measured and not patch.is_digging and patch.is_shaped()
 }
 
 fn Model.is_open(self, patch: Patch) -> Bool {
@@ -118,7 +127,7 @@ fn Model.cost_of(self, patch: Patch) -> Int {
 
   gap = patch.target - height - topsoil
   earth = if gap > 100 { 40 * gap } else if gap < -100 { -20 * gap } else { 0 }
-  earth + 200 * topsoil + planting + if @is_steep(patch) { regrading } else { 0 }
+  earth + 200 * topsoil + planting + if patch.is_steep { regrading } else { 0 }
 }
 
 fn Model.cost(self) -> Int { @patches.sum(patch => @cost_of(patch)) }
@@ -145,7 +154,7 @@ fn Model.figures(self) -> Figures {
     }),
     topsoil_needed_m3: @volume(it => @topsoil_for(it)),
     unsurveyed_m2: 100 * @patches.count(it => not it.is_in_latest_survey),
-    steep_cells: @positions(it => @is_steep(it)),
+    steep_cells: @positions(it => it.is_steep),
     below_floor_cells: @positions(it => it.height() < it.floor),
     dug_unapproved_cells: @positions(it => it.is_dug_unapproved()),
   }
@@ -215,8 +224,9 @@ fn Run.survey(edit self) {
     patch.topsoil = topsoil
   }
 
+  @model.judge_slopes()
   for at, reading in found {
-    if reading is not none and not @model.is_shaped(@model.patches[at]) {
+    if reading is not none and not @model.patches[at].is_shaped() {
       @model.patches[at].pass_years.clear()
     }
   }

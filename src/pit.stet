@@ -9,7 +9,7 @@ import ./grid { Position, Shape }
 import ./plan { Layout, Phase, Plan }
 import ./planting { Finding, Planting }
 import ./refusal { Refusal }
-import ./survey { Figures, Survey, figures_of, is_at_foot_of_slope }
+import ./survey { Figures, Survey, figures_of, is_above_untouched_ground, is_at_foot_of_slope }
 import ./terms { Terms }
 import ./units { Money }
 import ./work { Work }
@@ -239,6 +239,20 @@ pub fn Pit.verify_survey(edit self, number: Int) {
   // Nor is one at the foot of a slope that's too steep, whether or not its top was measured.
   claim every at in 0..@cells.size {
     if is_at_foot_of_slope(at, @cells, @shape, @terms) { @cells[at].stage(@terms) != :restored }
+  }
+
+  // Nor is one at the top of such a slope, if the ground at its foot is untouched.
+  claim every at in 0..@cells.size {
+    if is_above_untouched_ground(at, @cells, @shape, @terms) {
+      @cells[at].stage(@terms) != :aftercare and @cells[at].stage(@terms) != :restored
+    }
+  }
+
+  // The deposit then pays to regrade the top, unless nobody has touched that either.
+  claim every at in 0..@cells.size {
+    if is_above_untouched_ground(at, @cells, @shape, @terms) {
+      @cells[at].stage(@terms) == :untouched or work.needs_of(@cells[at], @terms).regrading
+    }
   }
 
   // This is what the store asks of it.

@@ -19,6 +19,15 @@ pub spec fn is_at_foot_of_slope(at: Int, cells: [Cell], shape: Shape, terms: Ter
   }
 }
 
+// Whether such a slope climbs to this cell from untouched ground, which holds no deposit for it.
+pub spec fn is_above_untouched_ground(at: Int, cells: [Cell], shape: Shape, terms: Terms) -> Bool {
+  any other in 0..cells.size {
+    shape.touches(at, other)
+      and cells[other].is_untouched(terms)
+      and is_unplanned_slope(cells[other], cells[at], shape.is_diagonal(at, other), terms)
+  }
+}
+
 spec fn is_unplanned_slope(foot: Cell, top: Cell, is_diagonal: Bool, terms: Terms) -> Bool {
   terms.exceeds_slope(top.height.units - foot.height.units, is_diagonal)
     and not terms.exceeds_slope(top.plan.target.units - foot.plan.target.units, is_diagonal)
