@@ -18,10 +18,6 @@
 7. **Should a plan be refused if its phases block each other?** Today it isn't. Ground at the foot
    of a later phase's steep face can't be restored until that phase is dug. If the permitted area
    has no room for both, that phase can never be approved, and a plan can't be amended.
-8. **Should the deposit pay to cut back a steep face?** Today a slope holds only the regrading rate
-   for the cell at its foot, however high it is, and nothing if that cell is untouched. So a bank
-   that's built 10 m above a later phase counts as restored, and the whole deposit can be released
-   while the survey lists it as steep. Its top could instead stay open, and the earth be priced.
 9. **Can ground in a later phase be put back as it was?** Today it can't. Once a heap, or an error
    in a verified survey, takes it past the tolerance, it's open until it's at its target, which may
    need digging that isn't approved. If the permitted area has no room for it beside the next phase,
@@ -49,6 +45,8 @@
 7. Only the county and a pit's own people can see that pit.
 8. Nothing is approved or released while a finished phase stands dug again, or the latest verified
    survey leaves out any of an unfinished phase.
+9. Ground that the latest verified survey found at the top of an unplanned steep bank above
+   untouched ground isn't restored.
 
 ## Other rules
 
@@ -77,4 +75,5 @@
 - A payment's reference is used once at a pit, whatever its case or the spaces around it.
 - Heights are -500 to 5,500 m, topsoil and tolerance up to 10 m, cells 1 to 50 m wide, and rates
   0.01 to 10,000. A plan has up to 1,000 phases, and asks for 1 to 30 seasons.
-- A pit that was stored before cells had levels takes them from its latest verified survey.
+- A pit that was stored before cells had levels takes them from its latest verified survey. That
+  survey's slopes are judged again too, by what's untouched when the pit is first opened.

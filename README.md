@@ -85,13 +85,17 @@ topsoil on) and its phase. Phase 0 is never dug. A cell is in one of these stage
 | `untouched` | Not approved, and never seen off its original height by more than the tolerance | nothing |
 | `digging` | Approved, and the phase isn't finished | the worst case |
 | `unsurveyed` | Not in the latest verified survey, or that's from before the phase finished | the worst case |
-| `earthworks` | Off its target, below the floor, short of topsoil or at the foot of a steep slope | what was measured, and planting |
+| `earthworks` | Off its target, below the floor, short of topsoil or steep | what was measured, and planting |
 | `aftercare` | Shaped and topsoiled, but planting hasn't passed in enough successive seasons | planting |
 | `restored` | All of that is done | nothing |
 
 Every stage but the first and the last is **open ground**. The worst case is filling from the floor
 (or from lower, if it was last seen there, less the plan's topsoil that it had), cutting what was
 last seen above the target's subsoil, and all of the topsoil, regrading and planting.
+
+A cell is **steep** if it's at the foot of a slope that's over the limit, where the plan doesn't leave
+one. If a survey leaves that foot untouched and the top not, the top is steep too, until the next
+verified survey. A steep cell that's open holds the regrading rate, however high the slope is.
 
 A cell is **dug without approval** if it was last seen more than the tolerance below its level, and
 then by its whole depth below it. Until its phase is approved, its level is its original height. A

@@ -134,11 +134,9 @@ pub fn Cell.is_in_unfinished_phase(self) -> Bool {
 
 pub fn Cell.approved(self) -> Cell { Cell { ..self, permit: :digging, planting: :unplanted } }
 
-// The cell after a survey, which has no reading if it left the cell out.
-pub fn Cell.surveyed(self, terms: Terms, reading: Reading?, is_steep: Bool, at: Moment) -> Cell {
-  claim if reading is none { result.stage(terms) != :restored }
-
-  found = reading else return Cell { ..self, surveyed_at: none, is_steep }
+// The cell with a survey's reading, or none if it was left out, before its slopes are judged.
+pub fn Cell.measured(self, reading: Reading?, at: Moment) -> Cell {
+  found = reading else return Cell { ..self, surveyed_at: none }
   var cell = Cell {
     ..self,
     height: found.height,
@@ -146,13 +144,20 @@ pub fn Cell.surveyed(self, terms: Terms, reading: Reading?, is_steep: Bool, at: 
     highest: max(@highest, found.height),
     topsoil: found.topsoil,
     surveyed_at: at,
-    is_steep,
   }
 
   cell.raise_level()
+  cell
+}
+
+// The cell after a survey, which has no reading if it left the cell out.
+pub fn Cell.surveyed(self, terms: Terms, reading: Reading?, is_steep: Bool, at: Moment) -> Cell {
+  claim if reading is none { result.stage(terms) != :restored }
+
+  var cell = Cell { ..@measured(reading, at), is_steep }
 
   // The earthworks will destroy whatever was growing.
-  if not cell.has_finished_earthworks(terms) { cell.planting = :unplanted }
+  if reading is not none and not cell.has_finished_earthworks(terms) { cell.planting = :unplanted }
   cell
 }
 

@@ -9,7 +9,9 @@ import ./grid { Position, Shape }
 import ./plan { Layout, Phase, Plan }
 import ./planting { Finding, Planting }
 import ./refusal { Refusal }
-import ./survey { Figures, Survey, figures_of, is_above_untouched_ground, is_at_foot_of_slope }
+import ./survey {
+  Figures, Survey, counts_as_steep, figures_of, is_above_untouched_ground, is_at_foot_of_slope,
+}
 import ./terms { Terms }
 import ./units { Money }
 import ./work { Work }
@@ -123,7 +125,7 @@ pub Pit is store.Row {
   fn upgrade(take old: PitV1) -> Pit { upgraded(old) }
 }
 
-// A pit as it was stored before finished cells had a level.
+// A pit as it was stored before finished cells had a level, and a bank's top could be steep.
 type PitV1 {
   name: Name,
   terms: Terms,
@@ -146,12 +148,17 @@ type PitV1 {
 
 pub PitV1 is store.Row
 
-// Its levels start from its latest verified survey.
+// Its latest verified survey is judged again, for the levels and for the tops of banks.
 fn upgraded(stored: PitV1) -> Pit {
-  cells = stored.cells.map(cell => {
-    var judged = cell
-    judged.raise_level()
-    judged
+  claim every at in 0..result.cells.size {
+    result.cells[at].is_steep == counts_as_steep(at, result.cells, result.shape, result.terms)
+  }
+
+  cells = List.filled_by(stored.cells.size, at => {
+    is_steep = survey.is_steep(at, stored.cells, stored.shape, stored.terms)
+    var cell = Cell { ..stored.cells[at], is_steep }
+    cell.raise_level()
+    cell
   })
 
   Pit {

@@ -248,6 +248,18 @@ test "a stored pit keeps all that it had, and takes its levels from its latest s
   expect reopened.decide(none, 1, day(4)) fails :dug_unapproved
 }
 
+test "a bank that was stored as restored is open again, without waiting for a survey" {
+  var pit = narrow_pit([110, 108, 104])
+  pit.survey(3, topsoiled([110, 100, 100]))
+  var cells = pit.as_v1().cells
+  cells[0] = Cell { ..cells[0], is_steep: false, planting: :growing(1, time.date(day(3))) }
+  expect cells[0].stage(pit.terms) == :restored
+
+  var reopened = upgraded(PitV1 { ..pit.as_v1(), cells })
+  expect reopened.cells[0].stage(pit.terms) == :earthworks
+  expect reopened.decide(none, 100_000, day(3)) fails :deposit_short
+}
+
 test "a hole below the floor isn't seen if topsoil brings its surface up to the floor" {
   var pit = digging_pit()
   pit.survey(2, [some(Reading { height: 90, topsoil: 3 })] + bare([100, 100, none]))

@@ -4,7 +4,7 @@ import ./cell { Cell, Reading }
 import ./grid { Position, Shape }
 import ./planting { Planting }
 import ./terms { Terms }
-import ./units { CubicMetres, Height }
+import ./units { CubicMetres }
 import ./work
 
 // It has a reading, or none, for each of the site's cells.
@@ -26,6 +26,11 @@ pub spec fn is_above_untouched_ground(at: Int, cells: [Cell], shape: Shape, term
       and cells[other].is_untouched(terms)
       and is_unplanned_slope(cells[other], cells[at], shape.is_diagonal(at, other), terms)
   }
+}
+
+pub spec fn counts_as_steep(at: Int, cells: [Cell], shape: Shape, terms: Terms) -> Bool {
+  is_at_foot_of_slope(at, cells, shape, terms)
+    or (is_above_untouched_ground(at, cells, shape, terms) and not cells[at].is_untouched(terms))
 }
 
 spec fn is_unplanned_slope(foot: Cell, top: Cell, is_diagonal: Bool, terms: Terms) -> Bool {
@@ -72,7 +77,7 @@ pub fn Survey.applied_to(self, cells: [Cell], shape: Shape, terms: Terms) -> Lis
   }
 
   claim every at in 0..cells.size {
-    result[at].is_steep == is_at_foot_of_slope(at, result, shape, terms)
+    result[at].is_steep == counts_as_steep(at, result, shape, terms)
   }
 
   // Planting is lost only where the survey finds the earthworks unfinished, and always there.
@@ -90,8 +95,8 @@ pub fn Survey.applied_to(self, cells: [Cell], shape: Shape, terms: Terms) -> Lis
   }
 
   // A cell that's left out keeps its last height, so leaving out the top of a face doesn't hide it.
-  heights = List.filled_by(cells.size, at => @readings[at]?.height else cells[at].height)
-  steep = List.filled_by(cells.size, at => is_steep(at, heights, cells, shape, terms))
+  ground = List.filled_by(cells.size, at => cells[at].measured(@readings[at], @measured_at))
+  steep = List.filled_by(cells.size, at => is_steep(at, ground, shape, terms))
   List.filled_by(
     cells.size,
     at => cells[at].surveyed(terms, @readings[at], steep[at], @measured_at),
@@ -99,13 +104,23 @@ pub fn Survey.applied_to(self, cells: [Cell], shape: Shape, terms: Terms) -> Lis
 }
 
 // A slope counts against the cell at its foot. So a working face belongs to the ground that's being
-// dug, and not to restored ground beside it. Slopes that the plan leaves steep are natural ones.
-fn is_steep(at: Int, heights: [Height], cells: [Cell], shape: Shape, terms: Terms) -> Bool {
+// dug, and not to restored ground beside it. But an untouched foot holds no deposit, so the slope
+// then counts against its top too, if that has been worked.
+pub fn is_steep(at: Int, cells: [Cell], shape: Shape, terms: Terms) -> Bool {
+  cell = cells[at]
   shape.neighbours(at).any(near => {
-    planned_rise = cells[near.at].plan.target - cells[at].plan.target
-    terms.is_too_steep(heights[near.at] - heights[at], near.is_diagonal)
-      and not terms.is_too_steep(planned_rise, near.is_diagonal)
+    other = cells[near.at]
+    climbs_steeply(cell, other, near.is_diagonal, terms)
+      or (climbs_steeply(other, cell, near.is_diagonal, terms)
+        and other.is_untouched(terms)
+        and not cell.is_untouched(terms))
   })
+}
+
+// Slopes that the plan leaves steep are natural ones.
+fn climbs_steeply(foot: Cell, top: Cell, is_diagonal: Bool, terms: Terms) -> Bool {
+  terms.is_too_steep(top.height - foot.height, is_diagonal)
+    and not terms.is_too_steep(top.plan.target - foot.plan.target, is_diagonal)
 }
 
 // What the surveyor verifies. The volumes are totals since the pit was registered.

@@ -69,5 +69,13 @@ test "a natural cliff isn't a steep slope" {
     phases: [[1, 1, 0, 0]],
   }
 
-  expect figures_after([bare([100, 100, 100, 150])], plan).steep_cells.is_empty()
+  expect figures_after([bare([100, 100, 100, each(150, 160)])], plan).steep_cells.is_empty()
+}
+
+test "a slope's top is steep too if just its foot is untouched, as this same survey leaves them" {
+  expect figures_after([bare([100, 100, 100, 106])]).steep_cells == [(0, 2), (0, 3)]
+  expect figures_after([bare([100, 100, 101, 107])]).steep_cells == [(0, 2)]
+
+  knoll = Plan { ..samples.plan(), original_m: [[100, 100, 106, 100]] }
+  expect figures_after([bare([100, 100, 106, 100])], knoll).steep_cells == [(0, 1), (0, 3)]
 }
