@@ -376,6 +376,42 @@ test "the top of a steep bank above untouched ground stays open, and holds its r
   })
 }
 
+test "a later phase is untouched again once a heap is cleared, or a shallow dip isn't confirmed" {
+  height = each("103", "99.6")
+  with_server(() => {
+    site = finished_site()
+    site.survey("[98, 100, {height}, 100]", topsoil_everywhere)
+    expect site.standing().int_at("open_area_m2") == 200
+
+    site.survey("[98, 100, 100, 100]", topsoil_everywhere)
+    expect site.stages() == `["aftercare","untouched","untouched","untouched"]`
+    standing = site.standing()
+    expect standing.int_at("open_area_m2") == 100 and standing.json_at("remaining_cost") == "300.00"
+    expect site.inspect(`["passed", null, null, null]`).status() == 201
+    expect site.decide(`{"approve_phase":2}`).json_at("remaining_cost") == "4540.00"
+  })
+}
+
+test "a later phase that was seen dug through its topsoil stays open, though it's put back" {
+  with_server(() => {
+    site = finished_site()
+    site.survey("[98, 100, 99.599, 100]", topsoil_everywhere)
+    site.survey("[98, 100, 100, 100]", topsoil_everywhere)
+    expect site.stages() == `["aftercare","untouched","earthworks","untouched"]`
+    expect site.inspect(`["passed", null, null, null]`).status() == 201
+    expect refusal(site.decide(`{"approve_phase":2}`)) == "409 too_much_open_ground"
+  })
+}
+
+test "ground in no phase has to be planted again once a heap on it is cleared" {
+  with_server(() => {
+    site = finished_site()
+    site.survey("[98, 100, 100, 100.2]", topsoil_everywhere)
+    site.survey("[98, 100, 100, 100]", topsoil_everywhere)
+    expect site.stages() == `["aftercare","untouched","untouched","aftercare"]`
+  })
+}
+
 test "a clock that's set back can't make an earlier survey count for a finished phase" {
   with_server(() => {
     var site = set_up_site()

@@ -195,14 +195,15 @@ test "a bank's top is steep until a survey finds that its foot is no longer unto
   expect pit.cells.map(cell => cell.is_steep) == [false, true, false]
 }
 
-test "a heap on a later phase stays open once it's cleared, even if that stops the pit for good" {
+test "a heap on a later phase doesn't stop the pit once a survey has seen it cleared" {
   var pit = narrow_pit([98, 98, 98])
   pit.survey(3, topsoiled([98, 100, 100.2]))
-  pit.survey(4, topsoiled([98, 100, 100]))
-  pit.inspect([:passed, none, none], day(4))
-  expect pit.decide(2, 0, day(4)) fails :too_much_open_ground
-  pit.survey(5, topsoiled([98, 100, 98]))
-  expect pit.decide(2, 0, day(5)) fails :dug_unapproved
+  pit.inspect([:passed, none, none], day(3))
+  expect pit.decide(2, 0, day(3)) fails :too_much_open_ground
+  pit.survey(4, [Reading { height: 98, topsoil: 0.3 }, none, none])
+  expect pit.cells[2].stage(pit.terms) == :unsurveyed
+  pit.survey(5, topsoiled([98, 100, 100]))
+  expect pit.decide(2, 0, day(5)).open_area_m2 == 100
 }
 
 test "digging a finished phase raises its cost, and stops every decision" {
