@@ -183,6 +183,27 @@ pub proof fn digging_again_is_found(
   }
 }
 
+// A heap of any height, or a reading that's no deeper than the topsoil, leaves no work behind on
+// ground that's still to be approved. So neither can stand in the way of an approval for good.
+pub proof fn passing_disturbance_is_forgiven(
+  cell: Cell,
+  terms: Terms,
+  disturbed: Reading,
+  cleared: Reading,
+  times: [Moment; 2],
+  steep: [Bool; 2],
+) {
+  require cell.plan.phase != 0 and cell.stage(terms) == :untouched
+  require disturbed.height >= cell.plan.original - terms.tolerance_m - terms.topsoil_m
+  require (cleared.height - cell.plan.original).abs() <= terms.tolerance_m
+  require min(disturbed.height, cleared.height) >= cell.plan.floor
+  claim cell
+      .surveyed(terms, disturbed, steep[0], times[0])
+      .surveyed(terms, cleared, steep[1], times[1])
+      .stage(terms)
+    == :untouched
+}
+
 // The cell after an inspection, which has no finding if it left the cell out.
 pub fn Cell.inspected(self, terms: Terms, finding: Finding?, today: Date) -> Cell {
   planting = match finding {

@@ -36,7 +36,10 @@ fn Patch.height(self) -> Int { @heights[@heights.size - 1] }
 fn Patch.lowest(self) -> Int { @heights.min() else panic("it has its original height") }
 
 fn Patch.is_worked(self) -> Bool {
-  @is_approved or @heights.any(height => (height - @original()).abs() > 100)
+  if @is_approved { return true }
+  was_dug = @heights.any(height => height < @floor or height < @original() - 400)
+  judged = if @phase == 0 or was_dug { copy @heights } else { [@height()] }
+  judged.any(height => (height - @original()).abs() > 100)
 }
 
 fn Patch.is_unfinished(self) -> Bool { @is_digging or (@phase > 0 and not @is_approved) }
@@ -187,7 +190,8 @@ type Run {
 fn Run.pick_reading(edit self, patch: Patch) -> (Int, Int)? {
   roll = @rng.below(25 * @model.patches.size)
   if roll < 5 { return none }
-  if not patch.is_approved and roll >= 6 {
+  if not patch.is_approved and roll == 6 { return (patch.original() - 399 - @rng.below(3), 0) }
+  if not patch.is_approved and roll > 6 {
     return (patch.original() + 100 - @rng.below(201), if patch.phase == 0 { 300 } else { 0 })
   }
 
