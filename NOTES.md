@@ -18,10 +18,6 @@
 7. **Should a plan be refused if its phases block each other?** Today it isn't. Ground at the foot
    of a later phase's steep face can't be restored until that phase is dug. If the permitted area
    has no room for both, that phase can never be approved, and a plan can't be amended.
-9. **Can ground in a later phase be put back as it was?** Today it can't. Once a heap, or an error
-   in a verified survey, takes it past the tolerance, it's open until it's at its target, which may
-   need digging that isn't approved. If the permitted area has no room for it beside the next phase,
-   the pit is stopped for good. Unapproved ground could instead be restored at its original height.
 11. **Is the floor a limit on the surface, or on the ground under the topsoil?** We say the surface.
     So a hole 3 m below the floor, with 3 m of topsoil in it, is never reported, and may cost more
     than the worst case that was held. The other reading would also report deep natural topsoil.

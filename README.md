@@ -82,7 +82,7 @@ topsoil on) and its phase. Phase 0 is never dug. A cell is in one of these stage
 
 | Stage | Meaning | The deposit covers |
 |-|-|-|
-| `untouched` | Not approved, and never seen off its original height by more than the tolerance | nothing |
+| `untouched` | Not approved, and within the tolerance of its original height (see below) | nothing |
 | `digging` | Approved, and the phase isn't finished | the worst case |
 | `unsurveyed` | Not in the latest verified survey, or that's from before the phase finished | the worst case |
 | `earthworks` | Off its target, below the floor, short of topsoil or steep | what was measured, and planting |
@@ -92,6 +92,11 @@ topsoil on) and its phase. Phase 0 is never dug. A cell is in one of these stage
 Every stage but the first and the last is **open ground**. The worst case is filling from the floor
 (or from lower, if it was last seen there, less the plan's topsoil that it had), cutting what was
 last seen above the target's subsoil, and all of the topsoil, regrading and planting.
+
+A cell in phase 0 is **untouched** only if it has never been seen outside that tolerance. One whose
+phase is still to be approved is untouched whenever it was last seen within it, however high it has
+been, unless it was ever seen further below its original height than the tolerance plus the plan's
+topsoil. No cell that was ever seen below its floor is untouched.
 
 A cell is **steep** if it's at the foot of a slope that's over the limit, where the plan doesn't leave
 one. If a survey leaves that foot untouched and the top not, the top is steep too, until the next
@@ -125,8 +130,8 @@ where it says otherwise.
 ### Proved of a pit, for every plan and survey
 
 - **Open ground.** An approval leaves no more open than is permitted, and makes only that phase
-  diggable. Phase 0 never is, and nor is a finished phase again. Ground that's approved, or was ever
-  seen off its original height, is open until it's restored.
+  diggable. Phase 0 never is, and nor is a finished phase again. Ground is untouched just as
+  described above, and all other ground is open until it's restored.
 - **Restored ground.** A cell that the latest verified survey left out isn't restored. Nor is one
   that may still be dug, is below the floor, is off its target, lacks topsoil, is at the foot of a
   steep slope, or has too few seasons. A survey marks just the cells at the foot of such a slope,

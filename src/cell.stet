@@ -51,7 +51,7 @@ pub fn Cell.stage(self, terms: Terms) -> Stage {
       and not @is_steep
       and @planting.seasons() >= terms.planting_seasons)
 
-  // Ground that was approved, or was seen dug or piled up, is open until it's restored.
+  // Ground that was approved, or was last seen dug or piled up, is open unless it's restored.
   claim if @permit is not :not_approved or (@height - @plan.original).abs() > terms.tolerance_m {
     result.is_open or result == :restored
   }
@@ -60,8 +60,13 @@ pub fn Cell.stage(self, terms: Terms) -> Stage {
   claim (result == :untouched)
     == (@permit is :not_approved
       and @lowest >= @plan.floor
-      and @lowest >= @plan.original - terms.tolerance_m
-      and @highest <= @plan.original + terms.tolerance_m)
+      and (@height - @plan.original).abs() <= terms.tolerance_m
+      and @plan.original - @lowest <= terms.tolerance_m + terms.topsoil_m
+      and (if @plan.phase == 0 {
+        @lowest >= @plan.original - terms.tolerance_m
+          and @highest <= @plan.original + terms.tolerance_m
+      }))
+
   claim (result == :digging) == (@permit is :digging)
   claim if result is not :untouched | :digging {
     (result == :unsurveyed)
@@ -85,10 +90,13 @@ pub fn Cell.stage(self, terms: Terms) -> Stage {
   if @planting.seasons() < terms.planting_seasons { :aftercare } else { :restored }
 }
 
+// Ground that's still to be approved can't be taken to its target, so it may be put back as it was,
+// unless it was dug through its topsoil. Phase 0 is at its target then, and can be restored.
 pub fn Cell.is_untouched(self, terms: Terms) -> Bool {
-  @permit is :not_approved
-    and @lowest >= max(@plan.original - terms.tolerance_m, @plan.floor)
-    and @highest <= @plan.original + terms.tolerance_m
+  if @permit is not :not_approved or @lowest < @plan.floor { return false }
+  (low, high) = (@plan.original - terms.tolerance_m, @plan.original + terms.tolerance_m)
+  if @plan.phase == 0 { return low <= @lowest and @highest <= high }
+  low <= @height <= high and @lowest >= low - terms.topsoil_m
 }
 
 // A survey from before the digging stopped doesn't say how the ground was left.

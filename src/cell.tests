@@ -15,7 +15,13 @@ test "unapproved ground is untouched while it stays within the tolerance" {
   expect samples.cell().seen_at(each(99.899, 100.101)).sample_stage() == :earthworks
 }
 
-test "ground that was disturbed stays open, though it's put back or left out" {
+test "ground that's put back isn't untouched if it has been below its floor, however slightly" {
+  shallow = Cell(CellPlan { ..samples.cell().plan, floor: 99.8, target: 101 })
+  expect shallow.seen_at(99.8).seen_at(100).sample_stage() == :untouched
+  expect shallow.seen_at(99.799).seen_at(100).sample_stage() == :earthworks
+}
+
+test "ground that was dug stays open, though it's put back or left out" {
   dug = samples.cell().seen_at(97)
   expect dug.unapproved_depth(samples.terms()) == 3
   expect dug.left_out().unapproved_depth(samples.terms()) == 3

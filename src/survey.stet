@@ -58,7 +58,7 @@ pub fn Survey.applied_to(self, cells: [Cell], shape: Shape, terms: Terms) -> Lis
     }
   }
 
-  // Ground that was once seen disturbed can't become untouched again.
+  // How low and how high a cell has been is never forgotten.
   claim every at, cell in result {
     cell.lowest == min(cells[at].lowest, cell.height)
       and cell.highest == max(cells[at].highest, cell.height)

@@ -102,7 +102,8 @@ fn measured_needs(cell: Cell, terms: Terms) -> Needs {
   }
 }
 
-// Whatever a measured cell needs, a survey that finds just that work done leaves only the planting.
+// Whatever a measured cell needs, a survey that finds just that work done leaves only the planting,
+// or nothing if that puts back ground that's still to be approved.
 pub proof fn needs_restore_the_cell(cell: Cell, done: Cell, terms: Terms) {
   require cell.stage(terms) is :earthworks | :aftercare and cell.plan.has_room_for_topsoil(terms)
   require done.plan == cell.plan and done.permit == cell.permit
@@ -112,6 +113,7 @@ pub proof fn needs_restore_the_cell(cell: Cell, done: Cell, terms: Terms) {
   require done.topsoil == cell.topsoil + needs_of(cell, terms).topsoil
   require done.is_steep == (cell.is_steep and not needs_of(cell, terms).regrading)
   claim done.stage(terms) is :aftercare | :restored
+    or (done.stage(terms) == :untouched and cell.plan.phase != 0)
 }
 
 // Knowing less never frees any of the deposit. A cell that's left out of a survey, or may be dug,
