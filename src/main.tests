@@ -3,7 +3,7 @@ import json
 import tasks
 import server/access_test { Customer }
 import server/request_search
-import server/scenarios { anonymous, as_user, kill, start, wait }
+import server/scenarios { TestClient, anonymous, as_user, kill, start, wait }
 import server/two_worlds
 import ./plan { Plan }
 import ./samples
@@ -540,14 +540,33 @@ test "the chief officer appoints and dismisses officers" {
   })
 }
 
-// NOTES.md asks the owner about this.
-test "a chief officer can't be dismissed, even by a new one" {
+// Restarts the server with this name for its chief officer, and logs them in.
+fn restart_as(name: Str) -> TestClient {
+  kill()
+  start(["COUNTY_NAME={name}", "COUNTY_PASSWORD={name} password"])
+  log_in(name)
+}
+
+test "a new chief dismisses an earlier one, who stays dismissed and whose records stay signed" {
   with_server(() => {
-    kill()
-    start(["COUNTY_NAME=heir", "COUNTY_PASSWORD=heir password"])
-    for chief in [log_in("heir"), log_in("county")] {
-      expect refusal(chief.delete("/officers/county")) == "403 outranked"
+    site = set_up_site()
+    retrier = Site { ..site, county: site.county.with_header("idempotency-key", "k") }
+    signed = retrier.pay(100).json_at("signed")
+    heir = restart_as("heir")
+    for chief in [site.county, heir] {
+      expect refusal(chief.delete("/officers/heir")) == "403 outranked"
     }
+
+    expect heir.delete("/officers/county").status() == 204
+    expect site.standing().status() == 404 and site.decide(`{"release":1}`).status() == 404
+    expect not retrier.pay(100).contains("bond 1")
+    expect heir.get("{site.path}/payments").json_at("items.0.signed") == signed
+
+    county = restart_as("county")
+    expect county.get(site.path).status() == 404
+    expect county.delete("/officers/heir").status() == 403
+    expect heir.put("/officers/county", "").status() == 204
+    expect county.delete("/officers/heir").status() == 403
   })
 }
 
