@@ -570,6 +570,73 @@ test "a new chief dismisses an earlier one, who stays dismissed and whose record
   })
 }
 
+type ChiefName = county | heir | third
+type Succession = restart(ChiefName) | dismiss(ChiefName, ChiefName) | appoint(ChiefName, ChiefName)
+type Successions = List<Succession> where it.size <= 12
+
+// Its model is the order in which the chiefs were made, and who is still a chief or an officer.
+test "however chiefs come and go, only a later one removes one, and that's for good" (
+  steps: Successions,
+) {
+  set_time_limit(120s)
+  with_server(() => {
+    var clients = Map.of_pairs([(ChiefName.county, log_in("county"))])
+    var made: List<ChiefName> = [:county], chiefs = Set.of(made), officers = Set<ChiefName>()
+    path = "/pits/{register(log_in("county"), "North").text_at("id")}"
+    for step in [Succession.restart(:heir)] + steps {
+      match step {
+        :restart(name) => {
+          clients[name] = restart_as(name.name)
+          if not made.has(name) {
+            made.push(name)
+            chiefs.add(name)
+          }
+        }
+        :dismiss(by, name) | :appoint(by, name) => {
+          (some(by_order), some(order)) = (made.find(by), made.find(name)) else continue
+          (client, office) = (clients.get(by) else panic("it was made"), "/officers/{name}")
+          is_dismissal = step is :dismiss(_, _)
+          reply = if is_dismissal { client.delete(office) } else { client.put(office, "") }
+          may = chiefs.has(by) and (not chiefs.has(name) or (is_dismissal and order < by_order))
+          expect reply.status() == if may { 204 } else { 403 }
+          if may {
+            _ = chiefs.swap_remove(name)
+            _ = if is_dismissal { officers.swap_remove(name) } else { officers.add(name) }
+          }
+        }
+      }
+
+      // The pit has no survey, so it's a 409 that shows the right to decide.
+      for name, client in clients {
+        status = client.post("{path}/decisions", `{"release":1}`).status()
+        expect status == if chiefs.has(name) or officers.has(name) { 409 } else { 404 }
+      }
+    }
+  })
+}
+
+test "a chief who's being dismissed can't strike back, or decide once that's answered" {
+  with_server(() => {
+    site = set_up_site()
+    site.start_digging()
+    heir = restart_as("heir")
+    replies = simulate(only: [], () => tasks.map_index(3, racer => match racer {
+      0 => {
+        expect heir.delete("/officers/county").status() == 204
+        heir.get(site.path)
+      }
+      1 => site.county.delete("/officers/heir")
+      else => site.decide(`{"release":100}`)
+    }))
+
+    expect replies[1].status() == 403
+    released = if replies[2].status() == 201 { "100.00" } else { "0.00" }
+    for standing in [copy replies[0], heir.get(site.path)] {
+      expect standing.json_at("deposit.released") == released
+    }
+  })
+}
+
 test "nobody who has had a role at a pit becomes an officer" {
   with_server(() => {
     site = set_up_site()
