@@ -21,8 +21,6 @@
 11. **Is the floor a limit on the surface, or on the ground under the topsoil?** We say the surface.
     So a hole 3 m below the floor, with 3 m of topsoil in it, is never reported, and may cost more
     than the worst case that was held. The other reading would also report deep natural topsoil.
-12. **How is a chief officer removed?** Today nobody can do it, not even a new chief, so one who
-    leaves or whose password is stolen can still approve and release. A setting at startup could.
 13. **Should finishing a phase be a signed record?** Today only the server's log says who did it.
 14. **Should a pit's records have a quota?** They have none, and are kept in memory for good. At
     100,000 cells a survey takes up to 6 MB, and any change writes the whole pit to disk again. So a
@@ -43,6 +41,7 @@
    survey leaves out any of an unfinished phase.
 9. Ground that the latest verified survey found at the top of an unplanned steep bank above
    untouched ground isn't restored.
+10. A dismissed chief can decide nothing, and can never dismiss the chief who replaced them.
 
 ## Other rules
 
@@ -50,6 +49,8 @@
   has to make sure whose name it is. Accounts can't be deleted.
 - A person keeps one role at a pit for good, even after a dismissal. An officer can't be given a
   role at a pit, and nobody who has had one can become an officer.
+- A dismissed chief keeps an ordinary account, which a chief may appoint like any other. It's never
+  a chief's again. A sitting chief can't be appointed as a plain officer.
 - A plan and its rates can't be amended, and no record can be corrected. A wrong survey is rejected,
   or followed by a new one.
 - A plan is refused if a floor is above the ground or leaves no room for topsoil, a target is too

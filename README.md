@@ -43,13 +43,27 @@ call $county POST $pit/decisions '{"approve_phase": 1, "release": 920}'
 call $county POST $pit/decisions '{"approve_phase": 2}'
 ```
 
+### Replacing a chief officer
+
+If a chief leaves, or their password is stolen:
+
+1. Restart the server with a new `COUNTY_NAME` and `COUNTY_PASSWORD`. The name has to be one that no
+   account has ever had, or no chief is made and the log says so. Anyone can take a name by joining.
+2. Log in as the new chief, and send `DELETE /officers/OLD_NAME`. The old chief loses all county
+   rights at once, and a restart with their name doesn't bring those back. What they signed stays.
+3. Dismiss any officer, or any of a pit's people, whom a thief may have appointed. They keep their
+   rights until then. No route lists the officers, so keep your own list.
+
+A chief can dismiss only those who were made earlier, and gets 403 for themselves or a later one.
+Chiefs who were made before that was possible rank equally, so it takes a new one to dismiss them.
+
 ## Routes
 
 | Route | Who | What |
 |-|-|-|
 | `POST /join`, `POST /login` | anyone | `name`, `password`. Answers with a bearer `token` |
 | `POST /logout`, `PUT /password` | signed in | The second takes `old_password`, `new_password` |
-| `PUT`, `DELETE /officers/:name` | chief officer | Appoints or dismisses a county officer |
+| `PUT`, `DELETE /officers/:name` | chief officer | Appoints or dismisses a county officer, or dismisses an earlier chief |
 | `POST /pits` | county | `name`, `plan` |
 | `GET /pits` | signed in | The pits that you may see |
 

@@ -7,7 +7,7 @@ import server/http { Anyone, NoLimit, Request, Response, SignedIn, Staff }
 import server/members
 import server/verbs { Verbs }
 import ./access
-import ./state { database, officer_role }
+import ./state { chief_role, database, officer_role }
 
 pub fn add_routes(edit router: http.Router<Text>) {
   router.write("POST /logout", log_out)
@@ -20,6 +20,14 @@ pub fn add_routes(edit router: http.Router<Text>) {
     group.write("POST /login", log_in)
     group.write("PUT /password", change_password)
   })
+}
+
+// Makes the chief officer that the settings name, if the name is new. They get a higher role than
+// anyone has, and server/members lets staff change only the roles that are lower than their own.
+pub fn add_chief_from_env() {
+  highest = database.members().list().items.map(member => member.role).max() else 0
+  role = max(highest + 1, chief_role)
+  members.add_admin_from_env("COUNTY_NAME", "COUNTY_PASSWORD", database, role: role)
 }
 
 // server/members limits the rate of these two itself.
@@ -61,6 +69,10 @@ fn set_role(caller: Staff<Text>, request: Request, name: Str, role: Int) -> Resp
   database.write(request, caller, (state, tx) => {
     access.check_is_chief(tx)
     member = error.found(tx.members.by_name(name))
+
+    if role >= officer_role and member.role >= chief_role {
+      fail error.forbidden("a chief officer can only be dismissed", code: "outranked")
+    }
 
     // An officer sees every pit, including those of an operator's rivals.
     if role >= officer_role and state.seats.count_by(it => it.member, member.id) > 0 {

@@ -20,7 +20,7 @@ import ./routes/people
 import ./routes/phases
 import ./routes/pits
 import ./routes/surveys
-import ./state { chief_role, database, officer_role }
+import ./state { database, officer_role }
 
 // A pit's rows can only be read through a Viewer, and access.stet's claims say who gets one.
 claim never uses private_rows.read_as except [
@@ -58,7 +58,7 @@ fn main() {
   // Check the settings first, since opening the data may upgrade it, and that can't be undone.
   http_config.validate(host)
   with saved_state.Store = database.open() {
-    members.add_admin_from_env("COUNTY_NAME", "COUNTY_PASSWORD", database, role: chief_role)
+    accounts.add_chief_from_env()
     cores.each(config.core_count(port), _ => {
       http.serve(
         host,

@@ -8,6 +8,7 @@ import ./pit { Pit }
 import ./records { Decision, Inspection, Payment, Review, Signature, Submission }
 
 // The account roles of the county's officers, and of those who appoint them. Everyone else has 0.
+// A chief has `chief_role` or more, since each new one ranks above those before.
 pub const officer_role = 1
 pub const chief_role = 2
 
