@@ -158,6 +158,19 @@ test "payments add up, and each is counted once" {
   })
 }
 
+test "a payment isn't counted again under a reference that's blank or has an invisible character" {
+  with_server(() => {
+    site = set_up_site()
+    expect site.pay(100, "bond 1").status() == 201
+    for reference in [" ", "bond\u{200b} 1", "bond\u{ad} 1", "\u{a0}\u{3000}", "bond 2\n"] {
+      expect site.pay(100, reference).status() == 400
+    }
+
+    expect site.pay(100, "Bürgschaft 7/2027").status() == 201
+    expect site.standing().json_at("deposit.paid") == "200.00"
+  })
+}
+
 test "a payment is recorded by the county, and has to be an amount that can be counted" {
   with_server(() => {
     site = set_up_site()
