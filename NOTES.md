@@ -69,7 +69,9 @@
   aftercare or restored.
 - A cell's count of seasons starts again if it fails, if it misses a year before it's established,
   if a survey finds its earthworks unfinished, or when its phase is approved.
-- A payment's reference is used once at a pit, whatever its case or the spaces around it.
+- A payment's reference is used once at a pit, whatever its case or the spaces around it. A new one
+  can't be only white space, or have a control or format character (Unicode Cc or Cf). Those are
+  ignored in one that's already stored. Any other difference counts, even one that's hard to see.
 - Heights are -500 to 5,500 m, topsoil and tolerance up to 10 m, cells 1 to 50 m wide, and rates
   0.01 to 10,000. A plan has up to 1,000 phases, and asks for 1 to 30 seasons.
 - A pit that was stored before cells had levels takes them from its latest verified survey. That

@@ -16,7 +16,26 @@ pub fn add_routes(edit router: http.Router<Text>) {
   router.write("POST /pits/:pit_id/payments", record_payment)
 }
 
-data NewPayment is Json { amount: Amount, reference: Reference }
+// A stored reference may be older than this rule, so it isn't part of `Reference`.
+type NewReference = Reference where is_legible(it), "can't be blank, or have an invisible character"
+
+fn is_legible(reference: Str) -> Bool {
+  not unicode.trim(reference).is_empty() and not reference.chars.any(is_invisible)
+}
+
+fn is_invisible(character: Char) -> Bool { unicode.category(character) is :control | :format }
+
+// References with the same key are taken for the same payment.
+fn key_of(reference: Str) -> Text {
+  var visible = ""
+  for character in reference.chars {
+    if not is_invisible(character) { visible.push_char(character) }
+  }
+
+  unicode.name_key(visible)
+}
+
+data NewPayment is Json { amount: Amount, reference: NewReference }
 data Receipt is Json { number: Int, payment: format.Flat<Payment> }
 
 fn receipt(number: Int, payment: Payment) -> Receipt {
@@ -33,8 +52,9 @@ fn record_payment(
     viewer = access.writer_for(state, tx, pit_id, :county)
 
     // Money that's counted twice would seem to cover work that it doesn't.
+    key = key_of(new.reference)
     for row in state.payments.all().under(pit_id) {
-      if unicode.name_key(viewer.open(row.value()).reference) == unicode.name_key(new.reference) {
+      if key_of(viewer.open(row.value()).reference) == key {
         fail error.conflict("that payment is recorded already", code: "duplicate_payment")
       }
     }

@@ -20,3 +20,6 @@ test "any other character is accepted, unless the reference is only white space"
   expect is_accepted("bond{other}")
   expect is_accepted("{other} {other}") == not other.is_space()
 }
+
+expect key_of("\u{feff} Bond\u{200b} 1\n") == key_of("bond 1")
+expect key_of("bond 1") != key_of("bond1")
