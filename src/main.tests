@@ -107,6 +107,24 @@ test "a survey that doesn't fit the site, or isn't the operator's, is refused" {
   })
 }
 
+test "a survey can't be dated before 1970" {
+  with_server(() => {
+    site = set_up_site()
+    statuses = [
+      "0000-01-01T00:00:00+23:59",
+      "1969-12-31T23:59:59Z",
+      "1969-12-31T23:59:59.9999999Z",
+      "1970-01-01T00:59:59+01:00",
+      "1970-01-01T00:00:00Z",
+    ].map(date => {
+      body = `{"measured_at":"` + date + `","heights_m":[[100,100,100,100]]}`
+      site.operator.post("{site.path}/surveys", body).status()
+    })
+
+    expect statuses == [400, 400, 400, 400, 201]
+  })
+}
+
 test "a survey counts only once the surveyor has verified it" {
   with_server(() => {
     site = set_up_site()
