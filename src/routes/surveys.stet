@@ -47,6 +47,9 @@ fn Readings.to_survey(self, shape: Shape) -> Survey {
       and result.measured_at.ms() == @measured_at.ms()
   }
 
+  // No survey is kept with a date from before 1970.
+  claim if succeeds { result.measured_at >= Moment.epoch() }
+
   heights = shape.flatten("heights_m", @heights_m)
   depths = shape.flatten("topsoil_m", @topsoil_m else shape.to_grid<Depth?>(_ => none))
   if heights.all(height => height is none) {
