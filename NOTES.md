@@ -56,8 +56,8 @@
 - A plan is refused if a floor is above the ground or leaves no room for topsoil, a target is too
   steep beside a cell that's to be dug, a cell in phase 0 isn't to stay at its original height, a
   phase number is skipped, or one phase is larger than the permitted area.
-- One survey waits for review at a time. It can't be dated in the future, and has to be later than
-  the last verified one. Topsoil that isn't measured counts as none.
+- One survey waits for review at a time. It can't be dated before 1970 (UTC) or in the future, and
+  has to be later than the last verified one. Topsoil that isn't measured counts as none.
 - Dug and filled volumes are totals since registration: from the original ground down to the lowest
   that was seen, and from there up to the surface. Untouched ground adds nothing to them.
 - The tolerance applies to the original and target heights, and not to the floor or the topsoil.

@@ -50,6 +50,10 @@ fn Readings.to_survey(self, shape: Shape) -> Survey {
   // No survey is kept with a date from before 1970.
   claim if succeeds { result.measured_at >= Moment.epoch() }
 
+  if @measured_at < Moment.epoch() {
+    fail error.with_field(error.bad_request("can't be before 1970"), "measured_at")
+  }
+
   heights = shape.flatten("heights_m", @heights_m)
   depths = shape.flatten("topsoil_m", @topsoil_m else shape.to_grid<Depth?>(_ => none))
   if heights.all(height => height is none) {
