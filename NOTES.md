@@ -2,29 +2,7 @@
 
 ## Open questions
 
-1. **Can the deposit "always" cover the remaining work?** A survey or an inspection can bring bad
-   news, such as digging below the floor, that costs more than is held. Refusing to record it would
-   hide it. So it is recorded, the pit shows a shortfall, and nothing is approved or released until
-   the deposit is topped up. No decision of the county ever leaves a shortfall.
-2. **Does ground stay open until its planting is established?** We say yes, which is the stricter
-   reading. A cell in aftercare still counts against the permitted area.
-3. **What is a season?** We take a calendar year (UTC), and passes count only if they are at least
-   180 days apart. One that comes too soon adds no season, but its year isn't a missed one.
-5. **Can digging too deep be put right?** We say yes, by filling that same cell. The volume that
-   was once below the floor stays in the figures for good.
-6. **Should topsoil count before the ground under it is shaped?** We say yes: topsoil that's on a
-   cell is taken to be lifted and put back, at no cost. So an operator who spreads it on the pit's
-   floor has that part of the deposit freed, though the cell still needs metres of fill.
-7. **Should a plan be refused if its phases block each other?** Today it isn't. Ground at the foot
-   of a later phase's steep face can't be restored until that phase is dug. If the permitted area
-   has no room for both, that phase can never be approved, and a plan can't be amended.
-11. **Is the floor a limit on the surface, or on the ground under the topsoil?** We say the surface.
-    So a hole 3 m below the floor, with 3 m of topsoil in it, is never reported, and may cost more
-    than the worst case that was held. The other reading would also report deep natural topsoil.
-13. **Should finishing a phase be a signed record?** Today only the server's log says who did it.
-14. **Should a pit's records have a quota?** They have none, and are kept in memory for good. At
-    100,000 cells a survey takes up to 6 MB, and any change writes the whole pit to disk again. So a
-    pit's own people could fill the server. With 512 MB, large requests got 503 after 55 surveys.
+None.
 
 ## Rules that must always hold
 
@@ -49,8 +27,12 @@
   has to make sure whose name it is. Accounts can't be deleted.
 - A person keeps one role at a pit for good, even after a dismissal. An officer can't be given a
   role at a pit, and nobody who has had one can become an officer.
-- A dismissed chief keeps an ordinary account, which a chief may appoint like any other. It's never
-  a chief's again. A sitting chief can't be appointed as a plain officer.
+- A dismissed chief keeps an ordinary account. It's never a chief's again, and decides nothing unless
+  a chief appoints it afresh as an officer. A sitting chief can't be appointed as one.
+- A survey or an inspection is recorded even if its news costs more than the deposit holds. The pit
+  then shows a shortfall, and nothing is approved or released until that's paid.
+- Digging too deep is put right by filling that same cell. The volume that was once below the floor
+  stays in the figures for good.
 - A plan and its rates can't be amended, and no record can be corrected. A wrong survey is rejected,
   or followed by a new one.
 - A plan is refused if a floor is above the ground or leaves no room for topsoil, a target is too
@@ -67,6 +49,9 @@
   inspection or end of a phase.
 - An inspection is dated when it arrives, and is refused whole if it passes a cell that isn't in
   aftercare or restored.
+- Ground stays open, and counts against the permitted area, until its planting is established.
+- A season is a calendar year (UTC), and passes count only if they are at least 180 days apart. One
+  that comes too soon adds no season, but its year isn't a missed one.
 - A cell's count of seasons starts again if it fails, if it misses a year before it's established,
   if a survey finds its earthworks unfinished, or when its phase is approved.
 - A payment's reference is used once at a pit, whatever its case or the spaces around it. A new one
@@ -75,4 +60,5 @@
 - Heights are -500 to 5,500 m, topsoil and tolerance up to 10 m, cells 1 to 50 m wide, and rates
   0.01 to 10,000. A plan has up to 1,000 phases, and asks for 1 to 30 seasons.
 - A pit that was stored before cells had levels takes them from its latest verified survey. That
-  survey's slopes are judged again too, by what's untouched when the pit is first opened.
+  survey's slopes are judged again too, by what's untouched now. A top that turns out steep keeps
+  its seasons until the next survey.

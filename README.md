@@ -43,6 +43,8 @@ call $county POST $pit/decisions '{"approve_phase": 1, "release": 920}'
 call $county POST $pit/decisions '{"approve_phase": 2}'
 ```
 
+Pits from an earlier release are upgraded as they're opened, and going back then needs a backup.
+
 ### Replacing a chief officer
 
 If a chief leaves, or their password is stolen:
@@ -52,7 +54,7 @@ If a chief leaves, or their password is stolen:
 2. Log in as the new chief, and send `DELETE /officers/OLD_NAME`. The old chief loses all county
    rights at once, and a restart with their name doesn't bring those back. What they signed stays.
 3. Dismiss any officer, or any of a pit's people, whom a thief may have appointed. They keep their
-   rights until then. No route lists the officers, so keep your own list.
+   rights until then. No route lists the officers, but the server's log has each change of role.
 
 A chief can dismiss only those who were made earlier, and gets 403 for themselves or a later one.
 Chiefs who were made before that was possible rank equally, so it takes a new one to dismiss them.
@@ -122,9 +124,10 @@ finished cell's is its highest height in any verified survey measured after the 
 less the plan's topsoil if that's lower. It has none until there is such a survey.
 
 A decision needs a verified survey within the plan's `survey_valid_days`, no survey waiting, and no
-cell dug below the floor or without approval. The latest verified survey has to have every cell whose
-phase is being dug or is still to be approved. What's kept of the deposit has to cover the remaining
-work, including the new phase's. Phases go in order, and each has to fit the permitted area.
+cell dug below the floor or without approval. The latest verified survey has to have every cell
+whose phase is being dug or is still to be approved. What's kept of the deposit has to cover the
+remaining work, including the new phase's. Phases go in order, and each has to fit the permitted
+area.
 
 **A survey may still leave out phase 0 and finished phases, and that can hide things** until one
 measures them, so the surveyor should look at its `unsurveyed_m2`.
@@ -135,6 +138,20 @@ measures them, so the surveyor should look at its `unsurveyed_m2`.
 - Digging between the finish and a cell's first reading after it is never counted as unapproved,
   since that reading sets its level.
 - A slope beside a cell that's left out is judged by that cell's last known height.
+
+## Limits
+
+- **Topsoil counts before the ground under it is shaped.** It's taken to be lifted and put back at no
+  cost, so spreading it on the pit's floor frees that part of the deposit.
+- **A plan's phases can block each other.** Ground at the foot of a later phase's steep face can't be
+  restored until that phase is dug. A plan is accepted even if its permitted area has no room for
+  both, and it can't be amended.
+- **The floor limits the surface,** and not the ground under the topsoil. A hole 3 m below the floor
+  with 3 m of topsoil in it is never reported, and may cost more than the worst case that was held.
+- **Finishing a phase isn't a signed record.** Only the server's log says who did it.
+- **Records have no quota,** and are kept in memory for good. At 100,000 cells a survey takes up to
+  6 MB, and any change writes the whole pit to disk again. So a pit's own people could fill the
+  server. With 512 MB, large requests got 503 after 55 surveys.
 
 ## What's proved, and what's tested
 
@@ -147,9 +164,10 @@ where it says otherwise.
   diggable. Phase 0 never is, and nor is a finished phase again. Ground is untouched just as
   described above, and all other ground is open until it's restored.
 - **Restored ground.** A cell that the latest verified survey left out isn't restored. Nor is one
-  that may still be dug, is below the floor, is off its target, lacks topsoil, is at the foot of a
-  steep slope, or has too few seasons. A survey marks just the cells at the foot of such a slope,
-  unless the plan itself leaves it steep. A cell at the top of one can be restored (see NOTES.md).
+  that may still be dug, is below the floor, is off its target, lacks topsoil, is steep, or has too
+  few seasons. A survey marks just the cells that are steep as described above. So the top of an
+  unplanned bank that it finds above untouched ground isn't restored, and unless that's untouched
+  too, the deposit holds its regrading.
 - **The remaining work.** In earthworks or aftercare, a cell's work brings it within the tolerance
   of its target with its topsoil on, and fills any hole below the floor. Earth is moved no further
   than the target. Other open ground is priced at the worst case above, which is never less work
@@ -160,7 +178,11 @@ where it says otherwise.
 - **The deposit.** After a decision, what's kept covers that work, and is never zero while ground is
   open. It isn't guaranteed to cover bad news from a later survey or inspection (see NOTES.md).
 - **Decisions.** One is accepted if it meets the rules for a decision above, and otherwise is
-  refused and changes nothing. Its `may_dig` has every cell that may be dug, and no other.
+  refused and changes nothing. Its `may_dig` has every cell that may be dug, and no other. Nothing is
+  approved or released while the latest verified survey leaves out any of an unfinished phase.
+- **Digging again.** A survey sets and raises a finished cell's level as described above, and nothing
+  lowers it. Nothing is approved or released while a cell was last seen more than the tolerance
+  below its level.
 - **Digging too deep.** The volume below the floor includes every cell that's too deep, whatever the
   others hold. The figures name each one, and no decision is made while there's one. A cell is
   judged by its surface, with any topsoil on, as it was last surveyed.
@@ -174,7 +196,8 @@ where it says otherwise.
   the clock is set back. The pit can't notice a wrong clock that's later than its surveys.
 - **Plans and readings.** A plan that's accepted has the heights and phases that were sent, room for
   topsoil, and no steep target beside a cell that's to be dug. A survey's readings are the ones that
-  were sent, and a `null` never becomes one. These start from the decoded request.
+  were sent, and a `null` never becomes one. A new survey isn't dated before 1970. These start
+  from the decoded request.
 
 ### Proved for every route, and checked again on every write
 
@@ -203,7 +226,10 @@ pit and its records.
 - Which code a refusal gives, and the next phase's outlook.
 - The other survey figures, and that they name no cell wrongly.
 - That a sound plan is accepted, and the checks on its phases' numbers and sizes.
-- That a payment's reference is used once, and that a pit's people can't be officers.
+- Which references a payment may have, and that each is used once.
+- That a pit's people can't be officers, which chief may dismiss which, and that a dismissal lasts.
+- That a pit from an earlier release keeps what it had, and gets its levels. That its slopes are
+  judged again is proved.
 - Races, crashes and retries.
 
 Open area, costs, figures and decisions are also compared with a plain model over long random

@@ -135,34 +135,6 @@ test "planting passes only on finished earthworks, and a failure opens the groun
   expect pit.open_area() == 200 and pit.cells[0].planting == :unplanted
 }
 
-// NOTES.md asks the owner about each of the rest.
-test "ground at the foot of a later phase's face stays open, even if that blocks the phase" {
-  plan = Plan {
-    terms: Terms { ..samples.terms(), max_open_area_m2: 100 },
-    original_m: [[100, 100]],
-    floor_m: [[90, 90]],
-    target_m: [[92, 92]],
-    phases: [[1, 2]],
-  }
-
-  var pit = Pit("North", plan.lay_out())
-  pit.survey(1, bare([100, 100]))
-  pit.receive(100_000)
-  _ = pit.decide(1, 0, day(1))
-  pit.finish_digging(1, day(2))
-  pit.survey(3, [Reading { height: 92, topsoil: 0.3 }, Reading { height: 100, topsoil: 0 }])
-  expect pit.inspect([:passed, none], day(3)) fails :earthworks_unfinished
-  expect pit.decide(2, 0, day(3)) fails :too_much_open_ground
-}
-
-test "topsoil that's on a cell isn't priced again, though it has to be lifted for the fill" {
-  var pit = digging_pit()
-  pit.finish_digging(1, day(2))
-  on_the_floor = Reading { height: 90.3, topsoil: 0.3 }
-  pit.survey(3, [on_the_floor, on_the_floor, none, none])
-  expect pit.remaining_work().fill_m3 == 1_540 and pit.remaining_work().topsoil_m3 == 0
-}
-
 // A pit of one row, with phase 1 approved, and room for one open cell.
 fn narrow_pit(targets: List<Height>) -> Pit {
   plan = Plan {
@@ -261,17 +233,45 @@ test "a bank that was stored as restored is open again, without waiting for a su
   expect reopened.decide(none, 100_000, day(3)) fails :deposit_short
 }
 
-test "a hole below the floor isn't seen if topsoil brings its surface up to the floor" {
-  var pit = digging_pit()
-  pit.survey(2, [some(Reading { height: 90, topsoil: 3 })] + bare([100, 100, none]))
-  expect figures_of(pit.cells, pit.shape, pit.terms).ever_below_floor_m3 == 0
-  expect pit.decide(none, 1, day(2)).released == 1
-}
-
 test "a gap in a survey stops a decision, after any digging that was found and before the rest" {
   var pit = digging_pit()
   pit.survey(2, bare([none, none, none, 99]))
   expect pit.decide(none, 1, day(2)) fails :dug_unapproved
   pit.survey(3, bare([none, none, none, 100]))
   expect pit.decide(each(none, 1, 2), 100_000, day(3)) fails :survey_incomplete
+}
+
+// README.md lists each of the rest among its limits.
+test "ground at the foot of a later phase's face stays open, even if that blocks the phase" {
+  plan = Plan {
+    terms: Terms { ..samples.terms(), max_open_area_m2: 100 },
+    original_m: [[100, 100]],
+    floor_m: [[90, 90]],
+    target_m: [[92, 92]],
+    phases: [[1, 2]],
+  }
+
+  var pit = Pit("North", plan.lay_out())
+  pit.survey(1, bare([100, 100]))
+  pit.receive(100_000)
+  _ = pit.decide(1, 0, day(1))
+  pit.finish_digging(1, day(2))
+  pit.survey(3, [Reading { height: 92, topsoil: 0.3 }, Reading { height: 100, topsoil: 0 }])
+  expect pit.inspect([:passed, none], day(3)) fails :earthworks_unfinished
+  expect pit.decide(2, 0, day(3)) fails :too_much_open_ground
+}
+
+test "topsoil that's on a cell isn't priced again, though it has to be lifted for the fill" {
+  var pit = digging_pit()
+  pit.finish_digging(1, day(2))
+  on_the_floor = Reading { height: 90.3, topsoil: 0.3 }
+  pit.survey(3, [on_the_floor, on_the_floor, none, none])
+  expect pit.remaining_work().fill_m3 == 1_540 and pit.remaining_work().topsoil_m3 == 0
+}
+
+test "a hole below the floor isn't seen if topsoil brings its surface up to the floor" {
+  var pit = digging_pit()
+  pit.survey(2, [some(Reading { height: 90, topsoil: 3 })] + bare([100, 100, none]))
+  expect figures_of(pit.cells, pit.shape, pit.terms).ever_below_floor_m3 == 0
+  expect pit.decide(none, 1, day(2)).released == 1
 }
