@@ -120,6 +120,10 @@ fn main() {
 
   _ = call(people.operator, "POST", "{pit}/phases/1/finish")
   _ = survey(people, pit, "1098.001")
+  dug_again = survey(people, pit, "1096.701").at("figures").at("dug_unapproved_m3").float()
+  if dug_again != 250_000_000 { panic("digging a finished phase again is missed") }
+
+  _ = survey(people, pit, "1098.001")
   _ = call(people.ecologist, "POST", "{pit}/inspections", `{"planting": ` + grid(`"passed"`) + "}")
   _ = call(county, "POST", "{pit}/decisions", `{"release": 11350000000}`)
 
