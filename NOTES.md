@@ -2,7 +2,10 @@
 
 ## Open questions
 
-None.
+- Should the top of a bank stay steep through an amendment, if the phase at its foot was approved
+  since the latest survey? Rule 9 is read here as being about ground that's untouched when slopes
+  are judged. So an amendment that changes more than rates clears that top, as a survey with the
+  same readings would, and it can then be planted and restored. The foot holds the regrading.
 
 ## Rules that must always hold
 
@@ -19,7 +22,13 @@ None.
    survey leaves out any of an unfinished phase.
 9. Ground that the latest verified survey found at the top of an unplanned steep bank above
    untouched ground isn't restored.
-10. A dismissed chief can decide nothing, and can never dismiss the chief who replaced them.
+10. A dismissed chief can decide nothing unless a chief appoints them afresh as an officer, and can
+    never dismiss the chief who replaced them.
+11. A plan changes only by the county's signed amendment, and every earlier plan can still be read.
+12. An amendment never makes a cell diggable, and never changes how much counts as dug below the
+    floor, now or ever, or without approval.
+13. An amendment that changes more than rates leaves the open ground within the permitted area, and
+    the remaining work covered.
 
 ## Other rules
 
@@ -27,14 +36,18 @@ None.
   has to make sure whose name it is. Accounts can't be deleted.
 - A person keeps one role at a pit for good, even after a dismissal. An officer can't be given a
   role at a pit, and nobody who has had one can become an officer.
-- A dismissed chief keeps an ordinary account. It's never a chief's again, and decides nothing unless
-  a chief appoints it afresh as an officer. A sitting chief can't be appointed as one.
-- A survey or an inspection is recorded even if its news costs more than the deposit holds. The pit
-  then shows a shortfall, and nothing is approved or released until that's paid.
+- A dismissed chief keeps an ordinary account, which is never a chief's again. A sitting chief can't
+  be appointed as an officer.
+- A survey, an inspection or an amendment of just the rates is recorded even if its news costs more
+  than the deposit holds. The pit then shows a shortfall, and nothing is approved or released until
+  that's paid.
 - Digging too deep is put right by filling that same cell. The volume that was once below the floor
   stays in the figures for good.
-- A plan and its rates can't be amended, and no record can be corrected. A wrong survey is rejected,
-  or followed by a new one.
+- No record can be corrected. A wrong survey is rejected, or followed by a new one.
+- An amendment is judged by the values that it changes. One that sends new rates, and repeats the
+  area or a cell as it is, changes only rates. A field that's `null` is the same as one left out.
+- A survey that's verified after an amendment raises a finished cell's level even if it was measured
+  before it. Only a raised floor needs one that was measured later.
 - A plan is refused if a floor is above the ground or leaves no room for topsoil, a target is too
   steep beside a cell that's to be dug, a cell in phase 0 isn't to stay at its original height, a
   phase number is skipped, or one phase is larger than the permitted area.
@@ -46,14 +59,16 @@ None.
 - A slope is measured between the centres of cells that share a side or a corner, with the last
   known height of any that's left out. A slope that the plan itself leaves steep isn't reported.
 - While the server's clock is earlier than a verified or waiting survey, that pit takes no decision,
-  inspection or end of a phase.
+  inspection, end of a phase, or amendment of more than its rates.
 - An inspection is dated when it arrives, and is refused whole if it passes a cell that isn't in
   aftercare or restored.
 - Ground stays open, and counts against the permitted area, until its planting is established.
 - A season is a calendar year (UTC), and passes count only if they are at least 180 days apart. One
   that comes too soon adds no season, but its year isn't a missed one.
 - A cell's count of seasons starts again if it fails, if it misses a year before it's established,
-  if a survey finds its earthworks unfinished, or when its phase is approved.
+  if a survey finds its earthworks unfinished, when its phase is approved, or if an amendment moves
+  its target to more than the tolerance from where it was last seen. A cell that an amendment makes
+  steep keeps its seasons until a survey finds it so.
 - A payment's reference is used once at a pit, whatever its case or the spaces around it. A new one
   can't be only white space, or have a control or format character (Unicode Cc or Cf). Those are
   ignored in one that's already stored. Any other difference counts, even one that's hard to see.
