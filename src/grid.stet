@@ -79,6 +79,11 @@ pub fn Shape.flatten<T: Copy + Owned>(self, field: Str, grid: [List<T>]) -> List
   cells
 }
 
+// The same for a grid that may be left out, which leaves out each of its cells.
+pub fn Shape.flatten_optional<T: Copy + Owned>(self, field: Str, grid: Grid<T?>?) -> List<T?> {
+  if grid is some(sent) { @flatten(field, sent) } else { List.filled<T?>(@size(), none) }
+}
+
 pub fn Shape.to_grid<T: Owned>(self, value_at: fn(Int) -> T) -> Grid<T> {
   List.filled_by(
     @rows,

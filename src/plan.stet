@@ -3,7 +3,7 @@
 import error { Sentence }
 import json { Json }
 import ./grid { Grid, Shape }
-import ./terms { Terms }
+import ./terms { Area, Rates, Terms }
 import ./units { Height }
 
 // Phases are dug in order from 1. A cell in phase 0 is never to be dug.
@@ -50,8 +50,9 @@ pub type Layout {
     }
   }
 
-// The same, before its checks.
-type Draft { terms: Terms, shape: Shape, cells: List<CellPlan> } where cells.size == shape.size()
+// The same, whether or not it would pass them.
+pub data FlatPlan { terms: Terms, shape: Shape, cells: List<CellPlan> }
+  where cells.size == shape.size()
 
 // Fails with a 400 that says what's wrong with the plan.
 pub fn Plan.lay_out(self) -> Layout {
@@ -84,13 +85,52 @@ pub fn Plan.lay_out(self) -> Layout {
     CellPlan { original: originals[at], floor: floors[at], target: targets[at], phase: phases[at] }
   })
 
-  draft = Draft { terms: @terms, shape, cells }
-  draft.check_cells()
-  draft.check_phases()
-  Layout { terms: @terms, shape, cells: draft.cells }
+  FlatPlan { terms: @terms, shape, cells }.checked()
 }
 
-fn Draft.check_cells(self) {
+// What the county may amend in a plan. Whatever is none stays as it is.
+pub data Changes {
+  rates: Rates? = none,
+  max_open_area_m2: Area? = none,
+  floor_m: Grid<Height?>? = none,
+  target_m: Grid<Height?>? = none,
+  phases: Grid<Phase?>? = none,
+}
+
+pub Changes is Json
+
+// Fails with a 400 if no value changes, or if the amended plan couldn't be registered.
+pub fn FlatPlan.amended(self, changes: Changes) -> Layout {
+  floors = @shape.flatten_optional("floor_m", changes.floor_m)
+  targets = @shape.flatten_optional("target_m", changes.target_m)
+  phases = @shape.flatten_optional("phases", changes.phases)
+  cells = List.filled_by(@cells.size, at => CellPlan {
+    original: @cells[at].original,
+    floor: floors[at] else @cells[at].floor,
+    target: targets[at] else @cells[at].target,
+    phase: phases[at] else @cells[at].phase,
+  })
+
+  terms = Terms {
+    ..@terms,
+    rates: changes.rates else @terms.rates,
+    max_open_area_m2: changes.max_open_area_m2 else @terms.max_open_area_m2,
+  }
+
+  if terms == @terms and cells == @cells {
+    fail error.bad_request("an amendment has to change something")
+  }
+
+  FlatPlan { terms, shape: @shape, cells }.checked()
+}
+
+fn FlatPlan.checked(take self) -> Layout {
+  @check_cells()
+  @check_phases()
+  Layout { terms: @terms, shape: @shape, cells: @cells }
+}
+
+fn FlatPlan.check_cells(self) {
   for at in 0..@cells.size {
     if @fault_at(at) is some(fault) {
       (row, column) = @shape.position(at)
@@ -99,7 +139,7 @@ fn Draft.check_cells(self) {
   }
 }
 
-fn Draft.fault_at(self, at: Int) -> Sentence? {
+fn FlatPlan.fault_at(self, at: Int) -> Sentence? {
   cell = @cells[at]
   if cell.floor > cell.original { return "the floor is above the original ground" }
   if cell.floor + @terms.topsoil_m > cell.target {
@@ -120,7 +160,7 @@ fn Draft.fault_at(self, at: Int) -> Sentence? {
   if is_steep { "the target is steeper than the plan's own limit" } else { none }
 }
 
-fn Draft.check_phases(self) {
+fn FlatPlan.check_phases(self) {
   var sizes = Map<Int, Int>()
   for cell in @cells {
     if cell.phase != 0 { sizes.increment(cell.phase) }
