@@ -22,7 +22,8 @@ pub data Cell {
   is_steep: Bool = false,
   permit: Permit = :not_approved,
   planting: Planting = :unplanted,
-  highest_since_finish: Height? = none,  // none until it's measured after its phase finished
+  // It's none until the cell is measured after its phase finished. A new target may lower it.
+  highest_since_finish: Height? = none,
 } where lowest <= height <= highest
 
 pub fn Cell.new(plan: CellPlan) -> Cell {
@@ -141,6 +142,27 @@ pub fn Cell.is_in_unfinished_phase(self) -> Bool {
 }
 
 pub fn Cell.approved(self) -> Cell { Cell { ..self, permit: :digging, planting: :unplanted } }
+
+// Whether the floor can't be moved to this height. That would excuse digging too deep, or make it
+// an offence afterwards.
+pub fn Cell.refuses_floor(self, floor: Height) -> Bool {
+  floor != @plan.floor and (@permit is :finished(_) or @lowest < max(@plan.floor, floor))
+}
+
+// The cell under an amended plan, before its slopes are judged.
+pub fn Cell.amended(self, plan: CellPlan, terms: Terms) -> Cell {
+  var cell = Cell { ..self, plan }
+  if plan.target != @plan.target {
+    if (@height - plan.target).abs() > terms.tolerance_m { cell.planting = :unplanted }
+
+    // Heights above the old level are forgotten, or a higher target would raise the level to them.
+    if @highest_since_finish is some(highest) {
+      cell.highest_since_finish = min(highest, @plan.target - terms.topsoil_m)
+    }
+  }
+
+  cell
+}
 
 // The cell with a survey's reading, or none if it was left out, before its slopes are judged.
 pub fn Cell.measured(self, reading: Reading?, at: Moment) -> Cell {

@@ -6,7 +6,7 @@ import ./audit
 import ./cell { Cell, Permit }
 import ./deposit { Amount, Deposit, Release }
 import ./grid { Position, Shape }
-import ./plan { Layout, Phase, Plan }
+import ./plan { FlatPlan, Layout, Phase }
 import ./planting { Finding, Planting }
 import ./refusal { Refusal }
 import ./survey {
@@ -43,8 +43,9 @@ pub type Pit {
   claim every cell in @cells {
     cell.surveyed_at is none or cell.surveyed_at == @verified_survey?.measured_at
   }
-  // The rest hold for every step, including those that are added later. No step changes the plan.
-  claim every method {
+  // The rest hold for every step, including those that are added later. Only an amendment changes
+  // the plan.
+  claim every method except [amend] {
     @terms == (old self).terms
       and @shape == (old self).shape
       and every at, cell in old @cells { @cells[at].plan == cell.plan }
@@ -101,8 +102,8 @@ pub type Pit {
   }
   // Only a payment adds to the deposit.
   claim every method except [receive] { @deposit.paid == (old self).deposit.paid }
-  // Only a verified survey changes what's known of the ground.
-  claim every method except [verify_survey] {
+  // Only a verified survey changes what's known of the ground. An amendment judges it again.
+  claim every method except [verify_survey, amend] {
     @verified_survey == (old self).verified_survey and every at, cell in old @cells {
       @cells[at] == Cell { ..cell, permit: @cells[at].permit, planting: @cells[at].planting }
     }
@@ -187,14 +188,8 @@ pub fn Pit.new(name: Name, layout: Layout) -> Pit {
   }
 }
 
-pub fn Pit.plan(self) -> Plan {
-  Plan {
-    terms: @terms,
-    original_m: @shape.to_grid(at => @cells[at].plan.original),
-    floor_m: @shape.to_grid(at => @cells[at].plan.floor),
-    target_m: @shape.to_grid(at => @cells[at].plan.target),
-    phases: @shape.to_grid(at => @cells[at].plan.phase),
-  }
+pub fn Pit.plan(self) -> FlatPlan {
+  FlatPlan { terms: @terms, shape: @shape, cells: @cells.map(cell => cell.plan) }
 }
 
 pub fn Pit.has_plan_of(self, other: Pit) -> Bool {
@@ -606,4 +601,82 @@ pub fn Pit.outlook(self, now: Moment) -> Outlook? {
     deposit_needed: approved.remaining_cost(),
     refusal,
   }
+}
+
+// Whether the layout differs from the pit's plan only in what an amendment may change.
+fn Pit.may_take(self, layout: Layout) -> Bool {
+  layout.shape == @shape
+    and layout.terms == Terms {
+      ..@terms,
+      rates: layout.terms.rates,
+      max_open_area_m2: layout.terms.max_open_area_m2,
+    }
+    and every at, cell in @cells { layout.cells[at].original == cell.plan.original }
+}
+
+// Whether the layout is the pit's plan, but for its rates.
+fn Pit.is_only_repriced(self, layout: Layout) -> Bool {
+  layout.terms.max_open_area_m2 == @terms.max_open_area_m2
+    and every at, cell in @cells { layout.cells[at] == cell.plan }
+}
+
+fn Pit.has_approved(self, phase: Phase) -> Bool { 1 <= phase <= @phases_approved }
+
+// The pit as it would be under an amended plan, whatever its surveys, its area and its deposit
+// allow. Fails if the plan would rewrite what has been approved or dug.
+fn Pit.with_plan(self, layout: Layout) -> Pit {
+  require @may_take(layout)
+
+  if @is_only_repriced(layout) { return Pit { ..self, terms: layout.terms } }
+  for at, cell in @cells {
+    (from, to) = (cell.plan.phase, layout.cells[at].phase)
+    if from != to and (@has_approved(from) or @has_approved(to)) { fail Refusal.phase_approved }
+  }
+
+  for at, cell in @cells {
+    if cell.refuses_floor(layout.cells[at].floor) { fail Refusal.floor_fixed }
+  }
+
+  ground = List.filled_by(@cells.size, at => @cells[at].amended(layout.cells[at], @terms))
+  cells = List.filled_by(@cells.size, at => {
+    Cell { ..ground[at], is_steep: survey.is_steep(at, ground, @shape, layout.terms) }
+  })
+
+  Pit { ..self, terms: layout.terms, cells }
+}
+
+// Fails unless the pit may become `after` now. New rates are news, and are taken even if it's bad.
+fn Pit.check_amendment(self, layout: Layout, after: Pit, now: Moment) {
+  if @is_only_repriced(layout) { return }
+  _ = @evidence(now)
+  if not after.is_within_area() { fail Refusal.too_much_open_ground }
+  if not after.is_covered() { fail Refusal.deposit_short }
+}
+
+// How an amendment leaves the pit.
+pub data Outcome {
+  open_area_m2: Int,
+  remaining_cost: Money,
+  replant_cells: List<Position>,  // those that lost their seasons
+}
+
+pub Outcome is Json
+
+fn Pit.outcome_of(self, after: Pit) -> Outcome {
+  Outcome {
+    open_area_m2: after.open_area(),
+    remaining_cost: after.remaining_cost(),
+    replant_cells: @shape.positions_where(at => {
+      after.cells[at].planting.seasons() < @cells[at].planting.seasons()
+    }),
+  }
+}
+
+// Puts an amended plan in force. The layout comes from `FlatPlan.amended`.
+pub fn Pit.amend(edit self, layout: Layout, now: Moment) -> Outcome {
+  after = @with_plan(layout)
+  @check_amendment(layout, after, now)
+  outcome = @outcome_of(after)
+  self = after
+  outcome
 }

@@ -88,6 +88,16 @@ pub fn Plan.lay_out(self) -> Layout {
   FlatPlan { terms: @terms, shape, cells }.checked()
 }
 
+pub fn FlatPlan.to_grids(self) -> Plan {
+  Plan {
+    terms: @terms,
+    original_m: @shape.to_grid(at => @cells[at].original),
+    floor_m: @shape.to_grid(at => @cells[at].floor),
+    target_m: @shape.to_grid(at => @cells[at].target),
+    phases: @shape.to_grid(at => @cells[at].phase),
+  }
+}
+
 // What the county may amend in a plan. Whatever is none stays as it is.
 pub data Changes {
   rates: Rates? = none,

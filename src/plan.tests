@@ -45,10 +45,7 @@ test "phases are numbered from 1, and each fits the permitted area" {
   }) == "phase 1 has no cells"
 }
 
-fn flat_sample() -> FlatPlan {
-  layout = samples.plan().lay_out()
-  FlatPlan { terms: layout.terms, shape: layout.shape, cells: layout.cells }
-}
+fn flat_sample() -> FlatPlan { samples.new_pit().plan() }
 
 // What these changes to the sample plan are refused with, or "" if they're accepted.
 fn amendment_refusal(changes: Changes) -> Text {

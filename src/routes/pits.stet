@@ -121,6 +121,6 @@ fn show_map(caller: SignedIn<Text>, request: Request, pit_id: Str) -> SiteMap {
 
 fn show_plan(caller: SignedIn<Text>, request: Request, pit_id: Str) -> Plan {
   database.read(request, state => {
-    access.viewer_for(state, caller, pit_id).read_pit(state, pit => pit.plan())
+    access.viewer_for(state, caller, pit_id).read_pit(state, pit => pit.plan().to_grids())
   })
 }
