@@ -88,12 +88,16 @@ fn shows_reading(before: Cell, after: Cell, reading: Reading?, measured_at: Mome
     before.highest_since_finish
   }
 
+  is_seen_since_raise =
+    reading is not none and before.floor_raised_at is some(raised) and measured_at > raised
+
   after.height == (reading?.height else before.height)
     and after.topsoil == (reading?.topsoil else before.topsoil)
     and after.surveyed_at == reading.map(_ => measured_at)
     and after.lowest == min(before.lowest, after.height)
     and after.highest == max(before.highest, after.height)
     and after.highest_since_finish == highest_since_finish
+    and after.floor_raised_at == if is_seen_since_raise { none } else { before.floor_raised_at }
 }
 
 // Planting can be lost at any step. It gains at most one season, where it passed on ready ground.

@@ -24,6 +24,8 @@ pub data Cell {
   planting: Planting = :unplanted,
   // It's none until the cell is measured after its phase finished. A new target may lower it.
   highest_since_finish: Height? = none,
+  // When its floor was raised while it could be dug, until a later survey has measured it.
+  floor_raised_at: Moment? = none,
 } where lowest <= height <= highest
 
 pub fn Cell.new(plan: CellPlan) -> Cell {
@@ -150,8 +152,9 @@ pub fn Cell.refuses_floor(self, floor: Height) -> Bool {
 }
 
 // The cell under an amended plan, before its slopes are judged.
-pub fn Cell.amended(self, plan: CellPlan, terms: Terms) -> Cell {
+pub fn Cell.amended(self, plan: CellPlan, terms: Terms, now: Moment) -> Cell {
   var cell = Cell { ..self, plan }
+  if @permit is :digging and plan.floor > @plan.floor { cell.floor_raised_at = now }
   if plan.target != @plan.target {
     if (@height - plan.target).abs() > terms.tolerance_m { cell.planting = :unplanted }
 
@@ -177,6 +180,7 @@ pub fn Cell.measured(self, reading: Reading?, at: Moment) -> Cell {
   }
 
   cell.raise_level()
+  if @floor_raised_at is some(raised) and at > raised { cell.floor_raised_at = none }
   cell
 }
 

@@ -436,13 +436,14 @@ fn Pit.with_next_phase(self) -> Pit {
 }
 
 // A verified survey is recent enough and has all of each unfinished phase, none is waiting, and no
-// cell was last seen below its floor or dug without approval.
+// cell was last seen below its floor, dug without approval, or before its floor was raised.
 spec fn Pit.has_clean_survey(self, now: Moment) -> Bool {
   @pending_survey is none
     and @verified_survey is some(survey)
     and survey.measured_at <= now <= survey.measured_at + 24h * @terms.survey_valid_days
     and every cell in @cells {
       cell.height >= cell.plan.floor
+        and cell.floor_raised_at is none
         and (cell.permit is not :not_approved
           or cell.height >= cell.plan.original - @terms.tolerance_m)
         and (if cell.permit is :finished(_) and cell.highest_since_finish is some(highest) {
@@ -459,6 +460,7 @@ fn Pit.evidence(self, now: Moment) -> VerifiedSurvey {
   if @is_clock_behind(now) { fail Refusal.clock_behind }
   survey = @verified_survey else fail Refusal.survey_needed
   if now - survey.measured_at > 24h * @terms.survey_valid_days { fail Refusal.survey_needed }
+  if @cells.any(cell => cell.floor_raised_at is not none) { fail Refusal.survey_needed }
   if @cells.any(cell => cell.depth_below_floor() > 0) { fail Refusal.below_floor }
   if @cells.any(cell => cell.unapproved_depth(@terms) > 0) { fail Refusal.dug_unapproved }
   if @cells.any(cell => cell.is_in_unfinished_phase() and cell.surveyed_at is none) {
@@ -624,7 +626,7 @@ fn Pit.has_approved(self, phase: Phase) -> Bool { 1 <= phase <= @phases_approved
 
 // The pit as it would be under an amended plan, whatever its surveys, its area and its deposit
 // allow. Fails if the plan would rewrite what has been approved or dug.
-fn Pit.with_plan(self, layout: Layout) -> Pit {
+fn Pit.with_plan(self, layout: Layout, now: Moment) -> Pit {
   require @may_take(layout)
 
   if @is_only_repriced(layout) { return Pit { ..self, terms: layout.terms } }
@@ -637,7 +639,7 @@ fn Pit.with_plan(self, layout: Layout) -> Pit {
     if cell.refuses_floor(layout.cells[at].floor) { fail Refusal.floor_fixed }
   }
 
-  ground = List.filled_by(@cells.size, at => @cells[at].amended(layout.cells[at], @terms))
+  ground = List.filled_by(@cells.size, at => @cells[at].amended(layout.cells[at], @terms, now))
   cells = List.filled_by(@cells.size, at => {
     Cell { ..ground[at], is_steep: survey.is_steep(at, ground, @shape, layout.terms) }
   })
@@ -674,7 +676,7 @@ fn Pit.outcome_of(self, after: Pit) -> Outcome {
 
 // Puts an amended plan in force. The layout comes from `FlatPlan.amended`.
 pub fn Pit.amend(edit self, layout: Layout, now: Moment) -> Outcome {
-  after = @with_plan(layout)
+  after = @with_plan(layout, now)
   @check_amendment(layout, after, now)
   outcome = @outcome_of(after)
   self = after

@@ -301,6 +301,34 @@ test "a finished phase keeps its cells and their floors" {
   }) fails Refusal.floor_fixed
 }
 
+test "a floor that's raised under the diggers needs a survey of that cell from afterwards" {
+  var pit = digging_pit()
+  _ = pit.amend_on(3, Changes { floor_m: [[93, none, none, none]] })
+  _ = pit.amend_on(3, dearer())
+  expect pit.amend_on(3, Changes { floor_m: [[90, none, none, none]] }) fails Refusal.survey_needed
+  for on in [2, 3] {
+    pit.survey(on, bare([95, 100, 100, 100]))
+    expect pit.decide(none, 1, day(3)) fails :survey_needed
+  }
+
+  pit.survey(4, bare([none, 89, 100, 100]))
+  expect pit.decide(none, 1, day(4)) fails :survey_needed
+  _ = pit.submit_survey(Survey { measured_at: day(5), readings: bare([95, 95, 100, 100]) }, day(5))
+  pit.reject_survey()
+  expect pit.decide(none, 1, day(5)) fails :survey_needed
+
+  pit.survey(6, bare([92, 95, 100, 100]))
+  expect pit.decide(none, 1, day(6)) fails :below_floor
+  pit.survey(7, bare([93, 95, 100, 100]))
+  expect pit.decide(none, 1, day(7)).released == 1
+}
+
+test "a floor that's lowered, or raised before its phase is approved, needs no new survey" {
+  var pit = digging_pit()
+  _ = pit.amend_on(2, Changes { floor_m: [[88, none, 95, 95]] })
+  expect pit.decide(none, 1, day(2)).released == 1
+}
+
 test "only a cell that had seasons is to be replanted, if it's off its new target" {
   var pit = digging_pit()
   pit.finish_digging(1, day(2))
