@@ -3,7 +3,10 @@
 // mistake in one of those isn't repeated here.
 import ./cell { Cell, Reading }
 import ./pit { Pit, Ruling, VerifiedSurvey }
+import ./plan { FlatPlan }
 import ./records { Inspection, Payment, Submission, Verdict }
+import ./terms { Terms }
+import ./units { Metres }
 
 pub fn is_blank(pit: Pit) -> Bool {
   pit.phases_approved == 0
@@ -112,4 +115,45 @@ pub fn follows_inspection(before: Pit, after: Pit, inspection: Inspection?) -> B
         and planting.seasons() - 1 <= max(cell.planting.seasons(), 0)
     }
   }
+}
+
+// The record keeps the plan that it replaces, and the surveys and what they found stay as they are.
+// Unless only the rates change, the pit is left within its area and its deposit.
+pub fn follows_amendment(before: Pit, after: Pit, replaced: FlatPlan, now: Moment) -> Bool {
+  (rates, max_open_area_m2) = (after.terms.rates, after.terms.max_open_area_m2)
+  is_only_repriced =
+    max_open_area_m2 == before.terms.max_open_area_m2 and after.cells == before.cells
+  replaced.terms == before.terms
+    and replaced.shape == before.shape
+    and after.terms == Terms { ..before.terms, rates, max_open_area_m2 }
+    and after.pending_survey == before.pending_survey
+    and after.verified_survey == before.verified_survey
+    and (is_only_repriced or (after.is_within_area() and after.is_covered()))
+    and every at, cell in before.cells {
+      replaced.cells[at] == cell.plan
+        and is_only_replanned(cell, after.cells[at], before.terms, now)
+    }
+}
+
+// No digging is allowed, excused or made an offence, and a raised floor isn't taken on trust.
+fn is_only_replanned(before: Cell, after: Cell, terms: Terms, now: Moment) -> Bool {
+  is_floor_raised = before.permit is :digging and after.plan.floor > before.plan.floor
+  after == Cell {
+    ..before,
+    plan: after.plan,
+    is_steep: after.is_steep,
+    planting: after.planting,
+    highest_since_finish: after.highest_since_finish,
+    floor_raised_at: if is_floor_raised { now } else { before.floor_raised_at },
+  }
+    and after.plan.original == before.plan.original
+    and after.depth_below_floor() == before.depth_below_floor()
+    and max(after.plan.floor - after.lowest, 0) == max(before.plan.floor - before.lowest, 0)
+    and after.unapproved_depth(terms) == before.unapproved_depth(terms)
+    and level_of(after, terms)
+      == level_of(before, terms).map(level => min(level, after.plan.target - terms.topsoil_m))
+}
+
+fn level_of(cell: Cell, terms: Terms) -> Metres? {
+  cell.highest_since_finish.map(highest => min(highest, cell.plan.target - terms.topsoil_m))
 }

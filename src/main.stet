@@ -13,6 +13,7 @@ import server/private_rows
 import server/saved_state
 import ./access
 import ./accounts
+import ./routes/amendments
 import ./routes/decisions
 import ./routes/inspections
 import ./routes/payments
@@ -36,6 +37,7 @@ fn add_routes(edit router: http.Router<Text>) {
   surveys.add_routes(edit router)
   payments.add_routes(edit router)
   decisions.add_routes(edit router)
+  amendments.add_routes(edit router)
   phases.add_routes(edit router)
   inspections.add_routes(edit router)
   router.health("/healthz", () => true)

@@ -559,6 +559,68 @@ test "rows and columns keep their places, from the plan to the ruling and the ma
   })
 }
 
+// A site with room for one open cell, whose first phase is approved and holds the whole deposit.
+fn tight_site() -> Site {
+  site = set_up_site("north", samples.narrow_plan())
+  site.survey("[100, 100, 100, 100]")
+  expect site.pay(4_540).status() == 201
+  expect site.decide(`{"approve_phase":1}`).json_at("remaining_cost") == "4540.00"
+  site
+}
+
+const dearer_fill = `"rates":{"fill_per_m3":5,"cut_per_m3":2,"topsoil_per_m3":20,`
+  + `"regrading_per_m2":1,"planting_per_m2":3}`
+
+test "new rates are taken while a survey waits, and may leave a shortfall" {
+  with_server(() => {
+    site = tight_site()
+    expect site.submit("[100, 100, 100, 100]").status() == 201
+    expect refusal(site.amend(dearer_fill + `,"max_open_area_m2":200`)) == "409 survey_pending"
+    reply = site.amend(dearer_fill)
+    expect reply.status() == 201 and reply.int_at("number") == 1
+    expect reply.text_at("reason") == "groundwater" and reply.text_at("signed.name") == "county"
+    expect reply.int_at("open_area_m2") == 100 and reply.json_at("remaining_cost") == "5310.00"
+    expect site.standing().json_at("deposit.shortfall") == "770.00"
+    expect site.amend(dearer_fill).status() == 400
+
+    kill()
+    start([])
+    expect site.operator.get("{site.path}/plan").json_at("terms.rates.fill_per_m3") == "5.00"
+    expect site.operator.get("{site.path}/decisions/1").json_at("remaining_cost") == "4540.00"
+    expect site.operator.get("{site.path}/amendments/1").body == reply.body
+    expect site.operator.get("{site.path}/amendments/2").status() == 404
+    listed = site.operator.get("{site.path}/amendments")
+    expect listed.int_at("items.size") == 1 and listed.json_at("next") == "null"
+    expect listed.json_at("items.0") == reply.body.replace(`,"replant_cells":[]`, "")
+  })
+}
+
+test "an amendment needs a reason, and can change nothing but the five things" {
+  with_server(() => {
+    site = tight_site()
+    for changes in [
+      `"max_open_area_m2":200,"tolerance_m":1`,
+      `"max_open_area_m2":200,"original_m":[[99,null,null,null]]`,
+      `"max_open_area_m2":0`,
+      `"rates":{"fill_per_m3":5}`,
+      `"rates":null,"phases":null`,
+      `"floor_m":[[90,90,-501,90]]`,
+      `"target_m":[[97]]`,
+    ] {
+      expect site.amend(changes).status() == 400
+    }
+
+    path = "{site.path}/amendments"
+    expect site.county.post(path, `{"max_open_area_m2":200}`).status() == 400
+    statuses = [0, 2_001, 2_000].map(size => {
+      body = json.object().put("reason", "ä".repeat(size)).put("max_open_area_m2", 200).finish()
+      site.county.post(path, body).status()
+    })
+
+    expect statuses == [400, 400, 201]
+  })
+}
+
 test "the chief officer appoints and dismisses officers" {
   with_server(() => {
     (site, ann) = (set_up_site(), sign_up("ann"))
@@ -687,6 +749,10 @@ test "a new password ends the old sessions" {
   })
 }
 
+const every_change = dearer_fill
+  + `,"max_open_area_m2":300,"floor_m":[[null,null,89,null]],"target_m":[[null,97,null,null]],`
+  + `"phases":[[null,null,null,3]]`
+
 // A customer is one pit's people. The set-up uses every route, so that the next two tests have a
 // working request for each.
 fn set_up_customer(name: Str) -> Customer {
@@ -696,6 +762,8 @@ fn set_up_customer(name: Str) -> Customer {
   site.survey("[98, 98, 100, 100]", "[0.3, 0.3, null, null]")
   expect site.inspect(`["passed", "failed", null, null]`).status() == 201
   expect site.decide(`{"release":100}`).status() == 201
+  amendment = `{"reason":"` + name + `",` + every_change + "}"
+  expect site.county.post("{site.path}/amendments", amendment).status() == 201
 
   _ = sign_up("{name}_clerk")
   expect site.county.put("/officers/{name}_clerk", "").status() == 204
@@ -715,6 +783,7 @@ fn set_up_customer(name: Str) -> Customer {
       "/pits/:pit_id/people/:name",
       "POST /pits/:pit_id/payments",
       "POST /pits/:pit_id/decisions",
+      "POST /pits/:pit_id/amendments",
     ],
     leavers: [(spare, site.county.new_request("DELETE", spare_seat, ""))],
   }
@@ -772,6 +841,7 @@ test "an outsider can't tell what happens at a pit, even if they once worked the
     outsiders = [north.operator, north.surveyor, north.ecologist, ann, anonymous()]
     _ = worlds.secretly(south.operator, outsiders, () => {
       south.start_digging()
+      expect south.amend(dearer_fill).status() == 201
       expect south.inspect(`["failed", null, null, null]`).status() == 201
       expect south.county.put("{south.path}/people/bo", role_body("operator")).status() == 204
       south.submit("[90, 90, 100, 100]")
@@ -779,5 +849,6 @@ test "an outsider can't tell what happens at a pit, even if they once worked the
 
     // Nor may the numbers of another pit's records count the hidden ones.
     north.start_digging()
+    expect north.amend(dearer_fill).status() == 201
   })
 }

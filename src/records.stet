@@ -1,7 +1,8 @@
 // What people sign. Records are only ever added.
 import json { Json }
 import ./deposit { Amount }
-import ./pit { Ruling }
+import ./pit { Outcome, Ruling }
+import ./plan { FlatPlan }
 import ./planting { Finding }
 import ./survey { Figures, Survey }
 
@@ -26,6 +27,11 @@ pub data Payment { amount: Amount, reference: Reference, signed: Signature }
 pub Payment is Json
 
 pub data Decision { ruling: Ruling, note: Note, signed: Signature }
+
+pub type Reason = Text where 1 <= it.char_count() <= 2_000
+
+// It keeps the plan that was in force until then, since the pit has only its latest.
+pub data Amendment { replaced: FlatPlan, outcome: Outcome, reason: Reason, signed: Signature }
 
 // It has a finding, or none, for each of the site's cells.
 pub data Inspection { findings: List<Finding?>, note: Note, signed: Signature }

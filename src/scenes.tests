@@ -87,6 +87,13 @@ pub fn Site.pay(self, amount: Money, reference: Str = "bond 1") -> Reply {
 
 pub fn Site.decide(self, body: Str) -> Reply { @county.post("{@path}/decisions", body) }
 
+// `changes` is the body's other fields, as in `"max_open_area_m2":200`.
+pub fn amendment_body(changes: Str) -> Text { `{"reason":"groundwater",` + changes + "}" }
+
+pub fn Site.amend(self, changes: Str) -> Reply {
+  @county.post("{@path}/amendments", amendment_body(changes))
+}
+
 // Surveys the sample site, pays 20,000 and approves phase 1, which holds 9,080 of that.
 pub fn Site.start_digging(self) {
   @survey("[100, 100, 100, 100]")

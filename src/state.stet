@@ -5,7 +5,7 @@ import server/saved_state { Tx }
 import server/store
 import ./audit
 import ./pit { Pit }
-import ./records { Decision, Inspection, Payment, Review, Signature, Submission }
+import ./records { Amendment, Decision, Inspection, Payment, Review, Signature, Submission }
 
 // The account roles of the county's officers, and of those who appoint them. Everyone else has 0.
 // A chief has `chief_role` or more, since each new one ranks above those before.
@@ -36,6 +36,7 @@ pub type State {
   pub inspections: Records<Inspection> = store.Table(),
   pub payments: Records<Payment> = store.Table(),
   pub decisions: Records<Decision> = store.Table(),
+  pub amendments: Records<Amendment> = store.Table(),
 
   // By pit and member.
   pub seats: store.Table<(Text, Text), Seat, store.InMemory, SeatIndexes> = store.Table(),
@@ -66,7 +67,8 @@ pub State is saved_state.Stored {
 
   fn rules(before: State, after: State, edit tx: Tx) {
     // A new table won't compile until it's listed here.
-    State { pits, seats, submissions, reviews, inspections, payments, decisions } = after
+    State { pits, seats, submissions, reviews, inspections, payments, decisions, amendments } =
+      after
 
     // Each pass over the changed pits copies them, so there are only two: this and `is_recorded`.
     added_by_county = pits.all_changes(before.pits, (id, old_row, new_row) => {
@@ -98,25 +100,26 @@ pub State is saved_state.Stored {
       and before.only_adds(tx, :ecologist, before.inspections, inspections, it => it.signed)
       and before.only_adds(tx, :county, before.payments, payments, it => it.signed)
       and before.only_adds(tx, :county, before.decisions, decisions, it => it.signed)
+      and before.only_adds(tx, :county, before.amendments, amendments, it => it.signed)
     kept_records =
       tx.keeps_rule("a record is signed by the right role, and never changed", is_signed)
     proved require kept_records
 
     is_recorded = pits.all_changes(before.pits, (id, old_row, _) => {
       old_row is none or compare_pit(before, after, id, (old_pit, new_pit) => {
-        new_pit.has_plan_of(old_pit)
+        new_pit.shape == old_pit.shape
           and audit.only_finishes_now(old_pit, new_pit, before.acts_as(tx, id, :operator), tx.now)
           and has_records_for(before, after, id, old_pit, new_pit)
       })
     })
 
     kept_steps = tx.keeps_rule(
-      "a pit keeps its plan, and changes only by a record or by its operator's finishing a phase",
+      "a pit keeps its shape, and changes only by a record or by its operator's finishing a phase",
       is_recorded,
     )
     proved require kept_steps
 
-    // The rest compare a pit's cells one by one, so it has to have kept its plan.
+    // The rest compare a pit's cells one by one, so it has to have kept its shape.
     if not is_recorded { return }
 
     is_paid = take_effect(before, after, before.payments, payments, (was, now, _, payment) => {
@@ -169,6 +172,17 @@ pub State is saved_state.Stored {
     )
     kept_inspections = tx.keeps_rule("planting is as the inspections found it", is_inspected)
     proved require kept_inspections
+
+    is_amended = take_effect(
+      before,
+      after,
+      before.amendments,
+      amendments,
+      (was, now, _, amendment) => audit.follows_amendment(was, now, amendment.replaced, tx.now),
+    )
+    kept_amendments =
+      tx.keeps_rule("an amendment keeps the old plan, and changes only what it may", is_amended)
+    proved require kept_amendments
   }
 }
 
@@ -222,12 +236,17 @@ fn take_effect<R: Copy + Owned + Equal>(
 
 // A pit that gains no record of some kind shows none of that kind's effects.
 fn has_records_for(before: State, after: State, id: Str, was: Pit, now: Pit) -> Bool {
-  (gains_record(before.payments, after.payments, id) or audit.follows_payment(was, now, none))
+  // An amendment judges the ground again, so its own rule says what has to stay the same there.
+  is_amended = gains_record(before.amendments, after.amendments, id)
+  (is_amended or now.has_plan_of(was))
+    and (gains_record(before.payments, after.payments, id) or audit.follows_payment(was, now, none))
     and (gains_record(before.decisions, after.decisions, id)
       or audit.follows_ruling(was, now, none))
     and (gains_record(before.submissions, after.submissions, id)
       or audit.follows_submission(was, now, none))
-    and (gains_record(before.reviews, after.reviews, id) or audit.follows_review(was, now, 0, none))
+    and (gains_record(before.reviews, after.reviews, id)
+      or is_amended
+      or audit.follows_review(was, now, 0, none))
     and (gains_record(before.inspections, after.inspections, id)
       or audit.follows_inspection(was, now, none))
 }

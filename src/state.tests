@@ -2,7 +2,8 @@
 // would notice if a rule were weakened or removed.
 import ./cell { Reading }
 import ./deposit { Amount }
-import ./pit { Ruling }
+import ./pit { Outcome, Ruling }
+import ./plan { Changes, FlatPlan, Plan }
 import ./planting { Finding }
 import ./records { Verdict }
 import ./samples { day }
@@ -390,14 +391,116 @@ test "only the county adds a decision, and only the ecologist an inspection" {
     == (role == :ecologist)
 }
 
-test "a pit keeps its plan" {
+test "a pit keeps its plan, unless an amendment is recorded" {
   var plan = samples.plan(), before = State {}
   put_pit(edit before, "north", samples.new_pit())
   if each(true, false) { plan.floor_m[0][0] = 80 } else { plan.terms.max_open_area_m2 = 900 }
   var after = copy before, tx = saved_state.fake_tx("county", Moment.epoch(), role: officer_role)
   put_pit(edit after, "north", Pit("North", plan.lay_out()))
   saved_state.run_rules(before, after, edit tx)
-  expect tx.broken_rule?.text().contains("keeps its plan") == true
+  expect tx.broken_rule?.text().contains(unrecorded) == true
+}
+
+fn amended(take pit: Pit, changes: Changes, on: Int = 2) -> Pit {
+  _ = pit.amend(pit.plan().amended(changes), day(on))
+  pit
+}
+
+fn rule_broken_by_amendment(
+  before: Pit,
+  after: Pit,
+  by: Str = "county",
+  replaced: FlatPlan? = none,
+) -> Text {
+  amendment = Amendment {
+    replaced: replaced else before.plan(),
+    outcome: Outcome { open_area_m2: 0, remaining_cost: 0, replant_cells: [] },
+    reason: "groundwater",
+    signed: signature(by),
+  }
+
+  broken_rule(by, before, state => {
+    put_pit(edit state, "north", after)
+    state.amendments.put(("north", 1), Private("north", amendment))
+  })
+}
+
+// Part of the name of the rule that's broken by a bad amendment.
+const overreaches = "changes only what it may"
+
+test "only the county amends a plan" {
+  (role, after) =
+    (each(Role.all), amended(working_pit(), Changes { target_m: [[96, 97, 98, 100]] }))
+  expect (rule_broken_by_amendment(working_pit(), after, role.name) == "") == (role == :county)
+}
+
+test "an amendment keeps the plan that it replaces" {
+  changes = each(Changes { max_open_area_m2: 300 }, Changes { floor_m: [[90, 90, 80, 90]] })
+  after = amended(working_pit(), changes)
+  expect rule_broken_by_amendment(working_pit(), after, replaced: after.plan())
+    .contains(overreaches)
+}
+
+// A pit with the sample plan after this edit, in which a survey found these heights.
+fn pit_under(heights: [Height?], change: fn(edit Plan)) -> Pit {
+  var plan = samples.plan()
+  change(edit plan)
+  var pit = Pit("North", plan.lay_out())
+  pit.receive(100_000)
+  verify(edit pit, 1, samples.bare(heights))
+  pit
+}
+
+test "an amendment changes no other term, no original height and no reading" {
+  flat: List<Height?> = [100, 100, 100, 100]
+  for after in [
+    pit_under(flat, plan => plan.terms.tolerance_m = 5),
+    pit_under([100, 100, 100.1, 100], plan => plan.terms.max_open_area_m2 = 300),
+    pit_under(flat, plan => plan.original_m[0][0] = 100.001),
+  ] {
+    expect rule_broken_by_amendment(surveyed_pit(), after).contains(overreaches)
+  }
+
+  expect rule_broken_by_amendment(waiting_pit(), working_pit()).contains(overreaches)
+  expect rule_broken_by_amendment(verified_pit(), verified_pit(number: 2)).contains(overreaches)
+  expect rule_broken_by_amendment(surveyed_pit(), digging_pit()).contains(unrecorded)
+}
+
+test "an amendment doesn't change what counts as dug below the floor, now or ever" {
+  var before = pit_under([89, 100, 100, 100], _ => {})
+  var after = pit_under([89, 100, 100, 100], plan => plan.floor_m[0][0] = each(88, 91))
+  if each(true, false) {
+    verify(edit before, 2, samples.bare([100, 100, 100, 100]))
+    verify(edit after, 2, samples.bare([100, 100, 100, 100]))
+  }
+
+  expect rule_broken_by_amendment(before, after).contains(overreaches)
+}
+
+test "an amendment doesn't excuse digging again, raise a level, or backdate a raised floor" {
+  var excused = amended(working_pit(), Changes { target_m: [[96, none, none, none]] })
+  var raised = amended(working_pit(), Changes { target_m: [[99, none, none, none]] })
+  var dug = working_pit(), kept = working_pit()
+  verify(edit excused, 3, samples.bare([96, none, 100, none]))
+  verify(edit dug, 3, samples.bare([96, none, 100, none]))
+  verify(edit raised, 3, samples.bare([98, none, 100, none]))
+  verify(edit kept, 3, samples.bare([98, none, 100, none]))
+  expect rule_broken_by_amendment(dug, excused).contains(overreaches)
+  expect rule_broken_by_amendment(kept, raised).contains(overreaches)
+
+  higher = Changes { floor_m: [[93, none, none, none]] }
+  expect rule_broken_by_amendment(digging_pit(), amended(digging_pit(), higher)) == ""
+  expect rule_broken_by_amendment(digging_pit(), amended(digging_pit(), higher, on: 1))
+    .contains(overreaches)
+}
+
+test "only new rates may leave too much ground open, or too little of the deposit" {
+  heights: List<Height?> = each([101, 101, 101, 100], [1_000, 100, 100, 100])
+  before = pit_under(heights, _ => {})
+  repriced = pit_under(heights, plan => plan.terms.rates.cut_per_m3 = 3)
+  enlarged = pit_under(heights, plan => plan.terms.max_open_area_m2 = 201)
+  expect rule_broken_by_amendment(before, repriced) == ""
+  expect rule_broken_by_amendment(before, enlarged).contains(overreaches)
 }
 
 test "an officer who has had a seat never acts for the county at that pit" {

@@ -1,0 +1,84 @@
+// The county amends a pit's plan.
+import error
+import format
+import json { Json }
+import server/http { Created, Later, Reply, Request, Response, SignedIn }
+import server/verbs { Verbs }
+import ../access
+import ../pit { Outcome }
+import ../plan { Changes }
+import ../records { Amendment, Reason, Signature }
+import ../state { database }
+import ../units { Money }
+import ./limits
+import ./paging { Page, Wanted }
+
+pub fn add_routes(edit router: http.Router<Text>) {
+  router.read("GET /pits/:pit_id/amendments", list)
+  router.with(limits.with_changes, group => group.write("POST /pits/:pit_id/amendments", amend))
+  router.with(limits.whole_site, group => group.read("GET /pits/:pit_id/amendments/:number", show))
+}
+
+data Proposal is Json { reason: Reason, changes: format.Flat<Changes> }
+data Notice is Json { number: Int, reason: Text, signed: Signature, outcome: format.Flat<Outcome> }
+
+fn notice(number: Int, amendment: Amendment) -> Notice {
+  Notice {
+    number,
+    reason: amendment.reason,
+    signed: amendment.signed,
+    outcome: format.Flat(amendment.outcome),
+  }
+}
+
+fn amend(caller: SignedIn<Text>, request: Request, pit_id: Str, body: Later<Proposal>) -> Response {
+  database.write(request, caller, (state, tx) => {
+    viewer = access.writer_for(state, tx, pit_id, :county)
+    proposal = body.read()
+    replaced = viewer.read_pit(state, pit => pit.plan())
+    layout = replaced.amended(proposal.changes.value)
+    outcome = viewer.change_pit(edit state, pit => pit.amend(layout, tx.now))
+    amendment = Amendment {
+      replaced,
+      outcome,
+      reason: proposal.reason,
+      signed: access.signature(tx),
+    }
+
+    number = viewer.add_record(edit state.amendments, amendment)
+    Created(notice(number, amendment)).respond()
+  })
+}
+
+fn show(caller: SignedIn<Text>, request: Request, pit_id: Str, number: Int) -> Notice {
+  database.read(request, state => {
+    viewer = access.viewer_for(state, caller, pit_id)
+    notice(number, error.found(viewer.record(state.amendments, number)))
+  })
+}
+
+data Summary {
+  number: Int,
+  reason: Text,
+  signed: Signature,
+  open_area_m2: Int,
+  remaining_cost: Money,
+}
+
+Summary is Json
+
+fn summary(number: Int, amendment: Amendment) -> Summary {
+  Summary {
+    number,
+    reason: amendment.reason,
+    signed: amendment.signed,
+    open_area_m2: amendment.outcome.open_area_m2,
+    remaining_cost: amendment.outcome.remaining_cost,
+  }
+}
+
+fn list(caller: SignedIn<Text>, request: Request, pit_id: Str, wanted: Wanted) -> Page<Summary> {
+  database.read(request, state => {
+    paging.page(access.viewer_for(state, caller, pit_id), state.amendments, wanted, summary)
+  })
+}
