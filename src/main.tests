@@ -585,13 +585,53 @@ test "new rates are taken while a survey waits, and may leave a shortfall" {
 
     kill()
     start([])
-    expect site.operator.get("{site.path}/plan").json_at("terms.rates.fill_per_m3") == "5.00"
+    for (page, rate) in [("plan", "5.00"), ("plans/1", "5.00"), ("plans/0", "4.00")] {
+      expect site.operator.get("{site.path}/{page}").json_at("terms.rates.fill_per_m3") == rate
+    }
+
+    expect site.operator.get("{site.path}/plans/2").status() == 404
     expect site.operator.get("{site.path}/decisions/1").json_at("remaining_cost") == "4540.00"
     expect site.operator.get("{site.path}/amendments/1").body == reply.body
     expect site.operator.get("{site.path}/amendments/2").status() == 404
     listed = site.operator.get("{site.path}/amendments")
     expect listed.int_at("items.size") == 1 and listed.json_at("next") == "null"
     expect listed.json_at("items.0") == reply.body.replace(`,"replant_cells":[]`, "")
+  })
+}
+
+test "every earlier plan reads back as it did while it was in force" {
+  with_server(() => {
+    site = set_up_site("north", Plan {
+      terms: samples.terms(),
+      original_m: [[100, 101, 102], [99, 100, 101]],
+      floor_m: [[90, 91, 92], [89, 90, 91]],
+      target_m: [[100, 101, 98], [97, 98, 101]],
+      phases: [[0, 0, 1], [1, 2, 0]],
+    })
+
+    site.survey("[100, 101, 102], [99, 100, 101]")
+    var plans: List<Text> = [site.operator.get("{site.path}/plan").body]
+    expect site.operator.get("{site.path}/plans/0").body == plans[0]
+    for changes in [
+      `"floor_m":[[null,null,93],[null,null,null]],"max_open_area_m2":300`,
+      dearer_fill,
+      `"target_m":[[null,null,null],[96,null,null]],"phases":[[null,3,null],[null,null,null]]`,
+    ] {
+      expect site.amend(changes).status() == 201
+      plans.push(site.operator.get("{site.path}/plan").body)
+    }
+
+    latest = json.decode<Plan>(plans[3])
+    expect latest.floor_m == [[90, 91, 93], [89, 90, 91]]
+      and latest.phases == [[0, 3, 1], [1, 2, 0]]
+    expect latest.target_m == [[100, 101, 98], [96, 98, 101]]
+    for number, plan in plans {
+      expect site.operator.get("{site.path}/plans/{number}").body == plan
+    }
+
+    for number in [4, -1, Int.max_value(), Int.min_value()] {
+      expect site.operator.get("{site.path}/plans/{number}").status() == 404
+    }
   })
 }
 
@@ -794,11 +834,11 @@ test "each route keeps pits apart" {
   access_test.run(with_server, set_up_customer)
 }
 
-// The test above knows a leak by a name, and these two replies have only numbers and stages.
+// The test above knows a leak by a name, and these replies have only numbers and stages.
 test "another pit's operator can't see a plan or a map" {
   with_server(() => {
     (north, south) = (set_up_site("north"), set_up_site("south"))
-    for page in ["plan", "map"] {
+    for page in ["plan", "plans/0", "map"] {
       expect north.operator.get("{north.path}/{page}").status() == 200
       expect south.operator.get("{north.path}/{page}").status() == 404
     }

@@ -1,4 +1,5 @@
 // Registering a pit, and reading what's known about it.
+import error
 import json { Json }
 import server/http { Created, Reply, Request, Response, SignedIn, Staff }
 import server/private_rows { Private }
@@ -19,6 +20,7 @@ pub fn add_routes(edit router: http.Router<Text>) {
   router.with(limits.whole_site, group => {
     group.read("GET /pits/:pit_id", show_standing)
     group.read("GET /pits/:pit_id/plan", show_plan)
+    group.read("GET /pits/:pit_id/plans/:number", show_plan_version)
     group.read("GET /pits/:pit_id/map", show_map)
   })
 }
@@ -122,5 +124,16 @@ fn show_map(caller: SignedIn<Text>, request: Request, pit_id: Str) -> SiteMap {
 fn show_plan(caller: SignedIn<Text>, request: Request, pit_id: Str) -> Plan {
   database.read(request, state => {
     access.viewer_for(state, caller, pit_id).read_pit(state, pit => pit.plan().to_grids())
+  })
+}
+
+// The plan as that amendment left it, which the next one keeps. Number 0 is the registered plan.
+fn show_plan_version(caller: SignedIn<Text>, request: Request, pit_id: Str, number: Int) -> Plan {
+  database.read(request, state => {
+    viewer = access.viewer_for(state, caller, pit_id)
+    latest = state.amendments.count_under(pit_id)
+    if number > latest { fail error.not_found() }
+    if number == latest { return viewer.read_pit(state, pit => pit.plan().to_grids()) }
+    error.found(viewer.record(state.amendments, number + 1)).replaced.to_grids()
   })
 }
