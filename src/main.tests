@@ -7,7 +7,9 @@ import server/scenarios { TestClient, anonymous, as_user, kill, start, wait }
 import server/two_worlds
 import ./plan { Plan }
 import ./samples
-import ./scenes { Site, log_in, refusal, register, role_body, set_up_site, sign_up, survey_body }
+import ./scenes {
+  Site, amendment_body, log_in, refusal, register, role_body, set_up_site, sign_up, survey_body,
+}
 import ./units { Money }
 
 with scenarios
@@ -599,6 +601,60 @@ test "new rates are taken while a survey waits, and may leave a shortfall" {
   })
 }
 
+test "the operator previews a deeper floor, and the county allows it once that's paid for" {
+  with_server(() => {
+    (site, deeper) = (tight_site(), `"floor_m":[[88,null,null,null]]`)
+    preview = site.preview(deeper)
+    expect preview.status() == 200
+    expect preview.body
+      == `{"open_area_m2":100,"remaining_cost":5340.00,"replant_cells":[],"refusal":"deposit_short"}`
+    for person in [site.operator, site.surveyor, site.ecologist] {
+      expect refusal(Site { ..site, county: person }.amend(deeper)) == "403 wrong_role"
+    }
+
+    expect refusal(site.amend(deeper)) == "409 deposit_short"
+    expect site.pay(800, "bond 2").status() == 201
+    before = site.standing().body
+    for person in [site.county, site.operator, site.surveyor, site.ecologist] {
+      expect Site { ..site, operator: person }.preview(deeper).json_at("refusal") == "null"
+    }
+
+    expect site.standing().body == before
+    expect site.amend(deeper).int_at("number") == 1
+    report = site.report("[88, 100, 100, 100]")
+    expect report.json_at("figures.below_floor_m3") == "0.000"
+    expect report.json_at("figures.ever_below_floor_m3") == "0.000"
+  })
+}
+
+test "an outsider gets 404 from every route about amendments, whatever they send" {
+  with_server(() => {
+    (site, ann) = (tight_site(), sign_up("ann"))
+    expect site.amend(dearer_fill).status() == 201
+    for page in ["amendments", "amendments/1", "plans/0", "plans/1"] {
+      expect ann.get("{site.path}/{page}").status() == 404
+    }
+
+    for page in ["amendments", "amendments/preview"] {
+      for body in [amendment_body(`"max_open_area_m2":200`), amendment_body(dearer_fill), "[]"] {
+        expect ann.post("{site.path}/{page}", body).status() == 404
+      }
+    }
+  })
+}
+
+test "no floor is lowered to excuse digging below it, even once the hole is filled" {
+  with_server(() => {
+    (site, deeper) = (tight_site(), `"floor_m":[[88,null,null,null]]`)
+    for height in [89, 95] {
+      report = site.report("[{height}, 100, 100, 100]")
+      expect report.json_at("figures.ever_below_floor_m3") == "100.000"
+      expect refusal(site.amend(deeper)) == "409 floor_fixed"
+      expect refusal(site.preview(deeper)) == "409 floor_fixed"
+    }
+  })
+}
+
 test "every earlier plan reads back as it did while it was in force" {
   with_server(() => {
     site = set_up_site("north", Plan {
@@ -647,7 +703,7 @@ test "an amendment needs a reason, and can change nothing but the five things" {
       `"floor_m":[[90,90,-501,90]]`,
       `"target_m":[[97]]`,
     ] {
-      expect site.amend(changes).status() == 400
+      expect site.amend(changes).status() == 400 and site.preview(changes).status() == 400
     }
 
     path = "{site.path}/amendments"
@@ -803,6 +859,7 @@ fn set_up_customer(name: Str) -> Customer {
   expect site.inspect(`["passed", "failed", null, null]`).status() == 201
   expect site.decide(`{"release":100}`).status() == 201
   amendment = `{"reason":"` + name + `",` + every_change + "}"
+  expect site.operator.post("{site.path}/amendments/preview", amendment).status() == 200
   expect site.county.post("{site.path}/amendments", amendment).status() == 201
 
   _ = sign_up("{name}_clerk")

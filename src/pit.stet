@@ -682,3 +682,13 @@ pub fn Pit.amend(edit self, layout: Layout, now: Moment) -> Outcome {
   self = after
   outcome
 }
+
+// What an amendment would mean, and why the surveys, the area or the deposit would stop it now.
+pub data Preview { outcome: Outcome, refusal: Refusal? }
+
+pub fn Pit.preview(self, layout: Layout, now: Moment) -> Preview {
+  after = @with_plan(layout, now)
+  var refusal: Refusal? = none
+  @check_amendment(layout, after, now) catch reason { refusal = reason }
+  Preview { outcome: @outcome_of(after), refusal }
+}

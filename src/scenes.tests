@@ -94,6 +94,10 @@ pub fn Site.amend(self, changes: Str) -> Reply {
   @county.post("{@path}/amendments", amendment_body(changes))
 }
 
+pub fn Site.preview(self, changes: Str) -> Reply {
+  @operator.post("{@path}/amendments/preview", amendment_body(changes))
+}
+
 // Surveys the sample site, pays 20,000 and approves phase 1, which holds 9,080 of that.
 pub fn Site.start_digging(self) {
   @survey("[100, 100, 100, 100]")

@@ -1,4 +1,4 @@
-// The county amends a pit's plan.
+// The county amends a pit's plan, and anyone who may see the pit can try an amendment first.
 import error
 import format
 import json { Json }
@@ -8,6 +8,7 @@ import ../access
 import ../pit { Outcome }
 import ../plan { Changes }
 import ../records { Amendment, Reason, Signature }
+import ../refusal { Refusal }
 import ../state { database }
 import ../units { Money }
 import ./limits
@@ -15,7 +16,11 @@ import ./paging { Page, Wanted }
 
 pub fn add_routes(edit router: http.Router<Text>) {
   router.read("GET /pits/:pit_id/amendments", list)
-  router.with(limits.with_changes, group => group.write("POST /pits/:pit_id/amendments", amend))
+  router.with(limits.with_changes, group => {
+    group.write("POST /pits/:pit_id/amendments", amend)
+    group.read("POST /pits/:pit_id/amendments/preview", preview)
+  })
+
   router.with(limits.whole_site, group => group.read("GET /pits/:pit_id/amendments/:number", show))
 }
 
@@ -47,6 +52,24 @@ fn amend(caller: SignedIn<Text>, request: Request, pit_id: Str, body: Later<Prop
 
     number = viewer.add_record(edit state.amendments, amendment)
     Created(notice(number, amendment)).respond()
+  })
+}
+
+data Forecast { outcome: format.Flat<Outcome>, refusal: Refusal? }
+Forecast is Json { writes_null = true }
+
+fn preview(
+  caller: SignedIn<Text>,
+  request: Request,
+  pit_id: Str,
+  body: Later<Proposal>,
+) -> Forecast {
+  now = Clock.now()
+  database.read(request, state => {
+    pit = access.viewer_for(state, caller, pit_id).read_pit(state, stored => copy stored)
+    layout = pit.plan().amended(body.read().changes.value)
+    tried = pit.preview(layout, now) catch refusal { fail refusal.to_error() }
+    Forecast { outcome: format.Flat(tried.outcome), refusal: tried.refusal }
   })
 }
 
