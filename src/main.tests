@@ -655,6 +655,145 @@ test "no floor is lowered to excuse digging below it, even once the hole is fill
   })
 }
 
+test "a raised floor frees no deposit until that cell is surveyed again, even if it's finished" {
+  with_server(() => {
+    site = tight_site()
+    site.survey("[93, 100, 100, 100]")
+    expect refusal(site.amend(`"floor_m":[[93.001,null,null,null]]`)) == "409 floor_fixed"
+    expect site.amend(`"floor_m":[[93,null,null,null]]`).json_at("remaining_cost") == "2880.00"
+    expect refusal(site.decide(`{"release":1}`)) == "409 survey_needed"
+
+    kill()
+    start([])
+    expect site.finish(1).status() == 204
+    site.survey("[null, 100, 100, 100]")
+    expect refusal(site.decide(`{"release":1}`)) == "409 survey_needed"
+    expect site.standing().text_at("next_phase.refusal") == "survey_needed"
+    site.survey("[93, 100, 100, 100]")
+    expect site.decide(`{"release":1660}`).status() == 201
+    expect refusal(site.amend(`"floor_m":[[92,null,null,null]]`)) == "409 floor_fixed"
+  })
+}
+
+test "cells move between later phases and phase 0, but not into or out of an approved one" {
+  with_server(() => {
+    (site, larger) = (tight_site(), `"max_open_area_m2":200,`)
+    for phases in [`"phases":[[null,1,2,null]]`, `"phases":[[2,1,null,null]]`] {
+      expect refusal(site.amend(larger + phases)) == "409 phase_approved"
+      expect refusal(site.preview(larger + phases)) == "409 phase_approved"
+    }
+
+    expect refusal(site.amend(`"phases":[[null,null,0,null]]`)) == "400 bad_plan"
+    reply = site.amend(larger + `"phases":[[null,3,4,2]],"target_m":[[null,null,null,98]]`)
+    expect reply.int_at("open_area_m2") == 100 and reply.json_at("remaining_cost") == "4540.00"
+    expect site.pay(4_540, "bond 2").status() == 201
+    expect site.decide(`{"approve_phase":2}`).json_at("may_dig") == "[[0,0],[0,3]]"
+    expect refusal(site.amend(`"max_open_area_m2":199`)) == "409 too_much_open_ground"
+  })
+}
+
+test "ground that blocks a phase can be given up and planted, once it's put back" {
+  with_server(() => {
+    site = tight_site()
+    given_up = `"phases":[[null,null,0,null]],"target_m":[[null,null,100,null]]`
+    expect site.finish(1).status() == 204
+    site.survey("[98, 100, 99, 100]", topsoil_everywhere)
+    expect refusal(site.amend(given_up)) == "409 dug_unapproved"
+    expect site.preview(given_up).text_at("refusal") == "dug_unapproved"
+
+    site.survey("[98, 100, 100, 100]", topsoil_everywhere)
+    expect site.inspect(`["passed", null, null, null]`).status() == 201
+    expect refusal(site.decide(`{"approve_phase":2}`)) == "409 too_much_open_ground"
+    expect site.amend(given_up).json_at("remaining_cost") == "300.00"
+    expect site.stages() == `["restored","untouched","aftercare","untouched"]`
+    expect site.inspect(`[null, null, "passed", null]`).status() == 201
+    expect site.decide(`{"approve_phase":2}`).status() == 201
+  })
+}
+
+// The tight site, with its first cell cut down from its original height and restored.
+fn restored_site() -> Site {
+  site = tight_site()
+  expect site.finish(1).status() == 204
+  site.survey("[100, 100, 100, 100]")
+  site.survey("[98, 100, 100, 100]", "[0.3, null, null, null]")
+  expect site.inspect(`["passed", null, null, null]`).status() == 201
+  site
+}
+
+fn first_target(height: Str) -> Text { `"target_m":[[` + height + ",null,null,null]]" }
+
+test "a new target costs a cell its seasons unless it's at it, and never raises its level" {
+  with_server(() => {
+    site = restored_site()
+    expect site.amend(first_target("98.1")).json_at("replant_cells") == "[]"
+    expect site.stages() == `["restored","untouched","untouched","untouched"]`
+
+    expect site.preview(first_target("99")).json_at("replant_cells") == "[[0,0]]"
+    raised = site.amend(first_target("99"))
+    expect raised.json_at("replant_cells") == "[[0,0]]"
+    expect raised.json_at("remaining_cost") == "700.00"
+    expect site.stages() == `["earthworks","untouched","untouched","untouched"]`
+    expect site.decide(`{"release":1}`).status() == 201
+
+    expect site.amend(first_target("98")).json_at("remaining_cost") == "300.00"
+    expect site.stages() == `["aftercare","untouched","untouched","untouched"]`
+    expect site.operator.get("{site.path}/map").int_at("planting_seasons.0.0") == 0
+    expect site.operator.get("{site.path}/amendments/2").body == raised.body
+  })
+}
+
+test "a finished cell may be cut down to a lower target's subsoil, and no further" {
+  with_server(() => {
+    site = restored_site()
+    expect site.amend(first_target("96")).json_at("remaining_cost") == "700.00"
+    expect site.report("[95.6, 100, 100, 100]").json_at("figures.dug_unapproved_m3") == "0.000"
+    expect site.report("[95.599, 100, 100, 100]").json_at("figures.dug_unapproved_m3") == "10.100"
+  })
+}
+
+test "amendments that race each build on the last, and the same one counts once" {
+  with_server(() => {
+    site = tight_site()
+    changes: List<Text> = [dearer_fill, dearer_fill, `"floor_m":[[null,80,null,null]]`]
+    expect site.pay(770, "bond 2").status() == 201
+    replies = simulate(only: [], () => tasks.map(changes, sent => site.amend(sent)))
+    expect replies.map(reply => reply.status()).sorted() == [201, 201, 400]
+    versions = [0, 1, 2].map(number => {
+      plan = json.decode<Plan>(site.operator.get("{site.path}/plans/{number}").body)
+      (plan.terms.rates.fill_per_m3 == 5, plan.floor_m[0][1] == 80)
+    })
+
+    is_floor_first = replies[2].int_at("number") == 1
+    expect versions == [(false, false), (not is_floor_first, is_floor_first), (true, true)]
+  })
+}
+
+test "an amendment and a release that race can't both use the same surplus" {
+  with_server(() => {
+    site = tight_site()
+    expect site.pay(800, "bond 2").status() == 201
+    replies = simulate(only: [], () => tasks.map_index(2, racer => match racer {
+      0 => site.amend(`"floor_m":[[88,null,null,null]]`)
+      else => site.decide(`{"release":800}`)
+    }))
+
+    expect replies.map(reply => reply.status()).sorted() == [201, 409]
+    expect site.standing().json_at("deposit.shortfall") == "0.00"
+  })
+}
+
+test "whatever fails, an amendment and its plan are saved together or not at all" {
+  with_server(() => {
+    site = tight_site()
+    reply = simulate(() => site.amend(dearer_fill))
+    is_saved = site.operator.get("{site.path}/amendments").int_at("items.size") == 1
+    expect is_saved or reply.end is not :status(201)
+    expect site.standing().json_at("remaining_cost") == if is_saved { "5310.00" } else { "4540.00" }
+    expect json.decode<Plan>(site.operator.get("{site.path}/plans/0").body) == samples.narrow_plan()
+  })
+}
+
 test "every earlier plan reads back as it did while it was in force" {
   with_server(() => {
     site = set_up_site("north", Plan {
