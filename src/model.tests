@@ -3,14 +3,15 @@
 import random
 import time
 import ./cell { Reading }
-import ./pit { Pit }
-import ./plan { Plan }
+import ./grid { Grid }
+import ./pit { Outcome, Pit, Preview }
+import ./plan { Changes, Phase, Plan }
 import ./planting { Finding }
 import ./refusal { Refusal }
 import ./samples { day }
-import ./survey { Figures, Survey }
-import ./terms { Terms }
-import ./units { CubicMetres, Metres, Money }
+import ./survey { Figures, Survey, figures_of }
+import ./terms { Rates, Terms }
+import ./units { CubicMetres, Height, Metres, Money }
 
 type Patch {
   row: Int,
@@ -18,15 +19,16 @@ type Patch {
   floor: Int,
   target: Int,
   phase: Int,
-  heights: List<Int>,  // the original, and then every verified height
-  heights_since_finish: List<Int> = [],
+  heights: List<Int>,              // the original, and then every verified height
+  level: Int? = none,              // once it's been measured since its phase finished
+  has_raised_floor: Bool = false,  // and no survey has measured it since
   topsoil: Int = 0,
   is_approved: Bool = false,
   is_digging: Bool = false,
   is_in_latest_survey: Bool = false,
   is_measured: Bool = false,  // by the latest survey, and since any digging ended
   pass_years: List<Int> = [],
-  is_steep: Bool = false,  // as the latest survey judged it
+  is_steep: Bool = false,  // as the latest survey or amendment judged it
 }
 
 fn Patch.original(self) -> Int { @heights[0] }
@@ -36,8 +38,8 @@ fn Patch.height(self) -> Int { @heights[@heights.size - 1] }
 fn Patch.lowest(self) -> Int { @heights.min() else panic("it has its original height") }
 
 fn Patch.is_worked(self) -> Bool {
-  if @is_approved { return true }
-  was_dug = @heights.any(height => height < @floor or height < @original() - 400)
+  if @is_approved or @lowest() < @floor { return true }
+  was_dug = @heights.any(height => height < @original() - 400)
   judged = if @phase == 0 or was_dug { copy @heights } else { [@height()] }
   judged.any(height => (height - @original()).abs() > 100)
 }
@@ -47,8 +49,7 @@ fn Patch.is_unfinished(self) -> Bool { @is_digging or (@phase > 0 and not @is_ap
 // How far it's below the height that it may not be dug from, if it has one.
 fn Patch.depth_below_level(self) -> Int {
   if not @is_approved { return @original() - @height() }
-  highest = @heights_since_finish.max() else return 0
-  min(highest, @target - 300) - @height()
+  (@level else return 0) - @height()
 }
 
 fn Patch.is_dug_unapproved(self) -> Bool { @depth_below_level() > 100 }
@@ -56,6 +57,7 @@ fn Patch.is_dug_unapproved(self) -> Bool { @depth_below_level() > 100 }
 type Model {
   patches: List<Patch>,
   max_open_cells: Int,
+  fill_per_mm: Int = 40,
   retained: Int = 0,
   surveyed_at: Moment? = none,
   is_survey_waiting: Bool = false,
@@ -79,13 +81,17 @@ fn Model.new(plan: Plan) -> Model {
   Model { patches, max_open_cells: plan.terms.max_open_area_m2 / 100 }
 }
 
-fn is_steep_slope(foot: Patch, top: Patch) -> Bool {
-  limit = match ((top.row - foot.row).abs(), (top.column - foot.column).abs()) {
+// It's none unless the two touch.
+fn rise_limit(foot: Patch, top: Patch) -> Int? {
+  match ((top.row - foot.row).abs(), (top.column - foot.column).abs()) {
     (0, 1) | (1, 0) => 5_000
     (1, 1) => 7_071
-    else => return false
+    else => none
   }
+}
 
+fn is_steep_slope(foot: Patch, top: Patch) -> Bool {
+  limit = rise_limit(foot, top) else return false
   top.height() - foot.height() > limit and top.target - foot.target <= limit
 }
 
@@ -119,17 +125,22 @@ fn Model.topsoil_for(self, patch: Patch) -> Int {
   if patch.is_digging or not patch.is_measured { 300 } else { max(300 - patch.topsoil, 0) }
 }
 
-// A millimetre over a cell costs 40 cents to fill, 20 to cut and 200 in topsoil.
+// A millimetre over a cell costs 40 cents to fill at first, 20 to cut and 200 in topsoil.
 fn Model.cost_of(self, patch: Patch) -> Int {
   if not @is_open(patch) { return 0 }
   (height, topsoil, planting, regrading) = (patch.height(), @topsoil_for(patch), 30_000, 10_000)
   if patch.is_digging or not patch.is_measured {
     fill = patch.target - 300 - min(patch.floor, height - min(patch.topsoil, 300))
-    return 40 * fill + 20 * max(height + 300 - patch.target, 0) + 200 * 300 + regrading + planting
+    return @fill_per_mm * fill
+      + 20 * max(height + 300 - patch.target, 0)
+      + 200 * 300
+      + regrading
+      + planting
   }
 
   gap = patch.target - height - topsoil
-  earth = if gap > 100 { 40 * gap } else if gap < -100 { -20 * gap } else { 0 }
+  fill = if gap > 100 { gap } else { max(patch.floor - height, 0) }
+  earth = @fill_per_mm * fill + if gap < -100 { -20 * gap } else { 0 }
   earth + 200 * topsoil + planting + if patch.is_steep { regrading } else { 0 }
 }
 
@@ -163,19 +174,74 @@ fn Model.figures(self) -> Figures {
   }
 }
 
-// Every reason to refuse a decision that would change this model into `after`, in order.
-fn Model.objections(self, after: Model, is_approval: Bool, now: Moment) -> List<Refusal> {
+// Every reason to refuse a step that would change this model into `after`, in order.
+fn Model.objections(self, after: Model, has_to_fit: Bool, now: Moment) -> List<Refusal> {
   reasons: List<(Refusal, Bool)> = [
     (:survey_pending, @is_survey_waiting),
     (:survey_needed, not (@surveyed_at is some(surveyed) and now <= surveyed + 24h * 90)),
+    (:survey_needed, @patches.any(patch => patch.has_raised_floor)),
     (:below_floor, @patches.any(patch => patch.height() < patch.floor)),
     (:dug_unapproved, @patches.any(patch => patch.is_dug_unapproved())),
     (:survey_incomplete, @patches.any(it => it.is_unfinished() and not it.is_in_latest_survey)),
-    (:too_much_open_ground, is_approval and after.open_cells() > @max_open_cells),
+    (:too_much_open_ground, has_to_fit and after.open_cells() > after.max_open_cells),
     (:deposit_short, after.retained < after.cost()),
   ]
 
   reasons.filter(it => it.1).map(it => it.0)
+}
+
+fn Model.could_be_registered(self) -> Bool {
+  phases = @patches.map(patch => patch.phase)
+  phases.has(1) and @patches.all(patch => {
+    patch.floor <= min(patch.original(), patch.target - 300)
+      and if patch.phase == 0 {
+        patch.target == patch.original()
+      } else {
+        (patch.phase == 1 or phases.has(patch.phase - 1))
+          and phases.count(phase => phase == patch.phase) <= @max_open_cells
+          and @patches.all(other => {
+            (other.target - patch.target).abs() <= (rise_limit(patch, other) else return true)
+          })
+      }
+  })
+}
+
+// Why this model's plan can never become that of `after`, if there's a reason.
+fn Model.bar_to(self, after: Model) -> Refusal? {
+  approved = @patches.filter(patch => patch.is_approved).map(patch => patch.phase)
+  for at, was in @patches {
+    now = after.patches[at]
+    if was.phase != now.phase and (was.is_approved or approved.has(now.phase)) {
+      return :phase_approved
+    }
+  }
+
+  for at, was in @patches {
+    floor = after.patches[at].floor
+    was_below = was.heights.any(height => height < was.floor or height < floor)
+    if floor != was.floor and ((was.is_approved and not was.is_digging) or was_below) {
+      return :floor_fixed
+    }
+  }
+
+  none
+}
+
+// Judges the model again under its new plan, and returns the cells that lost seasons.
+fn Model.judge_again(edit self, before: Model) -> List<(Int, Int)> {
+  var replanted = List<(Int, Int)>()
+  for at, was in before.patches {
+    edit patch = @patches[at]
+    patch.level = was.level.map(level => min(level, patch.target - 300))
+    if patch.is_digging and patch.floor > was.floor { patch.has_raised_floor = true }
+    if patch.target != was.target and (patch.height() - patch.target).abs() > 100 {
+      if not patch.pass_years.is_empty() { replanted.push((patch.row, patch.column)) }
+      patch.pass_years.clear()
+    }
+  }
+
+  @judge_slopes()
+  replanted
 }
 
 type Run {
@@ -184,6 +250,8 @@ type Run {
   rng: random.Rng,
   now: Moment = day(0),
   refusals: Set<Refusal> = Set(),  // each kind that the pit has given
+  is_amending: Bool,
+  amendment_ends: Set<Text> = Set(),  // each way in which an amendment has ended
 }
 
 // Most readings are lawful, or few histories would get far. A larger site has no more bad ones.
@@ -213,6 +281,7 @@ fn Run.survey(edit self) {
   figures = @pit.submit_survey(Survey { measured_at: @now, readings }, @now)
   @model.is_survey_waiting = true
   if @rng.below(10) == 0 { @decide() }
+  if @is_amending and @rng.below(10) == 0 { @amend() }
   @model.is_survey_waiting = false
   if @rng.below(20) == 0 { return @pit.reject_survey() }
 
@@ -224,7 +293,11 @@ fn Run.survey(edit self) {
     patch.is_measured = reading is not none
     (height, topsoil) = reading else continue
     patch.heights.push(height)
-    if patch.is_approved and not patch.is_digging { patch.heights_since_finish.push(height) }
+    patch.has_raised_floor = false
+    if patch.is_approved and not patch.is_digging {
+      patch.level = min(max(patch.level else height, height), patch.target - 300)
+    }
+
     patch.topsoil = topsoil
   }
 
@@ -298,8 +371,91 @@ fn Run.decide(edit self) {
   @model = after
 }
 
+// Changes a value or two in a copy of the model's plan, often to one that's at a limit.
+fn Run.pick_plan(edit self) -> Model {
+  var after = copy @model
+  for _ in 0..=@rng.below(2) {
+    edit patch = after.patches[@rng.below(after.patches.size)]
+    match @rng.below(8) {
+      0 => after.fill_per_mm = 30 + 10 * @rng.below(3)
+      1 => after.max_open_cells = 1 + @rng.below(5)
+      2 => patch.floor += 1_000 * (@rng.below(5) - 2)
+      3 => patch.floor = patch.lowest() + @rng.below(2)
+      4 => patch.target += 1_000 * (@rng.below(5) - 2)
+      5 => patch.target = patch.height() + (100 + @rng.below(2)) * (2 * @rng.below(2) - 1)
+      6 => patch.phase = @rng.below(6)
+      else => (patch.phase, patch.target) = (0, patch.original())
+    }
+  }
+
+  after
+}
+
+// The body that asks for the plan of `after`. It leaves out the cells that stay as they are.
+fn Model.changes_to(self, after: Model) -> Changes {
+  Changes {
+    rates: Rates { ..samples.terms().rates, fill_per_m3: Money.units(10 * after.fill_per_mm) },
+    max_open_area_m2: 100 * after.max_open_cells,
+    floor_m: @grid_of<Height>(after, it => Metres.units(it.floor)),
+    target_m: @grid_of<Height>(after, it => Metres.units(it.target)),
+    phases: @grid_of<Phase>(after, it => it.phase),
+  }
+}
+
+fn Model.grid_of<T: Copy + Owned + Equal>(self, after: Model, value: fn(Patch) -> T) -> Grid<T?> {
+  var rows = List<List<T?>>()
+  for at, patch in after.patches {
+    if patch.column == 0 { rows.push([]) }
+    rows[patch.row].push(if value(patch) == value(@patches[at]) { none } else { value(patch) })
+  }
+
+  rows
+}
+
+fn Run.amend(edit self) { @amendment_ends.add(@try_amendment()) }
+
+// Returns how it ended.
+fn Run.try_amendment(edit self) -> Text {
+  var after = @pick_plan()
+  is_sound = after != @model and after.could_be_registered()
+  layout = @pit.plan().amended(@model.changes_to(after)) catch _ {
+    expect not is_sound
+    return "bad request"
+  }
+
+  expect is_sound
+  if @model.bar_to(after) is some(bar) {
+    expect @pit.preview(layout, @now) fails barred and barred == bar
+    expect @pit.amend(layout, @now) fails refusal and refusal == bar
+    return "{bar}"
+  }
+
+  is_only_rates = after == Model { ..@model, fill_per_mm: after.fill_per_mm }
+  replant_cells = if is_only_rates { [] } else { after.judge_again(@model) }
+  outcome = Outcome {
+    open_area_m2: 100 * after.open_cells(),
+    remaining_cost: Money.units(after.cost()),
+    replant_cells,
+  }
+
+  objection = if is_only_rates { none } else { @model.objections(after, true, @now).first() }
+  expect @pit.preview(layout, @now) == Preview { outcome, refusal: objection }
+  found = @pit.amend(layout, @now) catch refusal {
+    expect objection == refusal
+    return "{refusal}"
+  }
+
+  expect objection is none and found == outcome
+  @model = after
+  expect figures_of(@pit.cells, @pit.shape, @pit.terms) == @model.figures()
+  if is_only_rates { return "repriced" }
+  if @model.patches.any(patch => patch.has_raised_floor) { return "raised a floor" }
+  if replant_cells.is_empty() { "amended" } else { "replanted" }
+}
+
 fn Run.take_step(edit self) {
   @now += 1m
+  if @is_amending and @rng.below(3) == 0 { return @amend() }
   match @rng.below(4) {
     0 => @survey()
     1 => @finish()
@@ -344,12 +500,14 @@ fn hilly_plan() -> Plan {
 test "a pit agrees with a plain model, year after year" {
   set_time_limit(120s)
   plan = each(level_plan(), hilly_plan())
-  var restored_pits = 0, refusals = Set<Refusal>()
+  is_amending = each(false, true)
+  var restored_pits = 0, refusals = Set<Refusal>(), amendment_ends = Set<Text>()
   for seed in 0..500 {
     var run = Run {
       pit: Pit("North", plan.lay_out()),
       model: Model(plan),
       rng: random.new(u64(seed)),
+      is_amending,
     }
 
     for year in 0..40 {
@@ -370,9 +528,11 @@ test "a pit agrees with a plain model, year after year" {
     }
 
     refusals.add_all(run.refusals)
+    amendment_ends.add_all(run.amendment_ends)
   }
 
   // Otherwise the histories would be too short, or too tame, to try every stage and refusal.
   expect restored_pits >= 10
   expect refusals.size == 7
+  expect amendment_ends.size == if is_amending { 14 } else { 0 }
 }
