@@ -70,6 +70,26 @@ fn plan() -> Text {
     + "}}"
 }
 
+// It sends every grid in full.
+fn amendment(target: Str) -> Text {
+  `{"reason": "a new landform", "floor_m": `
+    + grid("1090.002")
+    + `, "target_m": `
+    + grid(target)
+    + `, "phases": `
+    + grid("1")
+    + "}"
+}
+
+// Sends a body that's as large as the route allows, and has as many rows as fit in it.
+fn send_tiny_rows(client: web.Client, path: Url, start: Str, count: Int) {
+  body = start + "[" + "[0],".repeat(count) + "[0]]}"
+  request = web.Request { method: "POST", body: :bytes("application/json", body.into_bytes()) }
+  if client.send(path, request).status() != 400 {
+    panic("a body of tiny rows isn't refused as a bad request")
+  }
+}
+
 data People {
   county: web.Client,
   operator: web.Client,
@@ -115,7 +135,9 @@ fn main() {
 
   approval = call(county, "POST", "{pit}/decisions", `{"approve_phase": 1}`)
   if approval.at("may_dig").items().count() != rows * columns { panic("a cell isn't approved") }
-  too_deep = survey(people, pit, "1089.001").at("figures").at("below_floor_m3").float()
+  floors = `{"reason": "groundwater", "floor_m": ` + grid("1090.002") + "}"
+  _ = call(county, "POST", "{pit}/amendments", floors)
+  too_deep = survey(people, pit, "1089.002").at("figures").at("below_floor_m3").float()
   if too_deep != 250_000_000 { panic("digging below the floor is missed") }
 
   _ = call(people.operator, "POST", "{pit}/phases/1/finish")
@@ -125,18 +147,22 @@ fn main() {
 
   _ = survey(people, pit, "1098.001")
   _ = call(people.ecologist, "POST", "{pit}/inspections", `{"planting": ` + grid(`"passed"`) + "}")
+
+  // Every cell would be planted again for one of these targets, and none is for the other.
+  preview = call(people.operator, "POST", "{pit}/amendments/preview", amendment("1098.102"))
+  if preview.at("replant_cells").items().count() != rows * columns {
+    panic("a cell keeps a season")
+  }
+
+  amended = call(county, "POST", "{pit}/amendments", amendment("1098.101"))
+  if amended.at("open_area_m2").int() != 0 { panic("a cell at its new target is open") }
   _ = call(county, "POST", "{pit}/decisions", `{"release": 11350000000}`)
 
-  tiny_rows =
-    `{"measured_at": "2020-01-01T00:00:00Z", "heights_m": [` + "[0],".repeat(1_048_000) + "[0]]}"
-  oversized = web.Request {
-    method: "POST",
-    body: :bytes("application/json", tiny_rows.into_bytes()),
-  }
-
-  if people.operator.send("{pit}/surveys", oversized).status() != 400 {
-    panic("a body of tiny rows isn't refused as a bad request")
-  }
+  dated = `{"measured_at": "2020-01-01T00:00:00Z", "heights_m": `
+  send_tiny_rows(people.operator, "{pit}/surveys", dated, 1_048_000)
+  reasoned = `{"reason": "none", "floor_m": `
+  send_tiny_rows(county, "{pit}/amendments", reasoned, 1_572_800)
+  send_tiny_rows(people.operator, "{pit}/amendments/preview", reasoned, 1_572_800)
 
   // It's all really on the disk.
   _ = exec.stop(server, :kill, 0s)
@@ -146,9 +172,16 @@ fn main() {
     panic("the pit's progress is lost")
   }
 
-  for page in ["plan", "map", "surveys"] { _ = call(county, "GET", "{pit}/{page}") }
-  for kind in ["surveys", "inspections", "decisions"] { _ = call(county, "GET", "{pit}/{kind}/1") }
+  for page in ["plan", "map", "surveys", "amendments"] { _ = call(county, "GET", "{pit}/{page}") }
+
+  for kind in ["surveys", "inspections", "decisions", "amendments", "plans"] {
+    _ = call(county, "GET", "{pit}/{kind}/1")
+  }
+
   _ = call(county, "GET", "{pit}/surveys/2/readings")
+  if call(county, "GET", "{pit}/plans/0").at("floor_m").item(0).item(0).float() != 1090.001 {
+    panic("the registered plan is lost")
+  }
 
   if exec.stop(server, :term, 10s) is not :exited(0) { panic("the server didn't stop cleanly") }
 }
