@@ -117,21 +117,26 @@ pub fn follows_inspection(before: Pit, after: Pit, inspection: Inspection?) -> B
   }
 }
 
-// The record keeps the plan that it replaces, and the surveys and what they found stay as they are.
-// Unless only the rates change, the pit is left within its area and its deposit.
-pub fn follows_amendment(before: Pit, after: Pit, replaced: FlatPlan, now: Moment) -> Bool {
+pub fn is_plan_of(plan: FlatPlan, pit: Pit) -> Bool {
+  plan.terms == pit.terms
+    and plan.shape == pit.shape
+    and every at, cell in pit.cells { plan.cells[at] == cell.plan }
+}
+
+// The deposit, the approvals, the surveys and what they found all stay as they are. Unless only the
+// rates change, the pit is left within its area and its deposit.
+pub fn follows_amendment(before: Pit, after: Pit, now: Moment) -> Bool {
   (rates, max_open_area_m2) = (after.terms.rates, after.terms.max_open_area_m2)
   is_only_repriced =
     max_open_area_m2 == before.terms.max_open_area_m2 and after.cells == before.cells
-  replaced.terms == before.terms
-    and replaced.shape == before.shape
-    and after.terms == Terms { ..before.terms, rates, max_open_area_m2 }
+  after.terms == Terms { ..before.terms, rates, max_open_area_m2 }
+    and after.deposit == before.deposit
+    and after.phases_approved == before.phases_approved
     and after.pending_survey == before.pending_survey
     and after.verified_survey == before.verified_survey
     and (is_only_repriced or (after.is_within_area() and after.is_covered()))
     and every at, cell in before.cells {
-      replaced.cells[at] == cell.plan
-        and is_only_replanned(cell, after.cells[at], before.terms, now)
+      is_only_replanned(cell, after.cells[at], before.terms, now)
     }
 }
 
@@ -146,6 +151,7 @@ fn is_only_replanned(before: Cell, after: Cell, terms: Terms, now: Moment) -> Bo
     highest_since_finish: after.highest_since_finish,
     floor_raised_at: if is_floor_raised { now } else { before.floor_raised_at },
   }
+    and (after.planting == before.planting or after.planting is :unplanted)
     and after.plan.original == before.plan.original
     and after.depth_below_floor() == before.depth_below_floor()
     and max(after.plan.floor - after.lowest, 0) == max(before.plan.floor - before.lowest, 0)

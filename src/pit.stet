@@ -44,11 +44,20 @@ pub type Pit {
     cell.surveyed_at is none or cell.surveyed_at == @verified_survey?.measured_at
   }
   // The rest hold for every step, including those that are added later. Only an amendment changes
-  // the plan.
+  // the plan, and even that keeps its site and its other terms.
   claim every method except [amend] {
     @terms == (old self).terms
       and @shape == (old self).shape
       and every at, cell in old @cells { @cells[at].plan == cell.plan }
+  }
+  claim every method {
+    @shape == (old self).shape
+      and @terms == Terms {
+        ..(old self).terms,
+        rates: @terms.rates,
+        max_open_area_m2: @terms.max_open_area_m2,
+      }
+      and every at, cell in old @cells { @cells[at].plan.original == cell.plan.original }
   }
   // A permit goes from not approved to digging to finished, and never back.
   claim every method {
@@ -189,6 +198,8 @@ pub fn Pit.new(name: Name, layout: Layout) -> Pit {
 }
 
 pub fn Pit.plan(self) -> FlatPlan {
+  claim audit.is_plan_of(result, self)
+
   FlatPlan { terms: @terms, shape: @shape, cells: @cells.map(cell => cell.plan) }
 }
 
@@ -296,6 +307,13 @@ pub fn Pit.finish_digging(edit self, phase: Phase, now: Moment) {
         cell
       }
   }
+
+  // This is what the store asks of it.
+  claim @has_plan_of(old self)
+    and audit.only_finishes_now(old self, self, true, now)
+    and audit.follows_ruling(old self, self, none)
+    and audit.follows_review(old self, self, 0, none)
+    and audit.follows_inspection(old self, self, none)
 
   if @is_clock_behind(now) { fail Refusal.clock_behind }
   if not @phases_being_dug().has(phase) { fail Refusal.not_being_dug }
@@ -456,6 +474,9 @@ spec fn Pit.has_clean_survey(self, now: Moment) -> Bool {
 // Returns the survey that a decision would rest on. Fails if there's none to trust, or if it shows
 // digging that has to be put right first.
 fn Pit.evidence(self, now: Moment) -> VerifiedSurvey {
+  claim succeeds == @has_clean_survey(now)
+  claim if succeeds { @verified_survey == result }
+
   if @pending_survey is not none { fail Refusal.survey_pending }
   if @is_clock_behind(now) { fail Refusal.clock_behind }
   survey = @verified_survey else fail Refusal.survey_needed
@@ -624,10 +645,71 @@ fn Pit.is_only_repriced(self, layout: Layout) -> Bool {
 
 fn Pit.has_approved(self, phase: Phase) -> Bool { 1 <= phase <= @phases_approved }
 
+spec fn Pit.has_cells_and_area_of(self, layout: Layout) -> Bool {
+  @terms.max_open_area_m2 == layout.terms.max_open_area_m2
+    and every at, cell in @cells { layout.cells.get(at) == cell.plan }
+}
+
 // The pit as it would be under an amended plan, whatever its surveys, its area and its deposit
 // allow. Fails if the plan would rewrite what has been approved or dug.
 fn Pit.with_plan(self, layout: Layout, now: Moment) -> Pit {
   require @may_take(layout)
+  claim succeeds == every at, was in @cells {
+    plan = layout.cells[at]
+    (plan.phase == was.plan.phase
+        or not (1 <= plan.phase <= @phases_approved or 1 <= was.plan.phase <= @phases_approved))
+      and (plan.floor == was.plan.floor
+        or (was.permit is not :finished(_) and was.lowest >= max(was.plan.floor, plan.floor)))
+  }
+
+  claim if succeeds {
+    identical(result, Pit { ..self, terms: layout.terms, cells: result.cells })
+      and every at, cell in result.cells { cell.plan == layout.cells[at] }
+  }
+
+  // New rates alone change no cell. Anything else has the slopes judged again.
+  claim if @has_cells_and_area_of(layout) {
+    succeeds and result.cells == @cells
+  } else if succeeds {
+    every at, cell in result.cells {
+      cell.is_steep == counts_as_steep(at, result.cells, @shape, layout.terms)
+    }
+  }
+
+  // It allows no digging, and moves no floor so as to excuse any or make any an offence.
+  claim if succeeds {
+    every at, was in @cells {
+      cell = result.cells[at]
+      cell.permit == was.permit
+        and (cell.height, cell.lowest, cell.highest) == (was.height, was.lowest, was.highest)
+        and (cell.topsoil, cell.surveyed_at) == (was.topsoil, was.surveyed_at)
+        and max(cell.plan.floor - cell.height, 0) == max(was.plan.floor - was.height, 0)
+        and max(cell.plan.floor - cell.lowest, 0) == max(was.plan.floor - was.lowest, 0)
+    }
+  }
+
+  // A level drops to the new target's subsoil, and never rises.
+  claim if succeeds {
+    every at, was in @cells {
+      subsoil = layout.cells[at].target - @terms.topsoil_m
+      match (was.highest_since_finish, result.cells[at].highest_since_finish) {
+        (some(earlier), some(highest)) =>
+          min(highest, subsoil) == min(min(earlier, was.plan.target - @terms.topsoil_m), subsoil)
+        (earlier, highest) => earlier == highest
+      }
+    }
+  }
+
+  claim if succeeds {
+    every at, was in @cells {
+      cell = result.cells[at]
+      is_floor_raised = was.permit is :digging and cell.plan.floor > was.plan.floor
+      loses_seasons = cell.plan.target != was.plan.target
+        and (was.height - cell.plan.target).abs() > @terms.tolerance_m
+      cell.floor_raised_at == (if is_floor_raised { some(now) } else { was.floor_raised_at })
+        and cell.planting == if loses_seasons { Planting.unplanted } else { was.planting }
+    }
+  }
 
   if @is_only_repriced(layout) { return Pit { ..self, terms: layout.terms } }
   for at, cell in @cells {
@@ -649,6 +731,11 @@ fn Pit.with_plan(self, layout: Layout, now: Moment) -> Pit {
 
 // Fails unless the pit may become `after` now. New rates are news, and are taken even if it's bad.
 fn Pit.check_amendment(self, layout: Layout, after: Pit, now: Moment) {
+  require layout.shape == @shape
+  claim succeeds
+    == (@has_cells_and_area_of(layout)
+      or (@has_clean_survey(now) and after.is_within_area() and after.is_covered()))
+
   if @is_only_repriced(layout) { return }
   _ = @evidence(now)
   if not after.is_within_area() { fail Refusal.too_much_open_ground }
@@ -674,8 +761,29 @@ fn Pit.outcome_of(self, after: Pit) -> Outcome {
   }
 }
 
+// The pit takes the plan just when README.md says so, and then becomes what `with_plan` gives.
+// It's opaque, like `FlatPlan.becomes`, so that its detail doesn't swamp the proofs of the store's
+// rules.
+spec fn Pit.takes(self, layout: Layout, now: Moment, is_taken: Bool, after: Pit) -> Bool {
+  opaque
+  if @with_plan(layout, now) returns amended {
+    is_sound = @has_clean_survey(now) and amended.is_within_area() and amended.is_covered()
+    is_taken == (@has_cells_and_area_of(layout) or is_sound)
+      and identical(after, if is_taken { amended } else { self })
+  } else {
+    not is_taken and identical(after, self)
+  }
+}
+
 // Puts an amended plan in force. The layout comes from `FlatPlan.amended`.
 pub fn Pit.amend(edit self, layout: Layout, now: Moment) -> Outcome {
+  claim (old self).takes(layout, now, succeeds, self)
+
+  // This is what the store asks of it.
+  claim if succeeds {
+    @shape == (old self).shape and audit.follows_amendment(old self, self, now)
+  }
+
   after = @with_plan(layout, now)
   @check_amendment(layout, after, now)
   outcome = @outcome_of(after)

@@ -2,7 +2,7 @@
 // to end up. NOTES.md lists the faults for which a plan is refused.
 import error { Sentence }
 import json { Json }
-import ./grid { Grid, Shape }
+import ./grid { Grid, Position, Shape }
 import ./terms { Area, Rates, Terms }
 import ./units { Height }
 
@@ -109,8 +109,33 @@ pub data Changes {
 
 pub Changes is Json
 
+spec fn sent_at<T: Exact>(grid: Grid<T?>?, position: Position) -> T? {
+  if grid is some(sent) { sent[position.0][position.1] } else { none }
+}
+
+// The layout has each value that was sent, and the plan's own wherever none was.
+spec fn FlatPlan.becomes(self, layout: Layout, changes: Changes) -> Bool {
+  opaque
+  rates = changes.rates else @terms.rates
+  max_open_area_m2 = changes.max_open_area_m2 else @terms.max_open_area_m2
+  layout.shape == @shape
+    and layout.terms == Terms { ..@terms, rates, max_open_area_m2 }
+    and (if changes.floor_m is some(sent) { @shape.fits(sent) })
+    and (if changes.target_m is some(sent) { @shape.fits(sent) })
+    and (if changes.phases is some(sent) { @shape.fits(sent) })
+    and every at, was in @cells {
+      (cell, position) = (layout.cells[at], @shape.position(at))
+      cell.original == was.original
+        and cell.floor == (sent_at(changes.floor_m, position) else was.floor)
+        and cell.target == (sent_at(changes.target_m, position) else was.target)
+        and cell.phase == (sent_at(changes.phases, position) else was.phase)
+    }
+}
+
 // Fails with a 400 if no value changes, or if the amended plan couldn't be registered.
 pub fn FlatPlan.amended(self, changes: Changes) -> Layout {
+  claim if succeeds { @becomes(result, changes) }
+
   floors = @shape.flatten_optional("floor_m", changes.floor_m)
   targets = @shape.flatten_optional("target_m", changes.target_m)
   phases = @shape.flatten_optional("phases", changes.phases)
@@ -140,8 +165,30 @@ fn FlatPlan.checked(take self) -> Layout {
   Layout { terms: @terms, shape: @shape, cells: @cells }
 }
 
+// What a Layout promises of this cell.
+spec fn FlatPlan.is_sound_at(self, at: Int) -> Bool {
+  cell = @cells[at]
+  cell.floor <= cell.original
+    and cell.has_room_for_topsoil(@terms)
+    and (cell.phase != 0 or cell.target == cell.original)
+    and every other in 0..@cells.size {
+      if @shape.touches(at, other) and (cell.phase != 0 or @cells[other].phase != 0) {
+        not @terms.exceeds_slope(
+          @cells[other].target.units - cell.target.units,
+          @shape.is_diagonal(at, other),
+        )
+      }
+    }
+}
+
 fn FlatPlan.check_cells(self) {
+  claim if succeeds {
+    every at in 0..@cells.size { @is_sound_at(at) }
+  }
+
   for at in 0..@cells.size {
+    invariant every done in 0..at { @is_sound_at(done) }
+
     if @fault_at(at) is some(fault) {
       (row, column) = @shape.position(at)
       fail error.bad_request("at row {row}, column {column}, {fault}", code: "bad_plan")
@@ -150,6 +197,8 @@ fn FlatPlan.check_cells(self) {
 }
 
 fn FlatPlan.fault_at(self, at: Int) -> Sentence? {
+  claim if result is none { @is_sound_at(at) }
+
   cell = @cells[at]
   if cell.floor > cell.original { return "the floor is above the original ground" }
   if cell.floor + @terms.topsoil_m > cell.target {

@@ -107,7 +107,9 @@ pub State is saved_state.Stored {
 
     is_recorded = pits.all_changes(before.pits, (id, old_row, _) => {
       old_row is none or compare_pit(before, after, id, (old_pit, new_pit) => {
-        new_pit.shape == old_pit.shape
+        // An amendment's own rule, below, covers the rest of the pit.
+        if gains_record(before.amendments, amendments, id) { return new_pit.shape == old_pit.shape }
+        new_pit.has_plan_of(old_pit)
           and audit.only_finishes_now(old_pit, new_pit, before.acts_as(tx, id, :operator), tx.now)
           and has_records_for(before, after, id, old_pit, new_pit)
       })
@@ -178,7 +180,9 @@ pub State is saved_state.Stored {
       after,
       before.amendments,
       amendments,
-      (was, now, _, amendment) => audit.follows_amendment(was, now, amendment.replaced, tx.now),
+      (was, now, _, amendment) => {
+        audit.is_plan_of(amendment.replaced, was) and audit.follows_amendment(was, now, tx.now)
+      },
     )
     kept_amendments =
       tx.keeps_rule("an amendment keeps the old plan, and changes only what it may", is_amended)
@@ -236,17 +240,12 @@ fn take_effect<R: Copy + Owned + Equal>(
 
 // A pit that gains no record of some kind shows none of that kind's effects.
 fn has_records_for(before: State, after: State, id: Str, was: Pit, now: Pit) -> Bool {
-  // An amendment judges the ground again, so its own rule says what has to stay the same there.
-  is_amended = gains_record(before.amendments, after.amendments, id)
-  (is_amended or now.has_plan_of(was))
-    and (gains_record(before.payments, after.payments, id) or audit.follows_payment(was, now, none))
+  (gains_record(before.payments, after.payments, id) or audit.follows_payment(was, now, none))
     and (gains_record(before.decisions, after.decisions, id)
       or audit.follows_ruling(was, now, none))
     and (gains_record(before.submissions, after.submissions, id)
       or audit.follows_submission(was, now, none))
-    and (gains_record(before.reviews, after.reviews, id)
-      or is_amended
-      or audit.follows_review(was, now, 0, none))
+    and (gains_record(before.reviews, after.reviews, id) or audit.follows_review(was, now, 0, none))
     and (gains_record(before.inspections, after.inspections, id)
       or audit.follows_inspection(was, now, none))
 }

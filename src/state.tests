@@ -463,7 +463,20 @@ test "an amendment changes no other term, no original height and no reading" {
 
   expect rule_broken_by_amendment(waiting_pit(), working_pit()).contains(overreaches)
   expect rule_broken_by_amendment(verified_pit(), verified_pit(number: 2)).contains(overreaches)
-  expect rule_broken_by_amendment(surveyed_pit(), digging_pit()).contains(unrecorded)
+}
+
+test "an amendment approves no phase, finishes none, and adds no payment and no season" {
+  var finished = digging_pit(), paid = working_pit()
+  finished.finish_digging(1, day(2))
+  paid.receive(1)
+  for (before, after) in [
+    (surveyed_pit(), digging_pit()),
+    (digging_pit(), finished),
+    (working_pit(), paid),
+    (working_pit(), planted_pit([2])),
+  ] {
+    expect rule_broken_by_amendment(before, after).contains(overreaches)
+  }
 }
 
 test "an amendment doesn't change what counts as dug below the floor, now or ever" {

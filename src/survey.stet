@@ -76,6 +76,14 @@ pub fn Survey.applied_to(self, cells: [Cell], shape: Shape, terms: Terms) -> Lis
     }
   }
 
+  // Only a reading from after a floor was raised shows that digging kept above it.
+  claim every at, cell in result {
+    is_checked = cell.surveyed_at is not none
+      and cells[at].floor_raised_at is some(raised)
+      and @measured_at > raised
+    cell.floor_raised_at == if is_checked { none } else { cells[at].floor_raised_at }
+  }
+
   claim every at in 0..cells.size {
     result[at].is_steep == counts_as_steep(at, result, shape, terms)
   }

@@ -37,9 +37,11 @@ fn notice(number: Int, amendment: Amendment) -> Notice {
 }
 
 fn amend(caller: SignedIn<Text>, request: Request, pit_id: Str, body: Later<Proposal>) -> Response {
+  // An outsider gets 404 whatever they send, and the body is read before other writers are held up.
+  database.read(request, state => { _ = access.viewer_for(state, caller, pit_id) })
+  proposal = body.read()
   database.write(request, caller, (state, tx) => {
     viewer = access.writer_for(state, tx, pit_id, :county)
-    proposal = body.read()
     replaced = viewer.read_pit(state, pit => pit.plan())
     layout = replaced.amended(proposal.changes.value)
     outcome = viewer.change_pit(edit state, pit => pit.amend(layout, tx.now))
