@@ -3,9 +3,9 @@
 An HTTP service that compares ground surveys with a gravel pit's restoration plan, before the county
 approves the next phase of digging or releases part of the deposit.
 
-The **county** registers the plan, appoints the pit's people, records payments and decides. The
-**operator** submits surveys, the **surveyor** verifies their figures, and the **ecologist** checks
-the planting, season by season.
+The **county** registers and amends the plan, appoints the pit's people, records payments and
+decides. The **operator** submits surveys, the **surveyor** verifies their figures, and the
+**ecologist** checks the planting, season by season.
 
 ## Running it
 
@@ -41,6 +41,14 @@ call $county POST $pit/decisions '{"approve_phase": 1, "release": 920}'
 
 # "error":"too_much_open_ground"
 call $county POST $pit/decisions '{"approve_phase": 2}'
+
+# "remaining_cost":9880.00,"replant_cells":[],"refusal":"deposit_short"
+deeper='{"reason": "More gravel in the west", "floor_m": [[88, null], [null, null]]}'
+call $operator POST $pit/amendments/preview "$deeper"
+
+# "number":1 … "remaining_cost":9880.00
+call $county POST $pit/payments '{"amount": 800, "reference": "bond 2"}'
+call $county POST $pit/amendments "$deeper"
 ```
 
 Pits from an earlier release are upgraded as they're opened, and going back then needs a backup.
@@ -53,6 +61,7 @@ If a chief leaves, or their password is stolen:
    account has ever had, or no chief is made and the log says so. Anyone can take a name by joining.
 2. Log in as the new chief, and send `DELETE /officers/OLD_NAME`. The old chief loses all county
    rights at once, and a restart with their name doesn't bring those back. What they signed stays.
+   A chief may appoint them afresh as an officer.
 3. Dismiss any officer, or any of a pit's people, whom a thief may have appointed. They keep their
    rights until then. No route lists the officers, but the server's log has each change of role.
 
@@ -74,7 +83,8 @@ The rest are under `/pits/:id`. The county and all of that pit's people may use 
 | Route | Who | What |
 |-|-|-|
 | `GET` (the pit itself) | | Open area, remaining work, deposit, and what the next phase needs |
-| `GET /plan`, `/map`, `/people` | | The plan; each cell's stage and seasons; who has which role |
+| `GET /plan`, `/map`, `/people` | | The plan in force; each cell's stage and seasons; who has which role |
+| `GET /plans/:n` | | The plan as amendment n left it. 0 is the registered plan |
 | `PUT`, `DELETE /people/:name` | county | `role`: `operator`, `surveyor` or `ecologist` |
 | `POST /payments` | county | `amount`, `reference` |
 | `POST /surveys` | operator | `measured_at`, `heights_m`, optionally `topsoil_m`. Answers with the figures |
@@ -82,8 +92,10 @@ The rest are under `/pits/:id`. The county and all of that pit's people may use 
 | `POST /phases/:n/finish` | operator | Gives up the right to dig that phase, for good |
 | `POST /inspections` | ecologist | `planting`: a grid of `"passed"` and `"failed"`, optionally `note` |
 | `POST /decisions` | county | `approve_phase`, `release` or both, optionally `note` |
-| `GET /surveys`, `/inspections`, `/payments`, `/decisions` | | Oldest first. Pass `next` as `?from=` |
-| `GET /surveys/:n`, `/surveys/:n/readings`, `/inspections/:n`, `/decisions/:n` | | One record |
+| `POST /amendments` | county | `reason`, and any of `rates`, `max_open_area_m2`, `floor_m`, `target_m`, `phases` |
+| `POST /amendments/preview` | county, or the pit's people | The same body. It changes nothing |
+| `GET /surveys`, `/inspections`, `/payments`, `/decisions`, `/amendments` | | Oldest first. Pass `next` as `?from=` |
+| `GET /surveys/:n`, `/surveys/:n/readings`, `/inspections/:n`, `/decisions/:n`, `/amendments/:n` | | One record |
 
 A grid is a list of rows, of up to 100,000 cells in all, and a cell is named `[row, column]`, from 0.
 In a survey or an inspection, `null` leaves a cell out. Heights are in metres, to the millimetre, and
@@ -116,18 +128,20 @@ topsoil. No cell that was ever seen below its floor is untouched.
 
 A cell is **steep** if it's at the foot of a slope that's over the limit, where the plan doesn't leave
 one. If a survey leaves that foot untouched and the top not, the top is steep too, until the next
-verified survey. A steep cell that's open holds the regrading rate, however high the slope is.
+verified survey or an amendment judges it again. A steep cell that's open holds the regrading rate,
+however high the slope is.
 
 A cell is **dug without approval** if it was last seen more than the tolerance below its level, and
 then by its whole depth below it. Until its phase is approved, its level is its original height. A
 finished cell's is its highest height in any verified survey measured after the finish, or its target
-less the plan's topsoil if that's lower. It has none until there is such a survey.
+less the plan's topsoil if that's lower. It has none until there is such a survey. An amendment may
+lower it (see below).
 
 A decision needs a verified survey within the plan's `survey_valid_days`, no survey waiting, and no
 cell dug below the floor or without approval. The latest verified survey has to have every cell
 whose phase is being dug or is still to be approved. What's kept of the deposit has to cover the
 remaining work, including the new phase's. Phases go in order, and each has to fit the permitted
-area.
+area. A floor that was raised while its cell was being dug needs a new survey too (see below).
 
 **A survey may still leave out phase 0 and finished phases, and that can hide things** until one
 measures them, so the surveyor should look at its `unsurveyed_m2`.
@@ -139,19 +153,51 @@ measures them, so the surveyor should look at its `unsurveyed_m2`.
   since that reading sets its level.
 - A slope beside a cell that's left out is judged by that cell's last known height.
 
+## Amending a plan
+
+An amendment has a `reason` of 1 to 2,000 characters. It may replace the five `rates` together, the
+permitted area, and cells' floors, targets and phases. Its grids have the plan's shape, and `null`
+leaves a cell as it is. It's refused for the first of these:
+
+1. 400 if it changes no value, or the amended plan would be refused at registration.
+2. 409 `phase_approved` if a cell would leave or join an approved phase, finished or not.
+3. 409 `floor_fixed` if it changes the floor of a finished cell, or of one that was ever seen below
+   its old or new floor.
+4. 409 with a decision's own code, if the surveys wouldn't allow a decision now, under the old plan.
+5. 409 `too_much_open_ground`, and then `deposit_short`, if the amended pit would have more open than
+   it permits, or too little deposit.
+
+One that changes only rates skips 4 and 5, and may leave a shortfall. The signed record has `number`,
+`reason`, `signed`, `open_area_m2`, `remaining_cost` and `replant_cells`, the cells that lost seasons.
+The list of amendments leaves out the last. A preview gives refusals 1 to 3 in the same way, and
+otherwise 200 with those three figures and `refusal`, which is the code from 4 or 5, or null.
+
+The new plan applies at once:
+
+- Every cell's stage and work are judged again from what surveys have already found. So are slopes,
+  unless only rates change.
+- A cell whose target changes loses its seasons, unless it was last seen within the tolerance of the
+  new one. Other cells keep theirs.
+- A finished cell's level drops to its new target less the plan's topsoil, if that's lower, and an
+  amendment never raises it. Later surveys raise it to the height they find, but no higher than the
+  target less the topsoil.
+- If the floor of a cell that's being dug is raised, decisions get `survey_needed` until that cell
+  has been in a verified survey measured after the amendment, even if its phase is finished meanwhile.
+
 ## Limits
 
 - **Topsoil counts before the ground under it is shaped.** It's taken to be lifted and put back at no
   cost, so spreading it on the pit's floor frees that part of the deposit.
 - **A plan's phases can block each other.** Ground at the foot of a later phase's steep face can't be
   restored until that phase is dug. A plan is accepted even if its permitted area has no room for
-  both, and it can't be amended.
+  both, and it then takes an amendment to go on.
 - **The floor limits the surface,** and not the ground under the topsoil. A hole 3 m below the floor
   with 3 m of topsoil in it is never reported, and may cost more than the worst case that was held.
 - **Finishing a phase isn't a signed record.** Only the server's log says who did it.
 - **Records have no quota,** and are kept in memory for good. At 100,000 cells a survey takes up to
-  6 MB, and any change writes the whole pit to disk again. So a pit's own people could fill the
-  server. With 512 MB, large requests got 503 after 55 surveys.
+  6 MB, an amendment keeps the whole plan that it replaced, and any change writes the whole pit to
+  disk again. So a pit's own people could fill the server. With 512 MB, large requests got 503 after
+  55 surveys.
 
 ## What's proved, and what's tested
 
@@ -180,9 +226,9 @@ where it says otherwise.
 - **Decisions.** One is accepted if it meets the rules for a decision above, and otherwise is
   refused and changes nothing. Its `may_dig` has every cell that may be dug, and no other. Nothing is
   approved or released while the latest verified survey leaves out any of an unfinished phase.
-- **Digging again.** A survey sets and raises a finished cell's level as described above, and nothing
-  lowers it. Nothing is approved or released while a cell was last seen more than the tolerance
-  below its level.
+- **Digging again.** A survey sets and raises a finished cell's level as described above, and only
+  an amendment lowers it. Nothing is approved or released while a cell was last seen more than the
+  tolerance below its level.
 - **Digging too deep.** The volume below the floor includes every cell that's too deep, whatever the
   others hold. The figures name each one, and no decision is made while there's one. A cell is
   judged by its surface, with any topsoil on, as it was last surveyed.
@@ -198,11 +244,22 @@ where it says otherwise.
   topsoil, and no steep target beside a cell that's to be dug. A survey's readings are the ones that
   were sent, and a `null` never becomes one. A new survey isn't dated before 1970. These start
   from the decoded request.
+- **Amendments.** An amended plan has the values that were sent, and the old ones elsewhere. Like a
+  new one, it has room for topsoil and no steep target beside a cell that's to be dug. The pit takes
+  it unless one of refusals 2 to 5 applies, and otherwise doesn't change. Seasons, levels and slopes
+  then change just as described above, and new rates alone change no cell. After a floor is raised
+  under the diggers, nothing is approved or released until a verified survey that's dated after the
+  amendment has measured that cell.
 
 ### Proved for every route, and checked again on every write
 
-- Only the county adds a pit, which starts with nothing but its plan. No pit is removed, and no plan
-  changes. Only the county appoints and dismisses, and nobody changes role at a pit.
+- Only the county adds a pit, which starts with nothing but its plan. No pit is removed. Only the
+  county appoints and dismisses, and nobody changes role at a pit.
+- A plan changes only by the county's recorded amendment, which keeps the plan that it replaced. The
+  site, its original heights and the other terms never change.
+- An amendment makes no cell diggable, raises no level, and doesn't change how much counts as dug
+  below the floor, now or ever, or without approval. Unless it changes only rates, it leaves the open
+  ground within the permitted area and the work covered.
 - A record is added only by the right role, with that person's id and the time. It's never changed
   or removed.
 - A deposit grows by just its recorded payments, and shrinks by just its recorded releases. No more
@@ -224,14 +281,16 @@ pit and its records.
 
 - That each route passes the pit what was asked for, with the right date, and sends its answer back.
 - Which code a refusal gives, and the next phase's outlook.
+- The figures in an amendment's record, all of a preview, and that `/plans/:n` picks the right plan.
+- That an amendment which changes nothing is refused.
 - The other survey figures, and that they name no cell wrongly.
-- That a sound plan is accepted, and the checks on its phases' numbers and sizes.
+- That a sound plan, new or amended, is accepted, and the checks on its phases' numbers and sizes.
 - Which references a payment may have, and that each is used once.
 - That a pit's people can't be officers, which chief may dismiss which, and that a dismissal lasts.
 - That a pit from an earlier release keeps what it had, and gets its levels. That its slopes are
   judged again is proved.
 - Races, crashes and retries.
 
-Open area, costs, figures and decisions are also compared with a plain model over long random
-histories, on a level site and a hilly one. test/run.stet takes a site of 100,000 cells through the
-built server.
+Open area, costs, figures, decisions, amendments and previews are also compared with a plain model
+over long random histories, on a level site and a hilly one. test/run.stet takes a site of 100,000
+cells through the built server.
