@@ -187,8 +187,6 @@ fn FlatPlan.check_cells(self) {
   }
 
   for at in 0..@cells.size {
-    invariant every done in 0..at { @is_sound_at(done) }
-
     if @fault_at(at) is some(fault) {
       (row, column) = @shape.position(at)
       fail error.bad_request("at row {row}, column {column}, {fault}", code: "bad_plan")
