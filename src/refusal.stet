@@ -18,7 +18,7 @@ pub table Refusal       | message: Literal {
   not_being_dug         | "that phase isn't being dug"
   earthworks_unfinished | "planting passes only where a verified survey shows finished earthworks"
   phase_approved        | "a cell can't leave or join a phase that has been approved"
-  floor_fixed           | "a floor is fixed once its cell is finished, or was seen below either floor"
+  floor_fixed           | "a floor can't move if its cell is finished, or was seen below either one"
 }
 
 pub fn Refusal.to_error(self) -> error.Error { error.conflict("{@message}", code: "{self}") }
