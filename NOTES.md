@@ -2,10 +2,11 @@
 
 ## Open questions
 
-- Should the top of a bank stay steep through an amendment, if the phase at its foot was approved
-  since the latest survey? Rule 9 is read here as being about ground that's untouched when slopes
-  are judged. So an amendment that changes more than rates clears that top, as a survey with the
-  same readings would, and it can then be planted and restored. The foot holds the regrading.
+- What should happen if a payment bounces after part of it has been released? Cancelling it would
+  leave more released than was paid, which rule 3 forbids. So that gets 409 `already_released`, until
+  other payments cover what was released. Until then the bad payment still counts as paid, and the
+  service would let the county approve or release against it. To cancel it at once, rule 3 would have
+  to allow a deposit below zero.
 
 ## Rules that must always hold
 
@@ -21,7 +22,8 @@
 8. Nothing is approved or released while a finished phase stands dug again, or the latest verified
    survey leaves out any of an unfinished phase.
 9. Ground that the latest verified survey found at the top of an unplanned steep bank above
-   untouched ground isn't restored.
+   untouched ground isn't restored. An amendment of more than rates judges the top of a bank again,
+   as a survey with the same readings would.
 10. A dismissed chief can decide nothing unless a chief appoints them afresh as an officer, and can
     never dismiss the chief who replaced them.
 11. A plan changes only by the county's signed amendment, and every earlier plan can still be read.
@@ -29,6 +31,8 @@
     floor, now or ever, or without approval.
 13. An amendment that changes more than rates leaves the open ground within the permitted area, and
     the remaining work covered.
+14. What a pit has been paid is always the sum of its payments that aren't cancelled.
+15. Only the county cancels a payment, and both the payment and its cancellation can always be read.
 
 ## Other rules
 
@@ -38,12 +42,13 @@
   role at a pit, and nobody who has had one can become an officer.
 - A dismissed chief keeps an ordinary account, which is never a chief's again. A sitting chief can't
   be appointed as an officer.
-- A survey, an inspection or an amendment of just the rates is recorded even if its news costs more
-  than the deposit holds. The pit then shows a shortfall, and nothing is approved or released until
-  that's paid.
+- A survey, an inspection, an amendment of just the rates or a payment's cancellation is recorded
+  even if the work then costs more than the deposit holds. The pit shows a shortfall, and nothing is
+  approved or released until that's paid. Ground that's approved may still be dug.
 - Digging too deep is put right by filling that same cell. The volume that was once below the floor
   stays in the figures for good.
-- No record can be corrected. A wrong survey is rejected, or followed by a new one.
+- No record can be corrected. A wrong survey is rejected, or followed by a new one. A wrong payment
+  is cancelled whole, and a cancellation can't be undone.
 - An amendment is judged by the values that it changes. One that sends new rates, and repeats the
   area or a cell as it is, changes only rates. A field that's `null` is the same as one left out.
 - A survey that's verified after an amendment raises a finished cell's level even if it was measured
@@ -69,9 +74,10 @@
   if a survey finds its earthworks unfinished, when its phase is approved, or if an amendment moves
   its target to more than the tolerance from where it was last seen. A cell that an amendment makes
   steep keeps its seasons until a survey finds it so.
-- A payment's reference is used once at a pit, whatever its case or the spaces around it. A new one
-  can't be only white space, or have a control or format character (Unicode Cc or Cf). Those are
-  ignored in one that's already stored. Any other difference counts, even one that's hard to see.
+- A new payment can't have the reference of one at that pit that isn't cancelled, whatever its case
+  or the spaces around it. A new reference can't be only white space, or have a control or format
+  character (Unicode Cc or Cf). Those are ignored in one that's already stored. Any other difference
+  counts, even one that's hard to see.
 - Heights are -500 to 5,500 m, topsoil and tolerance up to 10 m, cells 1 to 50 m wide, and rates
   0.01 to 10,000. A plan has up to 1,000 phases, and asks for 1 to 30 seasons.
 - A pit that was stored before cells had levels takes them from its latest verified survey. That
