@@ -58,7 +58,8 @@ type Model {
   patches: List<Patch>,
   max_open_cells: Int,
   fill_per_mm: Int = 40,
-  retained: Int = 0,
+  payments: List<Int> = [],  // those that aren't cancelled
+  released: Int = 0,
   surveyed_at: Moment? = none,
   is_survey_waiting: Bool = false,
 }
@@ -80,6 +81,8 @@ fn Model.new(plan: Plan) -> Model {
 
   Model { patches, max_open_cells: plan.terms.max_open_area_m2 / 100 }
 }
+
+fn Model.retained(self) -> Int { @payments.sum() - @released }
 
 // It's none unless the two touch.
 fn rise_limit(foot: Patch, top: Patch) -> Int? {
@@ -184,7 +187,7 @@ fn Model.objections(self, after: Model, has_to_fit: Bool, now: Moment) -> List<R
     (:dug_unapproved, @patches.any(patch => patch.is_dug_unapproved())),
     (:survey_incomplete, @patches.any(it => it.is_unfinished() and not it.is_in_latest_survey)),
     (:too_much_open_ground, has_to_fit and after.open_cells() > after.max_open_cells),
-    (:deposit_short, after.retained < after.cost()),
+    (:deposit_short, after.retained() < after.cost()),
   ]
 
   reasons.filter(it => it.1).map(it => it.0)
@@ -250,6 +253,7 @@ type Run {
   rng: random.Rng,
   now: Moment = day(0),
   refusals: Set<Refusal> = Set(),  // each kind that the pit has given
+  is_cancelling: Bool,
   is_amending: Bool,
   amendment_ends: Set<Text> = Set(),  // each way in which an amendment has ended
 }
@@ -282,6 +286,7 @@ fn Run.survey(edit self) {
   @model.is_survey_waiting = true
   if @rng.below(10) == 0 { @decide() }
   if @is_amending and @rng.below(10) == 0 { @amend() }
+  if @is_cancelling and @rng.below(10) == 0 { @cancel_payment() }
   @model.is_survey_waiting = false
   if @rng.below(20) == 0 { return @pit.reject_survey() }
 
@@ -357,8 +362,8 @@ fn Run.decide(edit self) {
     }
   }
 
-  release = max(after.retained - after.cost(), 0) + @rng.below(4) / 3
-  after.retained -= release
+  release = max(after.retained() - after.cost(), 0) + @rng.below(4) / 3
+  after.released += release
   objections = @model.objections(after, next is not none, @now)
   ruling = @pit.decide(next, Money.units(release), @now) catch refusal {
     expect objections.first() == refusal
@@ -368,6 +373,21 @@ fn Run.decide(edit self) {
 
   expect objections.is_empty()
   expect ruling.may_dig == after.positions(patch => patch.is_digging)
+  @model = after
+}
+
+fn Run.cancel_payment(edit self) {
+  if @model.payments.is_empty() { return }
+  var after = copy @model
+  amount = after.payments.remove(@rng.below(after.payments.size))
+  is_overdrawn = after.released > after.payments.sum()
+  @pit.cancel_payment(Money.units(amount)) catch refusal {
+    expect is_overdrawn and refusal == :already_released
+    @refusals.add(refusal)
+    return
+  }
+
+  expect not is_overdrawn
   @model = after
 }
 
@@ -456,6 +476,7 @@ fn Run.try_amendment(edit self) -> Text {
 fn Run.take_step(edit self) {
   @now += 1m
   if @is_amending and @rng.below(3) == 0 { return @amend() }
+  if @is_cancelling and @rng.below(10) == 0 { return @cancel_payment() }
   match @rng.below(4) {
     0 => @survey()
     1 => @finish()
@@ -463,7 +484,7 @@ fn Run.take_step(edit self) {
     else => {
       amount = 1 + @rng.below(150_000 * @model.patches.size)
       @pit.receive(Money.units(amount))
-      @model.retained += amount
+      @model.payments.push(amount)
     }
   }
 }
@@ -471,7 +492,8 @@ fn Run.take_step(edit self) {
 fn Run.compare(self) {
   expect @pit.open_area() == 100 * @model.open_cells()
   expect @pit.remaining_cost().units == @model.cost()
-  expect @pit.deposit.retained().units == @model.retained
+  expect @pit.deposit.retained().units == @model.retained()
+  expect @pit.deposit.paid.units == @model.payments.sum()
 }
 
 // Each cell touches the others, and is a phase of its own.
@@ -500,13 +522,14 @@ fn hilly_plan() -> Plan {
 test "a pit agrees with a plain model, year after year" {
   set_time_limit(120s)
   plan = each(level_plan(), hilly_plan())
-  is_amending = each(false, true)
+  (is_amending, is_cancelling) = each((false, false), (true, false), (true, true))
   var restored_pits = 0, refusals = Set<Refusal>(), amendment_ends = Set<Text>()
   for seed in 0..500 {
     var run = Run {
       pit: Pit("North", plan.lay_out()),
       model: Model(plan),
       rng: random.new(u64(seed)),
+      is_cancelling,
       is_amending,
     }
 
@@ -533,6 +556,6 @@ test "a pit agrees with a plain model, year after year" {
 
   // Otherwise the histories would be too short, or too tame, to try every stage and refusal.
   expect restored_pits >= 10
-  expect refusals.size == 7
+  expect refusals.size == if is_cancelling { 8 } else { 7 }
   expect amendment_ends.size == if is_amending { 14 } else { 0 }
 }

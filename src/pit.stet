@@ -109,8 +109,9 @@ pub type Pit {
   claim every method except [decide, finish_digging] {
     every at, cell in old @cells { @cells[at].permit == cell.permit }
   }
-  // Only a payment adds to the deposit.
-  claim every method except [receive] { @deposit.paid == (old self).deposit.paid }
+  // Only a payment adds to what's paid, and only a cancellation takes from it.
+  claim every method except [receive] { @deposit.paid <= (old self).deposit.paid }
+  claim every method except [cancel_payment] { @deposit.paid >= (old self).deposit.paid }
   // Only a verified survey changes what's known of the ground. An amendment judges it again.
   claim every method except [verify_survey, amend] {
     @verified_survey == (old self).verified_survey and every at, cell in old @cells {
@@ -395,6 +396,18 @@ pub fn Pit.receive(edit self, amount: Amount) {
 
   paid = @deposit.paid.checked_add(amount) else fail Refusal.deposit_too_large
   @deposit = Deposit { ..@deposit, paid }
+}
+
+// Takes a payment off the deposit, even if that leaves a shortfall.
+pub fn Pit.cancel_payment(edit self, amount: Amount) {
+  claim identical(self, Pit { ..old self, deposit: @deposit })
+  claim @deposit.paid == if succeeds { (old @deposit).paid - amount } else { (old @deposit).paid }
+
+  // It's refused only if more would then have been released than was paid.
+  claim succeeds == ((old @deposit).released <= (old @deposit).paid - amount)
+
+  if amount > @deposit.retained() { fail Refusal.already_released }
+  @deposit = Deposit { ..@deposit, paid: @deposit.paid - amount }
 }
 
 // The ground that has been approved or disturbed, and isn't restored yet, in square metres.

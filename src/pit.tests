@@ -43,6 +43,16 @@ test "approved ground is open, and its deposit is held, even before it's dug" {
   expect pit.decide(none, 100_000 - first_phase_cost, day(2)).retained == first_phase_cost
 }
 
+test "a payment can be cancelled into a shortfall, but not once it has been released" {
+  var pit = surveyed_pit(10_000)
+  _ = pit.decide(1, 920, day(1))
+  expect pit.cancel_payment(9_080.01) fails :already_released
+  pit.cancel_payment(9_080)
+  expect pit.deposit == Deposit { paid: 920, released: 920 }
+  expect pit.phases_being_dug() == [1]
+  expect pit.decide(none, 0.01, day(1)) fails :deposit_short
+}
+
 test "phases are approved once each, and in order" {
   var pit = digging_pit()
   expect pit.decide(each(0, 1, 3), 0, day(1)) fails :not_next_phase
