@@ -23,6 +23,10 @@ pub fn follows_payment(before: Pit, after: Pit, payment: Payment?) -> Bool {
   after.deposit.paid - before.deposit.paid == (payment?.amount else 0)
 }
 
+pub fn follows_cancellation(before: Pit, after: Pit, cancelled: Payment) -> Bool {
+  before.deposit.paid - after.deposit.paid == cancelled.amount
+}
+
 // Just the phase that's named becomes diggable, and just the amount that's named is released.
 pub fn follows_ruling(before: Pit, after: Pit, ruling: Ruling?) -> Bool {
   phase = ruling?.approved_phase

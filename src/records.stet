@@ -30,6 +30,10 @@ pub data Decision { ruling: Ruling, note: Note, signed: Signature }
 
 pub type Reason = Text where 1 <= it.char_count() <= 2_000
 
+// It has the same number as the payment that it cancels.
+pub data Cancellation { reason: Reason, signed: Signature }
+pub Cancellation is Json
+
 // It keeps the plan that was in force until then, since the pit has only its latest.
 pub data Amendment { replaced: FlatPlan, outcome: Outcome, reason: Reason, signed: Signature }
 

@@ -5,7 +5,9 @@ import server/saved_state { Tx }
 import server/store
 import ./audit
 import ./pit { Pit }
-import ./records { Amendment, Decision, Inspection, Payment, Review, Signature, Submission }
+import ./records {
+  Amendment, Cancellation, Decision, Inspection, Payment, Review, Signature, Submission,
+}
 
 // The account roles of the county's officers, and of those who appoint them. Everyone else has 0.
 // A chief has `chief_role` or more, since each new one ranks above those before.
@@ -35,6 +37,7 @@ pub type State {
   pub reviews: Records<Review> = store.Table(),
   pub inspections: Records<Inspection> = store.Table(),
   pub payments: Records<Payment> = store.Table(),
+  pub cancellations: Records<Cancellation> = store.Table(),
   pub decisions: Records<Decision> = store.Table(),
   pub amendments: Records<Amendment> = store.Table(),
 
@@ -67,8 +70,17 @@ pub State is saved_state.Stored {
 
   fn rules(before: State, after: State, edit tx: Tx) {
     // A new table won't compile until it's listed here.
-    State { pits, seats, submissions, reviews, inspections, payments, decisions, amendments } =
-      after
+    State {
+      pits,
+      seats,
+      submissions,
+      reviews,
+      inspections,
+      payments,
+      cancellations,
+      decisions,
+      amendments,
+    } = after
 
     // Each pass over the changed pits copies them, so there are only two: this and `is_recorded`.
     added_by_county = pits.all_changes(before.pits, (id, old_row, new_row) => {
@@ -99,6 +111,7 @@ pub State is saved_state.Stored {
       and before.only_adds(tx, :surveyor, before.reviews, reviews, it => it.signed)
       and before.only_adds(tx, :ecologist, before.inspections, inspections, it => it.signed)
       and before.only_adds(tx, :county, before.payments, payments, it => it.signed)
+      and before.only_adds(tx, :county, before.cancellations, cancellations, it => it.signed)
       and before.only_adds(tx, :county, before.decisions, decisions, it => it.signed)
       and before.only_adds(tx, :county, before.amendments, amendments, it => it.signed)
     kept_records =
@@ -131,6 +144,21 @@ pub State is saved_state.Stored {
     kept_payments = tx.keeps_rule("a deposit grows by just its payments", is_paid)
     proved require kept_payments
 
+    is_cancelled = take_effect(
+      before,
+      after,
+      before.cancellations,
+      cancellations,
+      (was, now, key, _) => {
+        before.payments.get(key) is some(stored)
+          and stored.read(private_rows.read_as(key.0)) is some(payment)
+          and audit.follows_cancellation(was, now, payment)
+      },
+    )
+
+    kept_cancellations = tx.keeps_rule("a cancellation takes off just its payment", is_cancelled)
+    proved require kept_cancellations
+
     is_decided = take_effect(
       before,
       after,
@@ -159,7 +187,7 @@ pub State is saved_state.Stored {
       after,
       before.reviews,
       reviews,
-      (was, now, number, review) => audit.follows_review(was, now, number, review.verdict),
+      (was, now, (_, number), review) => audit.follows_review(was, now, number, review.verdict),
     )
     kept_reviews =
       tx.keeps_rule("the ground is as the verified surveys found it", has_survey and is_reviewed)
@@ -222,25 +250,28 @@ fn compare_pit(before: State, after: State, id: Str, holds: fn(Pit, Pit) -> Bool
 }
 
 // Whether each new record is its pit's only one of that kind in this change, and has its effect.
-// `follows` is given the pit as it was and as it is, the record's number and the record.
+// `follows` is given the pit as it was and as it is, the record's key and the record.
 fn take_effect<R: Copy + Owned + Equal>(
   before: State,
   after: State,
   old_records: Records<R>,
   new_records: Records<R>,
-  follows: fn(Pit, Pit, Int, R) -> Bool,
+  follows: fn(Pit, Pit, (Text, Int), R) -> Bool,
 ) -> Bool {
-  new_records.all_changes(old_records, ((id, number), _, row) => {
+  new_records.all_changes(old_records, (key, _, row) => {
+    id = key.0
     new_records.count_under(id) == old_records.count_under(id) + 1
       and row is some(stored)
       and stored.read(private_rows.read_as(id)) is some(record)
-      and compare_pit(before, after, id, (was, now) => follows(was, now, number, record))
+      and compare_pit(before, after, id, (was, now) => follows(was, now, key, record))
   })
 }
 
 // A pit that gains no record of some kind shows none of that kind's effects.
 fn has_records_for(before: State, after: State, id: Str, was: Pit, now: Pit) -> Bool {
-  (gains_record(before.payments, after.payments, id) or audit.follows_payment(was, now, none))
+  (gains_record(before.payments, after.payments, id)
+      or gains_record(before.cancellations, after.cancellations, id)
+      or audit.follows_payment(was, now, none))
     and (gains_record(before.decisions, after.decisions, id)
       or audit.follows_ruling(was, now, none))
     and (gains_record(before.submissions, after.submissions, id)

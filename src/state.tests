@@ -78,9 +78,20 @@ fn add_submission(edit state: State, number: Int, signed: Signature) {
 // The first rule that `user` breaks by making this edit on day 2, to a State that has this pit as
 // "north". It's "" if there's none. The pit's people are named after their roles.
 fn broken_rule(user: Str, pit: Pit, make_edit: fn(edit State)) -> Text {
+  broken_rule_after(_ => {}, user, pit, make_edit)
+}
+
+// The same, for a State that has had this set-up too.
+fn broken_rule_after(
+  set_up: fn(edit State),
+  user: Str,
+  pit: Pit,
+  make_edit: fn(edit State),
+) -> Text {
   var before = State {}
   put_pit(edit before, "north", pit)
   add_submission(edit before, 1, signature("ann"))
+  set_up(edit before)
   for each in Role.all {
     if each != :county { seat(edit before, each.name, each) }
   }
@@ -296,6 +307,59 @@ test "a deposit grows by just its payments" {
       state => pay(edit state, "county", received, recorded),
     ).contains(if recorded.is_empty() { unrecorded } else { "just its payments" })
   }
+}
+
+// Takes `taken` off the working pit's deposit, and records that these payments are cancelled.
+fn cancel(edit state: State, by: Str, taken: Money, numbers: [Int]) {
+  var pit = working_pit()
+  if taken > 0 { pit.cancel_payment(taken) }
+  put_pit(edit state, "north", pit)
+  for number in numbers {
+    cancellation = Cancellation { reason: "bounced", signed: signature(by) }
+    state.cancellations.put(("north", number), Private("north", cancellation))
+  }
+}
+
+// The working pit has payments of 5, 5, 7 and 9 here, and the last is cancelled already.
+fn rule_broken_with_payments(user: Str, make_edit: fn(edit State)) -> Text {
+  broken_rule_after(state => {
+    pay(edit state, "ann", 0, [5, 5, 7, 9])
+    cancel(edit state, "ann", 0, [4])
+  }, user, working_pit(), make_edit)
+}
+
+test "only the county cancels a payment" {
+  role = each(Role.all)
+  broken = rule_broken_with_payments(role.name, state => cancel(edit state, role.name, 7, [3]))
+  expect (broken == "") == (role == :county)
+}
+
+test "a cancellation takes off just its payment, and nothing else takes any off" {
+  cases: List<(Money, List<Int>)> = [
+    (5, []),
+    (0, [1]),
+    (5.01, [1]),
+    (4.99, [1]),
+    (5, [3]),
+    (5, [1, 2]),
+    (5, [5]),
+    (0, [5]),
+  ]
+  for (taken, numbers) in cases {
+    expect rule_broken_with_payments(
+      "county",
+      state => cancel(edit state, "county", taken, numbers),
+    ).contains(if numbers.is_empty() { unrecorded } else { "takes off just its payment" })
+  }
+}
+
+test "a payment is cancelled once, and neither it nor its cancellation is removed" {
+  misstep = each(0..3)
+  expect rule_broken_with_payments("county", state => match misstep {
+    0 => cancel(edit state, "county", 9, [4])
+    1 => state.cancellations.remove(("north", 4))
+    else => state.payments.remove(("north", 4))
+  }).contains("never changed")
 }
 
 fn decide(edit state: State, by: Str, after: Pit, ruling: Ruling?) {
