@@ -856,6 +856,104 @@ test "an amendment needs a reason, and can change nothing but the five things" {
   })
 }
 
+// A surveyed site with these payments, from "bond 1" on. Each phase adds 4,540 to its cost.
+fn paid_site(amounts: [Money]) -> Site {
+  site = set_up_site("north", Plan { ..samples.plan(), phases: [[1, 2, 3, 0]] })
+  site.survey("[100, 100, 100, 100]")
+  for at, amount in amounts { expect site.pay(amount, "bond {at + 1}").status() == 201 }
+  site
+}
+
+test "a cancellation may leave a shortfall, and approved ground may still be dug" {
+  with_server(() => {
+    site = paid_site([4_000, 540])
+    expect site.decide(`{"approve_phase":1}`).status() == 201
+    expect site.cancel(2).status() == 201
+    expect site.standing().json_at("deposit")
+      == `{"paid":4000.00,"released":0.00,"retained":4000.00,"shortfall":540.00,"surplus":0.00}`
+    expect site.stages() == `["digging","untouched","untouched","untouched"]`
+    expect site.operator.get("{site.path}/decisions/1").json_at("retained") == "4540.00"
+    expect refusal(site.decide(`{"release":1}`)) == "409 deposit_short"
+    expect site.pay(541, "bond 3").status() == 201
+    expect site.decide(`{"release":1}`).status() == 201
+  })
+}
+
+test "a cancellation leaves what was released as it is" {
+  with_server(() => {
+    site = paid_site([5_000, 300])
+    expect site.decide(`{"approve_phase":1,"release":460}`).status() == 201
+    expect site.standing().json_at("deposit.surplus") == "300.00"
+    expect site.cancel(2).status() == 201
+    expect site.standing().json_at("deposit")
+      == `{"paid":5000.00,"released":460.00,"retained":4540.00,"shortfall":0.00,"surplus":0.00}`
+  })
+}
+
+test "a payment can't be cancelled until the others cover what was released" {
+  with_server(() => {
+    site = paid_site([45_400, 459.99])
+    expect site.decide(`{"approve_phase":1,"release":460}`).status() == 201
+    before = ["", "/payments"].map(page => site.county.get(site.path + page).body)
+    expect refusal(site.cancel(1)) == "409 already_released"
+    expect ["", "/payments"].map(page => site.county.get(site.path + page).body) == before
+
+    expect site.pay(0.01, "bond 3").status() == 201
+    expect site.cancel(1).status() == 201
+    expect site.standing().json_at("deposit")
+      == `{"paid":460.00,"released":460.00,"retained":0.00,"shortfall":4540.00,"surplus":0.00}`
+    expect refusal(site.cancel(1)) == "409 already_cancelled"
+  })
+}
+
+test "a payment is cancelled once, though a survey waits, and stays listed with its cancellation" {
+  with_server(() => {
+    site = paid_site([])
+    receipts = [site.pay(100, "bond 1"), site.pay(200, "bond 2")]
+    expect not receipts[0].contains("cancelled")
+    expect site.submit("[100, 100, 100, 100]").status() == 201
+    reply = site.cancel(1)
+    expect reply.status() == 201
+    expect refusal(site.cancel(1, "Another reason")) == "409 already_cancelled"
+    for number in [0, 3, -1, Int.max_value()] { expect site.cancel(number).status() == 404 }
+
+    kill()
+    start([])
+    expect site.standing().json_at("deposit.paid") == "200.00"
+    listed = site.operator.get("{site.path}/payments")
+    expect listed.int_at("items.size") == 2
+    for at, receipt in receipts {
+      for field in ["number", "amount", "reference", "signed"] {
+        expect listed.json_at("items.{at}.{field}") == receipt.json_at(field)
+      }
+    }
+
+    expect listed.json_at("items.0.cancelled")
+      == `{"reason":"It bounced","signed":` + reply.json_at("signed") + "}"
+    expect listed.json_at("items.1.cancelled") == "null"
+  })
+}
+
+test "only the county cancels a payment, with a reason, and needs no survey to" {
+  with_server(() => {
+    (site, south) = (set_up_site(), set_up_site("south"))
+    expect site.pay(100).status() == 201
+    for reason in ["It bounced", ""] {
+      for person in [site.operator, site.surveyor, site.ecologist] {
+        expect refusal(Site { ..site, county: person }.cancel(1, reason)) == "403 wrong_role"
+      }
+
+      expect Site { ..site, county: south.operator }.cancel(1, reason).status() == 404
+    }
+
+    expect south.cancel(1).status() == 404
+    expect site.county.post("{site.path}/payments/1/cancel", "\{}").status() == 400
+    for size in [0, 2_001] { expect site.cancel(1, "ä".repeat(size)).status() == 400 }
+    expect site.standing().json_at("deposit.paid") == "100.00"
+    expect site.cancel(1, "ä".repeat(2_000)).status() == 201
+  })
+}
+
 test "the chief officer appoints and dismisses officers" {
   with_server(() => {
     (site, ann) = (set_up_site(), sign_up("ann"))
@@ -997,6 +1095,7 @@ fn set_up_customer(name: Str) -> Customer {
   site.survey("[98, 98, 100, 100]", "[0.3, 0.3, null, null]")
   expect site.inspect(`["passed", "failed", null, null]`).status() == 201
   expect site.decide(`{"release":100}`).status() == 201
+  expect site.pay(50, "bond 2").status() == 201 and site.cancel(2, name).status() == 201
   amendment = `{"reason":"` + name + `",` + every_change + "}"
   expect site.operator.post("{site.path}/amendments/preview", amendment).status() == 200
   expect site.county.post("{site.path}/amendments", amendment).status() == 201
@@ -1018,6 +1117,7 @@ fn set_up_customer(name: Str) -> Customer {
       "/officers/*",
       "/pits/:pit_id/people/:name",
       "POST /pits/:pit_id/payments",
+      "POST /pits/:pit_id/payments/:number/cancel",
       "POST /pits/:pit_id/decisions",
       "POST /pits/:pit_id/amendments",
     ],
@@ -1078,6 +1178,7 @@ test "an outsider can't tell what happens at a pit, even if they once worked the
     _ = worlds.secretly(south.operator, outsiders, () => {
       south.start_digging()
       expect south.amend(dearer_fill).status() == 201
+      expect south.cancel(1).status() == 201
       expect south.inspect(`["failed", null, null, null]`).status() == 201
       expect south.county.put("{south.path}/people/bo", role_body("operator")).status() == 204
       south.submit("[90, 90, 100, 100]")

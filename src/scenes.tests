@@ -85,6 +85,10 @@ pub fn Site.pay(self, amount: Money, reference: Str = "bond 1") -> Reply {
   @county.post("{@path}/payments", body)
 }
 
+pub fn Site.cancel(self, payment: Int, reason: Str = "It bounced") -> Reply {
+  @county.post("{@path}/payments/{payment}/cancel", json.object().put("reason", reason).finish())
+}
+
 pub fn Site.decide(self, body: Str) -> Reply { @county.post("{@path}/decisions", body) }
 
 // `changes` is the body's other fields, as in `"max_open_area_m2":200`.

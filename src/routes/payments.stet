@@ -1,19 +1,25 @@
-// The county records each payment that it receives towards a pit's deposit.
+// The county records each payment towards a pit's deposit, and cancels any that's wrong.
 import error
 import format
 import json { Json }
 import unicode
-import server/http { Created, Reply, Request, Response, SignedIn }
+import server/http { Created, Later, Reply, Request, Response, SignedIn }
+import server/private_rows { Private }
 import server/verbs { Verbs }
 import ../access
 import ../deposit { Amount }
-import ../records { Payment, Reference }
+import ../records { Cancellation, Payment, Reason, Reference }
 import ../state { database }
+import ./limits
 import ./paging { Page, Wanted }
 
 pub fn add_routes(edit router: http.Router<Text>) {
   router.read("GET /pits/:pit_id/payments", list)
   router.write("POST /pits/:pit_id/payments", record_payment)
+  router.with(
+    limits.whole_site,
+    group => group.write("POST /pits/:pit_id/payments/:number/cancel", cancel),
+  )
 }
 
 // A stored reference may be older than this rule, so it isn't part of `Reference`.
@@ -65,8 +71,41 @@ fn record_payment(
   })
 }
 
-fn list(caller: SignedIn<Text>, request: Request, pit_id: Str, wanted: Wanted) -> Page<Receipt> {
+data NewCancellation is Json { reason: Reason }
+data Notice is Json { payment: Int, amount: Amount, cancellation: format.Flat<Cancellation> }
+
+fn cancel(
+  caller: SignedIn<Text>,
+  request: Request,
+  pit_id: Str,
+  number: Int,
+  body: Later<NewCancellation>,
+) -> Response {
+  database.write(request, caller, (state, tx) => {
+    viewer = access.writer_for(state, tx, pit_id, :county)
+    cancellation = Cancellation { reason: body.read().reason, signed: access.signature(tx) }
+    amount = error.found(viewer.record(state.payments, number)).amount
+    if state.cancellations.has((pit_id, number)) {
+      fail error.conflict("that payment is cancelled already", code: "already_cancelled")
+    }
+
+    viewer.change_pit(edit state, pit => pit.cancel_payment(amount))
+    state.cancellations.insert((pit_id, number), Private(pit_id, cancellation))
+    Created(Notice { payment: number, amount, cancellation: format.Flat(cancellation) }).respond()
+  })
+}
+
+data Entry { receipt: format.Flat<Receipt>, cancelled: Cancellation? }
+Entry is Json { writes_null = true }
+
+fn list(caller: SignedIn<Text>, request: Request, pit_id: Str, wanted: Wanted) -> Page<Entry> {
   database.read(request, state => {
-    paging.page(access.viewer_for(state, caller, pit_id), state.payments, wanted, receipt)
+    viewer = access.viewer_for(state, caller, pit_id)
+    paging.page(viewer, state.payments, wanted, (number, payment) => {
+      Entry {
+        receipt: format.Flat(receipt(number, payment)),
+        cancelled: viewer.record(state.cancellations, number),
+      }
+    })
   })
 }
