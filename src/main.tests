@@ -864,6 +864,26 @@ fn paid_site(amounts: [Money]) -> Site {
   site
 }
 
+test "a mistyped payment is cancelled, and the right amount is recorded under its reference" {
+  with_server(() => {
+    site = paid_site([45_400])
+    reply = site.cancel(1, "An extra zero")
+    expect reply.status() == 201 and reply.text_at("signed.name") == "county"
+    expect reply.body
+      == `{"payment":1,"amount":45400.00,"reason":"An extra zero","signed":`
+        + reply.json_at("signed")
+        + "}"
+    expect site.standing().json_at("deposit")
+      == `{"paid":0.00,"released":0.00,"retained":0.00,"shortfall":0.00,"surplus":0.00}`
+    expect refusal(site.decide(`{"approve_phase":1}`)) == "409 deposit_short"
+
+    receipt = site.pay(4_540, "Bond 1")
+    expect receipt.status() == 201 and receipt.int_at("number") == 2
+    expect site.decide(`{"approve_phase":1}`).status() == 201
+    expect refusal(site.pay(1, "bond 1")) == "409 duplicate_payment"
+  })
+}
+
 test "a cancellation may leave a shortfall, and approved ground may still be dug" {
   with_server(() => {
     site = paid_site([4_000, 540])

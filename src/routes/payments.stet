@@ -60,7 +60,8 @@ fn record_payment(
     // Money that's counted twice would seem to cover work that it doesn't.
     key = key_of(new.reference)
     for row in state.payments.all().under(pit_id) {
-      if key_of(viewer.open(row.value()).reference) == key {
+      if key_of(viewer.open(row.value()).reference) == key
+          and not state.cancellations.has(row.key()) {
         fail error.conflict("that payment is recorded already", code: "duplicate_payment")
       }
     }
