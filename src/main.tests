@@ -974,6 +974,107 @@ test "only the county cancels a payment, with a reason, and needs no survey to" 
   })
 }
 
+test "when two officers cancel a payment at once, it comes off once" {
+  // With a second payment, the deposit has room for the first to come off twice.
+  (amounts, left): (List<Money>, Text) = each(([100], "0.00"), ([100, 200], "200.00"))
+  with_server(() => {
+    (site, ann) = (paid_site(amounts), sign_up("ann"))
+    expect site.county.put("/officers/ann", "").status() == 204
+    officers = [copy site, Site { ..site, county: ann }]
+    replies = simulate(only: [], () => tasks.map(officers, officer => officer.cancel(1)))
+    winner = replies.find_where(reply => reply.status() == 201) else panic("neither got 201")
+    expect refusal(replies[1 - winner]) == "409 already_cancelled"
+    expect site.standing().json_at("deposit.paid") == left
+    expect site.operator.get("{site.path}/payments").text_at("items.0.cancelled.signed.name")
+      == officers[winner].county.name
+  })
+}
+
+test "a payment isn't both cancelled and released, when the two race" {
+  with_server(() => {
+    site = paid_site([100])
+    replies = simulate(only: [], () => tasks.map_index(2, racer => match racer {
+      0 => site.cancel(1)
+      else => site.decide(`{"release":100}`)
+    }))
+
+    expect replies.map(reply => reply.status()).sorted() == [201, 409]
+    expect site.standing().json_at("deposit.retained") == "0.00"
+  })
+}
+
+test "whatever fails, a cancellation and its effect on the deposit are saved together or not at all" {
+  with_server(() => {
+    site = paid_site([100, 200])
+    reply = simulate(() => site.cancel(1))
+    is_saved = site.operator.get("{site.path}/payments").json_at("items.0.cancelled") != "null"
+    expect is_saved or reply.end is not :status(201)
+    expect site.standing().json_at("deposit.paid") == if is_saved { "200.00" } else { "300.00" }
+  })
+}
+
+type Small = Int where 1 <= it <= 4
+type Booking = pay(amount: Small, bond: Small) | cancel(Small) | release(Small) | restart
+type Bookings = List<Booking> where it.size <= 16
+data Booked { amount: Int, bond: Int, is_cancelled: Bool = false }
+
+fn total_paid(booked: [Booked]) -> Int {
+  booked.filter(it => not it.is_cancelled).sum(it => it.amount)
+}
+
+// Its model is the list of payments, and how much was released.
+test "what a pit has been paid is always the sum of its payments that aren't cancelled" (
+  steps: Bookings,
+) {
+  set_time_limit(120s)
+  with_server(() => {
+    site = paid_site([])
+    var booked = List<Booked>(), released = 0
+    for step in [Booking.pay(2, 1), Booking.pay(3, 2)] + steps {
+      match step {
+        :pay(amount, bond) => {
+          is_free = booked.all(it => it.is_cancelled or it.bond != bond)
+          reply = site.pay(Money.units(100 * amount), "bond {bond}")
+          expect reply.status() == if is_free { 201 } else { 409 }
+          if is_free { booked.push(Booked { amount, bond }) }
+        }
+        :cancel(number) => {
+          reply = site.cancel(number)
+          if number > booked.size {
+            expect reply.status() == 404
+          } else if booked[number - 1].is_cancelled {
+            expect refusal(reply) == "409 already_cancelled"
+          } else if total_paid(booked) - booked[number - 1].amount < released {
+            expect refusal(reply) == "409 already_released"
+          } else {
+            expect reply.status() == 201
+            booked[number - 1].is_cancelled = true
+          }
+        }
+        :release(amount) => {
+          is_held = released + amount <= total_paid(booked)
+          reply = site.decide(json.object().put("release", amount).finish())
+          expect reply.status() == if is_held { 201 } else { 409 }
+          if is_held { released += amount }
+        }
+        :restart => {
+          kill()
+          start([])
+        }
+      }
+
+      expect site.standing().json_at("deposit.paid") == "{total_paid(booked)}.00"
+    }
+
+    listed = site.operator.get("{site.path}/payments")
+    expect listed.int_at("items.size") == booked.size
+    for at, payment in booked {
+      expect listed.json_at("items.{at}.amount") == "{payment.amount}.00"
+      expect (listed.json_at("items.{at}.cancelled") != "null") == payment.is_cancelled
+    }
+  })
+}
+
 test "the chief officer appoints and dismisses officers" {
   with_server(() => {
     (site, ann) = (set_up_site(), sign_up("ann"))
