@@ -128,6 +128,9 @@ fn main() {
   }
 
   _ = survey(people, pit, "1100.001")
+  _ = call(county, "POST", "{pit}/payments", `{"amount": 113500000000, "reference": "bond"}`)
+  longest = json.object().put("reason", "𝔞".repeat(2_000)).finish()
+  _ = call(county, "POST", "{pit}/payments/1/cancel", longest)
   _ = call(county, "POST", "{pit}/payments", `{"amount": 11350000000, "reference": "bond"}`)
   if call(county, "GET", pit).at("next_phase").at("deposit_needed").float() != 11_350_000_000 {
     panic("the phase is priced wrongly")
@@ -171,6 +174,10 @@ fn main() {
   if standing.at("open_area_m2").int() != 0 or standing.at("deposit").at("retained").float() != 0 {
     panic("the pit's progress is lost")
   }
+
+  payments = call(county, "GET", "{pit}/payments")
+  reason = payments.at("items").item(0).at("cancelled").at("reason").text()
+  if reason.char_count() != 2_000 { panic("a cancellation is lost") }
 
   for page in ["plan", "map", "surveys", "amendments"] { _ = call(county, "GET", "{pit}/{page}") }
 
