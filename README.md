@@ -3,9 +3,9 @@
 An HTTP service that compares ground surveys with a gravel pit's restoration plan, before the county
 approves the next phase of digging or releases part of the deposit.
 
-The **county** registers and amends the plan, appoints the pit's people, records payments and
-decides. The **operator** submits surveys, the **surveyor** verifies their figures, and the
-**ecologist** checks the planting, season by season.
+The **county** registers and amends the plan, appoints the pit's people, records and cancels
+payments, and decides. The **operator** submits surveys, the **surveyor** verifies their figures, and
+the **ecologist** checks the planting, season by season.
 
 ## Running it
 
@@ -53,6 +53,32 @@ call $county POST $pit/amendments "$deeper"
 
 Pits from an earlier release are upgraded as they're opened, and going back then needs a backup.
 
+### Putting a wrong payment right
+
+If a payment was mistyped, or it bounces, the county cancels it by its number. Its reference is then
+free, so the right amount can be recorded under it, as a new payment:
+
+```sh
+# "number":3
+call $county POST $pit/payments '{"amount": 45400, "reference": "bond 3"}'
+
+# "payment":3,"amount":45400.00,"reason":"An extra zero"
+call $county POST $pit/payments/3/cancel '{"reason": "An extra zero"}'
+
+# "number":4
+call $county POST $pit/payments '{"amount": 4540, "reference": "bond 3"}'
+```
+
+The whole amount comes off the deposit's `paid` at once, whatever the surveys say. That may leave a
+shortfall, but earlier decisions stand, and ground that's approved may still be dug. The payment stays
+in `GET /payments`, where its `cancelled` has the cancellation's `reason` and `signed` in place of
+null. Cancelling it again gets 409 `already_cancelled`.
+
+No more can have been released than was paid. So if the other payments don't cover what has been
+released, the cancellation gets 409 `already_released`. Record the right amount first, under another
+reference, or have the operator pay in the difference, and then cancel. **Until then the wrong payment
+still counts,** so don't approve or release against it.
+
 ### Replacing a chief officer
 
 If a chief leaves, or their password is stolen:
@@ -87,6 +113,7 @@ The rest are under `/pits/:id`. The county and all of that pit's people may use 
 | `GET /plans/:n` | | The plan as amendment n left it. 0 is the registered plan |
 | `PUT`, `DELETE /people/:name` | county | `role`: `operator`, `surveyor` or `ecologist` |
 | `POST /payments` | county | `amount`, `reference` |
+| `POST /payments/:n/cancel` | county | `reason`, of 1 to 2,000 characters |
 | `POST /surveys` | operator | `measured_at`, `heights_m`, optionally `topsoil_m`. Answers with the figures |
 | `POST /surveys/:n/review` | surveyor | `verdict`: `verified` or `rejected`, optionally `note` |
 | `POST /phases/:n/finish` | operator | Gives up the right to dig that phase, for good |
@@ -175,7 +202,7 @@ otherwise 200 with those three figures and `refusal`, which is the code from 4 o
 The new plan applies at once:
 
 - Every cell's stage and work are judged again from what surveys have already found. So are slopes,
-  unless only rates change.
+  as a survey with the same readings would judge them, unless only rates change.
 - A cell whose target changes loses its seasons, unless it was last seen within the tolerance of the
   new one. Other cells keep theirs.
 - A finished cell's level drops to its new target less the plan's topsoil, if that's lower, and an
@@ -222,7 +249,9 @@ where it says otherwise.
   than the floor, never raises that cell's needs. This takes it that regrading cures a slope, and
   that topsoil which is on a cell can be used again.
 - **The deposit.** After a decision, what's kept covers that work, and is never zero while ground is
-  open. It isn't guaranteed to cover bad news from a later survey or inspection (see NOTES.md).
+  open. It isn't guaranteed to cover bad news from a later survey, inspection or cancellation (see
+  NOTES.md). The pit refuses a cancellation just when more would have been released than was paid,
+  and otherwise changes only what's paid.
 - **Decisions.** One is accepted if it meets the rules for a decision above, and otherwise is
   refused and changes nothing. Its `may_dig` has every cell that may be dug, and no other. Nothing is
   approved or released while the latest verified survey leaves out any of an unfinished phase.
@@ -262,8 +291,10 @@ where it says otherwise.
   ground within the permitted area and the work covered.
 - A record is added only by the right role, with that person's id and the time. It's never changed
   or removed.
-- A deposit grows by just its recorded payments, and shrinks by just its recorded releases. No more
-  is released than was paid.
+- What a pit has been paid starts at zero, grows by just its recorded payments, and shrinks by just
+  the amount of each one that's cancelled. Only the county cancels a payment, and only once. So what's
+  paid is the sum of the payments that aren't cancelled.
+- What's released grows by just the recorded releases. No more is released than was paid.
 - Ground becomes diggable just when a recorded decision approves its phase, which has to fit the
   area. Every recorded decision leaves the work covered. Only the operator finishes a phase.
 - Heights and topsoil change only when the surveyor verifies the survey that was waiting, and then
@@ -285,12 +316,14 @@ pit and its records.
 - That an amendment which changes nothing is refused.
 - The other survey figures, and that they name no cell wrongly.
 - That a sound plan, new or amended, is accepted, and the checks on its phases' numbers and sizes.
-- Which references a payment may have, and that each is used once.
+- Which references a payment may have, and that one is used again only once it's cancelled.
+- That the list of payments shows each with its own cancellation.
 - That a pit's people can't be officers, which chief may dismiss which, and that a dismissal lasts.
 - That a pit from an earlier release keeps what it had, and gets its levels. That its slopes are
   judged again is proved.
 - Races, crashes and retries.
 
 Open area, costs, figures, decisions, amendments and previews are also compared with a plain model
-over long random histories, on a level site and a hilly one. test/run.stet takes a site of 100,000
-cells through the built server.
+over long random histories, on a level site and a hilly one. So are payments and cancellations, which
+also go through the routes in random orders. test/run.stet takes a site of 100,000 cells through the
+built server.
