@@ -228,8 +228,12 @@ The new plan applies at once:
 
 ## What's proved, and what's tested
 
-A proof covers the calls that return. It trusts the store and sign-in, and the server's clock except
-where it says otherwise.
+The proofs say what's true when a step completes, and most don't rule out a crash. They trust the
+store, sign-in, and the server's clock except where it says otherwise. They also share these gaps:
+
+- **They're about what's recorded.** The ground is as verified surveys last found it, on the dates
+  that those give. A payment counts until it's cancelled, even if it has bounced.
+- **"The county" is any officer or chief.** Who can become one, or be dismissed, is only tested.
 
 ### Proved of a pit, for every plan and survey
 
@@ -249,9 +253,9 @@ where it says otherwise.
   than the floor, never raises that cell's needs. This takes it that regrading cures a slope, and
   that topsoil which is on a cell can be used again.
 - **The deposit.** After a decision, what's kept covers that work, and is never zero while ground is
-  open. It isn't guaranteed to cover bad news from a later survey, inspection or cancellation (see
-  NOTES.md). The pit refuses a cancellation just when more would have been released than was paid,
-  and otherwise changes only what's paid.
+  open. A later survey, inspection, change of rates or cancellation may still leave a shortfall.
+- **Cancellations.** One lowers what's paid, and changes nothing else in the pit. The deposit stops
+  it only if the other payments wouldn't cover what has been released.
 - **Decisions.** One is accepted if it meets the rules for a decision above, and otherwise is
   refused and changes nothing. Its `may_dig` has every cell that may be dug, and no other. Nothing is
   approved or released while the latest verified survey leaves out any of an unfinished phase.
@@ -261,34 +265,36 @@ where it says otherwise.
 - **Digging too deep.** The volume below the floor includes every cell that's too deep, whatever the
   others hold. The figures name each one, and no decision is made while there's one. A cell is
   judged by its surface, with any topsoil on, as it was last surveyed.
-- **Seasons.** A cell gains one only by a pass on finished earthworks, and one at a time. After the
-  first, a pass adds one just when it's in a later year than the last that counted, at least 180
-  days after it, with no year between them missed, until the planting is established. No pass loses
-  a season unless a year was missed. A failure, or a survey that finds the earthworks unfinished,
-  starts the count again.
+- **Seasons.** A cell gains one only by a pass on finished earthworks, and one at a time, until its
+  planting is established. After the first, a pass counts if, and only if, it's in a later year than
+  the last that counted, at least 180 days after it, and no year was missed. A pass loses no season
+  unless a year was missed. A failure, or a survey that finds the earthworks unfinished, starts the
+  count again.
 - **The order of events.** A survey that the pit holds when a phase is finished never counts for how
   it was left. No season or decision is dated before the survey that it rests on. Both hold even if
   the clock is set back. The pit can't notice a wrong clock that's later than its surveys.
 - **Plans and readings.** A plan that's accepted has the heights and phases that were sent, room for
   topsoil, and no steep target beside a cell that's to be dug. A survey's readings are the ones that
-  were sent, and a `null` never becomes one. A new survey isn't dated before 1970. These start
-  from the decoded request.
+  were sent, and a `null` never becomes one. A new survey isn't dated before 1970. Reading the
+  request's JSON is only tested.
 - **Amendments.** An amended plan has the values that were sent, and the old ones elsewhere. Like a
   new one, it has room for topsoil and no steep target beside a cell that's to be dug. The pit takes
   it unless one of refusals 2 to 5 applies, and otherwise doesn't change. Seasons, levels and slopes
-  then change just as described above, and new rates alone change no cell. After a floor is raised
-  under the diggers, nothing is approved or released until a verified survey that's dated after the
-  amendment has measured that cell.
+  then change just as described above, and new rates alone change no cell. If it raises the floor of
+  a cell that's being dug, nothing is approved or released until a verified survey that's dated after
+  the amendment has measured that cell.
 
 ### Proved for every route, and checked again on every write
 
 - Only the county adds a pit, which starts with nothing but its plan. No pit is removed. Only the
-  county appoints and dismisses, and nobody changes role at a pit.
+  county appoints and dismisses a pit's people, and nobody changes role at a pit.
 - A plan changes only by the county's recorded amendment, which keeps the plan that it replaced. The
   site, its original heights and the other terms never change.
-- An amendment makes no cell diggable, raises no level, and doesn't change how much counts as dug
-  below the floor, now or ever, or without approval. Unless it changes only rates, it leaves the open
-  ground within the permitted area and the work covered.
+- An amendment makes no cell diggable, and raises no level. Unless it changes only rates, it leaves
+  the open ground within the permitted area and the work covered.
+- An amendment doesn't change how much of the digging that verified surveys have found counts as too
+  deep or unapproved. Digging that they haven't found yet is judged by the new plan, even if it was
+  done under the old one.
 - A record is added only by the right role, with that person's id and the time. It's never changed
   or removed.
 - What a pit has been paid starts at zero, grows by just its recorded payments, and shrinks by just
@@ -302,11 +308,12 @@ where it says otherwise.
 
 ### Proved of who sees a pit
 
-Outside the store's own rules, what a pit and its records hold is only read for the county or
-someone with a current role there. The check that lets them in gives anyone else the same 404 as for
-a pit that doesn't exist. It's only tested that no route gives away a count, or the list of a pit's
-people, without that check. Those tests compare every reply to outsiders, with and without a hidden
-pit and its records.
+A route can read a pit or its records only for the county, or for someone with a current role there.
+The check that lets them in gives anyone else the same 404 as for a pit that doesn't exist.
+
+It's only tested that no route skips that check to give away who works at a pit, or how many pits or
+records there are. Those tests compare every reply to outsiders, with and without a hidden pit and
+its records.
 
 ### Only tested
 
@@ -318,7 +325,8 @@ pit and its records.
 - That a sound plan, new or amended, is accepted, and the checks on its phases' numbers and sizes.
 - Which references a payment may have, and that one is used again only once it's cancelled.
 - That the list of payments shows each with its own cancellation.
-- That a pit's people can't be officers, which chief may dismiss which, and that a dismissal lasts.
+- That only a chief appoints or dismisses an officer, that a pit's people can't be officers, which
+  chief may dismiss which, and that a dismissal lasts.
 - That a pit from an earlier release keeps what it had, and gets its levels. That its slopes are
   judged again is proved.
 - Races, crashes and retries.
