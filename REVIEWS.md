@@ -69,3 +69,75 @@ targets `[98, 98, 98, 100]`, phases `[1, 2, 3, 0]` and README.md's terms, and ph
     the area got the pit going again.
 13. **Records have no quota.** The large test above took 2.1 GB of memory and 4.8 GB of disk, and 26 s
     to start after a kill.
+
+## 2027-01-09, at 5aa745b
+
+A second review, of what the one above left out. No code has changed since, so its bug and its gaps
+still stand. I read the code and drove the built server, and didn't check what README.md calls proved.
+
+- **Data from earlier releases.** I built 70ee5b1, d6bb6ab, 1b106a5 and 1aa2808, and took 90 pits with
+  random histories to today's release, in one jump or through each in turn. Every signed record read
+  back unchanged, and the pits went on working. Eight pits of 99,856 cells survived `kill -9` during
+  the starts that upgrade them. Going back to 1aa2808 was refused, and harmed nothing.
+- **The data folder.** I tried its journal cut short, corrupted, missing, replaced while in use, behind
+  a link and unable to grow, and two servers on one folder. Only gap 6, below, lost anything.
+- **Accounts.** I tried over 30 odd names, restarts with each kind of chief's name, a change of password,
+  and a key repeated with another body, at another pit and after a dismissal.
+- **Load.** 16 callers made 1,445 mixed requests of those large pits, which are hilly and have 999
+  phases. None failed or took over 2 s, and the money added up after a kill.
+
+### Bug 1: someone who joins with an email address can never be appointed
+
+**Input.** `POST /join` with the name `olga@example.com`. The county then sends
+`PUT /pits/:id/people/olga@example.com` with `{"role": "operator"}`, or `PUT /officers/olga@example.com`.
+
+**The right answer.** 204, since NOTES.md says that anyone may make an account, which the county
+appoints by name. If such a name can't be used, the join should be refused, as it is for `a/b`.
+
+**What it did.** The join got 200 and a token, logging in works, and joining again gets 409 `taken`.
+But both appointments get 404 `not_found`, as if there were no such account or pit. It's the same with
+`%40` for the `@`, after a restart, and for `olga@north`. The join's reply has `"unconfirmed": true`,
+but no route confirms or renames an account, and neither README.md nor NOTES.md mentions it. So the
+account is useless for good, and nobody is told to join under another name. A chief who's made by
+`COUNTY_NAME=chief@example.com` does work, and can be dismissed.
+
+### Bug 2: every ordinary restart warns that the chief isn't a working admin
+
+**Input.** Start the server by README.md's command, stop it, and run the same command again.
+
+**The right answer.** No warning, as at 70ee5b1, since `county` is the sitting chief. Step 1 of
+"Replacing a chief officer" relies on the log to say when a name belongs to someone else.
+
+**What it did.** The log says this, although `county` can still register a pit:
+
+    app: WARNING: no working admin has the admin's name. A member has it or once had it, so it isn't added again. To add an admin, give a new name
+
+That's false, and an owner who follows it makes a needless chief, who outranks the real one. It's also
+word for word what the log says when a stranger has taken the new chief's name. So the warning that
+matters after a theft is one that the owner has seen at every restart. No rights or data are affected.
+
+### For the owner to decide
+
+These follow the written rules too, and I saw each one. The pit is the one in the review above, with
+one planting season and 20,000 paid.
+
+1. **The county can't stop digging without the operator.** Once the survey is out of date, raising a
+   floor, as for groundwater, gets 409 `survey_needed`. Only the operator can submit a survey or
+   finish the phase, so the cell stays `digging` to its old floor until they, or a new operator, do.
+2. **Rejecting a survey brings back the one before it.** One that showed 1,000 m³ below the floor was
+   rejected, and the whole surplus of 15,460 was released at once, on the survey from before the
+   digging. The decision doesn't mention the rejected one.
+3. **A survey that's held back hides digging without approval.** Measure phase 2 at 92, have it
+   approved on the earlier survey, and then submit that measurement with its true date. Nothing is
+   reported as unapproved, though it's dated before the approval, and a release passes.
+4. **A survey that waits during an upgrade keeps its old figures.** At d6bb6ab, finish phase 1, survey
+   it at 100, and submit it at 90. After the upgrade the surveyor signs figures with nothing dug
+   without approval. Decisions then get 409 `dug_unapproved`, and that survey still names no cell.
+5. **A dismissed officer can become the operator of a pit that they decided on.** One who signed a
+   release was then appointed there, and finished its phase.
+6. **After a crash, a journal that's cut short is taken as it is.** With half of the file gone, as
+   from a bad copy, the server started without 20 payments and a release. The log said only that it
+   removed 371 bytes. After a clean stop, the same cut is refused. README.md doesn't say how to back up.
+7. **Names can look alike.** `county` with a Cyrillic о can join beside the chief, and be appointed.
+8. **The largest plan may not fit if it's indented.** At 99,856 cells with heights like 1100.125, it's
+   accepted with an indent of 2, and gets 413 with 4. README.md gives no limit in bytes.
