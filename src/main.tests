@@ -1117,6 +1117,43 @@ test "a new chief dismisses an earlier one, who stays dismissed and whose record
   })
 }
 
+// The name of each officer in this chief's list, and whether they're a chief.
+fn officers_seen_by(chief: TestClient) -> List<(Text, Bool)> {
+  listed = chief.get("/officers")
+  expect listed.status() == 200
+  List.filled_by(listed.int_at("officers.size"), at => {
+    (listed.text_at("officers.{at}.name"), listed.json_at("officers.{at}.is_chief") == "true")
+  })
+}
+
+fn office_of(name: Str) -> Text { "/officers/{name.percent_encode()}" }
+
+test "a new chief finds the officers whom a thief appointed, and dismisses them by those names" {
+  with_server(() => {
+    (site, lookalike) = (set_up_site(), "c\u{43e}unty")
+    (otto, mallory, _) = (sign_up("otto"), sign_up("mallory"), sign_up(lookalike))
+    for name in [lookalike, "mallory", "otto"] {
+      expect site.county.put(office_of(name), "").status() == 204
+    }
+
+    expect site.county.delete("/officers/otto").status() == 204
+    chief = restart_as("chief2")
+    expect officers_seen_by(chief)
+      == [("county", true), ("mallory", false), (lookalike, false), ("chief2", true)]
+    for person in [copy mallory, otto, site.operator] {
+      expect person.get("/officers").status() == 403
+    }
+
+    expect anonymous().get("/officers").status() == 401
+    for name in ["county", "mallory", lookalike] {
+      expect chief.delete(office_of(name)).status() == 204
+    }
+
+    expect chief.get("/officers").body == `{"officers":[{"name":"chief2","is_chief":true}]}`
+    expect mallory.get(site.path).status() == 404
+  })
+}
+
 type ChiefName = county | heir | third
 type Succession = restart(ChiefName) | dismiss(ChiefName, ChiefName) | appoint(ChiefName, ChiefName)
 type Successions = List<Succession> where it.size <= 12
