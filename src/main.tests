@@ -1154,21 +1154,26 @@ test "a new chief finds the officers whom a thief appointed, and dismisses them 
   })
 }
 
-type ChiefName = county | heir | third
-type Succession = restart(ChiefName) | dismiss(ChiefName, ChiefName) | appoint(ChiefName, ChiefName)
+type Person = county | heir | third | fourth
+type Succession = join(Person) | restart(Person) | dismiss(Person, Person) | appoint(Person, Person)
 type Successions = List<Succession> where it.size <= 12
 
-// Its model is the order in which the chiefs were made, and who is still a chief or an officer.
+// Its model is the order in which the accounts were made, and who is a chief or an officer now.
 test "however chiefs come and go, only a later one removes one, and that's for good" (
   steps: Successions,
 ) {
   set_time_limit(120s)
   with_server(() => {
-    var clients = Map.of_pairs([(ChiefName.county, log_in("county"))])
-    var made: List<ChiefName> = [:county], chiefs = Set.of(made), officers = Set<ChiefName>()
+    var clients = Map.of_pairs([(Person.county, log_in("county"))])
+    var made: List<Person> = [:county], chiefs = Set.of(made), officers = Set<Person>()
     path = "/pits/{register(log_in("county"), "North").text_at("id")}"
     for step in [Succession.restart(:heir)] + steps {
       match step {
+        :join(name) => {
+          if made.has(name) { continue }
+          clients[name] = sign_up(name.name)
+          made.push(name)
+        }
         :restart(name) => {
           clients[name] = restart_as(name.name)
           if not made.has(name) {
@@ -1194,6 +1199,16 @@ test "however chiefs come and go, only a later one removes one, and that's for g
       for name, client in clients {
         status = client.post("{path}/decisions", `{"release":1}`).status()
         expect status == if chiefs.has(name) or officers.has(name) { 409 } else { 404 }
+      }
+
+      // Every chief can find just those people, and nobody else can ask.
+      county = made.filter(name => chiefs.has(name) or officers.has(name))
+      for name, client in clients {
+        if chiefs.has(name) {
+          expect officers_seen_by(client) == county.map(it => (Text(it.name), chiefs.has(it)))
+        } else {
+          expect client.get("/officers").status() == 403
+        }
       }
     }
   })
