@@ -33,6 +33,7 @@
     the remaining work covered.
 14. What a pit has been paid is always the sum of its payments that aren't cancelled.
 15. Only the county cancels a payment, and both the payment and its cancellation can always be read.
+16. A chief can always find everyone who has the county's rights.
 
 ## Other rules
 
@@ -42,6 +43,8 @@
   role at a pit, and nobody who has had one can become an officer.
 - A dismissed chief keeps an ordinary account, which is never a chief's again. A sitting chief can't
   be appointed as an officer.
+- The list of officers goes by the server's clock when each account was made. So one that's made
+  after the clock is set back may be listed before an older one.
 - A survey, an inspection, an amendment of just the rates or a payment's cancellation is recorded
   even if the work then costs more than the deposit holds. The pit shows a shortfall, and nothing is
   approved or released until that's paid. Ground that's approved may still be dug.

@@ -88,8 +88,10 @@ If a chief leaves, or their password is stolen:
 2. Log in as the new chief, and send `DELETE /officers/OLD_NAME`. The old chief loses all county
    rights at once, and a restart with their name doesn't bring those back. What they signed stays.
    A chief may appoint them afresh as an officer.
-3. Dismiss any officer, or any of a pit's people, whom a thief may have appointed. They keep their
-   rights until then. No route lists the officers, but the server's log has each change of role.
+3. Send `GET /officers`, which lists everyone who has the county's rights now, and dismiss any whom a
+   thief may have appointed, by `DELETE /officers/NAME`. Copy each name from the list and
+   percent-encode it, since two names can look alike.
+4. Do the same for each pit's `/people`. Everyone keeps their rights until they're dismissed.
 
 A chief can dismiss only those who were made earlier, and gets 403 for themselves or a later one.
 Chiefs who were made before that was possible rank equally, so it takes a new one to dismiss them.
@@ -100,6 +102,7 @@ Chiefs who were made before that was possible rank equally, so it takes a new on
 |-|-|-|
 | `POST /join`, `POST /login` | anyone | `name`, `password`. Answers with a bearer `token` |
 | `POST /logout`, `PUT /password` | signed in | The second takes `old_password`, `new_password` |
+| `GET /officers` | chief officer | `officers`: each officer's and chief's `name` and `is_chief`, oldest account first |
 | `PUT`, `DELETE /officers/:name` | chief officer | Appoints or dismisses a county officer, or dismisses an earlier chief |
 | `POST /pits` | county | `name`, `plan` |
 | `GET /pits` | signed in | The pits that you may see |
@@ -327,6 +330,7 @@ its records.
 - That the list of payments shows each with its own cancellation.
 - That only a chief appoints or dismisses an officer, that a pit's people can't be officers, which
   chief may dismiss which, and that a dismissal lasts.
+- That `GET /officers` has just those with the county's rights, and is only for chiefs.
 - That a pit from an earlier release keeps what it had, and gets its levels. That its slopes are
   judged again is proved.
 - Races, crashes and retries.

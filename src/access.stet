@@ -58,8 +58,8 @@ pub fn check_is_county(state: State, tx: Tx, pit_id: Str) {
   }
 }
 
-pub fn check_is_chief(tx: Tx) {
-  if tx.role < chief_role {
+pub fn check_is_chief(account_role: Int) {
+  if account_role < chief_role {
     fail error.forbidden("only a chief officer may do this", code: "wrong_role")
   }
 }

@@ -11,6 +11,7 @@ import ./state { chief_role, database, officer_role }
 
 pub fn add_routes(edit router: http.Router<Text>) {
   router.write("POST /logout", log_out)
+  router.read("GET /officers", list_officers)
   router.write("PUT /officers/:name", appoint_officer)
   router.write("DELETE /officers/:name", dismiss_officer)
 
@@ -57,6 +58,23 @@ fn change_password(caller: SignedIn<Text>, request: Request, sent: Passwords) ->
   )
 }
 
+data Officer { name: Text, is_chief: Bool }
+data Officers is Json { officers: List<Officer> }
+
+// Everyone who has the county's rights, in the order in which their accounts were made.
+fn list_officers(caller: Staff<Text>, request: Request) -> Officers {
+  access.check_is_chief(caller.role)
+  everyone = database.members()
+
+  // Anyone may join, so there may be a great many to go through.
+  request.compute(() => {
+    county = everyone.list().items.filter(member => member.role >= officer_role)
+    Officers {
+      officers: county.map(it => Officer { name: it.name, is_chief: it.role >= chief_role }),
+    }
+  })
+}
+
 fn appoint_officer(caller: Staff<Text>, request: Request, name: Str) -> Response {
   set_role(caller, request, name, officer_role)
 }
@@ -67,7 +85,7 @@ fn dismiss_officer(caller: Staff<Text>, request: Request, name: Str) -> Response
 
 fn set_role(caller: Staff<Text>, request: Request, name: Str, role: Int) -> Response {
   database.write(request, caller, (state, tx) => {
-    access.check_is_chief(tx)
+    access.check_is_chief(tx.role)
     member = error.found(tx.members.by_name(name))
 
     if role >= officer_role and member.role >= chief_role {

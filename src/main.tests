@@ -3,7 +3,7 @@ import json
 import tasks
 import server/access_test { Customer }
 import server/request_search
-import server/scenarios { TestClient, anonymous, as_user, kill, start, wait }
+import server/scenarios { TestClient, anonymous, as_user, kill, move_clock, start, wait }
 import server/two_worlds
 import ./plan { Plan }
 import ./samples
@@ -1154,6 +1154,18 @@ test "a new chief finds the officers whom a thief appointed, and dismisses them 
   })
 }
 
+test "an account is dated by the server's clock, and setting that back hides no officer" {
+  with_server(() => {
+    for name in ["zoe", "ann"] {
+      _ = sign_up(name)
+      expect log_in("county").put(office_of(name), "").status() == 204
+      move_clock(-1h)
+    }
+
+    expect officers_seen_by(restart_as("county")).map(it => it.0) == ["ann", "county", "zoe"]
+  })
+}
+
 type Person = county | heir | third | fourth
 type Succession = join(Person) | restart(Person) | dismiss(Person, Person) | appoint(Person, Person)
 type Successions = List<Succession> where it.size <= 12
@@ -1287,6 +1299,7 @@ fn set_up_customer(name: Str) -> Customer {
     staff: [site.county],
     staff_only: [
       "POST /pits",
+      "GET /officers",
       "/officers/*",
       "/pits/:pit_id/people/:name",
       "POST /pits/:pit_id/payments",
