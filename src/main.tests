@@ -910,19 +910,62 @@ test "a cancellation leaves what was released as it is" {
   })
 }
 
-test "a payment can't be cancelled until the others cover what was released" {
+test "a payment that bounces after a release is cancelled, and pays for nothing more" {
   with_server(() => {
-    site = paid_site([45_400, 459.99])
-    expect site.decide(`{"approve_phase":1,"release":460}`).status() == 201
-    before = ["", "/payments"].map(page => site.county.get(site.path + page).body)
-    expect refusal(site.cancel(1)) == "409 already_released"
-    expect ["", "/payments"].map(page => site.county.get(site.path + page).body) == before
-
-    expect site.pay(0.01, "bond 3").status() == 201
+    site = paid_site([45_400])
+    expect site.decide(`{"approve_phase":1,"release":100}`).status() == 201
     expect site.cancel(1).status() == 201
+    owing = `{"paid":0.00,"released":100.00,"retained":-100.00,"shortfall":4640.00,"surplus":0.00}`
+    expect site.standing().json_at("deposit") == owing
+    kill()
+    start([])
+    expect site.standing().json_at("deposit") == owing
+    expect site.stages() == `["digging","untouched","untouched","untouched"]`
+    expect site.operator.get("{site.path}/decisions/1").json_at("retained") == "45300.00"
+
+    expect refusal(site.decide(`{"approve_phase":2}`)) == "409 deposit_short"
+    expect refusal(site.decide(`{"release":1}`)) == "409 deposit_short"
+    expect refusal(site.amend(`"max_open_area_m2":300`)) == "409 deposit_short"
+    expect site.pay(9_179.99, "bond 2").status() == 201
+    expect refusal(site.decide(`{"approve_phase":2}`)) == "409 deposit_short"
+    expect site.pay(0.01, "bond 3").status() == 201
+    expect site.decide(`{"approve_phase":2}`).json_at("retained") == "9080.00"
+  })
+}
+
+test "what the county is owed back is a shortfall, even with no ground open" {
+  with_server(() => {
+    site = paid_site([500])
+    expect site.decide(`{"release":500}`).status() == 201
+    expect site.cancel(1).status() == 201
+    expect site.standing().json_at("remaining_cost") == "0.00"
     expect site.standing().json_at("deposit")
-      == `{"paid":460.00,"released":460.00,"retained":0.00,"shortfall":4540.00,"surplus":0.00}`
+      == `{"paid":0.00,"released":500.00,"retained":-500.00,"shortfall":500.00,"surplus":0.00}`
+    expect refusal(site.decide(`{"release":0.01}`)) == "409 deposit_short"
     expect refusal(site.cancel(1)) == "409 already_cancelled"
+
+    expect site.pay(500, "bond 2").status() == 201
+    expect site.standing().json_at("deposit")
+      == `{"paid":500.00,"released":500.00,"retained":0.00,"shortfall":0.00,"surplus":0.00}`
+  })
+}
+
+test "a pit can be read, to the cent, after the largest payment is released and cancelled" {
+  with_server(() => {
+    site = paid_site([Money.units(Int.max_value())])
+    expect site.decide(`{"release":92233720368547758.07}`).status() == 201
+    site.survey("[100, 100, 100, 101]")
+    expect site.cancel(1).status() == 201
+
+    standing = site.standing()
+    expect standing.json_at("remaining_cost") == "1160.00"
+    expect standing.json_at("deposit")
+      == `{"paid":0.00,"released":92233720368547758.07,"retained":-92233720368547758.07,`
+        + `"shortfall":92233720368548918.07,"surplus":0.00}`
+    expect standing.text_at("next_phase.refusal") == "deposit_short"
+    expect refusal(site.decide(`{"release":92233720368547758.07}`)) == "409 deposit_short"
+    expect site.preview(`"max_open_area_m2":300`).text_at("refusal") == "deposit_short"
+    expect site.amend(dearer_fill).status() == 201
   })
 }
 
