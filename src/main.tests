@@ -1033,16 +1033,22 @@ test "when two officers cancel a payment at once, it comes off once" {
   })
 }
 
-test "a payment isn't both cancelled and released, when the two race" {
+test "a cancellation that races a release is always taken, and nothing is released after it" {
   with_server(() => {
     site = paid_site([100])
     replies = simulate(only: [], () => tasks.map_index(2, racer => match racer {
-      0 => site.cancel(1)
+      0 => {
+        expect site.cancel(1).status() == 201
+        site.standing()
+      }
       else => site.decide(`{"release":100}`)
     }))
 
-    expect replies.map(reply => reply.status()).sorted() == [201, 409]
-    expect site.standing().json_at("deposit.retained") == "0.00"
+    is_released = replies[1].status() == 201
+    expect is_released or refusal(replies[1]) == "409 deposit_short"
+    for standing in [copy replies[0], site.standing()] {
+      expect standing.json_at("deposit.retained") == if is_released { "-100.00" } else { "0.00" }
+    }
   })
 }
 
@@ -1070,10 +1076,13 @@ test "what a pit has been paid is always the sum of its payments that aren't can
   steps: Bookings,
 ) {
   set_time_limit(120s)
+
+  // Few drawn histories would release enough for a cancellation to leave the county owed.
+  early_release: List<Booking> = each([], [:release(4)])
   with_server(() => {
     site = paid_site([])
     var booked = List<Booked>(), released = 0
-    for step in [Booking.pay(2, 1), Booking.pay(3, 2)] + steps {
+    for step in [Booking.pay(2, 1), Booking.pay(3, 2)] + early_release + steps {
       match step {
         :pay(amount, bond) => {
           is_free = booked.all(it => it.is_cancelled or it.bond != bond)
@@ -1087,8 +1096,6 @@ test "what a pit has been paid is always the sum of its payments that aren't can
             expect reply.status() == 404
           } else if booked[number - 1].is_cancelled {
             expect refusal(reply) == "409 already_cancelled"
-          } else if total_paid(booked) - booked[number - 1].amount < released {
-            expect refusal(reply) == "409 already_released"
           } else {
             expect reply.status() == 201
             booked[number - 1].is_cancelled = true
@@ -1106,7 +1113,10 @@ test "what a pit has been paid is always the sum of its payments that aren't can
         }
       }
 
-      expect site.standing().json_at("deposit.paid") == "{total_paid(booked)}.00"
+      (standing, retained) = (site.standing(), total_paid(booked) - released)
+      expect standing.json_at("deposit.paid") == "{total_paid(booked)}.00"
+      expect standing.json_at("deposit.retained") == "{retained}.00"
+      expect standing.json_at("deposit.shortfall") == "{max(-retained, 0)}.00"
     }
 
     listed = site.operator.get("{site.path}/payments")

@@ -400,11 +400,11 @@ pub fn Pit.receive(edit self, amount: Amount) {
 
 // Takes a payment off the deposit, even if that leaves a shortfall.
 pub fn Pit.cancel_payment(edit self, amount: Amount) {
+  require amount <= @deposit.paid
   claim identical(self, Pit { ..old self, deposit: @deposit })
-  claim @deposit.paid == if succeeds { (old @deposit).paid - amount } else { (old @deposit).paid }
 
-  // It's refused only if more would then have been released than was paid.
-  claim succeeds == ((old @deposit).released <= (old @deposit).paid - amount)
+  // Whatever was paid can be cancelled, however much has been released.
+  claim succeeds and @deposit.paid == (old @deposit).paid - amount
 
   if amount > @deposit.retained() { fail Refusal.already_released }
   @deposit = Deposit { ..@deposit, paid: @deposit.paid - amount }

@@ -43,12 +43,11 @@ test "approved ground is open, and its deposit is held, even before it's dug" {
   expect pit.decide(none, 100_000 - first_phase_cost, day(2)).retained == first_phase_cost
 }
 
-test "a payment can be cancelled into a shortfall, but not once it has been released" {
+test "a payment can be cancelled into a shortfall, even once it has been released" {
   var pit = surveyed_pit(10_000)
   _ = pit.decide(1, 920, day(1))
-  expect pit.cancel_payment(9_080.01) fails :already_released
-  pit.cancel_payment(9_080)
-  expect pit.deposit == Deposit { paid: 920, released: 920 }
+  pit.cancel_payment(9_080.01)
+  expect pit.deposit.paid == 919.99 and pit.deposit.released == 920
   expect pit.phases_being_dug() == [1]
   expect pit.decide(none, 0.01, day(1)) fails :deposit_short
 }
