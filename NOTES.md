@@ -2,18 +2,15 @@
 
 ## Open questions
 
-- What should happen if a payment bounces after part of it has been released? Cancelling it would
-  leave more released than was paid, which rule 3 forbids. So that gets 409 `already_released`, until
-  other payments cover what was released. Until then the bad payment still counts as paid, and the
-  service would let the county approve or release against it. To cancel it at once, rule 3 would have
-  to allow a deposit below zero.
+None.
 
 ## Rules that must always hold
 
 1. An approval never leaves more ground open than the pit is permitted.
 2. A cell that wasn't surveyed never counts as restored.
 3. After every decision, the deposit that is kept covers the remaining work, including the ground
-   that may still be dug. No more is released than was paid.
+   that may still be dug, and no more is released than was paid. Only a cancellation can leave more
+   released than is paid.
 4. Extra fill in one place never cancels digging too deep in another.
 5. Nothing counts until the right person has signed it: the surveyor for a survey, the ecologist
    for planting, the county for a decision. Nobody checks their own work.
@@ -34,6 +31,8 @@
 14. What a pit has been paid is always the sum of its payments that aren't cancelled.
 15. Only the county cancels a payment, and both the payment and its cancellation can always be read.
 16. A chief can always find everyone who has the county's rights.
+17. The county can always cancel a payment once, and nothing is approved or released unless the
+    payments that aren't cancelled cover both the remaining work and all that's been released.
 
 ## Other rules
 

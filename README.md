@@ -74,10 +74,9 @@ shortfall, but earlier decisions stand, and ground that's approved may still be 
 in `GET /payments`, where its `cancelled` has the cancellation's `reason` and `signed` in place of
 null. Cancelling it again gets 409 `already_cancelled`.
 
-No more can have been released than was paid. So if the other payments don't cover what has been
-released, the cancellation gets 409 `already_released`. Record the right amount first, under another
-reference, or have the operator pay in the difference, and then cancel. **Until then the wrong payment
-still counts,** so don't approve or release against it.
+That's so however much has been released. `retained` is `paid` less `released`, so it may then be
+negative. `shortfall` is the remaining cost less `retained`, so it includes what the county is owed
+back, even with no ground open. Nothing is approved or released until it's paid.
 
 ### Replacing a chief officer
 
@@ -257,8 +256,10 @@ store, sign-in, and the server's clock except where it says otherwise. They also
   that topsoil which is on a cell can be used again.
 - **The deposit.** After a decision, what's kept covers that work, and is never zero while ground is
   open. A later survey, inspection, change of rates or cancellation may still leave a shortfall.
-- **Cancellations.** One lowers what's paid, and changes nothing else in the pit. The deposit stops
-  it only if the other payments wouldn't cover what has been released.
+  What's retained, the shortfall and the surplus are worked out exactly, and never overflow.
+- **Cancellations.** One lowers what's paid, and changes nothing else in the pit. The pit takes any
+  amount up to what it has been paid, however much was released. No other step leaves more released
+  than is paid, and nothing is approved or released while that's so.
 - **Decisions.** One is accepted if it meets the rules for a decision above, and otherwise is
   refused and changes nothing. Its `may_dig` has every cell that may be dug, and no other. Nothing is
   approved or released while the latest verified survey leaves out any of an unfinished phase.
@@ -303,7 +304,8 @@ store, sign-in, and the server's clock except where it says otherwise. They also
 - What a pit has been paid starts at zero, grows by just its recorded payments, and shrinks by just
   the amount of each one that's cancelled. Only the county cancels a payment, and only once. So what's
   paid is the sum of the payments that aren't cancelled.
-- What's released grows by just the recorded releases. No more is released than was paid.
+- What's released grows by just the recorded releases. After a recorded decision, no more is
+  released than is paid.
 - Ground becomes diggable just when a recorded decision approves its phase, which has to fit the
   area. Every recorded decision leaves the work covered. Only the operator finishes a phase.
 - Heights and topsoil change only when the surveyor verifies the survey that was waiting, and then
@@ -327,6 +329,7 @@ its records.
 - The other survey figures, and that they name no cell wrongly.
 - That a sound plan, new or amended, is accepted, and the checks on its phases' numbers and sizes.
 - Which references a payment may have, and that one is used again only once it's cancelled.
+- That the route cancels any payment that isn't cancelled yet, and that a pit can be read afterwards.
 - That the list of payments shows each with its own cancellation.
 - That only a chief appoints or dismisses an officer, that a pit's people can't be officers, which
   chief may dismiss which, and that a dismissal lasts.

@@ -11,6 +11,7 @@ import ./units { Metres }
 pub fn is_blank(pit: Pit) -> Bool {
   pit.phases_approved == 0
     and pit.deposit.paid == 0
+    and pit.deposit.released == 0
     and pit.pending_survey is none
     and pit.verified_survey is none
     and pit.cells.all(cell => {
@@ -33,7 +34,7 @@ pub fn follows_ruling(before: Pit, after: Pit, ruling: Ruling?) -> Bool {
   after.phases_approved == (phase else before.phases_approved)
     and after.deposit.released - before.deposit.released == (ruling?.released else 0)
     and (phase is none or after.is_within_area())
-    and (ruling is none or after.is_covered())
+    and (ruling is none or (after.is_covered() and after.deposit.released <= after.deposit.paid))
     and every at, cell in before.cells {
       is_opened = cell.permit is not :digging and after.cells[at].permit is :digging
       if phase == cell.plan.phase {

@@ -112,6 +112,14 @@ pub type Pit {
   // Only a payment adds to what's paid, and only a cancellation takes from it.
   claim every method except [receive] { @deposit.paid <= (old self).deposit.paid }
   claim every method except [cancel_payment] { @deposit.paid >= (old self).deposit.paid }
+  // Only a cancellation leaves more released than is paid, and nothing is decided while it is.
+  claim every method except [cancel_payment] {
+    if (old self).deposit.released <= (old self).deposit.paid
+        or @phases_approved != (old self).phases_approved
+        or @deposit.released != (old self).deposit.released {
+      @deposit.released <= @deposit.paid
+    }
+  }
   // Only a verified survey changes what's known of the ground. An amendment judges it again.
   claim every method except [verify_survey, amend] {
     @verified_survey == (old self).verified_survey and every at, cell in old @cells {
@@ -398,15 +406,15 @@ pub fn Pit.receive(edit self, amount: Amount) {
   @deposit = Deposit { ..@deposit, paid }
 }
 
-// Takes a payment off the deposit, even if that leaves a shortfall.
+// Takes a payment off the deposit, even if that leaves less paid than has been released.
 pub fn Pit.cancel_payment(edit self, amount: Amount) {
   require amount <= @deposit.paid
   claim identical(self, Pit { ..old self, deposit: @deposit })
 
   // Whatever was paid can be cancelled, however much has been released.
   claim succeeds and @deposit.paid == (old @deposit).paid - amount
+  claim never panics
 
-  if amount > @deposit.retained() { fail Refusal.already_released }
   @deposit = Deposit { ..@deposit, paid: @deposit.paid - amount }
 }
 
@@ -606,7 +614,9 @@ pub fn Pit.decide(edit self, phase: Phase?, release: Release, now: Moment) -> Ru
   if phase is not none and not after.is_within_area() { fail Refusal.too_much_open_ground }
   remaining_work = after.remaining_work()
   remaining_cost = remaining_work.cost(@terms)
-  if release > @deposit.retained() - remaining_cost { fail Refusal.deposit_short }
+  if @deposit.retained() < remaining_cost or release > @deposit.surplus(remaining_cost) {
+    fail Refusal.deposit_short
+  }
 
   after.deposit = Deposit { ..@deposit, released: @deposit.released + release }
   self = after

@@ -52,6 +52,10 @@ test "a payment can be cancelled into a shortfall, even once it has been release
   expect pit.decide(none, 0.01, day(1)) fails :deposit_short
 }
 
+test "a pit that owes the county money isn't blank" {
+  expect not audit.is_blank(Pit { ..samples.new_pit(), deposit: Deposit { released: 0.01 } })
+}
+
 test "phases are approved once each, and in order" {
   var pit = digging_pit()
   expect pit.decide(each(0, 1, 3), 0, day(1)) fails :not_next_phase

@@ -8,7 +8,6 @@ pub table Refusal       | message: Literal {
   already_reviewed      | "that survey has been reviewed already"
   clock_behind          | "the server's clock is earlier than a survey that the pit already has"
   deposit_too_large     | "the payments would add up to more than can be counted"
-  already_released      | "without that payment, more would have been released than was paid"
   survey_needed         | "a decision needs a verified survey that is recent enough"
   below_floor           | "ground is dug below the floor, and has to be filled first"
   dug_unapproved        | "ground is dug without approval, and has to be filled first"

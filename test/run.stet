@@ -175,6 +175,11 @@ fn main() {
     panic("the pit's progress is lost")
   }
 
+  _ = call(county, "POST", "{pit}/payments/2/cancel", longest)
+  if call(county, "GET", pit).at("deposit").at("shortfall").float() != 11_350_000_000 {
+    panic("the county isn't owed what it released")
+  }
+
   payments = call(county, "GET", "{pit}/payments")
   reason = payments.at("items").item(0).at("cancelled").at("reason").text()
   if reason.char_count() != 2_000 { panic("a cancellation is lost") }

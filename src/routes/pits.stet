@@ -54,7 +54,7 @@ data DepositStanding {
   paid: Money,
   released: Money,
   retained: Money,
-  shortfall: Money,
+  shortfall: json.Number,
   surplus: Money,
 }
 
@@ -74,6 +74,13 @@ data Standing {
 
 Standing is Json { writes_null = true }
 
+// Writes an amount as a Money is written, even if it's too large for one.
+fn as_money(cents: i128) -> json.Number {
+  require cents >= 0
+
+  json.Number.of("{cents / 100}.{Int(cents % 100).zero_pad(2)}") else panic("that's a number")
+}
+
 fn standing(pit: Pit, now: Moment) -> Standing {
   cost = pit.remaining_cost()
   Standing {
@@ -90,7 +97,7 @@ fn standing(pit: Pit, now: Moment) -> Standing {
       paid: pit.deposit.paid,
       released: pit.deposit.released,
       retained: pit.deposit.retained(),
-      shortfall: pit.deposit.shortfall(cost),
+      shortfall: as_money(pit.deposit.shortfall_cents(cost)),
       surplus: pit.deposit.surplus(cost),
     },
     next_phase: pit.outlook(now),
