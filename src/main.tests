@@ -10,7 +10,8 @@ import ./samples
 import ./scenes {
   Site, amendment_body, log_in, refusal, register, role_body, set_up_site, sign_up, survey_body,
 }
-import ./units { Money }
+import ./terms { Terms }
+import ./units { Depth, Money }
 
 with scenarios
 
@@ -493,6 +494,78 @@ test "only the ecologist inspects, and an inspection is kept" {
     expect site.operator.get("{site.path}/inspections").int_at("items.size") == 1
     expect site.operator.get("{site.path}/inspections/1").json_at("planting")
       == `[["failed",null,null,null]]`
+  })
+}
+
+// A site whose first cell is finished, and needs one season and this much topsoil.
+fn dug_site(topsoil_m: Depth = 0.3) -> Site {
+  terms = Terms { ..samples.terms(), planting_seasons: 1, topsoil_m }
+  finished_site(Plan { ..samples.narrow_plan(), terms })
+}
+
+const shaped = "[98, 100, 100, 100]"
+const first_topsoiled = "[0.3, null, null, null]"
+const first_passed = `["passed", null, null, null]`
+
+fn Site.first_cell(self) -> (Text, Int) {
+  map = @county.get("{@path}/map")
+  (map.text_at("stages.0.0"), map.int_at("planting_seasons.0.0"))
+}
+
+test "a survey has to give the topsoil of ground that's in aftercare or restored" {
+  with_server(() => {
+    site = dug_site()
+    site.survey(shaped, first_topsoiled)
+    expect site.first_cell() == ("aftercare", 0)
+    expect refusal(site.submit(shaped)) == "409 topsoil_missing"
+
+    expect site.inspect(first_passed).status() == 201
+    expect refusal(site.submit(shaped)) == "409 topsoil_missing"
+    expect refusal(site.submit(shaped, "[null, 0.3, null, null]")) == "409 topsoil_missing"
+    expect site.report(shaped, first_topsoiled).int_at("number") == 3
+    expect site.first_cell() == ("restored", 1)
+  })
+}
+
+test "missing topsoil is the last of a survey's refusals" {
+  with_server(() => {
+    site = dug_site()
+    site.survey(shaped, first_topsoiled)
+    expect site.inspect(first_passed).status() == 201
+    expect site.submit("[98, null, 100, 100]", "[null, 0.3, null, null]").status() == 400
+    for (offset, code) in [(24h, "survey_in_future"), (-1h, "survey_out_of_order")] {
+      body = survey_body(Clock.now() + offset, shaped)
+      expect refusal(site.operator.post("{site.path}/surveys", body)) == "409 {code}"
+    }
+
+    expect site.submit(shaped, first_topsoiled).status() == 201
+    expect refusal(site.submit(shaped)) == "409 survey_pending"
+  })
+}
+
+test "a cell with seasons may be left out, and loses them to a topsoil that's measured as 0" {
+  with_server(() => {
+    site = dug_site()
+    site.survey(shaped, first_topsoiled)
+    expect site.inspect(first_passed).status() == 201
+    site.survey("[null, 100, 100, 100]")
+    expect site.first_cell() == ("unsurveyed", 1)
+    expect refusal(site.submit(shaped)) == "409 topsoil_missing"
+
+    site.survey(shaped, "[0, null, null, null]")
+    expect site.first_cell() == ("earthworks", 0)
+    expect site.standing().json_at("remaining_cost") == "960.00"
+    expect site.submit(shaped).status() == 201
+  })
+}
+
+test "a plan that asks for no topsoil needs none measured" {
+  with_server(() => {
+    site = dug_site(0)
+    site.survey(shaped)
+    expect site.inspect(first_passed).status() == 201
+    site.survey(shaped)
+    expect site.first_cell() == ("restored", 1)
   })
 }
 
