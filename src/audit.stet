@@ -100,7 +100,7 @@ fn shows_reading(before: Cell, after: Cell, reading: Reading?, measured_at: Mome
     reading is not none and before.floor_raised_at is some(raised) and measured_at > raised
 
   after.height == (reading?.height else before.height)
-    and after.topsoil == (reading?.topsoil else before.topsoil)
+    and after.topsoil == (reading.map(found => found.topsoil else 0) else before.topsoil)
     and after.surveyed_at == reading.map(_ => measured_at)
     and after.lowest == min(before.lowest, after.height)
     and after.highest == max(before.highest, after.height)

@@ -7,8 +7,9 @@ import ./units { Depth, Height, Metres }
 
 pub type Permit = not_approved | digging | finished(at: Moment)
 
-// What a survey found in a cell. The height is of the surface, with any topsoil on.
-pub data Reading { height: Height, topsoil: Depth }
+// What a survey found in a cell. The height is of the surface, with any topsoil on. Topsoil that
+// wasn't measured counts as 0, which is how an earlier release stored it.
+pub data Reading { height: Height, topsoil: Depth? }
 
 // Only verified surveys change a cell. The heights start at the original, and a survey that leaves
 // the cell out doesn't change them, so it can't hide what an earlier one found.
@@ -175,7 +176,7 @@ pub fn Cell.measured(self, reading: Reading?, at: Moment) -> Cell {
     height: found.height,
     lowest: min(@lowest, found.height),
     highest: max(@highest, found.height),
-    topsoil: found.topsoil,
+    topsoil: found.topsoil else 0,
     surveyed_at: at,
   }
 

@@ -130,6 +130,10 @@ pub type Pit {
   claim every method except [submit_survey, verify_survey, reject_survey] {
     @pending_survey == (old self).pending_survey
   }
+  // No step leaves a survey waiting that would cost a season for want of a topsoil reading.
+  claim every method {
+    if (old self).risks_no_season() { @risks_no_season() }
+  }
   // Only an inspection adds to a cell's planting.
   claim every method except [inspect] {
     every at, cell in @cells {
@@ -218,6 +222,17 @@ pub fn Pit.has_plan_of(self, other: Pit) -> Bool {
     and every at in 0..@cells.size { @cells[at].plan == other.cells[at].plan }
 }
 
+// Wherever the waiting survey has a height but not the topsoil that the plan asks for, the cell has
+// no season, and can't gain one before the review. A pit starts with no survey waiting.
+spec fn Pit.risks_no_season(self) -> Bool {
+  survey = @pending_survey else return true
+  @terms.topsoil_m == 0 or every at, cell in @cells {
+    if survey.readings.get(at) is some(some(found)) and found.topsoil is none {
+      cell.planting.seasons() <= 0 and cell.stage(@terms) != :aftercare
+    }
+  }
+}
+
 // Holds a survey for the surveyor, and returns its figures. Only one waits at a time, so nothing
 // can change those figures before they're verified.
 pub fn Pit.submit_survey(edit self, survey: Survey, now: Moment) -> Figures {
@@ -274,6 +289,20 @@ pub fn Pit.verify_survey(edit self, number: Int) {
   claim every at in 0..@cells.size {
     if is_above_untouched_ground(at, @cells, @shape, @terms) {
       @cells[at].stage(@terms) == :untouched or work.needs_of(@cells[at], @terms).regrading
+    }
+  }
+
+  // A cell loses seasons only to something that was measured.
+  claim if (old self).risks_no_season() and (old @pending_survey) is some(survey) {
+    every at, was in old @cells {
+      cell = @cells[at]
+      if was.planting.seasons() > 0 and cell.planting != was.planting {
+        survey.readings.get(at) is some(some(found))
+          and (found.height < cell.plan.floor
+            or (found.height - cell.plan.target).abs() > @terms.tolerance_m
+            or cell.is_steep
+            or (found.topsoil is some(depth) and depth < @terms.topsoil_m))
+      }
     }
   }
 

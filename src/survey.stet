@@ -49,7 +49,7 @@ pub fn Survey.applied_to(self, cells: [Cell], shape: Shape, terms: Terms) -> Lis
   claim every at in 0..cells.size {
     if @readings.get(at) is some(some(reading)) {
       result[at].height == reading.height
-        and result[at].topsoil == reading.topsoil
+        and result[at].topsoil == (reading.topsoil else 0)
         and result[at].surveyed_at == @measured_at
     } else {
       result[at].height == cells[at].height

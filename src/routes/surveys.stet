@@ -26,7 +26,7 @@ pub fn add_routes(edit router: http.Router<Text>) {
   })
 }
 
-// A null height is a cell that wasn't surveyed. Topsoil that wasn't measured counts as none.
+// A null height is a cell that wasn't surveyed, and a null depth is topsoil that wasn't measured.
 data Readings is Json { measured_at: Moment, heights_m: Grid<Height?>, topsoil_m: Grid<Depth?>? }
 
 fn Readings.to_survey(self, shape: Shape) -> Survey {
@@ -36,7 +36,7 @@ fn Readings.to_survey(self, shape: Shape) -> Survey {
       (row, column) = shape.position(at)
       sent_topsoil = if @topsoil_m is some(depths) { depths[row][column] } else { none }
       reading?.height == @heights_m[row][column]
-        and (if reading is some(found) { found.topsoil == (sent_topsoil else 0) })
+        and (if reading is some(found) { found.topsoil == sent_topsoil })
     }
   }
 
@@ -66,7 +66,7 @@ fn Readings.to_survey(self, shape: Shape) -> Survey {
       fail error.with_field(error.bad_request("a cell with topsoil needs a height"), "topsoil_m")
     }
 
-    readings.push(found.map(height => Reading { height, topsoil: depths[at] else 0 }))
+    readings.push(found.map(height => Reading { height, topsoil: depths[at] }))
   }
 
   // It's compared with the times of changes, which are in whole milliseconds.
@@ -158,7 +158,7 @@ fn show_readings(caller: SignedIn<Text>, request: Request, pit_id: Str, number: 
     Readings {
       measured_at: survey.measured_at,
       heights_m: shape.to_grid(at => survey.readings[at]?.height),
-      topsoil_m: shape.to_grid(at => survey.readings[at]?.topsoil),
+      topsoil_m: shape.to_grid(at => survey.readings[at].map(found => found.topsoil else 0)),
     }
   })
 }
