@@ -33,6 +33,7 @@ None.
 16. A chief can always find everyone who has the county's rights.
 17. The county can always cancel a payment once, and nothing is approved or released unless the
     payments that aren't cancelled cover both the remaining work and all that's been released.
+18. No cell loses a season just because a new survey didn't measure its topsoil.
 
 ## Other rules
 
@@ -59,7 +60,8 @@ None.
   steep beside a cell that's to be dug, a cell in phase 0 isn't to stay at its original height, a
   phase number is skipped, or one phase is larger than the permitted area.
 - One survey waits for review at a time. It can't be dated before 1970 (UTC) or in the future, and
-  has to be later than the last verified one. Topsoil that isn't measured counts as none.
+  has to be later than the last verified one. Topsoil that isn't measured counts as none, and a
+  survey's `/readings` show it as 0. Sending that 0 again is a measurement.
 - Dug and filled volumes are totals since registration: from the original ground down to the lowest
   that was seen, and from there up to the surface. Untouched ground adds nothing to them.
 - The tolerance applies to the original and target heights, and not to the floor or the topsoil.

@@ -166,6 +166,11 @@ finished cell's is its highest height in any verified survey measured after the 
 less the plan's topsoil if that's lower. It has none until there is such a survey. An amendment may
 lower it (see below).
 
+A survey that gives a height for a cell that's in aftercare, or has any seasons, has to give its
+**topsoil** too, unless the plan's is 0. Otherwise it gets 409 `topsoil_missing`, which is checked
+last. Such a cell may still be left out altogether. A topsoil of 0 is a measurement, and costs the
+seasons. On other cells, topsoil that isn't measured counts as none.
+
 A decision needs a verified survey within the plan's `survey_valid_days`, no survey waiting, and no
 cell dug below the floor or without approval. The latest verified survey has to have every cell
 whose phase is being dug or is still to be approved. What's kept of the deposit has to cover the
@@ -274,6 +279,10 @@ store, sign-in, and the server's clock except where it says otherwise. They also
   the last that counted, at least 180 days after it, and no year was missed. A pass loses no season
   unless a year was missed. A failure, or a survey that finds the earthworks unfinished, starts the
   count again.
+- **Unmeasured topsoil.** A survey that's rightly dated, with no other waiting, is refused just when
+  it lacks topsoil as described above. Whatever happens while one waits, verifying it takes a
+  cell's seasons only for a height, a slope or a measured topsoil. One that an earlier release left
+  waiting has 0 for unmeasured topsoil, and may still cost seasons.
 - **The order of events.** A survey that the pit holds when a phase is finished never counts for how
   it was left. No season or decision is dated before the survey that it rests on. Both hold even if
   the clock is set back. The pit can't notice a wrong clock that's later than its surveys.

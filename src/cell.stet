@@ -250,6 +250,12 @@ pub fn Cell.inspected(self, terms: Terms, finding: Finding?, today: Date) -> Cel
   Cell { ..self, planting }
 }
 
+// Whether counting its topsoil as 0 could cost a season. A cell in aftercare may gain its first
+// while the survey waits for review.
+pub fn Cell.needs_topsoil_measured(self, terms: Terms) -> Bool {
+  terms.topsoil_m > 0 and (@planting.seasons() > 0 or @stage(terms) == :aftercare)
+}
+
 pub fn Cell.is_ready_for_planting(self, terms: Terms) -> Bool {
   @stage(terms) is :aftercare | :restored
 }

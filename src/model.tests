@@ -278,9 +278,24 @@ fn Run.pick_reading(edit self, patch: Patch) -> (Int, Int)? {
 fn Run.survey(edit self) {
   var found = List<(Int, Int)?>()
   for patch in copy @model.patches { found.push(@pick_reading(patch)) }
-  readings = found.map(reading => reading.map(((height, topsoil)) => {
+  var readings = found.map(reading => reading.map(((height, topsoil)) => {
     Reading { height: Metres.units(height), topsoil: Metres.units(topsoil) }
   }))
+
+  // Now and then one cell's topsoil isn't measured. If that's refused, it's measured after all.
+  skipped = @rng.below(4 * found.size)
+  if found.get(skipped) is some(some((height, _))) {
+    var partial = copy readings
+    partial[skipped] = Reading { height: Metres.units(height), topsoil: none }
+    patch = @model.patches[skipped]
+    if @model.is_plantable(patch) or not patch.pass_years.is_empty() {
+      survey = Survey { measured_at: @now, readings: partial }
+      expect @pit.submit_survey(survey, @now) fails :topsoil_missing
+      @refusals.add(:topsoil_missing)
+    } else {
+      (readings, found[skipped]) = (partial, (height, 0))
+    }
+  }
 
   figures = @pit.submit_survey(Survey { measured_at: @now, readings }, @now)
   @model.is_survey_waiting = true
@@ -547,6 +562,6 @@ test "a pit agrees with a plain model, year after year" {
 
   // Otherwise the histories would be too short, or too tame, to try every stage and refusal.
   expect restored_pits >= 10
-  expect refusals.size == 7
+  expect refusals.size == 8
   expect amendment_ends.size == if is_amending { 14 } else { 0 }
 }

@@ -242,7 +242,8 @@ pub fn Pit.submit_survey(edit self, survey: Survey, now: Moment) -> Figures {
   claim succeeds
     == (old @pending_survey is none
       and survey.measured_at <= now
-      and (if @verified_survey is some(last) { survey.measured_at > last.measured_at }))
+      and (if @verified_survey is some(last) { survey.measured_at > last.measured_at })
+      and Pit { ..old self, pending_survey: survey }.risks_no_season())
 
   // The figures that the surveyor sees are those of the cells that a verification would save.
   claim if succeeds {
@@ -253,6 +254,11 @@ pub fn Pit.submit_survey(edit self, survey: Survey, now: Moment) -> Figures {
   if survey.measured_at > now { fail Refusal.survey_in_future }
   if @verified_survey is some(last) and survey.measured_at <= last.measured_at {
     fail Refusal.survey_out_of_order
+  }
+
+  for at, cell in @cells {
+    is_unmeasured = survey.readings[at] is some(found) and found.topsoil is none
+    if is_unmeasured and cell.needs_topsoil_measured(@terms) { fail Refusal.topsoil_missing }
   }
 
   @pending_survey = survey

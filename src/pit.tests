@@ -235,6 +235,17 @@ test "a stored pit keeps all that it had, and takes its levels from its latest s
   expect reopened.decide(none, 1, day(4)) fails :dug_unapproved
 }
 
+test "a survey that an earlier release left waiting, with 0 for unmeasured topsoil, is verified" {
+  var pit = narrow_pit([98, 98, 98])
+  pit.survey(3, topsoiled([98, 100, 100]))
+  pit.inspect([:passed, none, none], day(3))
+  pending_survey = Survey { measured_at: day(4), readings: bare([98, 100, 100]) }
+  var reopened = upgraded(PitV1 { ..pit.as_v1(), pending_survey })
+  reopened.verify_survey(4)
+  expect reopened.cells[0].stage(pit.terms) == :earthworks
+  expect reopened.cells[0].planting == :unplanted
+}
+
 test "a bank that was stored as restored is open again, without waiting for a survey" {
   var pit = narrow_pit([110, 108, 104])
   pit.survey(3, topsoiled([110, 100, 100]))

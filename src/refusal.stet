@@ -5,6 +5,7 @@ pub table Refusal       | message: Literal {
   survey_pending        | "a survey is waiting for the surveyor"
   survey_in_future      | "a survey can't be measured in the future"
   survey_out_of_order   | "a survey has to be measured after the last verified one"
+  topsoil_missing       | "a cell in aftercare, or with seasons, needs its topsoil measured too"
   already_reviewed      | "that survey has been reviewed already"
   clock_behind          | "the server's clock is earlier than a survey that the pit already has"
   deposit_too_large     | "the payments would add up to more than can be counted"

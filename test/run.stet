@@ -81,11 +81,15 @@ fn amendment(target: Str) -> Text {
     + "}"
 }
 
+fn post_status(client: web.Client, path: Url, body: Str) -> u16? {
+  request = web.Request { method: "POST", body: :bytes("application/json", copy body.bytes) }
+  client.send(path, request).status()
+}
+
 // Sends a body that's as large as the route allows, and has as many rows as fit in it.
 fn send_tiny_rows(client: web.Client, path: Url, start: Str, count: Int) {
   body = start + "[" + "[0],".repeat(count) + "[0]]}"
-  request = web.Request { method: "POST", body: :bytes("application/json", body.into_bytes()) }
-  if client.send(path, request).status() != 400 {
+  if post_status(client, path, body) != 400 {
     panic("a body of tiny rows isn't refused as a bad request")
   }
 }
@@ -97,16 +101,19 @@ data People {
   ecologist: web.Client,
 }
 
-// Returns the survey's figures, once it's verified.
-fn survey(people: People, pit: Url, height: Str) -> json.Doc {
-  body = `{"heights_m": `
+fn survey_body(height: Str, topsoil_grid: Str) -> Text {
+  `{"heights_m": `
     + grid(height)
     + `, "topsoil_m": `
-    + grid("0.300")
+    + topsoil_grid
     + `, "measured_at": "`
     + "{Clock.now()}"
     + `"}`
-  report = call(people.operator, "POST", "{pit}/surveys", body)
+}
+
+// Returns the survey's figures, once it's verified.
+fn survey(people: People, pit: Url, height: Str) -> json.Doc {
+  report = call(people.operator, "POST", "{pit}/surveys", survey_body(height, grid("0.300")))
   review: Url = "{pit}/surveys/{report.at("number").int()}/review"
   _ = call(people.surveyor, "POST", review, `{"verdict": "verified"}`)
   report
@@ -150,6 +157,12 @@ fn main() {
 
   _ = survey(people, pit, "1098.001")
   _ = call(people.ecologist, "POST", "{pit}/inspections", `{"planting": ` + grid(`"passed"`) + "}")
+
+  // Only the last cell's topsoil is missing.
+  partial = survey_body("1098.001", grid("0.300").trim_suffix("0.300]]") + "null]]")
+  if post_status(people.operator, "{pit}/surveys", partial) != 409 {
+    panic("a survey would cost a cell its season")
+  }
 
   // Every cell would be planted again for one of these targets, and none is for the other.
   preview = call(people.operator, "POST", "{pit}/amendments/preview", amendment("1098.102"))
