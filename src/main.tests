@@ -8,7 +8,8 @@ import server/two_worlds
 import ./plan { Plan }
 import ./samples
 import ./scenes {
-  Site, amendment_body, log_in, refusal, register, role_body, set_up_site, sign_up, survey_body,
+  Site, amendment_body, log_in, refusal, register, role_body, send_login, set_up_site, sign_up,
+  survey_body,
 }
 import ./terms { Terms }
 import ./units { Depth, Money }
@@ -1380,6 +1381,32 @@ test "nobody who has had a role at a pit becomes an officer" {
     expect refusal(site.county.put("/officers/north_operator", "")) == "409 role_conflict"
     expect site.county.delete("{site.path}/people/north_operator").status() == 204
     expect refusal(site.county.put("/officers/north_operator", "")) == "409 role_conflict"
+  })
+}
+
+test "nobody joins under a name with an @, and the refusal says why" {
+  with_server(() => {
+    for name in ["olga@example.com", "olga@north", "@olga"] {
+      in_json = json.object().put("name", name).put("password", "{name} password").finish()
+      for reply in [send_login("/join", name), anonymous().post("/join", in_json)] {
+        expect refusal(reply) == "400 bad_name" and reply.text_at("message").contains("@")
+      }
+
+      expect send_login("/login", name).status() == 401
+    }
+
+    _ = sign_up("Olga Berg")
+    expect log_in("county").put(office_of("Olga Berg"), "").status() == 204
+  })
+}
+
+test "a chief's name may have an @" {
+  with_server(() => {
+    name = "chief@example.com"
+    expect officers_seen_by(restart_as(name)) == [("county", true), (name, true)]
+    heir = restart_as("heir")
+    expect heir.delete(office_of(name)).status() == 204
+    expect officers_seen_by(heir) == [("county", true), ("heir", true)]
   })
 }
 

@@ -7,9 +7,12 @@ import ./units { Money }
 
 pub const settings: List<Text> = ["COUNTY_NAME=county", "COUNTY_PASSWORD=county password"]
 
-fn enter(path: Str, name: Str) -> TestClient {
-  as_user(name).with_login(anonymous().post(path, "name={name}&password={name}+password", :form))
+pub fn send_login(path: Str, name: Str) -> Reply {
+  encoded = name.percent_encode()
+  anonymous().post(path, "name={encoded}&password={encoded}+password", :form)
 }
+
+fn enter(path: Str, name: Str) -> TestClient { as_user(name).with_login(send_login(path, name)) }
 
 pub fn sign_up(name: Str) -> TestClient { enter("/join", name) }
 
