@@ -1400,6 +1400,41 @@ test "nobody joins under a name with an @, and the refusal says why" {
   })
 }
 
+// Whether people can join under names that begin like this. If so, the county can appoint them.
+fn is_usable(site: Site, name: Str) -> Bool {
+  (as_officer, as_surveyor) = ("{name}1", "{name}2")
+  reply = send_login("/join", as_officer)
+  if reply.status() != 200 {
+    expect refusal(reply) == "400 bad_name"
+    return false
+  }
+
+  expect site.county.put(office_of(as_officer), "").status() == 204
+  expect officers_seen_by(site.county) == [("county", true), (as_officer, false)]
+  expect site.county.delete(office_of(as_officer)).status() == 204
+
+  seat = "{site.path}/people/{as_surveyor.percent_encode()}"
+  _ = sign_up(as_surveyor)
+  expect site.county.put(seat, role_body("surveyor")).status() == 204
+  expect site.county.delete(seat).status() == 204
+  true
+}
+
+test "whoever joins can be appointed and dismissed, with any ASCII character in their name" {
+  with_server(() => {
+    site = set_up_site()
+    for code in 1..128 {
+      character = Char(u8(code))
+      expect is_usable(site, "no{code}{character}b")
+        == (character is ' '..='~' and character is not '/' | '@')
+    }
+  })
+}
+
+test "whoever joins can be appointed and dismissed, whatever their name is" (name: Text) {
+  with_server(() => { _ = is_usable(set_up_site(), name) })
+}
+
 test "a chief's name may have an @" {
   with_server(() => {
     name = "chief@example.com"
