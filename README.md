@@ -126,6 +126,11 @@ The rest are under `/pits/:id`. The county and all of that pit's people may use 
 | `GET /surveys`, `/inspections`, `/payments`, `/decisions`, `/amendments` | | Oldest first. Pass `next` as `?from=` |
 | `GET /surveys/:n`, `/surveys/:n/readings`, `/inspections/:n`, `/decisions/:n`, `/amendments/:n` | | One record |
 
+A name for `POST /join` has up to 64 bytes, and can't have an `@`, since nobody can tell here whose
+address that is. It gets 400 `bad_name` otherwise. **If you joined earlier under an email address,
+join again under another name.** That account can still log in, but can't be appointed. A chief's name
+from `COUNTY_NAME` may have an `@`.
+
 A grid is a list of rows, of up to 100,000 cells in all, and a cell is named `[row, column]`, from 0.
 In a survey or an inspection, `null` leaves a cell out. Heights are in metres, to the millimetre, and
 money has two decimal places. A step that the pit refuses gets a 409, with one of the codes in
@@ -342,6 +347,7 @@ its records.
 - That the list of payments shows each with its own cancellation.
 - That only a chief appoints or dismisses an officer, that a pit's people can't be officers, which
   chief may dismiss which, and that a dismissal lasts.
+- Which names may join, and that the county can appoint each of them.
 - That `GET /officers` has just those with the county's rights, and is only for chiefs.
 - That a pit from an earlier release keeps what it had, and gets its levels. That its slopes are
   judged again is proved.
