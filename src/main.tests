@@ -3,7 +3,9 @@ import json
 import tasks
 import server/access_test { Customer }
 import server/request_search
-import server/scenarios { TestClient, anonymous, as_user, kill, move_clock, start, wait }
+import server/scenarios {
+  TestClient, anonymous, as_user, checkpoint, kill, move_clock, start, wait,
+}
 import server/two_worlds
 import ./plan { Plan }
 import ./samples
@@ -1290,6 +1292,33 @@ test "an account is dated by the server's clock, and setting that back hides no 
     }
 
     expect officers_seen_by(restart_as("county")).map(it => it.0) == ["ann", "county", "zoe"]
+  })
+}
+
+// Part of the warning that no chief was made.
+const no_chief_made = "WARNING: no working admin has the admin's name"
+
+// Restarts the server with this name for its chief officer, and returns the warnings in its log.
+fn warnings_as(name: Str) -> List<Text> {
+  kill()
+  since = checkpoint()
+  start(["COUNTY_NAME={name}", "COUNTY_PASSWORD={name} password"])
+  since.log_lines().filter(line => line.contains("WARNING"))
+}
+
+test "a restart warns that no chief was made only if the name isn't a sitting chief's" {
+  with_server(() => {
+    _ = sign_up("mallory")
+    for name in ["county", "chief2", "county", "County", " county "] {
+      expect warnings_as(name) == []
+    }
+
+    chief = log_in("chief2")
+    expect chief.delete("/officers/county").status() == 204
+    for name in ["county", "mallory"] {
+      expect warnings_as(name).any(line => line.contains(no_chief_made))
+      expect officers_seen_by(chief) == [("chief2", true)]
+    }
   })
 }
 
