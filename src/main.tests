@@ -1216,10 +1216,17 @@ test "the chief officer appoints and dismisses officers" {
   })
 }
 
-// Restarts the server with this name for its chief officer, and logs them in.
-fn restart_as(name: Str) -> TestClient {
+// Restarts the server with this name for its chief officer, and returns the warnings in its log.
+fn warnings_as(name: Str) -> List<Text> {
   kill()
+  since = checkpoint()
   start(["COUNTY_NAME={name}", "COUNTY_PASSWORD={name} password"])
+  since.log_lines().filter(line => line.contains("WARNING"))
+}
+
+// The same, but it logs them in.
+fn restart_as(name: Str) -> TestClient {
+  _ = warnings_as(name)
   log_in(name)
 }
 
@@ -1298,14 +1305,6 @@ test "an account is dated by the server's clock, and setting that back hides no 
 // Part of the warning that no chief was made.
 const no_chief_made = "WARNING: no working admin has the admin's name"
 
-// Restarts the server with this name for its chief officer, and returns the warnings in its log.
-fn warnings_as(name: Str) -> List<Text> {
-  kill()
-  since = checkpoint()
-  start(["COUNTY_NAME={name}", "COUNTY_PASSWORD={name} password"])
-  since.log_lines().filter(line => line.contains("WARNING"))
-}
-
 test "a restart warns that no chief was made only if the name isn't a sitting chief's" {
   with_server(() => {
     _ = sign_up("mallory")
@@ -1343,7 +1342,10 @@ test "however chiefs come and go, only a later one removes one, and that's for g
           made.push(name)
         }
         :restart(name) => {
-          clients[name] = restart_as(name.name)
+          // The log warns just when this start leaves no chief of that name.
+          warnings = warnings_as(name.name).map(line => line.contains(no_chief_made))
+          expect warnings == if made.has(name) and not chiefs.has(name) { [true] } else { [] }
+          clients[name] = log_in(name.name)
           if not made.has(name) {
             made.push(name)
             chiefs.add(name)
