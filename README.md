@@ -12,7 +12,8 @@ the **ecologist** checks the planting, season by season.
     stet build
     COUNTY_NAME=county COUNTY_PASSWORD='a long password' tmp/main
 
-That makes the county's chief officer, if the name is new. The server listens on `HOST` and `PORT`
+That makes the county's chief officer, if the name is new. If it belongs to anyone but a sitting
+chief, the log warns that no chief was made. The server listens on `HOST` and `PORT`
 (127.0.0.1:8080), and keeps its data in the folder `DATA` (data). In another shell:
 
 ```sh
@@ -83,7 +84,8 @@ back, even with no ground open. Nothing is approved or released until it's paid.
 If a chief leaves, or their password is stolen:
 
 1. Restart the server with a new `COUNTY_NAME` and `COUNTY_PASSWORD`. The name has to be one that no
-   account has ever had, or no chief is made and the log says so. Anyone can take a name by joining.
+   account has ever had, or no chief is made. Anyone can take a name by joining, and the log then
+   warns that "no working admin has the admin's name".
 2. Log in as the new chief, and send `DELETE /officers/OLD_NAME`. The old chief loses all county
    rights at once, and a restart with their name doesn't bring those back. What they signed stays.
    A chief may appoint them afresh as an officer.
@@ -347,6 +349,7 @@ its records.
 - That the list of payments shows each with its own cancellation.
 - That only a chief appoints or dismisses an officer, that a pit's people can't be officers, which
   chief may dismiss which, and that a dismissal lasts.
+- That a start warns just when `COUNTY_NAME` belongs to someone who isn't a sitting chief.
 - Which names may join, and that the county can appoint each of them.
 - That `GET /officers` has just those with the county's rights, and is only for chiefs.
 - That a pit from an earlier release keeps what it had, and gets its levels. That its slopes are

@@ -2,6 +2,7 @@
 // can't be deleted, so a name on a record always means the same person.
 import error
 import json { Json }
+import settings
 import server/account { Password }
 import server/http { Anyone, NoLimit, Request, Response, SignedIn, Staff }
 import server/members
@@ -26,7 +27,13 @@ pub fn add_routes(edit router: http.Router<Text>) {
 // Makes the chief officer that the settings name, if the name is new. They get a higher role than
 // anyone has, and server/members lets staff change only the roles that are lower than their own.
 pub fn add_chief_from_env() {
-  highest = database.members().list().items.map(member => member.role).max() else 0
+  everyone = database.members()
+
+  // server/members warns of any member with that name whose role is lower than the one asked for.
+  name = settings.text("COUNTY_NAME") else return
+  if everyone.by_name(name) is some(named) and named.role >= chief_role { return }
+
+  highest = everyone.list().items.map(member => member.role).max() else 0
   role = max(highest + 1, chief_role)
   members.add_admin_from_env("COUNTY_NAME", "COUNTY_PASSWORD", database, role: role)
 }
