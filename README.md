@@ -92,7 +92,8 @@ If a chief leaves, or their password is stolen:
 3. Send `GET /officers`, which lists everyone who has the county's rights now, and dismiss any whom a
    thief may have appointed, by `DELETE /officers/NAME`. Copy each name from the list and
    percent-encode it, since two names can look alike.
-4. Do the same for each pit's `/people`. Everyone keeps their rights until they're dismissed.
+4. Check `GET /pits/:id/people` at each pit too, and dismiss any of those whom a thief may have
+   appointed. Everyone keeps their rights until they're dismissed.
 
 A chief can dismiss only those who were made earlier, and gets 403 for themselves or a later one.
 Chiefs who were made before that was possible rank equally, so it takes a new one to dismiss them.
@@ -128,10 +129,10 @@ The rest are under `/pits/:id`. The county and all of that pit's people may use 
 | `GET /surveys`, `/inspections`, `/payments`, `/decisions`, `/amendments` | | Oldest first. Pass `next` as `?from=` |
 | `GET /surveys/:n`, `/surveys/:n/readings`, `/inspections/:n`, `/decisions/:n`, `/amendments/:n` | | One record |
 
-A name for `POST /join` has up to 64 bytes, and can't have an `@`, since nobody can tell here whose
-address that is. It gets 400 `bad_name` otherwise. **If you joined earlier under an email address,
-join again under another name.** That account can still log in, but can't be appointed. A chief's name
-from `COUNTY_NAME` may have an `@`.
+`POST /join` gives 400 `bad_name` for a name of over 64 bytes, or with an `@`, since nobody can tell
+here whose address that is. **If you joined earlier under an email address, join again under another
+name.** The old account can still log in, but can't be appointed. A chief's name from `COUNTY_NAME`
+may have an `@`.
 
 A grid is a list of rows, of up to 100,000 cells in all, and a cell is named `[row, column]`, from 0.
 In a survey or an inspection, `null` leaves a cell out. Heights are in metres, to the millimetre, and
@@ -286,8 +287,8 @@ store, sign-in, and the server's clock except where it says otherwise. They also
   the last that counted, at least 180 days after it, and no year was missed. A pass loses no season
   unless a year was missed. A failure, or a survey that finds the earthworks unfinished, starts the
   count again.
-- **Unmeasured topsoil.** A survey that's rightly dated, with no other waiting, is refused just when
-  it lacks topsoil as described above. Whatever happens while one waits, verifying it takes a
+- **Unmeasured topsoil.** The pit refuses a survey that's rightly dated, with no other waiting, just
+  when it lacks topsoil as described above. Whatever happens while one waits, verifying it takes a
   cell's seasons only for a height, a slope or a measured topsoil. One that an earlier release left
   waiting has 0 for unmeasured topsoil, and may still cost seasons.
 - **The order of events.** A survey that the pit holds when a phase is finished never counts for how
