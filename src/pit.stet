@@ -225,6 +225,7 @@ pub fn Pit.has_plan_of(self, other: Pit) -> Bool {
 // Wherever the waiting survey has a height but not the topsoil that the plan asks for, the cell has
 // no season, and can't gain one before the review. A pit starts with no survey waiting.
 spec fn Pit.risks_no_season(self) -> Bool {
+  opaque
   survey = @pending_survey else return true
   @terms.topsoil_m == 0 or every at, cell in @cells {
     if survey.readings.get(at) is some(some(found)) and found.topsoil is none {
@@ -512,6 +513,7 @@ fn Pit.with_next_phase(self) -> Pit {
 // A verified survey is recent enough and has all of each unfinished phase, none is waiting, and no
 // cell was last seen below its floor, dug without approval, or before its floor was raised.
 spec fn Pit.has_clean_survey(self, now: Moment) -> Bool {
+  opaque
   @pending_survey is none
     and @verified_survey is some(survey)
     and survey.measured_at <= now <= survey.measured_at + 24h * @terms.survey_valid_days
@@ -549,6 +551,7 @@ fn Pit.evidence(self, now: Moment) -> VerifiedSurvey {
 
 // The phase is the next one and fits the permitted area, and the deposit can spare the release.
 spec fn Pit.has_room_for(self, phase: Phase?, release: Release) -> Bool {
+  opaque
   kept = @deposit.paid.units - @deposit.released.units - release.units
   number = phase else return kept >= @remaining_cost().units
   number == @phases_approved + 1
