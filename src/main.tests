@@ -1418,7 +1418,7 @@ test "nobody who has had a role at a pit becomes an officer" {
 test "nobody joins under a name with an @, and the refusal says why" {
   with_server(() => {
     for name in ["olga@example.com", "olga@north", "@olga"] {
-      in_json = json.object().put("name", name).put("password", "{name} password").finish()
+      in_json = json.object().put("name", name).put("password", "a long password").finish()
       for reply in [send_login("/join", name), anonymous().post("/join", in_json)] {
         expect refusal(reply) == "400 bad_name" and reply.text_at("message").contains("@")
       }
@@ -1445,7 +1445,7 @@ fn is_usable(site: Site, name: Str) -> Bool {
   expect site.county.delete(office_of(as_officer)).status() == 204
 
   seat = "{site.path}/people/{as_surveyor.percent_encode()}"
-  _ = sign_up(as_surveyor)
+  expect send_login("/join", as_surveyor).status() == 200
   expect site.county.put(seat, role_body("surveyor")).status() == 204
   expect site.county.delete(seat).status() == 204
   true
@@ -1454,6 +1454,7 @@ fn is_usable(site: Site, name: Str) -> Bool {
 test "whoever joins can be appointed and dismissed, with any ASCII character in their name" {
   with_server(() => {
     site = set_up_site()
+    expect is_usable(site, "")
     for code in 1..128 {
       character = Char(u8(code))
       expect is_usable(site, "no{code}{character}b")

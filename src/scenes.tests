@@ -7,12 +7,13 @@ import ./units { Money }
 
 pub const settings: List<Text> = ["COUNTY_NAME=county", "COUNTY_PASSWORD=county password"]
 
-pub fn send_login(path: Str, name: Str) -> Reply {
-  encoded = name.percent_encode()
-  anonymous().post(path, "name={encoded}&password={encoded}+password", :form)
+pub fn send_login(path: Str, name: Str, password: Str = "a long password") -> Reply {
+  anonymous().post(path, "name={name.percent_encode()}&password={password.percent_encode()}", :form)
 }
 
-fn enter(path: Str, name: Str) -> TestClient { as_user(name).with_login(send_login(path, name)) }
+fn enter(path: Str, name: Str) -> TestClient {
+  as_user(name).with_login(send_login(path, name, "{name} password"))
+}
 
 pub fn sign_up(name: Str) -> TestClient { enter("/join", name) }
 
