@@ -41,7 +41,7 @@ pub fn add_chief_from_env() {
 // server/members limits the rate of these two itself.
 fn join(_: Anyone<NoLimit>, request: Request) -> Response {
   // server/members doesn't find an unconfirmed address by name, so the county couldn't appoint it.
-  if account.text_in(request, "name").has('@') {
+  if members.login_in(request, "name").name.has('@') {
     fail error.bad_request(
       "a name can't have an @, since nobody can tell here whose address it is",
       code: "bad_name",

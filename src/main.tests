@@ -1455,7 +1455,7 @@ test "whoever joins can be appointed and dismissed, with any ASCII character in 
   with_server(() => {
     site = set_up_site()
     expect is_usable(site, "")
-    for code in 1..128 {
+    for code in 0..128 {
       character = Char(u8(code))
       expect is_usable(site, "no{code}{character}b")
         == (character is ' '..='~' and character is not '/' | '@')
@@ -1465,6 +1465,15 @@ test "whoever joins can be appointed and dismissed, with any ASCII character in 
 
 test "whoever joins can be appointed and dismissed, whatever their name is" (name: Text) {
   with_server(() => { _ = is_usable(set_up_site(), name) })
+}
+
+test "a name that's missing, sent twice or can't be read is a bad name" {
+  with_server(() => {
+    for fields in ["", "name=olga&name=olga@north&", "name=%ff&"] {
+      reply = anonymous().post("/join", "{fields}password=a+long+password", :form)
+      expect refusal(reply) == "400 bad_name"
+    }
+  })
 }
 
 test "a chief's name may have an @" {
