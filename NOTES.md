@@ -1,39 +1,33 @@
 # Notes
 
-## Open questions
-
-None.
-
 ## Rules that must always hold
 
-1. An approval never leaves more ground open than the pit is permitted.
+1. No approval, and no amendment of more than rates, leaves more ground open than is permitted.
 2. A cell that wasn't surveyed never counts as restored.
-3. After every decision, the deposit that is kept covers the remaining work, including the ground
-   that may still be dug, and no more is released than was paid. Only a cancellation can leave more
-   released than is paid.
+3. After every decision, and every amendment of more than rates, the payments that aren't cancelled
+   cover both all that's been released and the remaining work, including the ground that may still
+   be dug. Only a cancellation can leave more released than is paid.
 4. Extra fill in one place never cancels digging too deep in another.
 5. Nothing counts until the right person has signed it: the surveyor for a survey, the ecologist
-   for planting, the county for a decision. Nobody checks their own work.
-6. What was signed is never changed or lost.
+   for planting, and the county for a decision, a cancellation or any change to the plan. Nobody
+   checks their own work.
+6. What was signed is never changed or lost. So a payment and its cancellation can always be read,
+   and so can every earlier plan.
 7. Only the county and a pit's own people can see that pit.
 8. Nothing is approved or released while a finished phase stands dug again, or the latest verified
-   survey leaves out any of an unfinished phase.
+   survey leaves out any of an unfinished phase. This covers only digging that a verified survey
+   measured, and a survey may leave out a finished phase.
 9. Ground that the latest verified survey found at the top of an unplanned steep bank above
    untouched ground isn't restored. An amendment of more than rates judges the top of a bank again,
    as a survey with the same readings would.
-10. A dismissed chief can decide nothing unless a chief appoints them afresh as an officer, and can
-    never dismiss the chief who replaced them.
-11. A plan changes only by the county's signed amendment, and every earlier plan can still be read.
-12. An amendment never makes a cell diggable, and never changes how much counts as dug below the
+10. A chief can always find everyone who has the county's rights. A dismissed chief can decide
+    nothing unless a chief appoints them afresh as an officer, and can never dismiss the chief who
+    replaced them.
+11. An amendment never makes a cell diggable, and never changes how much counts as dug below the
     floor, now or ever, or without approval.
-13. An amendment that changes more than rates leaves the open ground within the permitted area, and
-    the remaining work covered.
-14. What a pit has been paid is always the sum of its payments that aren't cancelled.
-15. Only the county cancels a payment, and both the payment and its cancellation can always be read.
-16. A chief can always find everyone who has the county's rights.
-17. The county can always cancel a payment once, and nothing is approved or released unless the
-    payments that aren't cancelled cover both the remaining work and all that's been released.
-18. No cell loses a season just because a new survey didn't measure its topsoil.
+12. What a pit has been paid is always the sum of its payments that aren't cancelled, and the county
+    can always cancel a payment once.
+13. No cell loses a season just because a new survey didn't measure its topsoil.
 
 ## Other rules
 
