@@ -8,13 +8,12 @@ import server/scenarios {
 }
 import server/two_worlds
 import ./plan { Plan }
-import ./samples
+import ./samples { cell_cost, narrow_plan, three_phase_plan }
 import ./scenes {
   Site, amendment_body, log_in, refusal, register, role_body, send_login, set_up_site, sign_up,
-  survey_body,
+  site_at, survey_body,
 }
-import ./terms { Terms }
-import ./units { Depth, Money }
+import ./units { Money }
 
 with scenarios
 
@@ -227,8 +226,7 @@ test "a decision states which cells may be dug, and how much is released" {
 
 test "only the county decides, and a decision has to decide something" {
   with_server(() => {
-    site = set_up_site()
-    site.start_digging()
+    site = site_at(:approved)
     for person in [site.operator, site.surveyor, site.ecologist] {
       expect refusal(person.post("{site.path}/decisions", `{"release":1}`)) == "403 wrong_role"
     }
@@ -240,8 +238,7 @@ test "only the county decides, and a decision has to decide something" {
 
 test "releases that race can't take more than the surplus between them" {
   with_server(() => {
-    site = set_up_site()
-    site.start_digging()
+    site = site_at(:approved)
     replies = simulate(only: [], () => tasks.map_index(3, _ => site.decide(`{"release":5000}`)))
     expect replies.count(reply => reply.status() == 201) == 2
     expect site.standing().json_at("deposit.retained") == "10000.00"
@@ -253,9 +250,7 @@ type Race = approval | payment | survey
 test "when the same approval, payment or survey is sent three times at once, one counts" {
   race = each(Race.all)
   with_server(() => {
-    site = set_up_site()
-    site.survey("[100, 100, 100, 100]")
-    expect site.pay(20_000).status() == 201
+    site = site_at(:paid)
     wait(1m)
     survey = survey_body(Clock.now(), "[100, 100, 100, 100]")
     replies = simulate(only: [], () => tasks.map_index(3, _ => match race {
@@ -312,9 +307,8 @@ test "whatever fails, a review and its effect on the ground are saved together o
 
 test "whatever fails, a release that's acknowledged is kept, and a retry doesn't repeat it" {
   with_server(() => {
-    site = set_up_site()
-    site.start_digging()
-    retrier = Site { ..site, county: site.county.with_header("idempotency-key", "k") }
+    site = site_at(:approved)
+    retrier = site.acting_as(site.county.with_header("idempotency-key", "k"))
     reply = simulate(() => retrier.decide(`{"release":100}`))
     if reply.end is :status(201) {
       expect site.standing().json_at("deposit.released") == "100.00"
@@ -328,8 +322,7 @@ test "whatever fails, a release that's acknowledged is kept, and a retry doesn't
 
 test "the operator finishes a phase, and it then needs a new survey" {
   with_server(() => {
-    site = set_up_site()
-    site.start_digging()
+    site = site_at(:approved)
     expect site.standing().json_at("phases_being_dug") == "[1]"
     expect refusal(site.surveyor.post("{site.path}/phases/1/finish", "")) == "403 wrong_role"
     expect site.finish(1).status() == 204
@@ -339,17 +332,9 @@ test "the operator finishes a phase, and it then needs a new survey" {
   })
 }
 
-// A site whose first phase has been approved, and then finished before any survey saw it dug.
-fn finished_site(plan: Plan = samples.narrow_plan()) -> Site {
-  site = set_up_site("north", plan)
-  site.start_digging()
-  expect site.finish(1).status() == 204
-  site
-}
-
 test "a finished phase may be cut down to its target's subsoil, but not dug again" {
   with_server(() => {
-    site = finished_site()
+    site = site_at(:finished, narrow_plan())
     expect site.report("[100, 100, 100, 100]").json_at("figures.dug_unapproved_m3") == "0.000"
     expect site.decide(`{"release":1}`).json_at("remaining_cost") == "1360.00"
 
@@ -365,7 +350,7 @@ test "a finished phase may be cut down to its target's subsoil, but not dug agai
 
 test "fill can't be taken out again bit by bit, or hidden by a restart or a gap in a survey" {
   with_server(() => {
-    site = finished_site()
+    site = site_at(:finished, narrow_plan())
     volumes = ["90", "95", "94.9", "94.899"].map(height => {
       site.report("[{height}, 100, 100, 100]").json_at("figures.dug_unapproved_m3")
     })
@@ -380,8 +365,7 @@ test "fill can't be taken out again bit by bit, or hidden by a restart or a gap 
 
 test "a decision needs a survey of every phase that isn't finished" {
   with_server(() => {
-    site = set_up_site("north", samples.narrow_plan())
-    site.start_digging()
+    site = site_at(:approved, narrow_plan())
     for heights in ["[null, 100, 100, 100]", "[95, 100, null, 100]"] {
       site.survey(heights)
       expect refusal(site.decide(`{"release":1}`)) == "409 survey_incomplete"
@@ -402,7 +386,7 @@ const topsoil_everywhere = "[0.3, 0.3, 0.3, 0.3]"
 
 test "the top of a steep bank above untouched ground stays open, and holds its regrading" {
   with_server(() => {
-    site = finished_site(samples.narrow_plan([110, 108, 104, 100]))
+    site = site_at(:finished, narrow_plan([110, 108, 104, 100]))
     report = site.report("[110, 100, 100, 100]", topsoil_everywhere)
     expect report.json_at("figures.steep_cells") == "[[0,0],[0,1]]"
     expect site.stages() == `["earthworks","untouched","untouched","untouched"]`
@@ -416,7 +400,7 @@ test "the top of a steep bank above untouched ground stays open, and holds its r
 test "a later phase is untouched again once a heap is cleared, or a shallow dip isn't confirmed" {
   height = each("103", "99.6")
   with_server(() => {
-    site = finished_site()
+    site = site_at(:finished, narrow_plan())
     site.survey("[98, 100, {height}, 100]", topsoil_everywhere)
     expect site.standing().int_at("open_area_m2") == 200
 
@@ -431,7 +415,7 @@ test "a later phase is untouched again once a heap is cleared, or a shallow dip 
 
 test "a later phase that was seen dug through its topsoil stays open, though it's put back" {
   with_server(() => {
-    site = finished_site()
+    site = site_at(:finished, narrow_plan())
     site.survey("[98, 100, 99.599, 100]", topsoil_everywhere)
     site.survey("[98, 100, 100, 100]", topsoil_everywhere)
     expect site.stages() == `["aftercare","untouched","earthworks","untouched"]`
@@ -442,7 +426,7 @@ test "a later phase that was seen dug through its topsoil stays open, though it'
 
 test "ground in no phase has to be planted again once a heap on it is cleared" {
   with_server(() => {
-    site = finished_site()
+    site = site_at(:finished, narrow_plan())
     site.survey("[98, 100, 100, 100.2]", topsoil_everywhere)
     site.survey("[98, 100, 100, 100]", topsoil_everywhere)
     expect site.stages() == `["aftercare","untouched","untouched","aftercare"]`
@@ -451,8 +435,7 @@ test "ground in no phase has to be planted again once a heap on it is cleared" {
 
 test "a clock that's set back can't make an earlier survey count for a finished phase" {
   with_server(() => {
-    var site = set_up_site()
-    site.start_digging()
+    var site = site_at(:approved)
     site.shift_clock(-1h)
     expect refusal(site.finish(1)) == "409 clock_behind"
     site.shift_clock(1h)
@@ -463,9 +446,7 @@ test "a clock that's set back can't make an earlier survey count for a finished 
 
 test "a clock that's set back can't date a pass before the earthworks were surveyed" {
   with_server(() => {
-    var site = set_up_site()
-    site.start_digging()
-    expect site.finish(1).status() == 204
+    var site = site_at(:finished)
     site.survey("[98, 98, 100, 100]", "[0.3, 0.3, null, null]")
     site.shift_clock(-24h * 365)
     expect refusal(site.inspect(`["passed", "passed", null, null]`)) == "409 clock_behind"
@@ -477,8 +458,7 @@ test "a clock that's set back can't date a pass before the earthworks were surve
 
 test "a clock that's set back to before a survey can't make it recent again" {
   with_server(() => {
-    var site = set_up_site()
-    site.start_digging()
+    var site = site_at(:approved)
     site.wait_a_year()
     site.shift_clock(-24h * 366)
     expect refusal(site.decide(`{"release":1}`)) == "409 clock_behind"
@@ -500,12 +480,6 @@ test "only the ecologist inspects, and an inspection is kept" {
   })
 }
 
-// A site whose first cell is finished, and needs one season and this much topsoil.
-fn dug_site(topsoil_m: Depth = 0.3) -> Site {
-  terms = Terms { ..samples.terms(), planting_seasons: 1, topsoil_m }
-  finished_site(Plan { ..samples.narrow_plan(), terms })
-}
-
 const shaped = "[98, 100, 100, 100]"
 const first_topsoiled = "[0.3, null, null, null]"
 const first_passed = `["passed", null, null, null]`
@@ -517,7 +491,7 @@ fn Site.first_cell(self) -> (Text, Int) {
 
 test "a survey has to give the topsoil of ground that's in aftercare or restored" {
   with_server(() => {
-    site = dug_site()
+    site = site_at(:finished, three_phase_plan())
     site.survey(shaped, first_topsoiled)
     expect site.first_cell() == ("aftercare", 0)
     expect refusal(site.submit(shaped)) == "409 topsoil_missing"
@@ -532,9 +506,8 @@ test "a survey has to give the topsoil of ground that's in aftercare or restored
 
 test "missing topsoil is the last of a survey's refusals" {
   with_server(() => {
-    site = dug_site()
-    site.survey(shaped, first_topsoiled)
-    expect site.inspect(first_passed).status() == 201
+    site = site_at(:finished, three_phase_plan())
+    site.plant_first_cell()
     expect site.submit("[98, null, 100, 100]", "[null, 0.3, null, null]").status() == 400
     for (offset, code) in [(24h, "survey_in_future"), (-1h, "survey_out_of_order")] {
       body = survey_body(Clock.now() + offset, shaped)
@@ -548,9 +521,8 @@ test "missing topsoil is the last of a survey's refusals" {
 
 test "a cell with seasons may be left out, and loses them to a topsoil that's measured as 0" {
   with_server(() => {
-    site = dug_site()
-    site.survey(shaped, first_topsoiled)
-    expect site.inspect(first_passed).status() == 201
+    site = site_at(:finished, three_phase_plan())
+    site.plant_first_cell()
     site.survey("[null, 100, 100, 100]")
     expect site.first_cell() == ("unsurveyed", 1)
     expect refusal(site.submit(shaped)) == "409 topsoil_missing"
@@ -564,7 +536,7 @@ test "a cell with seasons may be left out, and loses them to a topsoil that's me
 
 test "a plan that asks for no topsoil needs none measured" {
   with_server(() => {
-    site = dug_site(0)
+    site = site_at(:finished, three_phase_plan(topsoil_m: 0))
     site.survey(shaped)
     expect site.inspect(first_passed).status() == 201
     site.survey(shaped)
@@ -574,8 +546,7 @@ test "a plan that asks for no topsoil needs none measured" {
 
 test "a pit opens new ground as it restores the old, and ends with its whole deposit back" {
   with_server(() => {
-    var site = set_up_site()
-    site.start_digging()
+    var site = site_at(:approved)
     site.survey("[90, 90, 100, 100]")
     expect site.finish(1).status() == 204
     site.survey("[98, 98, 100, 100]", "[0.3, 0.3, null, null]")
@@ -637,21 +608,12 @@ test "rows and columns keep their places, from the plan to the ruling and the ma
   })
 }
 
-// A site with room for one open cell, whose first phase is approved and holds the whole deposit.
-fn tight_site() -> Site {
-  site = set_up_site("north", samples.narrow_plan())
-  site.survey("[100, 100, 100, 100]")
-  expect site.pay(4_540).status() == 201
-  expect site.decide(`{"approve_phase":1}`).json_at("remaining_cost") == "4540.00"
-  site
-}
-
 const dearer_fill = `"rates":{"fill_per_m3":5,"cut_per_m3":2,"topsoil_per_m3":20,`
   + `"regrading_per_m2":1,"planting_per_m2":3}`
 
 test "new rates are taken while a survey waits, and may leave a shortfall" {
   with_server(() => {
-    site = tight_site()
+    site = site_at(:approved, narrow_plan(), [cell_cost])
     expect site.submit("[100, 100, 100, 100]").status() == 201
     expect refusal(site.amend(dearer_fill + `,"max_open_area_m2":200`)) == "409 survey_pending"
     reply = site.amend(dearer_fill)
@@ -679,20 +641,21 @@ test "new rates are taken while a survey waits, and may leave a shortfall" {
 
 test "the operator previews a deeper floor, and the county allows it once that's paid for" {
   with_server(() => {
-    (site, deeper) = (tight_site(), `"floor_m":[[88,null,null,null]]`)
+    site = site_at(:approved, narrow_plan(), [cell_cost])
+    deeper = `"floor_m":[[88,null,null,null]]`
     preview = site.preview(deeper)
     expect preview.status() == 200
     expect preview.body
       == `{"open_area_m2":100,"remaining_cost":5340.00,"replant_cells":[],"refusal":"deposit_short"}`
     for person in [site.operator, site.surveyor, site.ecologist] {
-      expect refusal(Site { ..site, county: person }.amend(deeper)) == "403 wrong_role"
+      expect refusal(site.acting_as(person).amend(deeper)) == "403 wrong_role"
     }
 
     expect refusal(site.amend(deeper)) == "409 deposit_short"
     expect site.pay(800, "bond 2").status() == 201
     before = site.standing().body
     for person in [site.county, site.operator, site.surveyor, site.ecologist] {
-      expect Site { ..site, operator: person }.preview(deeper).json_at("refusal") == "null"
+      expect site.acting_as(person).preview(deeper).json_at("refusal") == "null"
     }
 
     expect site.standing().body == before
@@ -705,7 +668,8 @@ test "the operator previews a deeper floor, and the county allows it once that's
 
 test "an outsider gets 404 from every route about amendments, whatever they send" {
   with_server(() => {
-    (site, ann) = (tight_site(), sign_up("ann"))
+    site = site_at(:approved, narrow_plan(), [cell_cost])
+    ann = sign_up("ann")
     expect site.amend(dearer_fill).status() == 201
     for page in ["amendments", "amendments/1", "plans/0", "plans/1"] {
       expect ann.get("{site.path}/{page}").status() == 404
@@ -721,7 +685,8 @@ test "an outsider gets 404 from every route about amendments, whatever they send
 
 test "no floor is lowered to excuse digging below it, even once the hole is filled" {
   with_server(() => {
-    (site, deeper) = (tight_site(), `"floor_m":[[88,null,null,null]]`)
+    site = site_at(:approved, narrow_plan(), [cell_cost])
+    deeper = `"floor_m":[[88,null,null,null]]`
     for height in [89, 95] {
       report = site.report("[{height}, 100, 100, 100]")
       expect report.json_at("figures.ever_below_floor_m3") == "100.000"
@@ -733,7 +698,7 @@ test "no floor is lowered to excuse digging below it, even once the hole is fill
 
 test "a raised floor frees no deposit until that cell is surveyed again, even if it's finished" {
   with_server(() => {
-    site = tight_site()
+    site = site_at(:approved, narrow_plan(), [cell_cost])
     site.survey("[93, 100, 100, 100]")
     expect refusal(site.amend(`"floor_m":[[93.001,null,null,null]]`)) == "409 floor_fixed"
     expect site.amend(`"floor_m":[[93,null,null,null]]`).json_at("remaining_cost") == "2880.00"
@@ -753,7 +718,8 @@ test "a raised floor frees no deposit until that cell is surveyed again, even if
 
 test "cells move between later phases and phase 0, but not into or out of an approved one" {
   with_server(() => {
-    (site, larger) = (tight_site(), `"max_open_area_m2":200,`)
+    site = site_at(:approved, narrow_plan(), [cell_cost])
+    larger = `"max_open_area_m2":200,`
     for phases in [`"phases":[[null,1,2,null]]`, `"phases":[[2,1,null,null]]`] {
       expect refusal(site.amend(larger + phases)) == "409 phase_approved"
       expect refusal(site.preview(larger + phases)) == "409 phase_approved"
@@ -770,7 +736,7 @@ test "cells move between later phases and phase 0, but not into or out of an app
 
 test "ground that blocks a phase can be given up and planted, once it's put back" {
   with_server(() => {
-    site = tight_site()
+    site = site_at(:approved, narrow_plan(), [cell_cost])
     given_up = `"phases":[[null,null,0,null]],"target_m":[[null,null,100,null]]`
     expect site.finish(1).status() == 204
     site.survey("[98, 100, 99, 100]", topsoil_everywhere)
@@ -787,21 +753,13 @@ test "ground that blocks a phase can be given up and planted, once it's put back
   })
 }
 
-// The tight site, with its first cell cut down from its original height and restored.
-fn restored_site() -> Site {
-  site = tight_site()
-  expect site.finish(1).status() == 204
-  site.survey("[100, 100, 100, 100]")
-  site.survey("[98, 100, 100, 100]", "[0.3, null, null, null]")
-  expect site.inspect(`["passed", null, null, null]`).status() == 201
-  site
-}
-
 fn first_target(height: Str) -> Text { `"target_m":[[` + height + ",null,null,null]]" }
 
 test "a new target costs a cell its seasons unless it's at it, and never raises its level" {
   with_server(() => {
-    site = restored_site()
+    site = site_at(:finished, narrow_plan(), [cell_cost])
+    site.survey("[100, 100, 100, 100]")
+    site.plant_first_cell()
     expect site.amend(first_target("98.1")).json_at("replant_cells") == "[]"
     expect site.stages() == `["restored","untouched","untouched","untouched"]`
 
@@ -821,7 +779,9 @@ test "a new target costs a cell its seasons unless it's at it, and never raises 
 
 test "a finished cell may be cut down to a lower target's subsoil, and no further" {
   with_server(() => {
-    site = restored_site()
+    site = site_at(:finished, narrow_plan(), [cell_cost])
+    site.survey("[100, 100, 100, 100]")
+    site.plant_first_cell()
     expect site.amend(first_target("96")).json_at("remaining_cost") == "700.00"
     expect site.report("[95.6, 100, 100, 100]").json_at("figures.dug_unapproved_m3") == "0.000"
     expect site.report("[95.599, 100, 100, 100]").json_at("figures.dug_unapproved_m3") == "10.100"
@@ -830,7 +790,7 @@ test "a finished cell may be cut down to a lower target's subsoil, and no furthe
 
 test "amendments that race each build on the last, and the same one counts once" {
   with_server(() => {
-    site = tight_site()
+    site = site_at(:approved, narrow_plan(), [cell_cost])
     changes: List<Text> = [dearer_fill, dearer_fill, `"floor_m":[[null,80,null,null]]`]
     expect site.pay(770, "bond 2").status() == 201
     replies = simulate(only: [], () => tasks.map(changes, sent => site.amend(sent)))
@@ -847,7 +807,7 @@ test "amendments that race each build on the last, and the same one counts once"
 
 test "an amendment and a release that race can't both use the same surplus" {
   with_server(() => {
-    site = tight_site()
+    site = site_at(:approved, narrow_plan(), [cell_cost])
     expect site.pay(800, "bond 2").status() == 201
     replies = simulate(only: [], () => tasks.map_index(2, racer => match racer {
       0 => site.amend(`"floor_m":[[88,null,null,null]]`)
@@ -861,12 +821,12 @@ test "an amendment and a release that race can't both use the same surplus" {
 
 test "whatever fails, an amendment and its plan are saved together or not at all" {
   with_server(() => {
-    site = tight_site()
+    site = site_at(:approved, narrow_plan(), [cell_cost])
     reply = simulate(() => site.amend(dearer_fill))
     is_saved = site.operator.get("{site.path}/amendments").int_at("items.size") == 1
     expect is_saved or reply.end is not :status(201)
     expect site.standing().json_at("remaining_cost") == if is_saved { "5310.00" } else { "4540.00" }
-    expect json.decode<Plan>(site.operator.get("{site.path}/plans/0").body) == samples.narrow_plan()
+    expect json.decode<Plan>(site.operator.get("{site.path}/plans/0").body) == narrow_plan()
   })
 }
 
@@ -908,7 +868,7 @@ test "every earlier plan reads back as it did while it was in force" {
 
 test "an amendment needs a reason, and can change nothing but the five things" {
   with_server(() => {
-    site = tight_site()
+    site = site_at(:approved, narrow_plan(), [cell_cost])
     for changes in [
       `"max_open_area_m2":200,"tolerance_m":1`,
       `"max_open_area_m2":200,"original_m":[[99,null,null,null]]`,
@@ -932,17 +892,9 @@ test "an amendment needs a reason, and can change nothing but the five things" {
   })
 }
 
-// A surveyed site with these payments, from "bond 1" on. Each phase adds 4,540 to its cost.
-fn paid_site(amounts: [Money]) -> Site {
-  site = set_up_site("north", Plan { ..samples.plan(), phases: [[1, 2, 3, 0]] })
-  site.survey("[100, 100, 100, 100]")
-  for at, amount in amounts { expect site.pay(amount, "bond {at + 1}").status() == 201 }
-  site
-}
-
 test "a mistyped payment is cancelled, and the right amount is recorded under its reference" {
   with_server(() => {
-    site = paid_site([45_400])
+    site = site_at(:paid, three_phase_plan(), [45_400])
     reply = site.cancel(1, "An extra zero")
     expect reply.status() == 201 and reply.text_at("signed.name") == "county"
     expect reply.body
@@ -962,7 +914,7 @@ test "a mistyped payment is cancelled, and the right amount is recorded under it
 
 test "a cancellation may leave a shortfall, and approved ground may still be dug" {
   with_server(() => {
-    site = paid_site([4_000, 540])
+    site = site_at(:paid, three_phase_plan(), [4_000, 540])
     expect site.decide(`{"approve_phase":1}`).status() == 201
     expect site.cancel(2).status() == 201
     expect site.standing().json_at("deposit")
@@ -977,7 +929,7 @@ test "a cancellation may leave a shortfall, and approved ground may still be dug
 
 test "a cancellation leaves what was released as it is" {
   with_server(() => {
-    site = paid_site([5_000, 300])
+    site = site_at(:paid, three_phase_plan(), [5_000, 300])
     expect site.decide(`{"approve_phase":1,"release":460}`).status() == 201
     expect site.standing().json_at("deposit.surplus") == "300.00"
     expect site.cancel(2).status() == 201
@@ -988,7 +940,7 @@ test "a cancellation leaves what was released as it is" {
 
 test "a payment that bounces after a release is cancelled, and pays for nothing more" {
   with_server(() => {
-    site = paid_site([45_400])
+    site = site_at(:paid, three_phase_plan(), [45_400])
     expect site.decide(`{"approve_phase":1,"release":100}`).status() == 201
     expect site.cancel(1).status() == 201
     owing = `{"paid":0.00,"released":100.00,"retained":-100.00,"shortfall":4640.00,"surplus":0.00}`
@@ -1011,7 +963,7 @@ test "a payment that bounces after a release is cancelled, and pays for nothing 
 
 test "what the county is owed back is a shortfall, even with no ground open" {
   with_server(() => {
-    site = paid_site([500])
+    site = site_at(:paid, three_phase_plan(), [500])
     expect site.decide(`{"release":500}`).status() == 201
     expect site.cancel(1).status() == 201
     expect site.standing().json_at("remaining_cost") == "0.00"
@@ -1028,7 +980,7 @@ test "what the county is owed back is a shortfall, even with no ground open" {
 
 test "a pit can be read, to the cent, after the largest payment is released and cancelled" {
   with_server(() => {
-    site = paid_site([Money.units(Int.max_value())])
+    site = site_at(:paid, three_phase_plan(), [Money.units(Int.max_value())])
     expect site.decide(`{"release":92233720368547758.07}`).status() == 201
     site.survey("[100, 100, 100, 101]")
     expect site.cancel(1).status() == 201
@@ -1047,7 +999,7 @@ test "a pit can be read, to the cent, after the largest payment is released and 
 
 test "a payment is cancelled once, though a survey waits, and stays listed with its cancellation" {
   with_server(() => {
-    site = paid_site([])
+    site = site_at(:paid, three_phase_plan(), [])
     receipts = [site.pay(100, "bond 1"), site.pay(200, "bond 2")]
     expect not receipts[0].contains("cancelled")
     expect site.submit("[100, 100, 100, 100]").status() == 201
@@ -1079,10 +1031,10 @@ test "only the county cancels a payment, with a reason, and needs no survey to" 
     expect site.pay(100).status() == 201
     for reason in ["It bounced", ""] {
       for person in [site.operator, site.surveyor, site.ecologist] {
-        expect refusal(Site { ..site, county: person }.cancel(1, reason)) == "403 wrong_role"
+        expect refusal(site.acting_as(person).cancel(1, reason)) == "403 wrong_role"
       }
 
-      expect Site { ..site, county: south.operator }.cancel(1, reason).status() == 404
+      expect site.acting_as(south.operator).cancel(1, reason).status() == 404
     }
 
     expect south.cancel(1).status() == 404
@@ -1097,9 +1049,10 @@ test "when two officers cancel a payment at once, it comes off once" {
   // With a second payment, the deposit has room for the first to come off twice.
   (amounts, left): (List<Money>, Text) = each(([100], "0.00"), ([100, 200], "200.00"))
   with_server(() => {
-    (site, ann) = (paid_site(amounts), sign_up("ann"))
+    site = site_at(:paid, three_phase_plan(), amounts)
+    ann = sign_up("ann")
     expect site.county.put("/officers/ann", "").status() == 204
-    officers = [copy site, Site { ..site, county: ann }]
+    officers = [copy site, site.acting_as(ann)]
     replies = simulate(only: [], () => tasks.map(officers, officer => officer.cancel(1)))
     winner = replies.find_where(reply => reply.status() == 201) else panic("neither got 201")
     expect refusal(replies[1 - winner]) == "409 already_cancelled"
@@ -1111,7 +1064,7 @@ test "when two officers cancel a payment at once, it comes off once" {
 
 test "a cancellation that races a release is always taken, and nothing is released after it" {
   with_server(() => {
-    site = paid_site([100])
+    site = site_at(:paid, three_phase_plan(), [100])
     replies = simulate(only: [], () => tasks.map_index(2, racer => match racer {
       0 => {
         expect site.cancel(1).status() == 201
@@ -1130,7 +1083,7 @@ test "a cancellation that races a release is always taken, and nothing is releas
 
 test "whatever fails, a cancellation and its effect on the deposit are saved together or not at all" {
   with_server(() => {
-    site = paid_site([100, 200])
+    site = site_at(:paid, three_phase_plan(), [100, 200])
     reply = simulate(() => site.cancel(1))
     is_saved = site.operator.get("{site.path}/payments").json_at("items.0.cancelled") != "null"
     expect is_saved or reply.end is not :status(201)
@@ -1156,7 +1109,7 @@ test "what a pit has been paid is always the sum of its payments that aren't can
   // Few drawn histories would release enough for a cancellation to leave the county owed.
   early_release: List<Booking> = each([], [:release(4)])
   with_server(() => {
-    site = paid_site([])
+    site = site_at(:paid, three_phase_plan(), [])
     var booked = List<Booked>(), released = 0
     for step in [Booking.pay(2, 1), Booking.pay(3, 2)] + early_release + steps {
       match step {
@@ -1209,7 +1162,7 @@ test "the chief officer appoints and dismisses officers" {
     (site, ann) = (set_up_site(), sign_up("ann"))
     expect ann.put("/officers/ann", "").status() == 403
     expect site.county.put("/officers/ann", "").status() == 204
-    expect Site { ..site, county: ann }.pay(1).status() == 201
+    expect site.acting_as(ann).pay(1).status() == 201
     expect refusal(ann.put("/officers/north_operator", "")) == "403 wrong_role"
     expect site.county.delete("/officers/ann").status() == 204
     expect ann.get(site.path).status() == 404
@@ -1233,7 +1186,7 @@ fn restart_as(name: Str) -> TestClient {
 test "a new chief dismisses an earlier one, who stays dismissed and whose records stay signed" {
   with_server(() => {
     site = set_up_site()
-    retrier = Site { ..site, county: site.county.with_header("idempotency-key", "k") }
+    retrier = site.acting_as(site.county.with_header("idempotency-key", "k"))
     signed = retrier.pay(100).json_at("signed")
     heir = restart_as("heir")
     for chief in [site.county, heir] {
@@ -1386,8 +1339,7 @@ test "however chiefs come and go, only a later one removes one, and that's for g
 
 test "a chief who's being dismissed can't strike back, or decide once that's answered" {
   with_server(() => {
-    site = set_up_site()
-    site.start_digging()
+    site = site_at(:approved)
     heir = restart_as("heir")
     replies = simulate(only: [], () => tasks.map_index(3, racer => match racer {
       0 => {
@@ -1504,8 +1456,7 @@ const every_change = dearer_fill
 // working request for each.
 fn set_up_customer(name: Str) -> Customer {
   site = set_up_site(name)
-  site.start_digging()
-  expect site.finish(1).status() == 204
+  site.advance_to(:finished)
   site.survey("[98, 98, 100, 100]", "[0.3, 0.3, null, null]")
   expect site.inspect(`["passed", "failed", null, null]`).status() == 201
   expect site.decide(`{"release":100}`).status() == 201
@@ -1567,13 +1518,12 @@ test "an outsider can't tell that a pit exists" {
   set_time_limit(5m)
   two_worlds.run(with_server, worlds => {
     (north, ann) = (set_up_site("north"), sign_up("ann"))
-    north.start_digging()
+    north.advance_to(:approved)
     outsiders = [north.operator, north.surveyor, north.ecologist, ann, anonymous()]
     south = worlds.secretly(north.county, outsiders, () => register(north.county, "south"))
+    hidden = Site { ..north, path: "/pits/{south.text_at("id")}" }
     for outsider in outsiders {
-      _ = Site { ..north, path: "/pits/{south.text_at("id")}", ecologist: outsider }.inspect(
-        `["failed", null, null, null]`
-      )
+      _ = hidden.acting_as(outsider).inspect(`["failed", null, null, null]`)
     }
 
     // A later pit's id mustn't count the hidden one.
@@ -1591,7 +1541,7 @@ test "an outsider can't tell what happens at a pit, even if they once worked the
     _ = sign_up("bo")
     outsiders = [north.operator, north.surveyor, north.ecologist, ann, anonymous()]
     _ = worlds.secretly(south.operator, outsiders, () => {
-      south.start_digging()
+      south.advance_to(:approved)
       expect south.amend(dearer_fill).status() == 201
       expect south.cancel(1).status() == 201
       expect south.inspect(`["failed", null, null, null]`).status() == 201
@@ -1600,7 +1550,7 @@ test "an outsider can't tell what happens at a pit, even if they once worked the
     })
 
     // Nor may the numbers of another pit's records count the hidden ones.
-    north.start_digging()
+    north.advance_to(:approved)
     expect north.amend(dearer_fill).status() == 201
   })
 }

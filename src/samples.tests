@@ -4,7 +4,7 @@ import ./cell { Cell, Reading }
 import ./pit { Pit }
 import ./plan { CellPlan, Plan }
 import ./terms { Rates, Terms }
-import ./units { Depth, Height }
+import ./units { Depth, Height, Money }
 
 // A cell is 100 m², and two of them may be open at once.
 pub fn terms() -> Terms {
@@ -37,15 +37,25 @@ pub fn plan() -> Plan {
   }
 }
 
-// The same ground with a phase for each of the first three cells, and room for one to be open.
-pub fn narrow_plan(targets: List<Height> = [98, 98, 98, 100]) -> Plan {
+// The same ground with a phase for each of the first three cells, and one season of planting.
+pub fn three_phase_plan(topsoil_m: Depth = 0.3) -> Plan {
   Plan {
     ..plan(),
-    terms: Terms { ..terms(), max_open_area_m2: 100, planting_seasons: 1 },
-    target_m: [targets],
+    terms: Terms { ..terms(), planting_seasons: 1, topsoil_m },
     phases: [[1, 2, 3, 0]],
   }
 }
+
+// Those three phases, with room for just one to be open.
+pub fn narrow_plan(targets: List<Height> = [98, 98, 98, 100]) -> Plan {
+  var narrow = three_phase_plan()
+  narrow.terms.max_open_area_m2 = 100
+  narrow.target_m = [targets]
+  narrow
+}
+
+// What the deposit has to hold for each cell that may be dug, in any of these plans.
+pub const cell_cost: Money = 4_540
 
 pub fn day(number: Int) -> Moment { Moment.from_seconds(1_800_000_000) + 24h * number }
 

@@ -45,6 +45,37 @@ pub fn set_up_site(name: Str = "north", plan: Plan = samples.plan()) -> Site {
   Site { path, county, operator: people[0], surveyor: people[1], ecologist: people[2] }
 }
 
+// How far a site has got. Each step comes after those before it, and none moves any earth.
+pub type Progress =
+  | paid      // it's surveyed at its original heights, and has its payments
+  | approved  // phase 1 may be dug
+  | finished  // phase 1 is finished, and hasn't been surveyed since
+
+// A site of one row that has got this far. Its payments have references from "bond 1" on.
+pub fn site_at(
+  progress: Progress,
+  plan: Plan = samples.plan(),
+  payments: [Money] = [20_000],
+) -> Site {
+  site = set_up_site("north", plan)
+  site.advance_to(progress, payments)
+  site
+}
+
+// The same for a site that has just been set up.
+pub fn Site.advance_to(self, progress: Progress, payments: [Money] = [20_000]) {
+  @survey("[100, 100, 100, 100]")
+  for at, amount in payments { expect @pay(amount, "bond {at + 1}").status() == 201 }
+  if progress == :paid { return }
+  expect @decide(`{"approve_phase":1}`).status() == 201
+  if progress == :finished { expect @finish(1).status() == 204 }
+}
+
+// Each of a site's steps is sent by the role that it belongs to. This has one client send them all.
+pub fn Site.acting_as(self, client: TestClient) -> Site {
+  Site { path: @path, county: client, operator: client, surveyor: client, ecologist: client }
+}
+
 pub fn role_body(role: Str) -> Text { json.object().put("role", role).finish() }
 
 // The status and code of a refusal, as in "409 role_conflict".
@@ -106,13 +137,6 @@ pub fn Site.preview(self, changes: Str) -> Reply {
   @operator.post("{@path}/amendments/preview", amendment_body(changes))
 }
 
-// Surveys the sample site, pays 20,000 and approves phase 1, which holds 9,080 of that.
-pub fn Site.start_digging(self) {
-  @survey("[100, 100, 100, 100]")
-  expect @pay(20_000).status() == 201
-  expect @decide(`{"approve_phase":1}`).status() == 201
-}
-
 pub fn Site.finish(self, phase: Int) -> Reply {
   @operator.post("{@path}/phases/{phase}/finish", "")
 }
@@ -120,6 +144,12 @@ pub fn Site.finish(self, phase: Int) -> Reply {
 // `findings` is one row, as in `["passed", null]`.
 pub fn Site.inspect(self, findings: Str) -> Reply {
   @ecologist.post("{@path}/inspections", `{"planting":[` + findings + "]}")
+}
+
+// Surveys the first cell at its target with its topsoil on, and passes its planting once.
+pub fn Site.plant_first_cell(self) {
+  @survey("[98, 100, 100, 100]", "[0.3, null, null, null]")
+  expect @inspect(`["passed", null, null, null]`).status() == 201
 }
 
 // A year outlasts every session, so everyone logs in again.
