@@ -78,6 +78,17 @@ pub fn Site.acting_as(self, client: TestClient) -> Site {
 
 pub fn role_body(role: Str) -> Text { json.object().put("role", role).finish() }
 
+pub fn office_of(name: Str) -> Text { "/officers/{name.percent_encode()}" }
+
+// The name of each officer in this chief's list, and whether they're a chief.
+pub fn officers_seen_by(chief: TestClient) -> List<(Text, Bool)> {
+  listed = chief.get("/officers")
+  expect listed.status() == 200
+  List.filled_by(listed.int_at("officers.size"), at => {
+    (listed.text_at("officers.{at}.name"), listed.json_at("officers.{at}.is_chief") == "true")
+  })
+}
+
 // The status and code of a refusal, as in "409 role_conflict".
 pub fn refusal(reply: Reply) -> Text { "{reply.status()} {reply.text_at("error")}" }
 
