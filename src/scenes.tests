@@ -92,6 +92,8 @@ pub fn officers_seen_by(chief: TestClient) -> List<(Text, Bool)> {
 // The status and code of a refusal, as in "409 role_conflict".
 pub fn refusal(reply: Reply) -> Text { "{reply.status()} {reply.text_at("error")}" }
 
+pub const topsoil_everywhere = "[0.3, 0.3, 0.3, 0.3]"
+
 // Submits a survey of one row, measured a minute from now. The rows are JSON, as in "[98, null]".
 pub fn Site.submit(self, heights: Str, topsoil: Str? = none) -> Reply {
   wait(1m)
@@ -136,6 +138,9 @@ pub fn Site.cancel(self, payment: Int, reason: Str = "It bounced") -> Reply {
 }
 
 pub fn Site.decide(self, body: Str) -> Reply { @county.post("{@path}/decisions", body) }
+
+pub const dearer_fill = `"rates":{"fill_per_m3":5,"cut_per_m3":2,"topsoil_per_m3":20,`
+  + `"regrading_per_m2":1,"planting_per_m2":3}`
 
 // `changes` is the body's other fields, as in `"max_open_area_m2":200`.
 pub fn amendment_body(changes: Str) -> Text { `{"reason":"groundwater",` + changes + "}" }
