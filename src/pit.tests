@@ -1,32 +1,16 @@
 import ./cell { Reading }
 import ./plan { Changes, Plan }
-import ./samples { bare, day }
+import ./samples {
+  bare, cell_cost, day, digging_pit, finished_pit, narrow_plan, surveyed_pit, topsoiled, verify,
+}
 import ./terms { Rates }
 import ./units { Height, Metres }
 
-fn Pit.survey(edit self, on: Int, readings: List<Reading?>) {
-  _ = @submit_survey(Survey { measured_at: day(on), readings }, day(on))
-  @verify_survey(on)
-}
-
-// Phase 1 has two cells, each of which may cost 4,540 to restore.
-const first_phase_cost: Money = 9_080
-
-fn surveyed_pit(paid: Amount) -> Pit {
-  var pit = samples.new_pit()
-  pit.survey(1, bare([100, 100, 100, 100]))
-  pit.receive(paid)
-  pit
-}
-
-fn digging_pit() -> Pit {
-  var pit = surveyed_pit(100_000)
-  _ = pit.decide(1, 0, day(1))
-  pit
-}
+// The sample plan's phase 1 has two cells.
+const first_phase_cost: Money = cell_cost * 2
 
 test "a phase is approved once the deposit covers digging it to the floor" {
-  var pit = surveyed_pit(first_phase_cost - 0.01)
+  var pit = surveyed_pit(paid: first_phase_cost - 0.01)
   expect pit.decide(1, 0, day(1)) fails :deposit_short
   pit.receive(0.01)
   expect pit.decide(1, 0.01, day(1)) fails :deposit_short
@@ -37,14 +21,14 @@ test "a phase is approved once the deposit covers digging it to the floor" {
 
 test "approved ground is open, and its deposit is held, even before it's dug" {
   var pit = digging_pit()
-  pit.survey(2, bare([100, 100, 100, 100]))
+  verify(edit pit, 2, bare([100, 100, 100, 100]))
   expect pit.decide(2, 0, day(2)) fails :too_much_open_ground
   expect pit.decide(none, 100_000 - first_phase_cost + 0.01, day(2)) fails :deposit_short
   expect pit.decide(none, 100_000 - first_phase_cost, day(2)).retained == first_phase_cost
 }
 
 test "a payment can be cancelled into a shortfall, even once it has been released" {
-  var pit = surveyed_pit(10_000)
+  var pit = surveyed_pit(paid: 10_000)
   _ = pit.decide(1, 920, day(1))
   pit.cancel_payment(9_080.01)
   expect pit.deposit.paid == 919.99 and pit.deposit.released == 920
@@ -62,7 +46,7 @@ test "phases are approved once each, and in order" {
 }
 
 test "a decision needs a recent verified survey, and none that's waiting" {
-  var unsurveyed = samples.new_pit(), pit = surveyed_pit(100_000)
+  var unsurveyed = samples.new_pit(), pit = surveyed_pit()
   expect unsurveyed.decide(1, 0, day(1)) fails :survey_needed
   expect pit.decide(none, 1, day(91)).survey == 1
   expect pit.decide(none, 1, day(91) + 1ms) fails :survey_needed
@@ -72,23 +56,23 @@ test "a decision needs a recent verified survey, and none that's waiting" {
 
 test "digging too deep stops every decision until that same cell is filled" {
   var pit = digging_pit()
-  pit.survey(2, bare([89.999, 120, 100, 100]))
+  verify(edit pit, 2, bare([89.999, 120, 100, 100]))
   expect pit.decide(none, 1, day(2)) fails :below_floor
-  pit.survey(3, bare([none, 120, 100, 100]))
+  verify(edit pit, 3, bare([none, 120, 100, 100]))
   expect pit.decide(none, 1, day(3)) fails :below_floor
-  pit.survey(4, bare([90, 120, 100, 100]))
+  verify(edit pit, 4, bare([90, 120, 100, 100]))
   expect pit.decide(none, 1, day(4)).released == 1
 }
 
 test "digging ahead of approval stops every decision" {
-  var pit = surveyed_pit(100_000)
-  pit.survey(2, bare([99, 100, 100, 100]))
+  var pit = surveyed_pit()
+  verify(edit pit, 2, bare([99, 100, 100, 100]))
   expect pit.decide(each(1, none), 1, day(2)) fails :dug_unapproved
 }
 
 test "a spoil heap outside the phase counts as open ground" {
-  var pit = surveyed_pit(100_000)
-  pit.survey(2, bare([100, 100, 100, 102]))
+  var pit = surveyed_pit()
+  verify(edit pit, 2, bare([100, 100, 100, 102]))
   expect pit.decide(1, 0, day(2)) fails :too_much_open_ground
 }
 
@@ -98,25 +82,20 @@ test "a finished phase is priced as it's found by a survey from after it finishe
   pit.finish_digging(1, day(3))
   pit.verify_survey(2)
   expect pit.remaining_work().fill_m3 == 1_540
-  pit.survey(4, bare([96, 96, 100, 100]))
+  verify(edit pit, 4, bare([96, 96, 100, 100]))
   expect pit.remaining_work().fill_m3 == 340
   expect pit.decide(none, 1, day(4)).may_dig.is_empty()
 }
 
 test "leaving a cell out of a survey doesn't free any of its deposit" {
   rates = Rates { ..samples.terms().rates, fill_per_m3: 20, topsoil_per_m3: 4 }
-  var pit =
-    Pit("North", Plan { ..samples.plan(), terms: Terms { ..samples.terms(), rates } }.lay_out())
-  pit.survey(1, bare([100, 100, 100, 100]))
-  pit.receive(100_000)
-  _ = pit.decide(1, 0, day(1))
-  pit.finish_digging(1, day(2))
+  var pit = finished_pit(Plan { ..samples.plan(), terms: Terms { ..samples.terms(), rates } })
   over_a_hole = Reading { height: 90, topsoil: 0.3 }
-  pit.survey(3, [over_a_hole, over_a_hole, Reading { height: 100, topsoil: 0 }, none])
+  verify(edit pit, 3, [over_a_hole, over_a_hole, Reading { height: 100, topsoil: 0 }, none])
   kept = pit.remaining_cost()
   _ = pit.decide(none, 100_000 - kept, day(3))
 
-  pit.survey(4, bare([none, none, 100, 100]))
+  verify(edit pit, 4, bare([none, none, 100, 100]))
   expect pit.decide(none, 0.01, day(4)) fails :deposit_short
 }
 
@@ -128,15 +107,13 @@ test "a phase can't be finished before a waiting survey was measured" {
 }
 
 test "only a phase that's being dug can be finished" {
-  var pit = digging_pit()
-  pit.finish_digging(1, day(2))
+  var pit = finished_pit()
   expect pit.finish_digging(each(0, 1, 2), day(3)) fails :not_being_dug
 }
 
 test "planting passes only on finished earthworks, and a failure opens the ground again" {
-  var pit = digging_pit()
-  pit.finish_digging(1, day(2))
-  pit.survey(3, [
+  var pit = finished_pit()
+  verify(edit pit, 3, [
     Reading { height: 98, topsoil: 0.3 },
     Reading { height: 98, topsoil: 0 },
     none,
@@ -149,54 +126,32 @@ test "planting passes only on finished earthworks, and a failure opens the groun
   expect pit.open_area() == 200 and pit.cells[0].planting == :unplanted
 }
 
-// A pit of one row, with phase 1 approved, and room for one open cell.
-fn narrow_pit(targets: List<Height>) -> Pit {
-  plan = Plan {
-    terms: Terms { ..samples.terms(), max_open_area_m2: 100, planting_seasons: 1 },
-    original_m: [[100, 100, 100]],
-    floor_m: [[90, 90, 90]],
-    target_m: [targets],
-    phases: [[1, 2, 3]],
-  }
-
-  var pit = Pit("North", plan.lay_out())
-  pit.survey(1, bare([100, 100, 100]))
-  pit.receive(100_000)
-  _ = pit.decide(1, 0, day(1))
-  pit.finish_digging(1, day(2))
-  pit
-}
-
-fn topsoiled(heights: [Height]) -> List<Reading?> {
-  heights.map(height => some(Reading { height, topsoil: 0.3 }))
-}
-
 test "a bank's top is steep until a survey finds that its foot is no longer untouched" {
-  var pit = narrow_pit([110, 108, 104])
-  pit.survey(3, topsoiled([110, 100, 100]))
-  expect pit.inspect([:passed, none, none], day(3)) fails :earthworks_unfinished
-  pit.survey(4, [Reading { height: 110, topsoil: 0.3 }, none, none])
+  var pit = finished_pit(narrow_plan([110, 108, 104, 100]))
+  verify(edit pit, 3, topsoiled([110, 100, 100, 100]))
+  expect pit.inspect([:passed, none, none, none], day(3)) fails :earthworks_unfinished
+  verify(edit pit, 4, topsoiled([110, none, none, none]))
   expect pit.cells[0].is_steep
-  pit.survey(5, topsoiled([110, 101, 100]))
-  expect pit.cells.map(cell => cell.is_steep) == [false, true, false]
+  verify(edit pit, 5, topsoiled([110, 101, 100, 100]))
+  expect pit.cells.map(cell => cell.is_steep) == [false, true, false, false]
 }
 
 test "a heap on a later phase doesn't stop the pit once a survey has seen it cleared" {
-  var pit = narrow_pit([98, 98, 98])
-  pit.survey(3, topsoiled([98, 100, 100.2]))
-  pit.inspect([:passed, none, none], day(3))
+  var pit = finished_pit(narrow_plan())
+  verify(edit pit, 3, topsoiled([98, 100, 100.2, 100]))
+  pit.inspect([:passed, none, none, none], day(3))
   expect pit.decide(2, 0, day(3)) fails :too_much_open_ground
-  pit.survey(4, [Reading { height: 98, topsoil: 0.3 }, none, none])
+  verify(edit pit, 4, topsoiled([98, none, none, none]))
   expect pit.cells[2].stage(pit.terms) == :unsurveyed
-  pit.survey(5, topsoiled([98, 100, 100]))
+  verify(edit pit, 5, topsoiled([98, 100, 100, 100]))
   expect pit.decide(2, 0, day(5)).open_area_m2 == 100
 }
 
 test "digging a finished phase raises its cost, and stops every decision" {
-  var pit = narrow_pit([98, 98, 98])
-  pit.survey(3, bare([100, 100, 100]))
+  var pit = finished_pit(narrow_plan())
+  verify(edit pit, 3, bare([100, 100, 100, 100]))
   expect pit.remaining_cost() == 1_360
-  pit.survey(4, bare([90, 100, 100]))
+  verify(edit pit, 4, bare([90, 100, 100, 100]))
   expect pit.remaining_cost() == 4_080
   expect pit.decide(each(2, none), 1, day(4)) fails :dug_unapproved
 }
@@ -206,7 +161,7 @@ test "a survey from before a phase finished sets no level, though it's verified 
   _ = pit.submit_survey(Survey { measured_at: day(2), readings: bare([97, 97, 100, 100]) }, day(2))
   pit.finish_digging(1, day(each(2, 3)))
   pit.verify_survey(2)
-  pit.survey(4, bare([90, 90, 100, 100]))
+  verify(edit pit, 4, bare([90, 90, 100, 100]))
   expect pit.decide(none, 1, day(4)).released == 1
 }
 
@@ -225,10 +180,10 @@ fn Pit.as_v1(self) -> PitV1 {
 }
 
 test "a stored pit keeps all that it had, and takes its levels from its latest survey" {
-  var pit = narrow_pit([98, 98, 98])
+  var pit = finished_pit(narrow_plan())
   expect upgraded(pit.as_v1()) == pit
-  pit.survey(3, bare([95, 100, 100]))
-  _ = pit.submit_survey(Survey { measured_at: day(4), readings: bare([94, 100, 100]) }, day(4))
+  verify(edit pit, 3, bare([95, 100, 100, 100]))
+  _ = pit.submit_survey(Survey { measured_at: day(4), readings: bare([94, 100, 100, 100]) }, day(4))
   var reopened = upgraded(pit.as_v1())
   expect reopened == pit
   reopened.verify_survey(4)
@@ -236,10 +191,10 @@ test "a stored pit keeps all that it had, and takes its levels from its latest s
 }
 
 test "a survey that an earlier release left waiting, with 0 for unmeasured topsoil, is verified" {
-  var pit = narrow_pit([98, 98, 98])
-  pit.survey(3, topsoiled([98, 100, 100]))
-  pit.inspect([:passed, none, none], day(3))
-  pending_survey = Survey { measured_at: day(4), readings: bare([98, 100, 100]) }
+  var pit = finished_pit(narrow_plan())
+  verify(edit pit, 3, topsoiled([98, 100, 100, 100]))
+  pit.inspect([:passed, none, none, none], day(3))
+  pending_survey = Survey { measured_at: day(4), readings: bare([98, 100, 100, 100]) }
   var reopened = upgraded(PitV1 { ..pit.as_v1(), pending_survey })
   reopened.verify_survey(4)
   expect reopened.cells[0].stage(pit.terms) == :earthworks
@@ -247,8 +202,8 @@ test "a survey that an earlier release left waiting, with 0 for unmeasured topso
 }
 
 test "a bank that was stored as restored is open again, without waiting for a survey" {
-  var pit = narrow_pit([110, 108, 104])
-  pit.survey(3, topsoiled([110, 100, 100]))
+  var pit = finished_pit(narrow_plan([110, 108, 104, 100]))
+  verify(edit pit, 3, topsoiled([110, 100, 100, 100]))
   var cells = pit.as_v1().cells
   cells[0] = Cell { ..cells[0], is_steep: false, planting: :growing(1, time.date(day(3))) }
   expect cells[0].stage(pit.terms) == :restored
@@ -260,9 +215,9 @@ test "a bank that was stored as restored is open again, without waiting for a su
 
 test "a gap in a survey stops a decision, after any digging that was found and before the rest" {
   var pit = digging_pit()
-  pit.survey(2, bare([none, none, none, 99]))
+  verify(edit pit, 2, bare([none, none, none, 99]))
   expect pit.decide(none, 1, day(2)) fails :dug_unapproved
-  pit.survey(3, bare([none, none, none, 100]))
+  verify(edit pit, 3, bare([none, none, none, 100]))
   expect pit.decide(each(none, 1, 2), 100_000, day(3)) fails :survey_incomplete
 }
 
@@ -276,7 +231,7 @@ fn dearer() -> Changes {
 
 test "new rates need no survey and no deposit, and change nothing but the cost" {
   var pit = digging_pit()
-  pit.survey(2, bare([10, none, 99, 100]))
+  verify(edit pit, 2, bare([10, none, 99, 100]))
   _ = pit.submit_survey(Survey { measured_at: day(3), readings: bare([1, 1, 1, 1]) }, day(3))
   before = copy pit
   outcome = pit.amend_on(2, Changes { ..dearer(), max_open_area_m2: 200, phases: [[1, 1, 2, 0]] })
@@ -290,21 +245,21 @@ test "any other amendment needs the surveys that a decision would, under the old
   expect unsurveyed.amend_on(1, larger) fails Refusal.survey_needed
   expect pit.amend_on(0, larger) fails Refusal.clock_behind
   expect pit.amend_on(92, larger) fails Refusal.survey_needed
-  pit.survey(2, bare([89, 100, 100, 100]))
+  verify(edit pit, 2, bare([89, 100, 100, 100]))
   expect pit.amend_on(2, larger) fails Refusal.below_floor
-  pit.survey(3, bare([90, 100, none, 100]))
+  verify(edit pit, 3, bare([90, 100, none, 100]))
   dropped = Changes { phases: [[none, none, 0, none]], target_m: [[none, none, 100, none]] }
   expect pit.amend_on(3, dropped) fails Refusal.survey_incomplete
 
-  pit.survey(4, bare([90, 100, 100, none]))
+  verify(edit pit, 4, bare([90, 100, 100, none]))
   _ = pit.amend_on(4, Changes { phases: [[none, none, none, 2]] })
   expect pit.decide(none, 1, day(4)) fails :survey_incomplete
 }
 
 test "an amendment is refused for its phases, then its floors, its surveys, its area and its cost" {
-  var pit = surveyed_pit(first_phase_cost)
+  var pit = surveyed_pit(paid: first_phase_cost)
   _ = pit.decide(1, 0, day(1))
-  pit.survey(2, bare([92, 100, 100, 101]))
+  verify(edit pit, 2, bare([92, 100, 100, 101]))
   before = copy pit
   fixed_floor = Changes { floor_m: [[93, none, none, none]] }
   swapped = Changes { ..fixed_floor, phases: [[none, 2, 1, none]] }
@@ -318,10 +273,10 @@ test "an amendment is refused for its phases, then its floors, its surveys, its 
 }
 
 test "a finished phase keeps its cells and their floors" {
-  var pit = narrow_pit([98, 98, 98])
-  expect pit.amend_on(2, Changes { phases: [[2, 1, none]] }) fails Refusal.phase_approved
+  var pit = finished_pit(narrow_plan())
+  expect pit.amend_on(2, Changes { phases: [[2, 1, none, none]] }) fails Refusal.phase_approved
   expect pit.amend_on(2, Changes {
-    floor_m: [[each(89, 91), none, none]],
+    floor_m: [[each(89, 91), none, none, none]],
   }) fails Refusal.floor_fixed
 }
 
@@ -331,19 +286,19 @@ test "a floor that's raised under the diggers needs a survey of that cell from a
   _ = pit.amend_on(3, dearer())
   expect pit.amend_on(3, Changes { floor_m: [[90, none, none, none]] }) fails Refusal.survey_needed
   for on in [2, 3] {
-    pit.survey(on, bare([95, 100, 100, 100]))
+    verify(edit pit, on, bare([95, 100, 100, 100]))
     expect pit.decide(none, 1, day(3)) fails :survey_needed
   }
 
-  pit.survey(4, bare([none, 89, 100, 100]))
+  verify(edit pit, 4, bare([none, 89, 100, 100]))
   expect pit.decide(none, 1, day(4)) fails :survey_needed
   _ = pit.submit_survey(Survey { measured_at: day(5), readings: bare([95, 95, 100, 100]) }, day(5))
   pit.reject_survey()
   expect pit.decide(none, 1, day(5)) fails :survey_needed
 
-  pit.survey(6, bare([92, 95, 100, 100]))
+  verify(edit pit, 6, bare([92, 95, 100, 100]))
   expect pit.decide(none, 1, day(6)) fails :below_floor
-  pit.survey(7, bare([93, 95, 100, 100]))
+  verify(edit pit, 7, bare([93, 95, 100, 100]))
   expect pit.decide(none, 1, day(7)).released == 1
 }
 
@@ -354,9 +309,8 @@ test "a floor that's lowered, or raised before its phase is approved, needs no n
 }
 
 test "only a cell that had seasons is to be replanted, if it's off its new target" {
-  var pit = digging_pit()
-  pit.finish_digging(1, day(2))
-  pit.survey(3, topsoiled([98, 98, 100, 100]))
+  var pit = finished_pit()
+  verify(edit pit, 3, topsoiled([98, 98, 100, 100]))
   pit.inspect([:passed, none, none, none], day(3))
   (target, is_lost): (Height, Bool) = each((97.899, true), (97.9, false), (98.101, true))
   outcome = pit.amend_on(3, Changes { target_m: [[target, 97, 97, none]] })
@@ -365,15 +319,15 @@ test "only a cell that had seasons is to be replanted, if it's off its new targe
 }
 
 test "a level follows a target down but not up, until a survey raises it" {
-  var pit = narrow_pit([98, 98, 98])
-  pit.survey(3, bare([100, 100, 100]))
-  _ = pit.amend_on(3, Changes { target_m: [[96, none, none]] })
-  pit.survey(4, bare([95.7, 100, 100]))
-  _ = pit.amend_on(4, Changes { target_m: [[99, none, none]] })
+  var pit = finished_pit(narrow_plan())
+  verify(edit pit, 3, bare([100, 100, 100, 100]))
+  _ = pit.amend_on(3, Changes { target_m: [[96, none, none, none]] })
+  verify(edit pit, 4, bare([95.7, 100, 100, 100]))
+  _ = pit.amend_on(4, Changes { target_m: [[99, none, none, none]] })
   heights: List<Height> = [95.6, 95.599, 97, 96.899, 100, 98.6, 98.599]
   var depths = List<Metres>()
   for at, height in heights {
-    pit.survey(5 + at, bare([height, 100, 100]))
+    verify(edit pit, 5 + at, bare([height, 100, 100, 100]))
     depths.push(pit.cells[0].unapproved_depth(pit.terms))
   }
 
@@ -381,14 +335,14 @@ test "a level follows a target down but not up, until a survey raises it" {
 }
 
 test "a bank's top is judged again by an amendment, unless only rates change" {
-  var pit = narrow_pit([110, 108, 104])
-  pit.survey(3, topsoiled([110, 100, 100]))
+  var pit = finished_pit(narrow_plan([110, 108, 104, 100]))
+  verify(edit pit, 3, topsoiled([110, 100, 100, 100]))
   _ = pit.amend_on(3, Changes { max_open_area_m2: 200 })
   _ = pit.decide(2, 0, day(3))
   _ = pit.amend_on(3, dearer())
-  expect pit.cells.map(cell => cell.is_steep) == [true, true, false]
+  expect pit.cells.map(cell => cell.is_steep) == [true, true, false, false]
   _ = pit.amend_on(3, Changes { max_open_area_m2: 300 })
-  expect pit.cells.map(cell => cell.is_steep) == [false, true, false]
+  expect pit.cells.map(cell => cell.is_steep) == [false, true, false, false]
 }
 
 test "restored ground that an amendment leaves above an untouched bank is open, with its seasons" {
@@ -401,11 +355,11 @@ test "restored ground that an amendment leaves above an untouched bank is open, 
   }
 
   var pit = Pit("North", plan.lay_out())
-  pit.survey(1, bare([100, 101]))
+  verify(edit pit, 1, bare([100, 101]))
   pit.receive(100_000)
   _ = pit.decide(1, 0, day(1))
   pit.finish_digging(1, day(2))
-  pit.survey(3, topsoiled([105.1, 100]))
+  verify(edit pit, 3, topsoiled([105.1, 100]))
   pit.inspect([:passed, none], day(3))
   expect pit.cells[0].stage(pit.terms) == :restored
 
@@ -426,27 +380,22 @@ test "ground at the foot of a later phase's face stays open, even if that blocks
     phases: [[1, 2]],
   }
 
-  var pit = Pit("North", plan.lay_out())
-  pit.survey(1, bare([100, 100]))
-  pit.receive(100_000)
-  _ = pit.decide(1, 0, day(1))
-  pit.finish_digging(1, day(2))
-  pit.survey(3, [Reading { height: 92, topsoil: 0.3 }, Reading { height: 100, topsoil: 0 }])
+  var pit = finished_pit(plan)
+  verify(edit pit, 3, [Reading { height: 92, topsoil: 0.3 }, Reading { height: 100, topsoil: 0 }])
   expect pit.inspect([:passed, none], day(3)) fails :earthworks_unfinished
   expect pit.decide(2, 0, day(3)) fails :too_much_open_ground
 }
 
 test "topsoil that's on a cell isn't priced again, though it has to be lifted for the fill" {
-  var pit = digging_pit()
-  pit.finish_digging(1, day(2))
+  var pit = finished_pit()
   on_the_floor = Reading { height: 90.3, topsoil: 0.3 }
-  pit.survey(3, [on_the_floor, on_the_floor, none, none])
+  verify(edit pit, 3, [on_the_floor, on_the_floor, none, none])
   expect pit.remaining_work().fill_m3 == 1_540 and pit.remaining_work().topsoil_m3 == 0
 }
 
 test "a hole below the floor isn't seen if topsoil brings its surface up to the floor" {
   var pit = digging_pit()
-  pit.survey(2, [some(Reading { height: 90, topsoil: 3 })] + bare([100, 100, none]))
+  verify(edit pit, 2, [some(Reading { height: 90, topsoil: 3 })] + bare([100, 100, none]))
   expect figures_of(pit.cells, pit.shape, pit.terms).ever_below_floor_m3 == 0
   expect pit.decide(none, 1, day(2)).released == 1
 }

@@ -1,8 +1,10 @@
 // A small pit that the tests share.
 import time
 import ./cell { Cell, Reading }
+import ./deposit { Amount }
 import ./pit { Pit }
 import ./plan { CellPlan, Plan }
+import ./survey { Survey }
 import ./terms { Rates, Terms }
 import ./units { Depth, Height, Money }
 
@@ -76,7 +78,40 @@ pub fn restored_cell() -> Cell {
 
 pub fn new_pit() -> Pit { Pit("North", plan().lay_out()) }
 
+// Submits a survey that's measured on this day, and verifies it with the day for its number.
+pub fn verify(edit pit: Pit, on: Int, readings: List<Reading?>) {
+  _ = pit.submit_survey(Survey { measured_at: day(on), readings }, day(on))
+  pit.verify_survey(on)
+}
+
+// A pit that has its deposit, and was surveyed at its original heights on day 1.
+pub fn surveyed_pit(with_plan: Plan = plan(), paid: Amount = 100_000) -> Pit {
+  var pit = Pit("North", with_plan.lay_out())
+  verify(edit pit, 1, bare(pit.cells.map(each => some(each.plan.original))))
+  pit.receive(paid)
+  pit
+}
+
+// That pit, with phase 1 approved on the same day.
+pub fn digging_pit(with_plan: Plan = plan()) -> Pit {
+  var pit = surveyed_pit(with_plan)
+  _ = pit.decide(1, 0, day(1))
+  pit
+}
+
+// That pit, with phase 1 finished on day 2, and not surveyed since.
+pub fn finished_pit(with_plan: Plan = plan()) -> Pit {
+  var pit = digging_pit(with_plan)
+  pit.finish_digging(1, day(2))
+  pit
+}
+
 // Readings of ground with no topsoil.
 pub fn bare(heights: [Height?]) -> List<Reading?> {
   heights.map(found => found.map(height => Reading { height, topsoil: 0 }))
+}
+
+// Readings of ground with all of its topsoil on.
+pub fn topsoiled(heights: [Height?]) -> List<Reading?> {
+  heights.map(found => found.map(height => Reading { height, topsoil: 0.3 }))
 }

@@ -6,26 +6,13 @@ import ./pit { Outcome, Ruling }
 import ./plan { Changes, FlatPlan, Plan }
 import ./planting { Finding }
 import ./records { Verdict }
-import ./samples { day }
+import ./samples { day, digging_pit, surveyed_pit, verify }
 import ./survey { Survey, figures_of }
 import ./units { Height, Money }
 
 fn put_pit(edit state: State, id: Str, pit: Pit) { state.pits.put(id, Private(id, pit)) }
 
 fn add_pit(edit state: State, id: Str) { put_pit(edit state, id, samples.new_pit()) }
-
-fn surveyed_pit() -> Pit {
-  var pit = samples.new_pit()
-  pit.receive(100_000)
-  verify(edit pit, 1, samples.bare([100, 100, 100, 100]))
-  pit
-}
-
-fn digging_pit() -> Pit {
-  var pit = surveyed_pit()
-  _ = pit.decide(1, 0, day(1))
-  pit
-}
 
 // It has a deposit, and its first cell is ready for planting.
 fn working_pit() -> Pit {
@@ -37,11 +24,6 @@ fn working_pit() -> Pit {
     [some(Reading { height: 98, topsoil: 0.3 })] + samples.bare([none, 100, none]),
   )
   pit
-}
-
-fn verify(edit pit: Pit, on: Int, readings: List<Reading?>) {
-  _ = pit.submit_survey(Survey { measured_at: day(on), readings }, day(on))
-  pit.verify_survey(on)
 }
 
 fn seat(edit state: State, user: Str, role: Role) {
