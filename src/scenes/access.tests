@@ -3,7 +3,7 @@ import server/access_test
 import server/scenarios { anonymous }
 import server/two_worlds
 import ../main { set_up_customer, with_server }
-import ../samples { cell_cost, narrow_plan }
+import ../samples { cell_cost, narrow_plan, three_phase_plan }
 import ../scenes {
   Site, amendment_body, dearer_fill, refusal, register, role_body, set_up_site, sign_up, site_at,
 }
@@ -37,6 +37,26 @@ test "only the county appoints, and nobody gets a second role at a pit" {
     expect site.county.delete(seat).status() == 204
     expect refusal(site.county.put(seat, as_surveyor)) == "409 role_conflict"
     expect site.county.put(seat, role_body("operator")).status() == 204
+  })
+}
+
+test "each route has its own order for refusing a bad body, a wrong role and a stranger" {
+  with_server(() => {
+    site = site_at(:approved, three_phase_plan())
+    ann = sign_up("ann")
+    for (page, wrong_role, statuses) in [
+      ("surveys", site.surveyor, (400, 404)),
+      ("inspections", site.operator, (400, 404)),
+      ("amendments", site.operator, (400, 404)),
+      ("decisions", site.operator, (403, 404)),
+      ("payments/1/cancel", site.operator, (403, 404)),
+      ("payments", site.operator, (400, 400)),
+      ("surveys/1/review", site.operator, (400, 400)),
+    ] {
+      path = "{site.path}/{page}"
+      expect wrong_role.post(path, `{}`).status() == statuses.0
+      expect ann.post(path, `{}`).status() == statuses.1
+    }
   })
 }
 

@@ -2,8 +2,10 @@
 import json
 import server/scenarios { anonymous, as_user }
 import ../main { with_server }
+import ../samples { three_phase_plan }
 import ../scenes {
   Site, log_in, office_of, officers_seen_by, refusal, role_body, send_login, set_up_site, sign_up,
+  site_at,
 }
 
 with scenarios
@@ -76,5 +78,15 @@ test "a new password ends the old sessions" {
       ann.put("/password", `{"old_password":"ann password","new_password":"a better password"}`)
     expect ann.get("/pits").status() == 401
     expect as_user("ann").with_login(reply).get("/pits").status() == 200
+  })
+}
+
+test "logging out ends just that session" {
+  with_server(() => {
+    site = site_at(:approved, three_phase_plan())
+    second = log_in(site.operator.name)
+    expect second.post("/logout", "").status() == 204
+    expect second.get(site.path).status() == 401
+    expect site.operator.get(site.path).status() == 200
   })
 }

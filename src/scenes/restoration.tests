@@ -1,7 +1,8 @@
 // Finishing a phase, and taking its ground through earthworks and planting.
 import server/scenarios { kill, start }
 import ../main { with_server }
-import ../samples { narrow_plan }
+import ../plan { Plan }
+import ../samples { narrow_plan, three_phase_plan }
 import ../scenes { refusal, set_up_site, site_at, topsoil_everywhere }
 
 with scenarios
@@ -94,6 +95,27 @@ test "the top of a steep bank above untouched ground stays open, and holds its r
     expect refusal(site.inspect(`["passed", null, null, null]`)) == "409 earthworks_unfinished"
     expect refusal(site.decide(`{"release":20000}`)) == "409 deposit_short"
     expect site.decide(`{"release":19600}`).status() == 201
+  })
+}
+
+test "no slope is measured at the site's edge" {
+  with_server(() => {
+    site = set_up_site("north", Plan {
+      terms: three_phase_plan().terms,
+      original_m: [[100]],
+      floor_m: [[70]],
+      target_m: [[71]],
+      phases: [[1]],
+    })
+
+    site.survey("[100]")
+    expect site.pay(20_000).status() == 201
+    expect site.decide(`{"approve_phase":1}`).status() == 201
+    expect site.finish(1).status() == 204
+    expect site.report("[71]", "[0.3]").json_at("figures.steep_cells") == "[]"
+    expect site.inspect(`["passed"]`).status() == 201
+    expect site.stages() == `["restored"]`
+    expect site.decide(`{"release":20000}`).json_at("retained") == "0.00"
   })
 }
 

@@ -1,6 +1,6 @@
 // Submitting surveys, and reviewing them.
 import tasks
-import server/scenarios
+import server/scenarios { wait }
 import ../main { with_server }
 import ../samples { three_phase_plan }
 import ../scenes { Site, refusal, set_up_site, site_at, survey_body }
@@ -154,6 +154,32 @@ test "a review is final, and an older survey can't replace a newer one" {
     expect refusal(site.review(1, "rejected")) == "409 already_reviewed"
     expect site.review(3, "verified").status() == 404
     expect site.standing().json_at("has_pending_survey") == "true"
+  })
+}
+
+test "after a rejection, a decision rests on the survey before it" {
+  with_server(() => {
+    site = site_at(:approved, three_phase_plan())
+    expect site.submit("[80, 100, 100, 100]").json_at("figures.below_floor_m3") == "1000.000"
+    expect site.review(2, "rejected").status() == 201
+    reply = site.decide(`{"release":15460}`)
+    expect reply.status() == 201 and reply.int_at("survey") == 1
+    expect reply.json_at("retained") == "4540.00"
+  })
+}
+
+test "a survey that's held back until after an approval shows none of that digging as unapproved" {
+  with_server(() => {
+    site = site_at(:approved, three_phase_plan())
+    wait(1m)
+    held_back = survey_body(Clock.now(), "[100, 92, 100, 100]")
+    wait(1m)
+    expect site.decide(`{"approve_phase":2}`).status() == 201
+
+    report = site.operator.post("{site.path}/surveys", held_back)
+    expect report.json_at("figures.dug_unapproved_m3") == "0.000"
+    expect site.review(2, "verified").status() == 201
+    expect site.decide(`{"release":1}`).status() == 201
   })
 }
 
