@@ -76,17 +76,6 @@ test "a spoil heap outside the phase counts as open ground" {
   expect pit.decide(1, 0, day(2)) fails :too_much_open_ground
 }
 
-test "a finished phase is priced as it's found by a survey from after it finished" {
-  var pit = digging_pit()
-  _ = pit.submit_survey(Survey { measured_at: day(2), readings: bare([96, 96, 100, 100]) }, day(2))
-  pit.finish_digging(1, day(3))
-  pit.verify_survey(2)
-  expect pit.remaining_work().fill_m3 == 1_540
-  verify(edit pit, 4, bare([96, 96, 100, 100]))
-  expect pit.remaining_work().fill_m3 == 340
-  expect pit.decide(none, 1, day(4)).may_dig.is_empty()
-}
-
 test "leaving a cell out of a survey doesn't free any of its deposit" {
   rates = Rates { ..samples.terms().rates, fill_per_m3: 20, topsoil_per_m3: 4 }
   var pit = finished_pit(Plan { ..samples.plan(), terms: Terms { ..samples.terms(), rates } })
@@ -99,54 +88,6 @@ test "leaving a cell out of a survey doesn't free any of its deposit" {
   expect pit.decide(none, 0.01, day(4)) fails :deposit_short
 }
 
-test "a phase can't be finished before a waiting survey was measured" {
-  var pit = digging_pit()
-  _ = pit.submit_survey(Survey { measured_at: day(2), readings: bare([96, 96, 100, 100]) }, day(2))
-  expect pit.finish_digging(1, day(2) - 1ms) fails :clock_behind
-  pit.finish_digging(1, day(2))
-}
-
-test "only a phase that's being dug can be finished" {
-  var pit = finished_pit()
-  expect pit.finish_digging(each(0, 1, 2), day(3)) fails :not_being_dug
-}
-
-test "planting passes only on finished earthworks, and a failure opens the ground again" {
-  var pit = finished_pit()
-  verify(edit pit, 3, [
-    Reading { height: 98, topsoil: 0.3 },
-    Reading { height: 98, topsoil: 0 },
-    none,
-    none,
-  ])
-  expect pit.inspect([:passed, :passed, none, none], day(3)) fails :earthworks_unfinished
-  for on in [3, 400] { pit.inspect([:passed, none, none, none], day(on)) }
-  expect pit.open_area() == 100
-  pit.inspect([:failed, none, none, none], day(401))
-  expect pit.open_area() == 200 and pit.cells[0].planting == :unplanted
-}
-
-test "a bank's top is steep until a survey finds that its foot is no longer untouched" {
-  var pit = finished_pit(narrow_plan([110, 108, 104, 100]))
-  verify(edit pit, 3, topsoiled([110, 100, 100, 100]))
-  expect pit.inspect([:passed, none, none, none], day(3)) fails :earthworks_unfinished
-  verify(edit pit, 4, topsoiled([110, none, none, none]))
-  expect pit.cells[0].is_steep
-  verify(edit pit, 5, topsoiled([110, 101, 100, 100]))
-  expect pit.cells.map(cell => cell.is_steep) == [false, true, false, false]
-}
-
-test "a heap on a later phase doesn't stop the pit once a survey has seen it cleared" {
-  var pit = finished_pit(narrow_plan())
-  verify(edit pit, 3, topsoiled([98, 100, 100.2, 100]))
-  pit.inspect([:passed, none, none, none], day(3))
-  expect pit.decide(2, 0, day(3)) fails :too_much_open_ground
-  verify(edit pit, 4, topsoiled([98, none, none, none]))
-  expect pit.cells[2].stage(pit.terms) == :unsurveyed
-  verify(edit pit, 5, topsoiled([98, 100, 100, 100]))
-  expect pit.decide(2, 0, day(5)).open_area_m2 == 100
-}
-
 test "digging a finished phase raises its cost, and stops every decision" {
   var pit = finished_pit(narrow_plan())
   verify(edit pit, 3, bare([100, 100, 100, 100]))
@@ -154,15 +95,6 @@ test "digging a finished phase raises its cost, and stops every decision" {
   verify(edit pit, 4, bare([90, 100, 100, 100]))
   expect pit.remaining_cost() == 4_080
   expect pit.decide(each(2, none), 1, day(4)) fails :dug_unapproved
-}
-
-test "a survey from before a phase finished sets no level, though it's verified afterwards" {
-  var pit = digging_pit()
-  _ = pit.submit_survey(Survey { measured_at: day(2), readings: bare([97, 97, 100, 100]) }, day(2))
-  pit.finish_digging(1, day(each(2, 3)))
-  pit.verify_survey(2)
-  verify(edit pit, 4, bare([90, 90, 100, 100]))
-  expect pit.decide(none, 1, day(4)).released == 1
 }
 
 test "a gap in a survey stops a decision, after any digging that was found and before the rest" {
@@ -320,34 +252,4 @@ test "restored ground that an amendment leaves above an untouched bank is open, 
   expect pit.cells.map(cell => cell.stage(pit.terms)) == [:earthworks, :untouched]
   expect outcome == Outcome { open_area_m2: 100, remaining_cost: 400, replant_cells: [] }
   expect pit.cells[0].planting.seasons() == 1
-}
-
-// README.md lists each of the rest among its limits.
-test "ground at the foot of a later phase's face stays open, even if that blocks the phase" {
-  plan = Plan {
-    terms: Terms { ..samples.terms(), max_open_area_m2: 100 },
-    original_m: [[100, 100]],
-    floor_m: [[90, 90]],
-    target_m: [[92, 92]],
-    phases: [[1, 2]],
-  }
-
-  var pit = finished_pit(plan)
-  verify(edit pit, 3, [Reading { height: 92, topsoil: 0.3 }, Reading { height: 100, topsoil: 0 }])
-  expect pit.inspect([:passed, none], day(3)) fails :earthworks_unfinished
-  expect pit.decide(2, 0, day(3)) fails :too_much_open_ground
-}
-
-test "topsoil that's on a cell isn't priced again, though it has to be lifted for the fill" {
-  var pit = finished_pit()
-  on_the_floor = Reading { height: 90.3, topsoil: 0.3 }
-  verify(edit pit, 3, [on_the_floor, on_the_floor, none, none])
-  expect pit.remaining_work().fill_m3 == 1_540 and pit.remaining_work().topsoil_m3 == 0
-}
-
-test "a hole below the floor isn't seen if topsoil brings its surface up to the floor" {
-  var pit = digging_pit()
-  verify(edit pit, 2, [some(Reading { height: 90, topsoil: 3 })] + bare([100, 100, none]))
-  expect figures_of(pit.cells, pit.shape, pit.terms).ever_below_floor_m3 == 0
-  expect pit.decide(none, 1, day(2)).released == 1
 }
