@@ -1,5 +1,6 @@
-// A gravel pit, and every way in which it can change.
-part pit/upgrade, pit/surveys, pit/restoration, pit/decisions, pit/amendments
+// A gravel pit, its deposit, and the rules that every change to it keeps. Its other steps are in
+// these parts. They're all one module, so the claims about every method bind those steps too.
+part pit/surveys, pit/decisions, pit/restoration, pit/amendments, pit/upgrade
 
 import json { Json }
 import time
@@ -134,7 +135,7 @@ pub type Pit {
   }
   // No step leaves a survey waiting that would cost a season for want of a topsoil reading.
   claim every method {
-    if (old self).risks_no_season() { @risks_no_season() }
+    if (old self).are_seasons_safe() { @are_seasons_safe() }
   }
   // Only an inspection adds to a cell's planting.
   claim every method except [inspect] {

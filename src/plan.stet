@@ -115,7 +115,7 @@ spec fn sent_at<T: Exact>(grid: Grid<T?>?, position: Position) -> T? {
 
 // The layout has each value that was sent, and the plan's own wherever none was.
 spec fn FlatPlan.becomes(self, layout: Layout, changes: Changes) -> Bool {
-  opaque
+  opaque  // or its detail would swamp the proofs of the store's rules
   rates = changes.rates else @terms.rates
   max_open_area_m2 = changes.max_open_area_m2 else @terms.max_open_area_m2
   layout.shape == @shape

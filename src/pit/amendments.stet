@@ -2,7 +2,7 @@
 part of pit
 
 // Whether the layout differs from the pit's plan only in what an amendment may change.
-fn Pit.may_take(self, layout: Layout) -> Bool {
+fn Pit.is_amendable_to(self, layout: Layout) -> Bool {
   layout.shape == @shape
     and layout.terms == Terms {
       ..@terms,
@@ -13,22 +13,23 @@ fn Pit.may_take(self, layout: Layout) -> Bool {
 }
 
 // Whether the layout is the pit's plan, but for its rates.
-fn Pit.is_only_repriced(self, layout: Layout) -> Bool {
+fn Pit.only_rates_differ(self, layout: Layout) -> Bool {
   layout.terms.max_open_area_m2 == @terms.max_open_area_m2
     and every at, cell in @cells { layout.cells[at] == cell.plan }
 }
 
-fn Pit.has_approved(self, phase: Phase) -> Bool { 1 <= phase <= @phases_approved }
-
-spec fn Pit.has_cells_and_area_of(self, layout: Layout) -> Bool {
+// The claims use this in place of the function above, so that they'd notice a slip in it.
+spec fn Pit.spec_only_rates_differ(self, layout: Layout) -> Bool {
   @terms.max_open_area_m2 == layout.terms.max_open_area_m2
     and every at, cell in @cells { layout.cells.get(at) == cell.plan }
 }
 
+fn Pit.has_approved(self, phase: Phase) -> Bool { 1 <= phase <= @phases_approved }
+
 // The pit as it would be under an amended plan, whatever its surveys, its area and its deposit
 // allow. Fails if the plan would rewrite what has been approved or dug.
 fn Pit.with_plan(self, layout: Layout, now: Moment) -> Pit {
-  require @may_take(layout)
+  require @is_amendable_to(layout)
   claim succeeds == every at, was in @cells {
     plan = layout.cells[at]
     (plan.phase == was.plan.phase
@@ -43,7 +44,7 @@ fn Pit.with_plan(self, layout: Layout, now: Moment) -> Pit {
   }
 
   // New rates alone change no cell. Anything else has the slopes judged again.
-  claim if @has_cells_and_area_of(layout) {
+  claim if @spec_only_rates_differ(layout) {
     succeeds and result.cells == @cells
   } else if succeeds {
     every at, cell in result.cells {
@@ -86,7 +87,7 @@ fn Pit.with_plan(self, layout: Layout, now: Moment) -> Pit {
     }
   }
 
-  if @is_only_repriced(layout) { return Pit { ..self, terms: layout.terms } }
+  if @only_rates_differ(layout) { return Pit { ..self, terms: layout.terms } }
   for at, cell in @cells {
     (from, to) = (cell.plan.phase, layout.cells[at].phase)
     if from != to and (@has_approved(from) or @has_approved(to)) { fail Refusal.phase_approved }
@@ -108,10 +109,10 @@ fn Pit.with_plan(self, layout: Layout, now: Moment) -> Pit {
 fn Pit.check_amendment(self, layout: Layout, after: Pit, now: Moment) {
   require layout.shape == @shape
   claim succeeds
-    == (@has_cells_and_area_of(layout)
+    == (@spec_only_rates_differ(layout)
       or (@has_clean_survey(now) and after.is_within_area() and after.is_covered()))
 
-  if @is_only_repriced(layout) { return }
+  if @only_rates_differ(layout) { return }
   _ = @evidence(now)
   if not after.is_within_area() { fail Refusal.too_much_open_ground }
   if not after.is_covered() { fail Refusal.deposit_short }
@@ -136,23 +137,27 @@ fn Pit.outcome_of(self, after: Pit) -> Outcome {
   }
 }
 
-// The pit takes the plan just when README.md says so, and then becomes what `with_plan` gives.
-// It's opaque, like `FlatPlan.becomes`, so that its detail doesn't swamp the proofs of the store's
-// rules.
-spec fn Pit.takes(self, layout: Layout, now: Moment, is_taken: Bool, after: Pit) -> Bool {
-  opaque
+// The pit accepts the plan just when README.md says so, and then becomes what `with_plan` gives.
+spec fn Pit.amends_as_documented(
+  self,
+  layout: Layout,
+  now: Moment,
+  is_accepted: Bool,
+  after: Pit,
+) -> Bool {
+  opaque  // or its detail would swamp the proofs of the store's rules
   if @with_plan(layout, now) returns amended {
     is_sound = @has_clean_survey(now) and amended.is_within_area() and amended.is_covered()
-    is_taken == (@has_cells_and_area_of(layout) or is_sound)
-      and identical(after, if is_taken { amended } else { self })
+    is_accepted == (@spec_only_rates_differ(layout) or is_sound)
+      and identical(after, if is_accepted { amended } else { self })
   } else {
-    not is_taken and identical(after, self)
+    not is_accepted and identical(after, self)
   }
 }
 
 // Puts an amended plan in force. The layout comes from `FlatPlan.amended`.
 pub fn Pit.amend(edit self, layout: Layout, now: Moment) -> Outcome {
-  claim (old self).takes(layout, now, succeeds, self)
+  claim (old self).amends_as_documented(layout, now, succeeds, self)
 
   // This is what the store asks of it.
   claim if succeeds {

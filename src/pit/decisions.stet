@@ -32,7 +32,7 @@ fn Pit.with_next_phase(self) -> Pit {
 // A verified survey is recent enough and has all of each unfinished phase, none is waiting, and no
 // cell was last seen below its floor, dug without approval, or before its floor was raised.
 spec fn Pit.has_clean_survey(self, now: Moment) -> Bool {
-  opaque
+  opaque  // or its detail would swamp the proofs of the store's rules
   @pending_survey is none
     and @verified_survey is some(survey)
     and survey.measured_at <= now <= survey.measured_at + 24h * @terms.survey_valid_days
@@ -70,7 +70,7 @@ fn Pit.evidence(self, now: Moment) -> VerifiedSurvey {
 
 // The phase is the next one and fits the permitted area, and the deposit can spare the release.
 spec fn Pit.has_room_for(self, phase: Phase?, release: Release) -> Bool {
-  opaque
+  opaque  // or its detail would swamp the proofs of the store's rules
   kept = @deposit.paid.units - @deposit.released.units - release.units
   number = phase else return kept >= @remaining_cost().units
   number == @phases_approved + 1
@@ -81,7 +81,7 @@ spec fn Pit.has_room_for(self, phase: Phase?, release: Release) -> Bool {
 
 // The list has every cell that may be dug, and no other.
 spec fn Pit.may_dig_just(self, listed: [Position]) -> Bool {
-  opaque
+  opaque  // or its detail would swamp the proofs of the store's rules
   is_complete = every at, cell in @cells {
     if cell.permit is :digging { listed.has(@shape.position(at)) }
   }

@@ -3,8 +3,8 @@ part of pit
 
 // Wherever the waiting survey has a height but not the topsoil that the plan asks for, the cell has
 // no season, and can't gain one before the review. A pit starts with no survey waiting.
-spec fn Pit.risks_no_season(self) -> Bool {
-  opaque
+spec fn Pit.are_seasons_safe(self) -> Bool {
+  opaque  // or its detail would swamp the proofs of the store's rules
   survey = @pending_survey else return true
   @terms.topsoil_m == 0 or every at, cell in @cells {
     if survey.readings.get(at) is some(some(found)) and found.topsoil is none {
@@ -23,7 +23,7 @@ pub fn Pit.submit_survey(edit self, survey: Survey, now: Moment) -> Figures {
     == (old @pending_survey is none
       and survey.measured_at <= now
       and (if @verified_survey is some(last) { survey.measured_at > last.measured_at })
-      and Pit { ..old self, pending_survey: survey }.risks_no_season())
+      and Pit { ..old self, pending_survey: survey }.are_seasons_safe())
 
   // The figures that the surveyor sees are those of the cells that a verification would save.
   claim if succeeds {
@@ -79,7 +79,7 @@ pub fn Pit.verify_survey(edit self, number: Int) {
   }
 
   // A cell loses seasons only to something that was measured.
-  claim if (old self).risks_no_season() and (old @pending_survey) is some(survey) {
+  claim if (old self).are_seasons_safe() and (old @pending_survey) is some(survey) {
     every at, was in old @cells {
       cell = @cells[at]
       if was.planting.seasons() > 0 and cell.planting != was.planting {
