@@ -20,23 +20,24 @@ pub fn is_blank(pit: Pit) -> Bool {
     })
 }
 
-pub fn follows_payment(before: Pit, after: Pit, payment: Payment?) -> Bool {
-  after.deposit.paid - before.deposit.paid == (payment?.amount else 0)
+pub fn follows_payment(old_pit: Pit, new_pit: Pit, payment: Payment?) -> Bool {
+  new_pit.deposit.paid - old_pit.deposit.paid == (payment?.amount else 0)
 }
 
-pub fn follows_cancellation(before: Pit, after: Pit, cancelled: Payment) -> Bool {
-  before.deposit.paid - after.deposit.paid == cancelled.amount
+pub fn follows_cancellation(old_pit: Pit, new_pit: Pit, cancelled: Payment) -> Bool {
+  old_pit.deposit.paid - new_pit.deposit.paid == cancelled.amount
 }
 
 // Just the phase that's named becomes diggable, and just the amount that's named is released.
-pub fn follows_ruling(before: Pit, after: Pit, ruling: Ruling?) -> Bool {
+pub fn follows_ruling(old_pit: Pit, new_pit: Pit, ruling: Ruling?) -> Bool {
   phase = ruling?.approved_phase
-  after.phases_approved == (phase else before.phases_approved)
-    and after.deposit.released - before.deposit.released == (ruling?.released else 0)
-    and (phase is none or after.is_within_area())
-    and (ruling is none or (after.is_covered() and after.deposit.released <= after.deposit.paid))
-    and every at, cell in before.cells {
-      is_opened = cell.permit is not :digging and after.cells[at].permit is :digging
+  new_pit.phases_approved == (phase else old_pit.phases_approved)
+    and new_pit.deposit.released - old_pit.deposit.released == (ruling?.released else 0)
+    and (phase is none or new_pit.is_within_area())
+    and (ruling is none
+      or (new_pit.is_covered() and new_pit.deposit.released <= new_pit.deposit.paid))
+    and every at, cell in old_pit.cells {
+      is_opened = cell.permit is not :digging and new_pit.cells[at].permit is :digging
       if phase == cell.plan.phase {
         cell.permit is :not_approved and is_opened
       } else {
@@ -46,9 +47,9 @@ pub fn follows_ruling(before: Pit, after: Pit, ruling: Ruling?) -> Bool {
 }
 
 // Finishing a phase has no record. It's dated now, so no earlier survey can count as a later one.
-pub fn only_finishes_now(before: Pit, after: Pit, may_finish: Bool, now: Moment) -> Bool {
-  every at, cell in before.cells {
-    permit = after.cells[at].permit
+pub fn only_finishes_now(old_pit: Pit, new_pit: Pit, may_finish: Bool, now: Moment) -> Bool {
+  every at, cell in old_pit.cells {
+    permit = new_pit.cells[at].permit
     permit == cell.permit
       or permit is :digging
       or (may_finish and cell.permit is :digging and permit == :finished(now))
@@ -57,66 +58,68 @@ pub fn only_finishes_now(before: Pit, after: Pit, may_finish: Bool, now: Moment)
 
 // Only a submission leaves a survey waiting, and it can't replace one. So the survey that waits is
 // the one submission that has no review.
-pub fn follows_submission(before: Pit, after: Pit, submission: Submission?) -> Bool {
+pub fn follows_submission(old_pit: Pit, new_pit: Pit, submission: Submission?) -> Bool {
   if submission is some(submitted) {
-    before.pending_survey is none and after.pending_survey == submitted.survey
+    old_pit.pending_survey is none and new_pit.pending_survey == submitted.survey
   } else {
-    after.pending_survey is none or after.pending_survey == before.pending_survey
+    new_pit.pending_survey is none or new_pit.pending_survey == old_pit.pending_survey
   }
+}
+
+// Without a review, a survey that waits goes on waiting, and the ground stays as it is.
+pub fn follows_no_review(old_pit: Pit, new_pit: Pit) -> Bool {
+  is_still_waiting = old_pit.pending_survey is none or new_pit.pending_survey is not none
+  is_still_waiting and has_same_ground(old_pit, new_pit)
 }
 
 // The ground changes only when the waiting survey is verified, and then to what that survey found.
-pub fn follows_review(before: Pit, after: Pit, number: Int, verdict: Verdict?) -> Bool {
-  if verdict is none {
-    is_still_waiting = before.pending_survey is none or after.pending_survey is not none
-    return is_still_waiting and has_same_ground(before, after)
-  }
-
-  survey = before.pending_survey else return false
-  if after.pending_survey is not none { return false }
-  if verdict == :rejected { return has_same_ground(before, after) }
-  after.verified_survey == VerifiedSurvey { number, measured_at: survey.measured_at }
-    and every at, cell in before.cells {
-      shows_reading(cell, after.cells[at], survey.readings.get(at) else none, survey.measured_at)
+pub fn follows_review(old_pit: Pit, new_pit: Pit, number: Int, verdict: Verdict) -> Bool {
+  survey = old_pit.pending_survey else return false
+  if new_pit.pending_survey is not none { return false }
+  if verdict == :rejected { return has_same_ground(old_pit, new_pit) }
+  new_pit.verified_survey == VerifiedSurvey { number, measured_at: survey.measured_at }
+    and every at, cell in old_pit.cells {
+      shows_reading(cell, new_pit.cells[at], survey.readings.get(at) else none, survey.measured_at)
     }
 }
 
-fn has_same_ground(before: Pit, after: Pit) -> Bool {
-  after.verified_survey == before.verified_survey and every at, cell in after.cells {
-    cell == Cell { ..before.cells[at], permit: cell.permit, planting: cell.planting }
+fn has_same_ground(old_pit: Pit, new_pit: Pit) -> Bool {
+  new_pit.verified_survey == old_pit.verified_survey and every at, cell in new_pit.cells {
+    cell == Cell { ..old_pit.cells[at], permit: cell.permit, planting: cell.planting }
   }
 }
 
-fn shows_reading(before: Cell, after: Cell, reading: Reading?, measured_at: Moment) -> Bool {
+fn shows_reading(old_cell: Cell, new_cell: Cell, reading: Reading?, measured_at: Moment) -> Bool {
   highest_since_finish = if reading is some(found)
-      and before.permit is :finished(finished)
+      and old_cell.permit is :finished(finished)
       and measured_at > finished {
-    some(max(before.highest_since_finish else found.height, found.height))
+    some(max(old_cell.highest_since_finish else found.height, found.height))
   } else {
-    before.highest_since_finish
+    old_cell.highest_since_finish
   }
 
   is_seen_since_raise =
-    reading is not none and before.floor_raised_at is some(raised) and measured_at > raised
+    reading is not none and old_cell.floor_raised_at is some(raised) and measured_at > raised
 
-  after.height == (reading?.height else before.height)
-    and after.topsoil == (reading.map(found => found.topsoil else 0) else before.topsoil)
-    and after.surveyed_at == reading.map(_ => measured_at)
-    and after.lowest == min(before.lowest, after.height)
-    and after.highest == max(before.highest, after.height)
-    and after.highest_since_finish == highest_since_finish
-    and after.floor_raised_at == if is_seen_since_raise { none } else { before.floor_raised_at }
+  new_cell.height == (reading?.height else old_cell.height)
+    and new_cell.topsoil == (reading.map(found => found.topsoil else 0) else old_cell.topsoil)
+    and new_cell.surveyed_at == reading.map(_ => measured_at)
+    and new_cell.lowest == min(old_cell.lowest, new_cell.height)
+    and new_cell.highest == max(old_cell.highest, new_cell.height)
+    and new_cell.highest_since_finish == highest_since_finish
+    and new_cell.floor_raised_at
+      == if is_seen_since_raise { none } else { old_cell.floor_raised_at }
 }
 
 // Planting can be lost at any step. It gains at most one season, where it passed on ready ground.
-pub fn follows_inspection(before: Pit, after: Pit, inspection: Inspection?) -> Bool {
-  every at, cell in before.cells {
-    planting = after.cells[at].planting
+pub fn follows_inspection(old_pit: Pit, new_pit: Pit, inspection: Inspection?) -> Bool {
+  every at, cell in old_pit.cells {
+    planting = new_pit.cells[at].planting
     finding = if inspection is some(made) { made.findings.get(at) else none } else { none }
     planting is :unplanted or match finding {
       none => planting == cell.planting
       some(:failed) => false
-      some(:passed) => cell.stage(before.terms) is :aftercare | :restored
+      some(:passed) => cell.stage(old_pit.terms) is :aftercare | :restored
         and planting.seasons() - 1 <= max(cell.planting.seasons(), 0)
     }
   }
@@ -130,39 +133,40 @@ pub fn is_plan_of(plan: FlatPlan, pit: Pit) -> Bool {
 
 // The deposit, the approvals, the surveys and what they found all stay as they are. Unless only the
 // rates change, the pit is left within its area and its deposit.
-pub fn follows_amendment(before: Pit, after: Pit, now: Moment) -> Bool {
-  (rates, max_open_area_m2) = (after.terms.rates, after.terms.max_open_area_m2)
-  is_only_repriced =
-    max_open_area_m2 == before.terms.max_open_area_m2 and after.cells == before.cells
-  after.terms == Terms { ..before.terms, rates, max_open_area_m2 }
-    and after.deposit == before.deposit
-    and after.phases_approved == before.phases_approved
-    and after.pending_survey == before.pending_survey
-    and after.verified_survey == before.verified_survey
-    and (is_only_repriced or (after.is_within_area() and after.is_covered()))
-    and every at, cell in before.cells {
-      is_only_replanned(cell, after.cells[at], before.terms, now)
+pub fn follows_amendment(old_pit: Pit, new_pit: Pit, now: Moment) -> Bool {
+  (rates, max_open_area_m2) = (new_pit.terms.rates, new_pit.terms.max_open_area_m2)
+  only_rates_differ =
+    max_open_area_m2 == old_pit.terms.max_open_area_m2 and new_pit.cells == old_pit.cells
+  new_pit.terms == Terms { ..old_pit.terms, rates, max_open_area_m2 }
+    and new_pit.deposit == old_pit.deposit
+    and new_pit.phases_approved == old_pit.phases_approved
+    and new_pit.pending_survey == old_pit.pending_survey
+    and new_pit.verified_survey == old_pit.verified_survey
+    and (only_rates_differ or (new_pit.is_within_area() and new_pit.is_covered()))
+    and every at, cell in old_pit.cells {
+      is_only_replanned(cell, new_pit.cells[at], old_pit.terms, now)
     }
 }
 
 // No digging is allowed, excused or made an offence, and a raised floor isn't taken on trust.
-fn is_only_replanned(before: Cell, after: Cell, terms: Terms, now: Moment) -> Bool {
-  is_floor_raised = before.permit is :digging and after.plan.floor > before.plan.floor
-  after == Cell {
-    ..before,
-    plan: after.plan,
-    is_steep: after.is_steep,
-    planting: after.planting,
-    highest_since_finish: after.highest_since_finish,
-    floor_raised_at: if is_floor_raised { now } else { before.floor_raised_at },
+fn is_only_replanned(old_cell: Cell, new_cell: Cell, terms: Terms, now: Moment) -> Bool {
+  is_floor_raised = old_cell.permit is :digging and new_cell.plan.floor > old_cell.plan.floor
+  new_cell == Cell {
+    ..old_cell,
+    plan: new_cell.plan,
+    is_steep: new_cell.is_steep,
+    planting: new_cell.planting,
+    highest_since_finish: new_cell.highest_since_finish,
+    floor_raised_at: if is_floor_raised { now } else { old_cell.floor_raised_at },
   }
-    and (after.planting == before.planting or after.planting is :unplanted)
-    and after.plan.original == before.plan.original
-    and after.depth_below_floor() == before.depth_below_floor()
-    and max(after.plan.floor - after.lowest, 0) == max(before.plan.floor - before.lowest, 0)
-    and after.unapproved_depth(terms) == before.unapproved_depth(terms)
-    and level_of(after, terms)
-      == level_of(before, terms).map(level => min(level, after.plan.target - terms.topsoil_m))
+    and (new_cell.planting == old_cell.planting or new_cell.planting is :unplanted)
+    and new_cell.plan.original == old_cell.plan.original
+    and new_cell.depth_below_floor() == old_cell.depth_below_floor()
+    and max(new_cell.plan.floor - new_cell.lowest, 0)
+      == max(old_cell.plan.floor - old_cell.lowest, 0)
+    and new_cell.unapproved_depth(terms) == old_cell.unapproved_depth(terms)
+    and level_of(new_cell, terms)
+      == level_of(old_cell, terms).map(level => min(level, new_cell.plan.target - terms.topsoil_m))
 }
 
 fn level_of(cell: Cell, terms: Terms) -> Metres? {

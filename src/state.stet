@@ -137,9 +137,13 @@ pub State is saved_state.Stored {
     // The rest compare a pit's cells one by one, so it has to have kept its shape.
     if not is_recorded { return }
 
-    is_paid = take_effect(before, after, before.payments, payments, (was, now, _, payment) => {
-      audit.follows_payment(was, now, payment)
-    })
+    is_paid = take_effect(
+      before,
+      after,
+      before.payments,
+      payments,
+      (old_pit, new_pit, _, payment) => { audit.follows_payment(old_pit, new_pit, payment) },
+    )
 
     kept_payments = tx.keeps_rule("a deposit grows by just its payments", is_paid)
     proved require kept_payments
@@ -149,10 +153,10 @@ pub State is saved_state.Stored {
       after,
       before.cancellations,
       cancellations,
-      (was, now, key, _) => {
+      (old_pit, new_pit, key, _) => {
         before.payments.get(key) is some(stored)
           and stored.read(private_rows.read_as(key.0)) is some(payment)
-          and audit.follows_cancellation(was, now, payment)
+          and audit.follows_cancellation(old_pit, new_pit, payment)
       },
     )
 
@@ -164,7 +168,7 @@ pub State is saved_state.Stored {
       after,
       before.decisions,
       decisions,
-      (was, now, _, decision) => audit.follows_ruling(was, now, decision.ruling),
+      (old_pit, new_pit, _, decision) => audit.follows_ruling(old_pit, new_pit, decision.ruling),
     )
     kept_decisions =
       tx.keeps_rule("approvals and releases are as decided, and within the limits", is_decided)
@@ -175,7 +179,7 @@ pub State is saved_state.Stored {
       after,
       before.submissions,
       submissions,
-      (was, now, _, sent) => audit.follows_submission(was, now, sent),
+      (old_pit, new_pit, _, sent) => audit.follows_submission(old_pit, new_pit, sent),
     )
     kept_submissions =
       tx.keeps_rule("the survey that waits is the one that was submitted", is_submitted)
@@ -187,7 +191,9 @@ pub State is saved_state.Stored {
       after,
       before.reviews,
       reviews,
-      (was, now, (_, number), review) => audit.follows_review(was, now, number, review.verdict),
+      (old_pit, new_pit, (_, number), review) => audit.follows_review(
+        old_pit, new_pit, number, review.verdict,
+      ),
     )
     kept_reviews =
       tx.keeps_rule("the ground is as the verified surveys found it", has_survey and is_reviewed)
@@ -198,7 +204,7 @@ pub State is saved_state.Stored {
       after,
       before.inspections,
       inspections,
-      (was, now, _, made) => audit.follows_inspection(was, now, made),
+      (old_pit, new_pit, _, made) => audit.follows_inspection(old_pit, new_pit, made),
     )
     kept_inspections = tx.keeps_rule("planting is as the inspections found it", is_inspected)
     proved require kept_inspections
@@ -208,8 +214,9 @@ pub State is saved_state.Stored {
       after,
       before.amendments,
       amendments,
-      (was, now, _, amendment) => {
-        audit.is_plan_of(amendment.replaced, was) and audit.follows_amendment(was, now, tx.now)
+      (old_pit, new_pit, _, amendment) => {
+        audit.is_plan_of(amendment.replaced, old_pit)
+          and audit.follows_amendment(old_pit, new_pit, tx.now)
       },
     )
     kept_amendments =
@@ -263,22 +270,28 @@ fn take_effect<R: Copy + Owned + Equal>(
     new_records.count_under(id) == old_records.count_under(id) + 1
       and row is some(stored)
       and stored.read(private_rows.read_as(id)) is some(record)
-      and compare_pit(before, after, id, (was, now) => follows(was, now, key, record))
+      and compare_pit(
+        before,
+        after,
+        id,
+        (old_pit, new_pit) => follows(old_pit, new_pit, key, record),
+      )
   })
 }
 
 // A pit that gains no record of some kind shows none of that kind's effects.
-fn has_records_for(before: State, after: State, id: Str, was: Pit, now: Pit) -> Bool {
+fn has_records_for(before: State, after: State, id: Str, old_pit: Pit, new_pit: Pit) -> Bool {
   (gains_record(before.payments, after.payments, id)
       or gains_record(before.cancellations, after.cancellations, id)
-      or audit.follows_payment(was, now, none))
+      or audit.follows_payment(old_pit, new_pit, none))
     and (gains_record(before.decisions, after.decisions, id)
-      or audit.follows_ruling(was, now, none))
+      or audit.follows_ruling(old_pit, new_pit, none))
     and (gains_record(before.submissions, after.submissions, id)
-      or audit.follows_submission(was, now, none))
-    and (gains_record(before.reviews, after.reviews, id) or audit.follows_review(was, now, 0, none))
+      or audit.follows_submission(old_pit, new_pit, none))
+    and (gains_record(before.reviews, after.reviews, id)
+      or audit.follows_no_review(old_pit, new_pit))
     and (gains_record(before.inspections, after.inspections, id)
-      or audit.follows_inspection(was, now, none))
+      or audit.follows_inspection(old_pit, new_pit, none))
 }
 
 fn gains_record<R: Copy + Owned>(before: Records<R>, after: Records<R>, pit_id: Str) -> Bool {

@@ -161,7 +161,7 @@ pub fn Pit.decide(edit self, phase: Phase?, release: Release, now: Moment) -> Ru
   // This is what the store asks of it.
   claim if succeeds {
     audit.follows_ruling(old self, self, result)
-      and audit.follows_review(old self, self, 0, none)
+      and audit.follows_no_review(old self, self)
       and audit.follows_inspection(old self, self, none)
   }
 

@@ -23,7 +23,7 @@ pub fn Pit.finish_digging(edit self, phase: Phase, now: Moment) {
   claim @has_plan_of(old self)
     and audit.only_finishes_now(old self, self, true, now)
     and audit.follows_ruling(old self, self, none)
-    and audit.follows_review(old self, self, 0, none)
+    and audit.follows_no_review(old self, self)
     and audit.follows_inspection(old self, self, none)
 
   if @is_clock_behind(now) { fail Refusal.clock_behind }
