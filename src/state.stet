@@ -69,65 +69,29 @@ pub State is saved_state.Stored {
   keeps_members = true
 
   fn rules(before: State, after: State, edit tx: Tx) {
-    // A new table won't compile until it's listed here.
-    State {
-      pits,
-      seats,
-      submissions,
-      reviews,
-      inspections,
-      payments,
-      cancellations,
-      decisions,
-      amendments,
-    } = after
-
-    // Each pass over the changed pits copies them, so there are only two: this and `is_recorded`.
-    added_by_county = pits.all_changes(before.pits, (id, old_row, new_row) => {
-      stored = new_row else return false
-      pit = stored.read(private_rows.read_as(id)) else return false
-      old_row is not none or (before.acts_as(tx, id, :county) and audit.is_blank(pit))
-    })
-
     kept_pits = tx.keeps_rule(
       "only the county adds a pit, with nothing but its plan, and nobody removes one",
-      added_by_county,
+      are_pits_added_by_county(before, after, tx),
     )
     proved require kept_pits
 
-    seated_by_county =
-      seats.all_changes(before.seats, ((id, _), _, _) => before.acts_as(tx, id, :county))
-    kept_seats = tx.keeps_rule("only the county appoints and dismisses", seated_by_county)
+    kept_seats = tx.keeps_rule(
+      "only the county appoints and dismisses",
+      are_seats_set_by_county(before, after, tx),
+    )
     proved require kept_seats
 
-    role_is_kept = seats.all_changes(before.seats, (_, old_seat, new_seat) => {
-      old_seat is none or old_seat?.role == new_seat?.role
-    })
-
-    kept_roles = tx.keeps_rule("a person has one role at a pit, for good", role_is_kept)
+    kept_roles =
+      tx.keeps_rule("a person has one role at a pit, for good", are_roles_kept(before, after))
     proved require kept_roles
 
-    is_signed = before.only_adds(tx, :operator, before.submissions, submissions, it => it.signed)
-      and before.only_adds(tx, :surveyor, before.reviews, reviews, it => it.signed)
-      and before.only_adds(tx, :ecologist, before.inspections, inspections, it => it.signed)
-      and before.only_adds(tx, :county, before.payments, payments, it => it.signed)
-      and before.only_adds(tx, :county, before.cancellations, cancellations, it => it.signed)
-      and before.only_adds(tx, :county, before.decisions, decisions, it => it.signed)
-      and before.only_adds(tx, :county, before.amendments, amendments, it => it.signed)
-    kept_records =
-      tx.keeps_rule("a record is signed by the right role, and never changed", is_signed)
+    kept_records = tx.keeps_rule(
+      "a record is signed by the right role, and never changed",
+      are_records_signed(before, after, tx),
+    )
     proved require kept_records
 
-    is_recorded = pits.all_changes(before.pits, (id, old_row, _) => {
-      old_row is none or compare_pit(before, after, id, (old_pit, new_pit) => {
-        // An amendment's own rule, below, covers the rest of the pit.
-        if gains_record(before.amendments, amendments, id) { return new_pit.shape == old_pit.shape }
-        new_pit.has_plan_of(old_pit)
-          and audit.only_finishes_now(old_pit, new_pit, before.acts_as(tx, id, :operator), tx.now)
-          and has_records_for(before, after, id, old_pit, new_pit)
-      })
-    })
-
+    is_recorded = are_pit_changes_recorded(before, after, tx)
     kept_steps = tx.keeps_rule(
       "a pit keeps its shape, and changes only by a record or by its operator's finishing a phase",
       is_recorded,
@@ -137,92 +101,202 @@ pub State is saved_state.Stored {
     // The rest compare a pit's cells one by one, so it has to have kept its shape.
     if not is_recorded { return }
 
-    is_paid = take_effect(
-      before,
-      after,
-      before.payments,
-      payments,
-      (old_pit, new_pit, _, payment) => { audit.follows_payment(old_pit, new_pit, payment) },
-    )
-
-    kept_payments = tx.keeps_rule("a deposit grows by just its payments", is_paid)
+    kept_payments =
+      tx.keeps_rule("a deposit grows by just its payments", are_payments_in_effect(before, after))
     proved require kept_payments
 
-    is_cancelled = take_effect(
-      before,
-      after,
-      before.cancellations,
-      cancellations,
-      (old_pit, new_pit, key, _) => {
-        before.payments.get(key) is some(stored)
-          and stored.read(private_rows.read_as(key.0)) is some(payment)
-          and audit.follows_cancellation(old_pit, new_pit, payment)
-      },
+    kept_cancellations = tx.keeps_rule(
+      "a cancellation takes off just its payment",
+      are_cancellations_in_effect(before, after),
     )
-
-    kept_cancellations = tx.keeps_rule("a cancellation takes off just its payment", is_cancelled)
     proved require kept_cancellations
 
-    is_decided = take_effect(
-      before,
-      after,
-      before.decisions,
-      decisions,
-      (old_pit, new_pit, _, decision) => audit.follows_ruling(old_pit, new_pit, decision.ruling),
+    kept_decisions = tx.keeps_rule(
+      "approvals and releases are as decided, and within the limits",
+      are_decisions_in_effect(before, after),
     )
-    kept_decisions =
-      tx.keeps_rule("approvals and releases are as decided, and within the limits", is_decided)
     proved require kept_decisions
 
-    is_submitted = take_effect(
-      before,
-      after,
-      before.submissions,
-      submissions,
-      (old_pit, new_pit, _, sent) => audit.follows_submission(old_pit, new_pit, sent),
+    kept_submissions = tx.keeps_rule(
+      "the survey that waits is the one that was submitted",
+      are_submissions_in_effect(before, after),
     )
-    kept_submissions =
-      tx.keeps_rule("the survey that waits is the one that was submitted", is_submitted)
     proved require kept_submissions
 
-    has_survey = reviews.all_changes(before.reviews, (key, _, _) => before.submissions.has(key))
-    is_reviewed = take_effect(
+    kept_reviews = tx.keeps_rule(
+      "the ground is as the verified surveys found it",
+      are_reviews_in_effect(before, after),
+    )
+    proved require kept_reviews
+
+    kept_inspections = tx.keeps_rule(
+      "planting is as the inspections found it",
+      are_inspections_in_effect(before, after),
+    )
+    proved require kept_inspections
+
+    kept_amendments = tx.keeps_rule(
+      "an amendment keeps the old plan, and changes only what it may",
+      are_amendments_in_effect(before, after, tx.now),
+    )
+    proved require kept_amendments
+  }
+}
+
+// Each pass over the changed pits copies them, so there are only two: this and
+// `are_pit_changes_recorded`.
+fn are_pits_added_by_county(before: State, after: State, tx: Tx) -> Bool {
+  after.pits.all_changes(before.pits, (id, old_row, new_row) => {
+    stored = new_row else return false
+    new_pit = stored.read(private_rows.read_as(id)) else return false
+    old_row is not none or (before.acts_as(tx, id, :county) and audit.is_blank(new_pit))
+  })
+}
+
+fn are_seats_set_by_county(before: State, after: State, tx: Tx) -> Bool {
+  after.seats.all_changes(before.seats, ((id, _), _, _) => before.acts_as(tx, id, :county))
+}
+
+fn are_roles_kept(before: State, after: State) -> Bool {
+  after.seats.all_changes(before.seats, (_, old_seat, new_seat) => {
+    old_seat is none or old_seat?.role == new_seat?.role
+  })
+}
+
+fn are_records_signed(before: State, after: State, tx: Tx) -> Bool {
+  // A new table won't compile until it's listed here.
+  State {
+    pits: _,
+    seats: _,
+    submissions,
+    reviews,
+    inspections,
+    payments,
+    cancellations,
+    decisions,
+    amendments,
+  } = after
+
+  before.only_adds(tx, :operator, before.submissions, submissions, it => it.signed)
+    and before.only_adds(tx, :surveyor, before.reviews, reviews, it => it.signed)
+    and before.only_adds(tx, :ecologist, before.inspections, inspections, it => it.signed)
+    and before.only_adds(tx, :county, before.payments, payments, it => it.signed)
+    and before.only_adds(tx, :county, before.cancellations, cancellations, it => it.signed)
+    and before.only_adds(tx, :county, before.decisions, decisions, it => it.signed)
+    and before.only_adds(tx, :county, before.amendments, amendments, it => it.signed)
+}
+
+// An amendment's own rule covers all of a pit but its shape. Each other kind of record covers a
+// part of it.
+fn are_pit_changes_recorded(before: State, after: State, tx: Tx) -> Bool {
+  after.pits.all_changes(before.pits, (id, old_row, _) => {
+    old_row is none or compare_pit(before, after, id, (old_pit, new_pit) => {
+      new_pit.shape == old_pit.shape
+        and (gains_record(before.amendments, after.amendments, id)
+          or is_recorded_without_amendment(before, after, tx, id, old_pit, new_pit))
+    })
+  })
+}
+
+// The pit keeps its plan. If it gains no record of some kind, it shows none of that kind's effects.
+fn is_recorded_without_amendment(
+  before: State,
+  after: State,
+  tx: Tx,
+  id: Str,
+  old_pit: Pit,
+  new_pit: Pit,
+) -> Bool {
+  new_pit.has_plan_of(old_pit)
+    and audit.only_finishes_now(old_pit, new_pit, before.acts_as(tx, id, :operator), tx.now)
+    and (gains_record(before.payments, after.payments, id)
+      or gains_record(before.cancellations, after.cancellations, id)
+      or audit.follows_payment(old_pit, new_pit, none))
+    and (gains_record(before.decisions, after.decisions, id)
+      or audit.follows_ruling(old_pit, new_pit, none))
+    and (gains_record(before.submissions, after.submissions, id)
+      or audit.follows_submission(old_pit, new_pit, none))
+    and (gains_record(before.reviews, after.reviews, id)
+      or audit.follows_no_review(old_pit, new_pit))
+    and (gains_record(before.inspections, after.inspections, id)
+      or audit.follows_inspection(old_pit, new_pit, none))
+}
+
+fn are_payments_in_effect(before: State, after: State) -> Bool {
+  are_in_effect(before, after, before.payments, after.payments, (old_pit, new_pit, _, payment) => {
+    audit.follows_payment(old_pit, new_pit, payment)
+  })
+}
+
+fn are_cancellations_in_effect(before: State, after: State) -> Bool {
+  are_in_effect(
+    before,
+    after,
+    before.cancellations,
+    after.cancellations,
+    (old_pit, new_pit, key, _) => {
+      before.payments.get(key) is some(stored)
+        and stored.read(private_rows.read_as(key.0)) is some(payment)
+        and audit.follows_cancellation(old_pit, new_pit, payment)
+    },
+  )
+}
+
+fn are_decisions_in_effect(before: State, after: State) -> Bool {
+  are_in_effect(
+    before,
+    after,
+    before.decisions,
+    after.decisions,
+    (old_pit, new_pit, _, decision) => audit.follows_ruling(old_pit, new_pit, decision.ruling),
+  )
+}
+
+fn are_submissions_in_effect(before: State, after: State) -> Bool {
+  are_in_effect(
+    before,
+    after,
+    before.submissions,
+    after.submissions,
+    (old_pit, new_pit, _, submission) => audit.follows_submission(old_pit, new_pit, submission),
+  )
+}
+
+fn are_reviews_in_effect(before: State, after: State) -> Bool {
+  has_survey = after.reviews.all_changes(before.reviews, (key, _, _) => before.submissions.has(key))
+  has_survey
+    and are_in_effect(
       before,
       after,
       before.reviews,
-      reviews,
-      (old_pit, new_pit, (_, number), review) => audit.follows_review(
-        old_pit, new_pit, number, review.verdict,
-      ),
-    )
-    kept_reviews =
-      tx.keeps_rule("the ground is as the verified surveys found it", has_survey and is_reviewed)
-    proved require kept_reviews
-
-    is_inspected = take_effect(
-      before,
-      after,
-      before.inspections,
-      inspections,
-      (old_pit, new_pit, _, made) => audit.follows_inspection(old_pit, new_pit, made),
-    )
-    kept_inspections = tx.keeps_rule("planting is as the inspections found it", is_inspected)
-    proved require kept_inspections
-
-    is_amended = take_effect(
-      before,
-      after,
-      before.amendments,
-      amendments,
-      (old_pit, new_pit, _, amendment) => {
-        audit.is_plan_of(amendment.replaced, old_pit)
-          and audit.follows_amendment(old_pit, new_pit, tx.now)
+      after.reviews,
+      (old_pit, new_pit, (_, number), review) => {
+        audit.follows_review(old_pit, new_pit, number, review.verdict)
       },
     )
-    kept_amendments =
-      tx.keeps_rule("an amendment keeps the old plan, and changes only what it may", is_amended)
-    proved require kept_amendments
-  }
+}
+
+fn are_inspections_in_effect(before: State, after: State) -> Bool {
+  are_in_effect(
+    before,
+    after,
+    before.inspections,
+    after.inspections,
+    (old_pit, new_pit, _, inspection) => audit.follows_inspection(old_pit, new_pit, inspection),
+  )
+}
+
+fn are_amendments_in_effect(before: State, after: State, now: Moment) -> Bool {
+  are_in_effect(
+    before,
+    after,
+    before.amendments,
+    after.amendments,
+    (old_pit, new_pit, _, amendment) => {
+      audit.is_plan_of(amendment.replaced, old_pit)
+        and audit.follows_amendment(old_pit, new_pit, now)
+    },
+  )
 }
 
 fn State.acts_as(self, tx: Tx, pit_id: Str, role: Role) -> Bool {
@@ -233,11 +307,11 @@ fn State.only_adds<R: Copy + Owned + Equal>(
   self,
   tx: Tx,
   role: Role,
-  before: Records<R>,
-  after: Records<R>,
+  old_records: Records<R>,
+  new_records: Records<R>,
   signature_of: fn(R) -> Signature,
 ) -> Bool {
-  after.all_changes(before, ((pit_id, _), old_row, new_row) => {
+  new_records.all_changes(old_records, ((pit_id, _), old_row, new_row) => {
     (none, some(stored)) = (old_row, new_row) else return false
     signed = signature_of(stored.read(private_rows.read_as(pit_id)) else return false)
     @acts_as(tx, pit_id, role) and signed.member_id == tx.user_id and signed.at == tx.now
@@ -258,7 +332,7 @@ fn compare_pit(before: State, after: State, id: Str, holds: fn(Pit, Pit) -> Bool
 
 // Whether each new record is its pit's only one of that kind in this change, and has its effect.
 // `follows` is given the pit as it was and as it is, the record's key and the record.
-fn take_effect<R: Copy + Owned + Equal>(
+fn are_in_effect<R: Copy + Owned + Equal>(
   before: State,
   after: State,
   old_records: Records<R>,
@@ -279,21 +353,10 @@ fn take_effect<R: Copy + Owned + Equal>(
   })
 }
 
-// A pit that gains no record of some kind shows none of that kind's effects.
-fn has_records_for(before: State, after: State, id: Str, old_pit: Pit, new_pit: Pit) -> Bool {
-  (gains_record(before.payments, after.payments, id)
-      or gains_record(before.cancellations, after.cancellations, id)
-      or audit.follows_payment(old_pit, new_pit, none))
-    and (gains_record(before.decisions, after.decisions, id)
-      or audit.follows_ruling(old_pit, new_pit, none))
-    and (gains_record(before.submissions, after.submissions, id)
-      or audit.follows_submission(old_pit, new_pit, none))
-    and (gains_record(before.reviews, after.reviews, id)
-      or audit.follows_no_review(old_pit, new_pit))
-    and (gains_record(before.inspections, after.inspections, id)
-      or audit.follows_inspection(old_pit, new_pit, none))
-}
-
-fn gains_record<R: Copy + Owned>(before: Records<R>, after: Records<R>, pit_id: Str) -> Bool {
-  after.count_under(pit_id) > before.count_under(pit_id)
+fn gains_record<R: Copy + Owned>(
+  old_records: Records<R>,
+  new_records: Records<R>,
+  pit_id: Str,
+) -> Bool {
+  new_records.count_under(pit_id) > old_records.count_under(pit_id)
 }
