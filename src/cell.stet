@@ -169,7 +169,7 @@ pub fn Cell.amended(self, plan: CellPlan, terms: Terms, now: Moment) -> Cell {
 }
 
 // The cell with a survey's reading, or none if it was left out, before its slopes are judged.
-pub fn Cell.measured(self, reading: Reading?, at: Moment) -> Cell {
+pub fn Cell.with_reading(self, reading: Reading?, at: Moment) -> Cell {
   found = reading else return Cell { ..self, surveyed_at: none }
   var cell = Cell {
     ..self,
@@ -185,14 +185,24 @@ pub fn Cell.measured(self, reading: Reading?, at: Moment) -> Cell {
   cell
 }
 
-// The cell after a survey, which has no reading if it left the cell out.
-pub fn Cell.surveyed(self, terms: Terms, reading: Reading?, is_steep: Bool, at: Moment) -> Cell {
+// Unfinished earthworks will destroy whatever was growing, so a survey that finds them, once its
+// slopes are judged, starts the seasons again.
+pub fn Cell.drop_doomed_planting(edit self, terms: Terms) {
+  if @surveyed_at is not none and not @has_finished_earthworks(terms) { @planting = :unplanted }
+}
+
+// All that a survey does to one cell, given how it judges that cell's slopes.
+pub spec fn Cell.after_survey(
+  self,
+  terms: Terms,
+  reading: Reading?,
+  is_steep: Bool,
+  at: Moment,
+) -> Cell {
   claim if reading is none { result.stage(terms) != :restored }
 
-  var cell = Cell { ..@measured(reading, at), is_steep }
-
-  // The earthworks will destroy whatever was growing.
-  if reading is not none and not cell.has_finished_earthworks(terms) { cell.planting = :unplanted }
+  var cell = Cell { ..@with_reading(reading, at), is_steep }
+  cell.drop_doomed_planting(terms)
   cell
 }
 
@@ -211,9 +221,9 @@ pub proof fn digging_again_is_found(
   claim {
     depth = min(first.height, cell.plan.target - terms.topsoil_m) - last.height
     dug = cell
-      .surveyed(terms, first, steep[0], times[0])
-      .surveyed(terms, between, steep[1], times[1])
-      .surveyed(terms, last, steep[2], times[2])
+      .after_survey(terms, first, steep[0], times[0])
+      .after_survey(terms, between, steep[1], times[1])
+      .after_survey(terms, last, steep[2], times[2])
     depth <= terms.tolerance_m or dug.unapproved_depth(terms) >= depth
   }
 }
@@ -233,8 +243,8 @@ pub proof fn passing_disturbance_is_forgiven(
   require (cleared.height - cell.plan.original).abs() <= terms.tolerance_m
   require min(disturbed.height, cleared.height) >= cell.plan.floor
   claim cell
-      .surveyed(terms, disturbed, steep[0], times[0])
-      .surveyed(terms, cleared, steep[1], times[1])
+      .after_survey(terms, disturbed, steep[0], times[0])
+      .after_survey(terms, cleared, steep[1], times[1])
       .stage(terms)
     == :untouched
 }

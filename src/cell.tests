@@ -1,12 +1,12 @@
-import ./samples { day, finished_cell, restored_cell }
+import ./samples { day, finished_cell, restored_cell, surveyed_alone }
 
 fn Cell.sample_stage(self) -> Stage { @stage(samples.terms()) }
 
 fn Cell.seen_at(self, height: Height) -> Cell {
-  @surveyed(samples.terms(), Reading { height, topsoil: 0.3 }, false, day(500))
+  surveyed_alone(self, Reading { height, topsoil: 0.3 }, 500)
 }
 
-fn Cell.left_out(self) -> Cell { @surveyed(samples.terms(), none, false, day(600)) }
+fn Cell.left_out(self) -> Cell { surveyed_alone(self, none, 600) }
 
 test "unapproved ground is untouched while it stays within the tolerance" {
   expect samples.cell().sample_stage() == :untouched

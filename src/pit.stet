@@ -12,9 +12,8 @@ import ./grid { Position, Shape }
 import ./plan { FlatPlan, Layout, Phase }
 import ./planting { Finding, Planting }
 import ./refusal { Refusal }
-import ./survey {
-  Figures, Survey, counts_as_steep, figures_of, is_above_untouched_ground, is_at_foot_of_slope,
-}
+import ./slopes { counts_as_steep, is_above_untouched_ground, is_at_foot_of_slope }
+import ./survey { Figures, Survey, figures_of }
 import ./terms { Terms }
 import ./units { Money }
 import ./work { Work }

@@ -2,6 +2,7 @@
 import time
 import ./cell { Cell, Reading }
 import ./deposit { Amount }
+import ./grid { Shape }
 import ./pit { Pit }
 import ./plan { CellPlan, Plan }
 import ./survey { Survey }
@@ -66,10 +67,15 @@ pub fn cell() -> Cell {
   Cell(CellPlan { original: 100, floor: 90, target: 98, phase: 1 })
 }
 
-// That cell, after digging finished on day 0 and a survey on day 1.
+// A cell after a survey on this day, on a site where it has no neighbours.
+pub fn surveyed_alone(only: Cell, reading: Reading?, on: Int) -> Cell {
+  survey = Survey { measured_at: day(on), readings: [reading] }
+  survey.applied_to([only], Shape { rows: 1, columns: 1 }, terms())[0]
+}
+
+// The sample cell, after digging finished on day 0 and a survey on day 1.
 pub fn finished_cell(height: Height, topsoil: Depth) -> Cell {
-  finished = Cell { ..cell(), permit: :finished(day(0)) }
-  finished.surveyed(terms(), Reading { height, topsoil }, false, day(1))
+  surveyed_alone(Cell { ..cell(), permit: :finished(day(0)) }, Reading { height, topsoil }, 1)
 }
 
 pub fn restored_cell() -> Cell {

@@ -3,40 +3,13 @@ import json { Json }
 import ./cell { Cell, Reading }
 import ./grid { Position, Shape }
 import ./planting { Planting }
+import ./slopes { counts_as_steep }
 import ./terms { Terms }
 import ./units { CubicMetres }
 import ./work
 
 // It has a reading, or none, for each of the site's cells.
 pub data Survey { measured_at: Moment, readings: List<Reading?> }
-
-// Whether the ground climbs too steeply from this cell to one that it touches, where the plan's
-// own targets don't.
-pub spec fn is_at_foot_of_slope(at: Int, cells: [Cell], shape: Shape, terms: Terms) -> Bool {
-  any other in 0..cells.size {
-    shape.touches(at, other)
-      and is_unplanned_slope(cells[at], cells[other], shape.is_diagonal(at, other), terms)
-  }
-}
-
-// Whether such a slope climbs to this cell from untouched ground, which holds no deposit for it.
-pub spec fn is_above_untouched_ground(at: Int, cells: [Cell], shape: Shape, terms: Terms) -> Bool {
-  any other in 0..cells.size {
-    shape.touches(at, other)
-      and cells[other].is_untouched(terms)
-      and is_unplanned_slope(cells[other], cells[at], shape.is_diagonal(at, other), terms)
-  }
-}
-
-pub spec fn counts_as_steep(at: Int, cells: [Cell], shape: Shape, terms: Terms) -> Bool {
-  is_at_foot_of_slope(at, cells, shape, terms)
-    or (is_above_untouched_ground(at, cells, shape, terms) and not cells[at].is_untouched(terms))
-}
-
-spec fn is_unplanned_slope(foot: Cell, top: Cell, is_diagonal: Bool, terms: Terms) -> Bool {
-  terms.exceeds_slope(top.height.units - foot.height.units, is_diagonal)
-    and not terms.exceeds_slope(top.plan.target.units - foot.plan.target.units, is_diagonal)
-}
 
 // The cells as this survey shows them.
 pub fn Survey.applied_to(self, cells: [Cell], shape: Shape, terms: Terms) -> List<Cell> {
@@ -102,33 +75,16 @@ pub fn Survey.applied_to(self, cells: [Cell], shape: Shape, terms: Terms) -> Lis
       }
   }
 
+  // So the lemmas in cell.stet about `after_survey` hold of these cells.
+  claim every at, cell in result {
+    cell == cells[at].after_survey(terms, @readings[at], cell.is_steep, @measured_at)
+  }
+
   // A cell that's left out keeps its last height, so leaving out the top of a face doesn't hide it.
-  ground = List.filled_by(cells.size, at => cells[at].measured(@readings[at], @measured_at))
-  steep = List.filled_by(cells.size, at => is_steep(at, ground, shape, terms))
-  List.filled_by(
-    cells.size,
-    at => cells[at].surveyed(terms, @readings[at], steep[at], @measured_at),
-  )
-}
-
-// A slope counts against the cell at its foot. So a working face belongs to the ground that's being
-// dug, and not to restored ground beside it. But an untouched foot holds no deposit, so the slope
-// then counts against its top too, if that has been worked.
-pub fn is_steep(at: Int, cells: [Cell], shape: Shape, terms: Terms) -> Bool {
-  cell = cells[at]
-  shape.neighbours(at).any(near => {
-    other = cells[near.at]
-    climbs_steeply(cell, other, near.is_diagonal, terms)
-      or (climbs_steeply(other, cell, near.is_diagonal, terms)
-        and other.is_untouched(terms)
-        and not cell.is_untouched(terms))
-  })
-}
-
-// Slopes that the plan leaves steep are natural ones.
-fn climbs_steeply(foot: Cell, top: Cell, is_diagonal: Bool, terms: Terms) -> Bool {
-  terms.is_too_steep(top.height - foot.height, is_diagonal)
-    and not terms.is_too_steep(top.plan.target - foot.plan.target, is_diagonal)
+  ground = List.filled_by(cells.size, at => cells[at].with_reading(@readings[at], @measured_at))
+  var surveyed = slopes.judged(ground, shape, terms)
+  for edit cell in surveyed { cell.drop_doomed_planting(terms) }
+  surveyed
 }
 
 // What the surveyor verifies. The volumes are totals since the pit was registered.

@@ -98,11 +98,7 @@ fn Pit.with_plan(self, layout: Layout, now: Moment) -> Pit {
   }
 
   ground = List.filled_by(@cells.size, at => @cells[at].amended(layout.cells[at], @terms, now))
-  cells = List.filled_by(@cells.size, at => {
-    Cell { ..ground[at], is_steep: survey.is_steep(at, ground, @shape, layout.terms) }
-  })
-
-  Pit { ..self, terms: layout.terms, cells }
+  Pit { ..self, terms: layout.terms, cells: slopes.judged(ground, @shape, layout.terms) }
 }
 
 // Fails unless the pit may become `after` now. New rates are news, and are taken even if it's bad.

@@ -30,12 +30,8 @@ fn upgraded(stored: PitV1) -> Pit {
     result.cells[at].is_steep == counts_as_steep(at, result.cells, result.shape, result.terms)
   }
 
-  cells = List.filled_by(stored.cells.size, at => {
-    is_steep = survey.is_steep(at, stored.cells, stored.shape, stored.terms)
-    var cell = Cell { ..stored.cells[at], is_steep }
-    cell.raise_level()
-    cell
-  })
+  var cells = slopes.judged(stored.cells, stored.shape, stored.terms)
+  for edit cell in cells { cell.raise_level() }
 
   Pit {
     name: stored.name,
