@@ -90,12 +90,12 @@ fn has_same_ground(old_pit: Pit, new_pit: Pit) -> Bool {
 }
 
 fn shows_reading(old_cell: Cell, new_cell: Cell, reading: Reading?, measured_at: Moment) -> Bool {
-  highest_since_finish = if reading is some(found)
+  uncapped_level = if reading is some(found)
       and old_cell.permit is :finished(finished)
       and measured_at > finished {
-    some(max(old_cell.highest_since_finish else found.height, found.height))
+    some(max(old_cell.uncapped_level else found.height, found.height))
   } else {
-    old_cell.highest_since_finish
+    old_cell.uncapped_level
   }
 
   is_seen_since_raise =
@@ -106,7 +106,7 @@ fn shows_reading(old_cell: Cell, new_cell: Cell, reading: Reading?, measured_at:
     and new_cell.surveyed_at == reading.map(_ => measured_at)
     and new_cell.lowest == min(old_cell.lowest, new_cell.height)
     and new_cell.highest == max(old_cell.highest, new_cell.height)
-    and new_cell.highest_since_finish == highest_since_finish
+    and new_cell.uncapped_level == uncapped_level
     and new_cell.floor_raised_at
       == if is_seen_since_raise { none } else { old_cell.floor_raised_at }
 }
@@ -156,7 +156,7 @@ fn is_only_replanned(old_cell: Cell, new_cell: Cell, terms: Terms, now: Moment) 
     plan: new_cell.plan,
     is_steep: new_cell.is_steep,
     planting: new_cell.planting,
-    highest_since_finish: new_cell.highest_since_finish,
+    uncapped_level: new_cell.uncapped_level,
     floor_raised_at: if is_floor_raised { now } else { old_cell.floor_raised_at },
   }
     and (new_cell.planting == old_cell.planting or new_cell.planting is :unplanted)
@@ -170,5 +170,5 @@ fn is_only_replanned(old_cell: Cell, new_cell: Cell, terms: Terms, now: Moment) 
 }
 
 fn level_of(cell: Cell, terms: Terms) -> Metres? {
-  cell.highest_since_finish.map(highest => min(highest, cell.plan.target - terms.topsoil_m))
+  cell.uncapped_level.map(uncapped => min(uncapped, cell.plan.target - terms.topsoil_m))
 }

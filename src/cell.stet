@@ -1,5 +1,6 @@
 // What is known about one cell, and how far it is from being restored.
 import time { Date }
+import server/store
 import ./plan { CellPlan }
 import ./planting { Finding, Planting }
 import ./terms { Terms }
@@ -23,11 +24,14 @@ pub data Cell {
   is_steep: Bool = false,
   permit: Permit = :not_approved,
   planting: Planting = :unplanted,
-  // It's none until the cell is measured after its phase finished. A new target may lower it.
-  highest_since_finish: Height? = none,
+  // A finished cell's level, before that's capped at its target's subsoil. It's none until the cell
+  // is measured after the finish. Each such reading may raise it, and a new target may lower it.
+  uncapped_level: Height? = none,
   // When its floor was raised while it could be dug, until a later survey has measured it.
   floor_raised_at: Moment? = none,
 } where lowest <= height <= highest
+
+pub Cell is store.Row { uncapped_level as "highest_since_finish" }
 
 pub fn Cell.new(plan: CellPlan) -> Cell {
   Cell { plan, height: plan.original, lowest: plan.original, highest: plan.original }
@@ -119,24 +123,33 @@ fn Cell.has_finished_earthworks(self, terms: Terms) -> Bool {
 // The floor has no tolerance.
 pub fn Cell.depth_below_floor(self) -> Metres { max(@plan.floor - @height, 0) }
 
-// How deep the cell is dug without approval. Earthworks may cut a finished cell down to its
-// target's subsoil, but any that's lower can only be raised.
-pub fn Cell.unapproved_depth(self, terms: Terms) -> Metres {
-  level: Metres = match @permit {
+// The height below which digging isn't approved. There's none while the cell may be dug.
+fn Cell.level(self, terms: Terms) -> Metres? {
+  match @permit {
     :not_approved => @plan.original
-    :digging => return 0
-    :finished(_) => min(@highest_since_finish else return 0, @plan.target - terms.topsoil_m)
+    :digging => none
+    :finished(_) => @finished_level(terms)
   }
+}
 
-  depth = level - @height
-  if depth > terms.tolerance_m { depth } else { 0 }
+// Earthworks may cut a finished cell down to its target's subsoil, but any that's lower can only be
+// raised.
+fn Cell.finished_level(self, terms: Terms) -> Metres? {
+  min(try @uncapped_level, @plan.target_subsoil(terms))
 }
 
 // Counts the cell's height towards its level, if that was measured after its phase finished.
-pub fn Cell.raise_level(edit self) {
+pub fn Cell.raise_uncapped_level(edit self) {
   if @permit is :finished(_) and @has_current_survey() {
-    @highest_since_finish = max(@highest_since_finish else @height, @height)
+    @uncapped_level = max(@uncapped_level else @height, @height)
   }
+}
+
+// How deep the cell is dug without approval.
+pub fn Cell.unapproved_depth(self, terms: Terms) -> Metres {
+  level = @level(terms) else return 0
+  depth = level - @height
+  if depth > terms.tolerance_m { depth } else { 0 }
 }
 
 // Whether its phase is being dug, or is still to be approved.
@@ -160,9 +173,7 @@ pub fn Cell.amended(self, plan: CellPlan, terms: Terms, now: Moment) -> Cell {
     if (@height - plan.target).abs() > terms.tolerance_m { cell.planting = :unplanted }
 
     // Heights above the old level are forgotten, or a higher target would raise the level to them.
-    if @highest_since_finish is some(highest) {
-      cell.highest_since_finish = min(highest, @plan.target - terms.topsoil_m)
-    }
+    if @finished_level(terms) is some(level) { cell.uncapped_level = level }
   }
 
   cell
@@ -180,7 +191,7 @@ pub fn Cell.with_reading(self, reading: Reading?, at: Moment) -> Cell {
     surveyed_at: at,
   }
 
-  cell.raise_level()
+  cell.raise_uncapped_level()
   if @floor_raised_at is some(raised) and at > raised { cell.floor_raised_at = none }
   cell
 }

@@ -4,7 +4,7 @@ import error { Sentence }
 import json { Json }
 import ./grid { Grid, Position, Shape }
 import ./terms { Area, Rates, Terms }
-import ./units { Height }
+import ./units { Height, Metres }
 
 // Phases are dug in order from 1. A cell in phase 0 is never to be dug.
 pub type Phase = Int where 0 <= it <= 1_000
@@ -21,6 +21,9 @@ pub data Plan {
 pub Plan is Json
 
 pub data CellPlan { original: Height, floor: Height, target: Height, phase: Phase }
+
+// The height that the ground has to be shaped to, before its topsoil goes on.
+pub fn CellPlan.target_subsoil(self, terms: Terms) -> Metres { @target - terms.topsoil_m }
 
 pub spec fn CellPlan.has_room_for_topsoil(self, terms: Terms) -> Bool {
   @floor + terms.topsoil_m <= @target

@@ -39,13 +39,13 @@ pub fn Survey.applied_to(self, cells: [Cell], shape: Shape, terms: Terms) -> Lis
 
   // Only a reading from after the finish counts towards a cell's level, and none lowers it.
   claim every at, cell in result {
-    earlier = cells[at].highest_since_finish
+    earlier = cells[at].uncapped_level
     if cell.surveyed_at is not none
         and cell.permit is :finished(finished)
         and @measured_at > finished {
-      cell.highest_since_finish == max(earlier else cell.height, cell.height)
+      cell.uncapped_level == max(earlier else cell.height, cell.height)
     } else {
-      cell.highest_since_finish == earlier
+      cell.uncapped_level == earlier
     }
   }
 

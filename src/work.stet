@@ -79,11 +79,11 @@ pub fn needs_of(cell: Cell, terms: Terms) -> Needs {
 // The cell may be anywhere from its last known height down to the floor, with no topsoil. Losing
 // the topsoil that it had may leave it lower still. Any beyond what the plan asks for is just fill.
 fn worst_needs(cell: Cell, terms: Terms) -> Needs {
-  subsoil_target = cell.plan.target - terms.topsoil_m
+  target_subsoil = cell.plan.target_subsoil(terms)
   subsoil = cell.height - min(cell.topsoil, terms.topsoil_m)
   Needs {
-    fill: max(subsoil_target - min(cell.plan.floor, subsoil), cell.depth_below_floor()),
-    cut: max(cell.height - subsoil_target, 0),
+    fill: max(target_subsoil - min(cell.plan.floor, subsoil), cell.depth_below_floor()),
+    cut: max(cell.height - target_subsoil, 0),
     topsoil: terms.topsoil_m,
     regrading: true,
     planting: true,

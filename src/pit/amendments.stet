@@ -68,10 +68,10 @@ fn Pit.with_plan(self, layout: Layout, now: Moment) -> Pit {
   claim if succeeds {
     every at, was in @cells {
       subsoil = layout.cells[at].target - @terms.topsoil_m
-      match (was.highest_since_finish, result.cells[at].highest_since_finish) {
-        (some(earlier), some(highest)) =>
-          min(highest, subsoil) == min(min(earlier, was.plan.target - @terms.topsoil_m), subsoil)
-        (earlier, highest) => earlier == highest
+      match (was.uncapped_level, result.cells[at].uncapped_level) {
+        (some(earlier), some(later)) =>
+          min(later, subsoil) == min(min(earlier, was.plan.target - @terms.topsoil_m), subsoil)
+        (earlier, later) => earlier == later
       }
     }
   }

@@ -41,8 +41,8 @@ spec fn Pit.has_clean_survey(self, now: Moment) -> Bool {
         and cell.floor_raised_at is none
         and (cell.permit is not :not_approved
           or cell.height >= cell.plan.original - @terms.tolerance_m)
-        and (if cell.permit is :finished(_) and cell.highest_since_finish is some(highest) {
-          cell.height >= min(highest, cell.plan.target - @terms.topsoil_m) - @terms.tolerance_m
+        and (if cell.permit is :finished(_) and cell.uncapped_level is some(uncapped) {
+          cell.height >= min(uncapped, cell.plan.target - @terms.topsoil_m) - @terms.tolerance_m
         })
         and (cell.plan.phase == 0 or cell.permit is :finished(_) or cell.surveyed_at is not none)
     }

@@ -31,7 +31,7 @@ fn upgraded(stored: PitV1) -> Pit {
   }
 
   var cells = slopes.judged(stored.cells, stored.shape, stored.terms)
-  for edit cell in cells { cell.raise_level() }
+  for edit cell in cells { cell.raise_uncapped_level() }
 
   Pit {
     name: stored.name,

@@ -6,7 +6,7 @@ fn Pit.as_v1(self) -> PitV1 {
     name: @name,
     terms: @terms,
     shape: @shape,
-    cells: @cells.map(cell => Cell { ..cell, highest_since_finish: none }),
+    cells: @cells.map(cell => Cell { ..cell, uncapped_level: none }),
     pending_survey: @pending_survey,
     verified_survey: @verified_survey,
     deposit: @deposit,
