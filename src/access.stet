@@ -100,6 +100,10 @@ pub fn Viewer.change_pit<T: Owned>(
   outcome
 }
 
+pub fn Viewer.has_record<R: Copy + Owned>(self, records: Records<R>, number: Int) -> Bool {
+  records.has((@pit_id(), number))
+}
+
 pub fn Viewer.record<R: Copy + Owned>(self, records: Records<R>, number: Int) -> R? {
   records.read((@pit_id(), number), stored => copy @open(stored))
 }
@@ -107,8 +111,18 @@ pub fn Viewer.record<R: Copy + Owned>(self, records: Records<R>, number: Int) ->
 // Returns the record's number. Each pit's records of one kind are numbered from 1.
 pub fn Viewer.add_record<R: Copy + Owned>(self, edit records: Records<R>, take record: R) -> Int {
   number = records.count_under(@pit_id()) + 1
-  records.insert((@pit_id(), number), Private(@pit_id(), record))
+  @add_record_as(edit records, number, record)
   number
+}
+
+// For a record that takes the number of the one that it's about, as a review does.
+pub fn Viewer.add_record_as<R: Copy + Owned>(
+  self,
+  edit records: Records<R>,
+  number: Int,
+  take record: R,
+) {
+  records.insert((@pit_id(), number), Private(@pit_id(), record))
 }
 
 pub fn signature(tx: Tx) -> Signature {

@@ -8,6 +8,8 @@ pub table Refusal       | message: Literal {
   topsoil_missing       | "a cell in aftercare, or with seasons, needs its topsoil measured too"
   already_reviewed      | "that survey has been reviewed already"
   clock_behind          | "the server's clock is earlier than a survey that the pit already has"
+  duplicate_payment     | "that payment is recorded already"
+  already_cancelled     | "that payment is cancelled already"
   deposit_too_large     | "the payments would add up to more than can be counted"
   survey_needed         | "a decision needs a verified survey that is recent enough"
   below_floor           | "ground is dug below the floor, and has to be filled first"

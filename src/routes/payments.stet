@@ -4,17 +4,22 @@ import format
 import json { Json }
 import unicode
 import server/http { Created, Later, Reply, Request, Response, SignedIn }
-import server/private_rows { Private }
 import server/verbs { Verbs }
 import ../access
 import ../deposit { Amount }
 import ../records { Cancellation, Payment, Reason, Reference }
+import ../refusal { Refusal }
 import ../state { database }
 import ./limits
 import ./paging { Page, Wanted }
 
 pub fn add_routes(edit router: http.Router<Text>) {
   router.read("GET /pits/:pit_id/payments", list)
+
+  // Both of these copy and check the whole pit, which takes a small part of the usual CPU limit
+  // even on the largest site. `cancel` does no more work, and has the higher limit only as a
+  // margin: the county must always be able to cancel, or a payment that bounced would go on
+  // counting.
   router.write("POST /pits/:pit_id/payments", record_payment)
   router.with(
     limits.whole_site,
@@ -59,10 +64,10 @@ fn record_payment(
 
     // Money that's counted twice would seem to cover work that it doesn't.
     key = key_of(new.reference)
-    for row in state.payments.all().under(pit_id) {
+    for row in state.payments.all().under(viewer.pit_id()) {
       if key_of(viewer.open(row.value()).reference) == key
-          and not state.cancellations.has(row.key()) {
-        fail error.conflict("that payment is recorded already", code: "duplicate_payment")
+          and not viewer.has_record(state.cancellations, row.key().1) {
+        fail Refusal.duplicate_payment.to_error()
       }
     }
 
@@ -86,12 +91,10 @@ fn cancel(
     viewer = access.writer_for(state, tx, pit_id, :county)
     cancellation = Cancellation { reason: body.read().reason, signed: access.signature(tx) }
     amount = error.found(viewer.record(state.payments, number)).amount
-    if state.cancellations.has((pit_id, number)) {
-      fail error.conflict("that payment is cancelled already", code: "already_cancelled")
-    }
+    if viewer.has_record(state.cancellations, number) { fail Refusal.already_cancelled.to_error() }
 
     viewer.change_pit(edit state, pit => pit.cancel_payment(amount))
-    state.cancellations.insert((pit_id, number), Private(pit_id, cancellation))
+    viewer.add_record_as(edit state.cancellations, number, cancellation)
     Created(Notice { payment: number, amount, cancellation: format.Flat(cancellation) }).respond()
   })
 }

@@ -3,7 +3,6 @@ import error
 import format
 import json { Json }
 import server/http { Created, Later, Reply, Request, Response, SignedIn }
-import server/private_rows { Private }
 import server/verbs { Verbs }
 import ../access
 import ../cell { Reading }
@@ -55,7 +54,7 @@ fn Readings.to_survey(self, shape: Shape) -> Survey {
   }
 
   heights = shape.flatten("heights_m", @heights_m)
-  depths = shape.flatten("topsoil_m", @topsoil_m else shape.to_grid<Depth?>(_ => none))
+  depths = shape.flatten_optional("topsoil_m", @topsoil_m)
   if heights.all(height => height is none) {
     fail error.with_field(error.bad_request("at least one cell needs a height"), "heights_m")
   }
@@ -120,15 +119,15 @@ fn review_survey(
 ) -> Response {
   database.write(request, caller, (state, tx) => {
     viewer = access.writer_for(state, tx, pit_id, :surveyor)
-    if not state.submissions.has((pit_id, number)) { fail error.not_found() }
-    if state.reviews.has((pit_id, number)) { fail Refusal.already_reviewed.to_error() }
+    if not viewer.has_record(state.submissions, number) { fail error.not_found() }
+    if viewer.has_record(state.reviews, number) { fail Refusal.already_reviewed.to_error() }
     viewer.change_pit(edit state, pit => match new.verdict {
       :verified => pit.verify_survey(number)
       :rejected => pit.reject_survey()
     })
 
     review = Review { verdict: new.verdict, note: new.note, signed: access.signature(tx) }
-    state.reviews.insert((pit_id, number), Private(pit_id, review))
+    viewer.add_record_as(edit state.reviews, number, review)
     Created(review).respond()
   })
 }
