@@ -15,10 +15,7 @@ pub check Viewer { reader: Reader }
 
 // A stranger gets 404, as if the pit didn't exist.
 pub fn viewer_for(state: State, caller: SignedIn<Text>, pit_id: Str) -> Viewer {
-  claim if succeeds {
-    result.reader.owner == pit_id and state.role_at(pit_id, caller.id, caller.role) is not none
-  }
-
+  claim if succeeds { result.reader.owner == pit_id }
   claim succeeds
     == (state.pits.row(pit_id) is not none
       and state.role_at(pit_id, caller.id, caller.role) is not none)
@@ -33,10 +30,7 @@ pub fn viewer_for(state: State, caller: SignedIn<Text>, pit_id: Str) -> Viewer {
 
 // Fails unless the change is made by someone who has this role at the pit.
 pub fn writer_for(state: State, tx: Tx, pit_id: Str, role: Role) -> Viewer {
-  claim if succeeds {
-    result.reader.owner == pit_id and state.role_at(pit_id, tx.user_id, tx.role) == role
-  }
-
+  claim if succeeds { result.reader.owner == pit_id }
   claim succeeds
     == (state.pits.row(pit_id) is not none and state.role_at(pit_id, tx.user_id, tx.role) == role)
   claim if state.pits.row(pit_id) is none or state.role_at(pit_id, tx.user_id, tx.role) is none {

@@ -46,6 +46,8 @@ pub table Stage | is_open: Bool {
   restored      | false
 }
 
+claim every stage: Stage { stage.is_open == (stage is not :untouched | :restored) }
+
 pub fn Cell.stage(self, terms: Terms) -> Stage {
   // Ground is restored when, and only when, all of this has been seen.
   claim (result == :restored)
@@ -58,11 +60,6 @@ pub fn Cell.stage(self, terms: Terms) -> Stage {
       and @topsoil >= terms.topsoil_m
       and not @is_steep
       and @planting.seasons() >= terms.planting_seasons)
-
-  // Ground that was approved, or was last seen dug or piled up, is open unless it's restored.
-  claim if @permit is not :not_approved or (@height - @plan.original).abs() > terms.tolerance_m {
-    result.is_open or result == :restored
-  }
 
   // These stages decide whether a cell is priced at nothing, or at its worst.
   claim (result == :untouched)

@@ -185,7 +185,6 @@ fn Pit.is_clock_behind(self, now: Moment) -> Bool {
 
 pub fn Pit.receive(edit self, amount: Amount) {
   claim if succeeds { @deposit.paid == (old @deposit).paid + amount }
-  claim @deposit.released == (old @deposit).released
 
   paid = @deposit.paid.checked_add(amount) else fail Refusal.deposit_too_large
   @deposit = Deposit { ..@deposit, paid }

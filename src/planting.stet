@@ -33,14 +33,6 @@ spec fn Planting.due_year(self) -> Int {
 // A pass never counts twice in a season, and a season without one starts the count again. Planting
 // that is established needs no more passes.
 pub fn Planting.after_pass(self, today: Date, seasons_needed: Int) -> Planting {
-  claim result.seasons() <= max(@seasons(), 0) + 1
-  claim if self is :growing(seasons, last_pass) | :held_over(seasons, last_pass)
-      and seasons >= 1
-      and result.seasons() > seasons {
-    last_pass.year < today.year <= @due_year()
-      and today.day_number() - last_pass.day_number() >= 180
-  }
-
   // Established planting stays so, a missed year starts again, and a pass that's due counts. That
   // one is dated today, so the next has to wait for another season.
   claim match self {

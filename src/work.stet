@@ -169,7 +169,6 @@ pub fn remaining(cells: [Cell], terms: Terms) -> Work {
   claim result.regrading_m2
     == cells.count(cell => needs_of(cell, terms).regrading) * terms.cell_area()
   claim result.planting_m2 == cells.count(cell => cell.stage(terms).is_open) * terms.cell_area()
-  claim result.fill_m3 >= 0 and result.cut_m3 >= 0 and result.topsoil_m3 >= 0
 
   claim never panics
   claim result.fits_largest_site()

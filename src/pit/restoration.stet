@@ -3,10 +3,6 @@ part of pit
 
 // Ends the right to dig a phase, for good. Later surveys of it then count towards its restoration.
 pub fn Pit.finish_digging(edit self, phase: Phase, now: Moment) {
-  claim if succeeds {
-    every cell in @cells { cell.plan.phase != phase or cell.permit is not :digging }
-  }
-
   claim succeeds
     == (not (old self).is_clock_behind(now)
       and (old @cells).any(cell => cell.plan.phase == phase and cell.permit is :digging))

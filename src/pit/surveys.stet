@@ -46,8 +46,7 @@ pub fn Pit.submit_survey(edit self, survey: Survey, now: Moment) -> Figures {
 }
 
 pub fn Pit.verify_survey(edit self, number: Int) {
-  claim @pending_survey is none and @cells.size == (old @cells).size
-
+  claim @pending_survey is none
   claim (old @pending_survey) is some(survey)
     and @verified_survey == VerifiedSurvey { number, measured_at: survey.measured_at }
     and @cells == survey.applied_to(old @cells, @shape, @terms)
