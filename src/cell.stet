@@ -207,6 +207,7 @@ pub spec fn Cell.after_survey(
   is_steep: Bool,
   at: Moment,
 ) -> Cell {
+  // Harm: a cell that's left out isn't restored.
   claim if reading is none { result.stage(terms) != :restored }
 
   var cell = Cell { ..@with_reading(reading, at), is_steep }

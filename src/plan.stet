@@ -118,7 +118,7 @@ spec fn sent_at<T: Exact>(grid: Grid<T?>?, position: Position) -> T? {
 
 // The layout has each value that was sent, and the plan's own wherever none was.
 spec fn FlatPlan.becomes(self, layout: Layout, changes: Changes) -> Bool {
-  opaque  // or its detail would swamp the proofs of the store's rules
+  opaque  // to keep its detail out of the proofs of the store's rules, which are the slowest
   rates = changes.rates else @terms.rates
   max_open_area_m2 = changes.max_open_area_m2 else @terms.max_open_area_m2
   layout.shape == @shape

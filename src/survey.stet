@@ -75,7 +75,7 @@ pub fn Survey.applied_to(self, cells: [Cell], shape: Shape, terms: Terms) -> Lis
       }
   }
 
-  // So the lemmas in cell.stet about `after_survey` hold of these cells.
+  // Step: so the lemmas in cell.stet about `after_survey` hold of these cells.
   claim every at, cell in result {
     cell == cells[at].after_survey(terms, @readings[at], cell.is_steep, @measured_at)
   }
@@ -108,7 +108,7 @@ pub fn figures_of(cells: [Cell], shape: Shape, terms: Terms) -> Figures {
   claim result.below_floor_m3.units
     == cells.sum(cell => max(cell.plan.floor.units - cell.height.units, 0)) * terms.cell_area()
 
-  // Whatever the other cells hold, each one that's too deep shows in full.
+  // Harm: whatever the other cells hold, each one that's too deep shows in full.
   claim every cell in cells {
     result.below_floor_m3.units >= (cell.plan.floor.units - cell.height.units) * terms.cell_area()
   }

@@ -53,9 +53,12 @@ spec fn is_worst_case(needs: Needs, cell: Cell, terms: Terms) -> Bool {
 }
 
 pub fn needs_of(cell: Cell, terms: Terms) -> Needs {
+  // Harm: whatever the plan is, no cell makes up for another, and no hole goes unpriced.
   claim result.fill >= 0 and result.cut >= 0 and result.topsoil >= 0
-  claim result.fill <= 6_000 and result.cut <= 6_010 and result.topsoil <= 10
   claim result.fill >= cell.plan.floor - cell.height
+
+  // Step: these bounds are why `remaining` can't overflow.
+  claim result.fill <= 6_000 and result.cut <= 6_010 and result.topsoil <= 10
 
   // Planting is held in full until it's established, since it may fail in any season.
   claim result.planting == cell.stage(terms).is_open
@@ -169,8 +172,9 @@ pub fn remaining(cells: [Cell], terms: Terms) -> Work {
   claim result.regrading_m2
     == cells.count(cell => needs_of(cell, terms).regrading) * terms.cell_area()
   claim result.planting_m2 == cells.count(cell => cell.stage(terms).is_open) * terms.cell_area()
-
   claim never panics
+
+  // Step: `Work.cost` requires this.
   claim result.fits_largest_site()
 
   needs = cells.map(cell => needs_of(cell, terms))

@@ -141,7 +141,7 @@ spec fn Pit.amends_as_documented(
   is_accepted: Bool,
   after: Pit,
 ) -> Bool {
-  opaque  // or its detail would swamp the proofs of the store's rules
+  opaque  // to keep its detail out of the proofs of the store's rules, which are the slowest
   if @with_plan(layout, now) returns amended {
     is_sound = @has_clean_survey(now) and amended.is_within_area() and amended.is_covered()
     is_accepted == (@spec_only_rates_differ(layout) or is_sound)
@@ -155,7 +155,7 @@ spec fn Pit.amends_as_documented(
 pub fn Pit.amend(edit self, layout: Layout, now: Moment) -> Outcome {
   claim (old self).amends_as_documented(layout, now, succeeds, self)
 
-  // This is what the store asks of it.
+  // Step: the proofs of the store's rules need this.
   claim if succeeds {
     @shape == (old self).shape and audit.follows_amendment(old self, self, now)
   }

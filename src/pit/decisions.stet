@@ -32,7 +32,7 @@ fn Pit.with_next_phase(self) -> Pit {
 // A verified survey is recent enough and has all of each unfinished phase, none is waiting, and no
 // cell was last seen below its floor, dug without approval, or before its floor was raised.
 spec fn Pit.has_clean_survey(self, now: Moment) -> Bool {
-  opaque  // or its detail would swamp the proofs of the store's rules
+  opaque  // to keep its detail out of the proofs of the store's rules, which are the slowest
   @pending_survey is none
     and @verified_survey is some(survey)
     and survey.measured_at <= now <= survey.measured_at + 24h * @terms.survey_valid_days
@@ -70,7 +70,7 @@ fn Pit.evidence(self, now: Moment) -> VerifiedSurvey {
 
 // The phase is the next one and fits the permitted area, and the deposit can spare the release.
 spec fn Pit.has_room_for(self, phase: Phase?, release: Release) -> Bool {
-  opaque  // or its detail would swamp the proofs of the store's rules
+  opaque  // to keep its detail out of the proofs of the store's rules, which are the slowest
   kept = @deposit.paid.units - @deposit.released.units - release.units
   number = phase else return kept >= @remaining_cost().units
   number == @phases_approved + 1
@@ -81,7 +81,7 @@ spec fn Pit.has_room_for(self, phase: Phase?, release: Release) -> Bool {
 
 // The list has every cell that may be dug, and no other.
 spec fn Pit.may_dig_just(self, listed: [Position]) -> Bool {
-  opaque  // or its detail would swamp the proofs of the store's rules
+  opaque  // to keep its detail out of the proofs of the store's rules, which are the slowest
   is_complete = every at, cell in @cells {
     if cell.permit is :digging { listed.has(@shape.position(at)) }
   }
@@ -132,10 +132,10 @@ pub fn Pit.decide(edit self, phase: Phase?, release: Release, now: Moment) -> Ru
     }
   }
 
-  // The deposit is never all given back while any ground is open.
+  // Harm: the deposit is never all given back while any ground is open.
   claim if succeeds and @cells.any(cell => cell.stage(@terms).is_open) { @deposit.retained() > 0 }
 
-  // Nothing is decided while even one cell is too deep, whatever the others hold.
+  // Harm: nothing is decided while even one cell is too deep, whatever the others hold.
   claim if succeeds {
     every cell in old @cells { cell.height >= cell.plan.floor }
   }
@@ -158,7 +158,7 @@ pub fn Pit.decide(edit self, phase: Phase?, release: Release, now: Moment) -> Ru
       and result.remaining_cost == @remaining_cost()
   }
 
-  // This is what the store asks of it.
+  // Step: the proofs of the store's rules need this.
   claim if succeeds {
     audit.follows_ruling(old self, self, result)
       and audit.follows_no_review(old self, self)

@@ -15,7 +15,7 @@ pub fn Pit.finish_digging(edit self, phase: Phase, now: Moment) {
       }
   }
 
-  // This is what the store asks of it.
+  // Step: the proofs of the store's rules need this.
   claim @has_plan_of(old self)
     and audit.only_finishes_now(old self, self, true, now)
     and audit.follows_ruling(old self, self, none)
@@ -47,7 +47,7 @@ pub fn Pit.inspect(edit self, findings: [Finding?], now: Moment) {
   require findings.size == @cells.size
   claim if fails { identical(self, old self) }
 
-  // A cell whose planting fails isn't restored, even if it was before.
+  // Harm: a cell whose planting fails isn't restored, even if it was before.
   claim if succeeds {
     every at in 0..@cells.size {
       if findings[at] == :failed { @cells[at].stage(@terms) != :restored }
@@ -70,7 +70,7 @@ pub fn Pit.inspect(edit self, findings: [Finding?], now: Moment) {
     }
   }
 
-  // A cell gains a season only by a pass, on earthworks that the latest survey found finished.
+  // Harm: a cell gains a season only by a pass, on earthworks that the last survey found finished.
   claim every at, cell in old @cells {
     if @cells[at].planting.seasons() > max(cell.planting.seasons(), 0) {
       findings[at] == :passed

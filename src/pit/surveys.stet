@@ -4,7 +4,7 @@ part of pit
 // Wherever the waiting survey has a height but not the topsoil that the plan asks for, the cell has
 // no season, and can't gain one before the review. A pit starts with no survey waiting.
 spec fn Pit.are_seasons_safe(self) -> Bool {
-  opaque  // or its detail would swamp the proofs of the store's rules
+  opaque  // to keep its detail out of the proofs of the store's rules, which are the slowest
   survey = @pending_survey else return true
   @terms.topsoil_m == 0 or every at, cell in @cells {
     if survey.readings.get(at) is some(some(found)) and found.topsoil is none {
@@ -51,33 +51,33 @@ pub fn Pit.verify_survey(edit self, number: Int) {
     and @verified_survey == VerifiedSurvey { number, measured_at: survey.measured_at }
     and @cells == survey.applied_to(old @cells, @shape, @terms)
 
-  // No cell that the survey left out is restored, whatever it was before.
+  // Harm: no cell that the survey left out is restored, whatever it was before.
   claim if (old @pending_survey) is some(survey) {
     every at in 0..@cells.size {
       if survey.readings.get(at) is not some(some(_)) { @cells[at].stage(@terms) != :restored }
     }
   }
 
-  // Nor is one at the foot of a slope that's too steep, whether or not its top was measured.
+  // Harm: nor is one at the foot of a slope that's too steep, whether or not its top was measured.
   claim every at in 0..@cells.size {
     if is_at_foot_of_slope(at, @cells, @shape, @terms) { @cells[at].stage(@terms) != :restored }
   }
 
-  // Nor is one at the top of such a slope, if the ground at its foot is untouched.
+  // Harm: nor is one at the top of such a slope, if the ground at its foot is untouched.
   claim every at in 0..@cells.size {
     if is_above_untouched_ground(at, @cells, @shape, @terms) {
       @cells[at].stage(@terms) != :aftercare and @cells[at].stage(@terms) != :restored
     }
   }
 
-  // The deposit then pays to regrade the top, unless nobody has touched that either.
+  // Harm: the deposit then pays to regrade the top, unless nobody has touched that either.
   claim every at in 0..@cells.size {
     if is_above_untouched_ground(at, @cells, @shape, @terms) {
       @cells[at].stage(@terms) == :untouched or work.needs_of(@cells[at], @terms).regrading
     }
   }
 
-  // A cell loses seasons only to something that was measured.
+  // Harm: a cell loses seasons only to something that was measured.
   claim if (old self).are_seasons_safe() and (old @pending_survey) is some(survey) {
     every at, was in old @cells {
       cell = @cells[at]
@@ -91,7 +91,7 @@ pub fn Pit.verify_survey(edit self, number: Int) {
     }
   }
 
-  // This is what the store asks of it.
+  // Step: the proofs of the store's rules need this.
   claim audit.follows_review(old self, self, number, :verified)
 
   survey = @pending_survey.take() else panic("a survey without a review is pending")
