@@ -1,115 +1,187 @@
 # Gravel Pit Phase Release
 
-An HTTP service that compares ground surveys with a gravel pit's restoration plan, before the county
-approves the next phase of digging or releases part of the deposit.
+A gravel pit may open new ground only as it restores the old, and its county holds a deposit against
+the cost of that work. This HTTP service compares ground surveys with the pit's restoration plan,
+before the county approves the next phase of digging or releases part of the deposit.
 
-The **county** registers and amends the plan, appoints the pit's people, records and cancels
-payments, and decides. The **operator** submits surveys, the **surveyor** verifies their figures, and
-the **ecologist** checks the planting, season by season.
+Four kinds of people use it. The **operator** digs the pit, and submits surveys of its heights. The
+**surveyor** verifies or rejects each survey. The **ecologist** inspects the planting, season by
+season. The **county** registers and amends the plan, appoints those people, records payments and
+decides. Its **officers** act for it, and are appointed by a **chief** officer.
 
-## Running it
+## Terms
+
+- A pit's site is a grid of square **cells**. Its **plan** gives each cell an original height, a
+  floor, a target and a phase.
+- The **floor** is the lowest that a cell may ever be dug.
+- The **target** is the height at which the cell has to be left, with its topsoil on. The target
+  less the plan's depth of topsoil is the **target's subsoil**.
+- The **tolerance** is how far a cell may be from its original height or its target, and still be at
+  it. It doesn't apply to the floor or the topsoil.
+- A **phase** is a set of cells that are approved together, in order from 1. Phase 0 is never dug.
+  The operator **finishes** a phase by giving up the right to dig it.
+- A cell's **level** is the height below which it may not be dug now. That's its original height
+  until its phase is approved. Once the phase is finished, it's set by later surveys.
+- A **season** is a calendar year (UTC) in which a cell's planting passes inspection.
+- A cell is **restored** once digging there is over, a survey finds it at its target with its topsoil
+  on and no steep slope, and its planting has passed in as many successive seasons as the plan asks.
+- **Open ground** has been approved for digging, or disturbed, and isn't restored yet. The plan's
+  **permitted area** limits how much an approval may leave open.
+- The **remaining work** is what it would take to restore the open ground, and is priced at the
+  plan's **rates**. What's **retained** of the deposit is what was paid, less what was released. Any
+  that's missing to cover the work is a **shortfall**, and any that's left over is a **surplus**.
+- A **decision** approves a phase, releases some of the deposit, or does both.
+
+## Taking a pit through its first phase
+
+Build the server and start it:
 
     stet build
     COUNTY_NAME=county COUNTY_PASSWORD='a long password' tmp/main
 
-That makes the county's chief officer, if the name is new. If it belongs to anyone but a sitting
-chief, the log warns that no chief was made. The server listens on `HOST` and `PORT`
-(127.0.0.1:8080), and keeps its data in the folder `DATA` (data). In another shell:
+That makes the county's chief officer, if the name is new. The server listens on `HOST` and `PORT`
+(127.0.0.1:8080), and keeps its data in the folder `DATA` (data).
+
+Run the rest in another shell, with curl, on a server that has no data yet. A comment that begins
+with a quotation mark shows part of the next reply. First the county registers a pit of four cells,
+with room for two to be open, and appoints its people. This plan asks for just one season, so that
+you needn't wait a year.
 
 ```sh
 call() { curl -s -X "$2" "127.0.0.1:8080$3" -H "Authorization: Bearer $1" ${4:+--json "$4"}; echo; }
 field() { sed -E "s/.*\"$1\":\"([^\"]*)\".*/\1/"; }
 enter() { curl -s "127.0.0.1:8080/$1" -d "name=$2&password=a+long+password" | field token; }
 
-county=$(enter login county) operator=$(enter join olga) surveyor=$(enter join sam)
+county=$(enter login county)
+operator=$(enter join olga) surveyor=$(enter join sam) ecologist=$(enter join eva)
 pit=/pits/$(call $county POST /pits '{"name": "North", "plan": {
   "terms": {"cell_size_m": 10, "max_open_area_m2": 200, "max_slope_percent": 50,
-    "tolerance_m": 0.1, "topsoil_m": 0.3, "planting_seasons": 2, "survey_valid_days": 90,
+    "tolerance_m": 0.1, "topsoil_m": 0.3, "planting_seasons": 1, "survey_valid_days": 90,
     "rates": {"fill_per_m3": 4, "cut_per_m3": 2, "topsoil_per_m3": 20,
       "regrading_per_m2": 1, "planting_per_m2": 3}},
   "original_m": [[100, 100], [100, 100]], "floor_m": [[90, 90], [90, 90]],
   "target_m": [[98, 98], [98, 100]], "phases": [[1, 1], [2, 0]]}}' | field id)
 call $county PUT $pit/people/olga '{"role": "operator"}'
 call $county PUT $pit/people/sam '{"role": "surveyor"}'
+call $county PUT $pit/people/eva '{"role": "ecologist"}'
+```
 
-now=$(date -u +%FT%TZ)
-call $operator POST $pit/surveys '{"measured_at": "'$now'", "heights_m": [[100, 100], [100, null]]}'
-call $surveyor POST $pit/surveys/1/review '{"verdict": "verified"}'
+Once a survey is verified and the deposit is paid, the county approves phase 1. The deposit has to
+cover restoring both of its cells from the floor.
+
+```sh
+# A survey has to be dated after the step before it, so this waits a second.
+survey() {
+  sleep 1
+  call $operator POST $pit/surveys "{\"measured_at\": \"$(date -u +%FT%TZ)\", $1}"
+}
+verify() { call $surveyor POST $pit/surveys/$1/review '{"verdict": "verified"}'; }
+
+survey '"heights_m": [[100, 100], [100, 100]]'
+verify 1
 call $county POST $pit/payments '{"amount": 10000, "reference": "bond 1"}'
 
-# "may_dig":[[0,0],[0,1]],"released":920.00,"retained":9080.00
-call $county POST $pit/decisions '{"approve_phase": 1, "release": 920}'
+# "may_dig":[[0,0],[0,1]],"released":0.00,"retained":10000.00,"open_area_m2":200
+call $county POST $pit/decisions '{"approve_phase": 1}'
+```
+
+The operator digs. Phase 2 has to wait, since all of the permitted area is open.
+
+```sh
+# "dug_m3":1600.000,"filled_m3":0.000,"below_floor_m3":0.000
+survey '"heights_m": [[92, 92], [100, 100]]'
+verify 2
 
 # "error":"too_much_open_ground"
 call $county POST $pit/decisions '{"approve_phase": 2}'
-
-# "remaining_cost":9880.00,"replant_cells":[],"refusal":"deposit_short"
-deeper='{"reason": "More gravel in the west", "floor_m": [[88, null], [null, null]]}'
-call $operator POST $pit/amendments/preview "$deeper"
-
-# "number":1 … "remaining_cost":9880.00
-call $county POST $pit/payments '{"amount": 800, "reference": "bond 2"}'
-call $county POST $pit/amendments "$deeper"
 ```
 
-Pits from an earlier release are upgraded as they're opened, and going back then needs a backup.
-
-### Putting a wrong payment right
-
-If a payment was mistyped, or it bounces, the county cancels it by its number. Its reference is then
-free, so the right amount can be recorded under it, as a new payment:
+The operator finishes the phase, fills it to its target and spreads the topsoil. After a survey has
+shown that, the ecologist passes the planting.
 
 ```sh
-# "number":3
-call $county POST $pit/payments '{"amount": 45400, "reference": "bond 3"}'
+call $operator POST $pit/phases/1/finish
 
-# "payment":3,"amount":45400.00,"reason":"An extra zero"
-call $county POST $pit/payments/3/cancel '{"reason": "An extra zero"}'
+# "dug_m3":1600.000,"filled_m3":1200.000
+survey '"heights_m": [[98, 98], [100, 100]], "topsoil_m": [[0.3, 0.3], [null, null]]'
+verify 3
+call $ecologist POST $pit/inspections '{"planting": [["passed", "passed"], [null, null]]}'
 
-# "number":4
-call $county POST $pit/payments '{"amount": 4540, "reference": "bond 3"}'
+# "stages":[["restored","restored"],["untouched","untouched"]]
+call $operator GET $pit/map
 ```
 
-The whole amount comes off the deposit's `paid` at once, whatever the surveys say. That may leave a
-shortfall, but earlier decisions stand, and ground that's approved may still be dug. The payment stays
-in `GET /payments`, where its `cancelled` has the cancellation's `reason` and `signed` in place of
-null. Cancelling it again gets 409 `already_cancelled`.
+Now there's room for phase 2. The county approves it, and releases all that it doesn't need.
 
-That's so however much has been released. `retained` is `paid` less `released`, so it may then be
-negative. `shortfall` is the remaining cost less `retained`, so it includes what the county is owed
-back, even with no ground open. Nothing is approved or released until it's paid.
+```sh
+# "next_phase":{"phase":2,"open_area_m2":100,"deposit_needed":4540.00,"refusal":null}
+call $county GET $pit
 
-### Replacing a chief officer
+# "may_dig":[[1,0]],"released":5460.00,"retained":4540.00
+call $county POST $pit/decisions '{"approve_phase": 2, "release": 5460}'
+```
 
-If a chief leaves, or their password is stolen:
+## How a pit is judged
 
-1. Restart the server with a new `COUNTY_NAME` and `COUNTY_PASSWORD`. The name has to be one that no
-   account has ever had, or no chief is made. Anyone can take a name by joining, and the log then
-   warns that "no working admin has the admin's name".
-2. Log in as the new chief, and send `DELETE /officers/OLD_NAME`. The old chief loses all county
-   rights at once, and a restart with their name doesn't bring those back. What they signed stays.
-   A chief may appoint them afresh as an officer.
-3. Send `GET /officers`, which lists everyone who has the county's rights now, and dismiss any whom a
-   thief may have appointed, by `DELETE /officers/NAME`. Copy each name from the list and
-   percent-encode it, since two names can look alike.
-4. Check `GET /pits/:id/people` at each pit too, and dismiss any of those whom a thief may have
-   appointed. Everyone keeps their rights until they're dismissed.
+Only verified surveys count. A cell is in one of these stages:
 
-A chief can dismiss only those who were made earlier, and gets 403 for themselves or a later one.
-Chiefs who were made before that was possible rank equally, so it takes a new one to dismiss them.
+| Stage | Meaning | The deposit covers |
+|-|-|-|
+| `untouched` | Not approved, and within the tolerance of its original height (see below) | nothing |
+| `digging` | Approved, and the phase isn't finished | the worst case |
+| `unsurveyed` | Not in the latest verified survey, or that's from before the phase finished | the worst case |
+| `earthworks` | Off its target, below the floor, short of topsoil or steep | what was measured, and planting |
+| `aftercare` | Shaped and topsoiled, but planting hasn't passed in enough successive seasons | planting |
+| `restored` | All of that is done | nothing |
+
+Every stage but the first and the last is open ground. The **worst case** is filling from the floor
+(or from lower, if it was last seen there, less the plan's topsoil that it had), cutting what was
+last seen above the target's subsoil, and all of the topsoil, regrading and planting.
+
+A cell in phase 0 is **untouched** only if it has never been seen outside that tolerance. One whose
+phase is still to be approved is untouched whenever it was last seen within it, however high it has
+been, unless it was ever seen further below its original height than the tolerance plus the plan's
+topsoil. No cell that was ever seen below its floor is untouched.
+
+A cell is **steep** if it's at the foot of a slope that's over the limit, where the plan doesn't leave
+one. If a survey leaves that foot untouched and the top not, the top is steep too, until the next
+verified survey or an amendment judges it again. A steep cell that's open holds the regrading rate,
+however high the slope is.
+
+A cell is **dug without approval** if it was last seen more than the tolerance below its level, and
+then by its whole depth below it. A cell that may be dug has no level. A finished cell's is its
+highest height in any verified survey measured after the finish, or its target's subsoil if that's
+lower. It has none until there is such a survey. An amendment may lower it (see below).
+
+Planting can pass only in aftercare or on restored ground. After the first, a pass adds a **season**
+if it's in a later year than the last that counted, and at least 180 days after it. One that comes
+too soon adds none, but its year isn't a missed one. The count starts again if the planting fails, if
+a survey finds the earthworks unfinished, or if a year is missed before there are enough seasons.
+
+A survey that gives a height for a cell that's in aftercare, or has any seasons, has to give its
+**topsoil** too, unless the plan's is 0. Otherwise it gets 409 `topsoil_missing`, which is checked
+last. Such a cell may still be left out altogether. A topsoil of 0 is a measurement, and costs the
+seasons. On other cells, topsoil that isn't measured counts as none.
+
+A **decision** needs a verified survey within the plan's `survey_valid_days`, no survey waiting, and
+no cell dug below the floor or without approval. The latest verified survey has to have every cell
+whose phase is being dug or is still to be approved. What's kept of the deposit has to cover the
+remaining work, including the new phase's. Phases go in order, and each has to fit the permitted
+area. A floor that was raised while its cell was being dug needs a new survey too (see below).
 
 ## Routes
 
 | Route | Who | What |
 |-|-|-|
 | `POST /join`, `POST /login` | anyone | `name`, `password`. Answers with a bearer `token` |
-| `POST /logout`, `PUT /password` | signed in | The second takes `old_password`, `new_password` |
+| `POST /logout`, `PUT /password` | signed in | The first ends that session. The second takes `old_password`, `new_password` |
 | `GET /officers` | chief officer | `officers`: each officer's and chief's `name` and `is_chief`, oldest account first |
 | `PUT`, `DELETE /officers/:name` | chief officer | Appoints or dismisses a county officer, or dismisses an earlier chief |
 | `POST /pits` | county | `name`, `plan` |
 | `GET /pits` | signed in | The pits that you may see |
 
-The rest are under `/pits/:id`. The county and all of that pit's people may use each `GET`.
+Send the token as `Authorization: Bearer TOKEN`. The other routes are under `/pits/:id`. The county
+and all of that pit's people may use each `GET`.
 
 | Route | Who | What |
 |-|-|-|
@@ -126,76 +198,36 @@ The rest are under `/pits/:id`. The county and all of that pit's people may use 
 | `POST /decisions` | county | `approve_phase`, `release` or both, optionally `note` |
 | `POST /amendments` | county | `reason`, and any of `rates`, `max_open_area_m2`, `floor_m`, `target_m`, `phases` |
 | `POST /amendments/preview` | county, or the pit's people | The same body. It changes nothing |
-| `GET /surveys`, `/inspections`, `/payments`, `/decisions`, `/amendments` | | Oldest first. Pass `next` as `?from=` |
+| `GET /surveys`, `/inspections`, `/payments`, `/decisions`, `/amendments` | | Oldest first, 50 at a time, or `?limit=` 1 to 200. Pass `next` as `?from=` |
 | `GET /surveys/:n`, `/surveys/:n/readings`, `/inspections/:n`, `/decisions/:n`, `/amendments/:n` | | One record |
-
-`POST /join` gives 400 `bad_name` for a name of over 64 bytes, or with an `@`, since nobody can tell
-here whose address that is. **If you joined earlier under an email address, join again under another
-name.** The old account can still log in, but can't be appointed. A chief's name from `COUNTY_NAME`
-may have an `@`.
 
 A grid is a list of rows, of up to 100,000 cells in all, and a cell is named `[row, column]`, from 0.
 In a survey or an inspection, `null` leaves a cell out. Heights are in metres, to the millimetre, and
-money has two decimal places. A step that the pit refuses gets a 409, with one of the codes in
-src/refusal.stet. To retry a write safely, such as a release, send an `Idempotency-Key` header. A
-key lasts for a day, and a repeat gets 409 `already_done` if the first reply was too large to keep.
+money has two decimal places. A `note` has up to 2,000 characters.
 
-## How a pit is judged
+A step that the pit refuses gets a 409, with one of the codes in src/refusal.stet. Appointing someone
+who may not hold that role gets 409 `role_conflict`. To retry a write safely, such as a release, send
+an `Idempotency-Key` header. A key lasts for a day, and a repeat gets 409 `already_done` if the first
+reply was too large to keep.
 
-The plan gives each cell its original height, its floor, its target (the finished surface, with
-topsoil on) and its phase. Phase 0 is never dug. A cell is in one of these stages:
-
-| Stage | Meaning | The deposit covers |
-|-|-|-|
-| `untouched` | Not approved, and within the tolerance of its original height (see below) | nothing |
-| `digging` | Approved, and the phase isn't finished | the worst case |
-| `unsurveyed` | Not in the latest verified survey, or that's from before the phase finished | the worst case |
-| `earthworks` | Off its target, below the floor, short of topsoil or steep | what was measured, and planting |
-| `aftercare` | Shaped and topsoiled, but planting hasn't passed in enough successive seasons | planting |
-| `restored` | All of that is done | nothing |
-
-Every stage but the first and the last is **open ground**. The worst case is filling from the floor
-(or from lower, if it was last seen there, less the plan's topsoil that it had), cutting what was
-last seen above the target's subsoil, and all of the topsoil, regrading and planting.
-
-A cell in phase 0 is **untouched** only if it has never been seen outside that tolerance. One whose
-phase is still to be approved is untouched whenever it was last seen within it, however high it has
-been, unless it was ever seen further below its original height than the tolerance plus the plan's
-topsoil. No cell that was ever seen below its floor is untouched.
-
-A cell is **steep** if it's at the foot of a slope that's over the limit, where the plan doesn't leave
-one. If a survey leaves that foot untouched and the top not, the top is steep too, until the next
-verified survey or an amendment judges it again. A steep cell that's open holds the regrading rate,
-however high the slope is.
-
-A cell is **dug without approval** if it was last seen more than the tolerance below its level, and
-then by its whole depth below it. Until its phase is approved, its level is its original height. A
-finished cell's is its highest height in any verified survey measured after the finish, or its target
-less the plan's topsoil if that's lower. It has none until there is such a survey. An amendment may
-lower it (see below).
-
-A survey that gives a height for a cell that's in aftercare, or has any seasons, has to give its
-**topsoil** too, unless the plan's is 0. Otherwise it gets 409 `topsoil_missing`, which is checked
-last. Such a cell may still be left out altogether. A topsoil of 0 is a measurement, and costs the
-seasons. On other cells, topsoil that isn't measured counts as none.
-
-A decision needs a verified survey within the plan's `survey_valid_days`, no survey waiting, and no
-cell dug below the floor or without approval. The latest verified survey has to have every cell
-whose phase is being dug or is still to be approved. What's kept of the deposit has to cover the
-remaining work, including the new phase's. Phases go in order, and each has to fit the permitted
-area. A floor that was raised while its cell was being dug needs a new survey too (see below).
-
-**A survey may still leave out phase 0 and finished phases, and that can hide things** until one
-measures them, so the surveyor should look at its `unsurveyed_m2`.
-
-- An untouched cell in phase 0 stays so, and holds no deposit, even if it has been dug or tipped on.
-- A finished cell is open and priced at the worst case. But digging it again, even below its floor,
-  stops no decision, and the worst case doesn't cover such a hole or a new heap.
-- Digging between the finish and a cell's first reading after it is never counted as unapproved,
-  since that reading sets its level.
-- A slope beside a cell that's left out is judged by that cell's last known height.
+`POST /join` gives 400 `bad_name` for a name of over 64 bytes, or with an `@`, since nobody can tell
+here whose address that is. A chief's name from `COUNTY_NAME` may have an `@`.
 
 ## Amending a plan
+
+The county changes a plan by an **amendment**, and any of the pit's people can preview one first. To
+go on with the example, a deeper floor for phase 2 needs a larger deposit:
+
+```sh
+deeper='{"reason": "More gravel in the south", "floor_m": [[null, null], [88, null]]}'
+
+# "remaining_cost":5340.00,"replant_cells":[],"refusal":"deposit_short"
+call $operator POST $pit/amendments/preview "$deeper"
+call $county POST $pit/payments '{"amount": 800, "reference": "bond 2"}'
+
+# "open_area_m2":100,"remaining_cost":5340.00
+call $county POST $pit/amendments "$deeper"
+```
 
 An amendment has a `reason` of 1 to 2,000 characters. It may replace the five `rates` together, the
 permitted area, and cells' floors, targets and phases. Its grids have the plan's shape, and `null`
@@ -220,144 +252,206 @@ The new plan applies at once:
   as a survey with the same readings would judge them, unless only rates change.
 - A cell whose target changes loses its seasons, unless it was last seen within the tolerance of the
   new one. Other cells keep theirs.
-- A finished cell's level drops to its new target less the plan's topsoil, if that's lower, and an
-  amendment never raises it. Later surveys raise it to the height they find, but no higher than the
-  target less the topsoil.
+- A finished cell's level drops to its new target's subsoil, if that's lower, and an amendment never
+  raises it. Later surveys raise it to the height they find, but no higher than that subsoil.
 - If the floor of a cell that's being dug is raised, decisions get `survey_needed` until that cell
   has been in a verified survey measured after the amendment, even if its phase is finished meanwhile.
 
+## Repairs, backups and upgrades
+
+### Putting a wrong payment right
+
+If a payment was mistyped, or it bounces, the county cancels it by its number. Its reference is then
+free, so the right amount can be recorded under it, as a new payment:
+
+```sh
+# "number":3
+call $county POST $pit/payments '{"amount": 45400, "reference": "bond 3"}'
+
+# "payment":3,"amount":45400.00,"reason":"An extra zero"
+call $county POST $pit/payments/3/cancel '{"reason": "An extra zero"}'
+
+# "number":4
+call $county POST $pit/payments '{"amount": 4540, "reference": "bond 3"}'
+```
+
+The whole amount comes off the deposit's `paid` at once, whatever the surveys say. That may leave a
+shortfall, but earlier decisions stand, and ground that's approved may still be dug. The payment stays
+in `GET /payments`, where its `cancelled` has the cancellation's `reason` and `signed` in place of
+null. Cancelling it again gets 409 `already_cancelled`.
+
+That's so however much has been released. What's `retained` may then be negative, and the
+`shortfall` includes what the county is owed back, even with no ground open. Nothing is approved or
+released until it's paid.
+
+### Replacing a chief officer
+
+If a chief leaves, or their password is stolen, take these steps:
+
+1. Restart the server with a new `COUNTY_NAME` and `COUNTY_PASSWORD`. The name has to be one that no
+   account has ever had, or no chief is made. Anyone can take a name by joining. If it belongs to
+   anyone but a sitting chief, the log warns that "no working admin has the admin's name".
+2. Log in as the new chief, and send `DELETE /officers/OLD_NAME`. The old chief loses all county
+   rights at once, and a restart with their name doesn't bring those back. What they signed stays.
+   A chief may appoint them afresh as an officer.
+3. Send `GET /officers`, which lists everyone who has the county's rights now, and dismiss any whom a
+   thief may have appointed, by `DELETE /officers/NAME`. Copy each name from the list and
+   percent-encode it, since two names can look alike.
+4. Check `GET /pits/:id/people` at each pit too, and dismiss any of those whom a thief may have
+   appointed. Everyone keeps their rights until they're dismissed.
+
+A chief can dismiss only those who were made earlier, and gets 403 for themselves or a later one.
+Chiefs who were made before that was possible rank equally, so it takes a new one to dismiss them.
+
+### Backing up
+
+Stop the server with Ctrl-C or SIGTERM, and wait for it to exit. Then copy its whole data folder,
+and start it again. Keep the copy on another machine too.
+
+    cp -a data backup
+
+To restore that copy, stop the server, put the copy in the folder's place, and start the server.
+Whatever was saved after the backup is lost.
+
+    mv data data.damaged && cp -a backup data
+
+### Upgrading
+
+Back up first. Pits from an earlier release are upgraded as they're opened, and going back then
+needs the backup. If you joined under an email address while that was allowed, join again under
+another name. The old account can still log in, but can't be appointed.
+
 ## Limits
 
-- **Topsoil counts before the ground under it is shaped.** It's taken to be lifted and put back at no
-  cost, so spreading it on the pit's floor frees that part of the deposit.
-- **A plan's phases can block each other.** Ground at the foot of a later phase's steep face can't be
-  restored until that phase is dug. A plan is accepted even if its permitted area has no room for
-  both, and it then takes an amendment to go on.
+### What a survey can miss
+
+- **A survey may leave out phase 0 and finished phases,** so the surveyor should look at its
+  `unsurveyed_m2`. An untouched cell in phase 0 then stays so, and holds no deposit, even if it has
+  been dug or tipped on. A finished cell is open and priced at the worst case. But digging it again,
+  even below its floor, stops no decision, and the worst case doesn't cover such a hole or a new
+  heap. A slope beside a cell that's left out is judged by that cell's last known height.
+- **Digging just after a finish isn't counted as unapproved,** since a cell's first reading after
+  the finish sets its level.
+- **After a rejection, decisions rest on the survey before it,** whatever the rejected one showed.
+- **A survey that's held back until after an approval** shows none of that phase's digging as
+  unapproved, even if it's dated before the approval.
+- **No slope is measured at the site's edge.** A cell there can be restored however far it lies below
+  the land outside, so include a border of cells in phase 0.
 - **The floor limits the surface,** and not the ground under the topsoil. A hole 3 m below the floor
   with 3 m of topsoil in it is never reported, and may cost more than the worst case that was held.
-- **Finishing a phase isn't a signed record.** Only the server's log says who did it.
+- **Topsoil counts before the ground under it is shaped.** It's taken to be lifted and put back at no
+  cost, so spreading it on the pit's floor frees that part of the deposit.
+
+### Mistakes that last
+
+- **A typing slip in a verified survey can be permanent.** If it has 10 for 100 in a later phase, that
+  cell stays open until it's restored, its floor can't be amended, and the figures always show it as
+  once dug below the floor.
+- **So can the harm of a clock that was ahead.** If it was a year ahead, two passes on one real day
+  count as two seasons, and the deposit may be released. A survey that's verified with such a date
+  blocks decisions and new surveys until that date comes.
+- **A survey's `/readings` show unmeasured topsoil as 0.** Sending that back in a new survey makes it
+  a measurement, which costs the cell its seasons.
+- **Names and payment references can look alike,** as with a Cyrillic о for an o. So the county could
+  appoint the wrong person, or count one payment twice.
+
+### What the county can't do
+
+- **It can't stop digging by itself.** It can't raise a floor on a stale survey, which is one older
+  than `survey_valid_days`, and only an operator can submit a survey or finish a phase.
+- **It can't see who finished a phase,** except in the server's log, since that isn't a signed record.
+- **It isn't warned when a plan's phases block each other.** Ground at the foot of a later phase's
+  steep face can't be restored until that phase is dug. A plan is accepted even if its permitted area
+  has no room for both, and it then takes an amendment to go on.
+
+### Sizes and storage
+
+- **Each kind of request has a largest size,** and a body over it gets 413. That's 8,388,608 bytes
+  for a new pit, 6,291,456 for an amendment or its preview, 4,194,304 for a survey or an inspection,
+  and 65,536 for any other. Spaces count, so the largest plan may not fit if it's indented.
 - **Records have no quota,** and are kept in memory for good. At 100,000 cells a survey takes up to
   6 MB, an amendment keeps the whole plan that it replaced, and any change writes the whole pit to
   disk again. So a pit's own people could fill the server. With 512 MB, large requests got 503 after
   55 surveys.
+- **After a crash, a journal that's cut short is taken as it is.** The journal is the file in which
+  changes are saved. If its end is lost, as in a bad copy, the server starts without those changes.
+  After a clean stop it refuses to start on such a file, so back up only a server that you've stopped.
 
 ## What's proved, and what's tested
 
 The proofs say what's true when a step completes, and most don't rule out a crash. They trust the
-store, sign-in, and the server's clock except where it says otherwise. They also share these gaps:
-
-- **They're about what's recorded.** The ground is as verified surveys last found it, on the dates
-  that those give. A payment counts until it's cancelled, even if it has bounced.
-- **"The county" is any officer or chief.** Who can become one, or be dismissed, is only tested.
+store, sign-in, and the server's clock except where it says otherwise. They're about what's recorded:
+the ground is as verified surveys last found it, on the dates that those give, and a payment counts
+until it's cancelled. "The county" is any officer or chief.
 
 ### Proved of a pit, for every plan and survey
 
-- **Open ground.** An approval leaves no more open than is permitted, and makes only that phase
-  diggable. Phase 0 never is, and nor is a finished phase again. Ground is untouched just as
-  described above, and all other ground is open until it's restored.
-- **Restored ground.** A cell that the latest verified survey left out isn't restored. Nor is one
-  that may still be dug, is below the floor, is off its target, lacks topsoil, is steep, or has too
-  few seasons. A survey marks just the cells that are steep as described above. So the top of an
-  unplanned bank that it finds above untouched ground isn't restored, and unless that's untouched
-  too, the deposit holds its regrading.
-- **The remaining work.** In earthworks or aftercare, a cell's work brings it within the tolerance
-  of its target with its topsoil on, and fills any hole below the floor. Earth is moved no further
-  than the target. Other open ground is priced at the worst case above, which is never less work
-  than was last measured there. The total is the sum over the cells, none of which is negative, and
-  its price never overflows or is rounded down. Digging an approved cell, with its subsoil no lower
-  than the floor, never raises that cell's needs. This takes it that regrading cures a slope, and
-  that topsoil which is on a cell can be used again.
-- **The deposit.** After a decision, what's kept covers that work, and is never zero while ground is
-  open. A later survey, inspection, change of rates or cancellation may still leave a shortfall.
-  What's retained, the shortfall and the surplus are worked out exactly, and never overflow.
-- **Cancellations.** One lowers what's paid, and changes nothing else in the pit. The pit takes any
-  amount up to what it has been paid, however much was released. No other step leaves more released
-  than is paid, and nothing is approved or released while that's so.
-- **Decisions.** One is accepted if it meets the rules for a decision above, and otherwise is
-  refused and changes nothing. Its `may_dig` has every cell that may be dug, and no other. Nothing is
-  approved or released while the latest verified survey leaves out any of an unfinished phase.
-- **Digging again.** A survey sets and raises a finished cell's level as described above, and only
-  an amendment lowers it. Nothing is approved or released while a cell was last seen more than the
-  tolerance below its level.
-- **Digging too deep.** The volume below the floor includes every cell that's too deep, whatever the
-  others hold. The figures name each one, and no decision is made while there's one. A cell is
-  judged by its surface, with any topsoil on, as it was last surveyed.
-- **Seasons.** A cell gains one only by a pass on finished earthworks, and one at a time, until its
-  planting is established. After the first, a pass counts if, and only if, it's in a later year than
-  the last that counted, at least 180 days after it, and no year was missed. A pass loses no season
-  unless a year was missed. A failure, or a survey that finds the earthworks unfinished, starts the
-  count again.
-- **Unmeasured topsoil.** The pit refuses a survey that's rightly dated, with no other waiting, just
-  when it lacks topsoil as described above. Whatever happens while one waits, verifying it takes a
-  cell's seasons only for a height, a slope or a measured topsoil. One that an earlier release left
-  waiting has 0 for unmeasured topsoil, and may still cost seasons.
-- **The order of events.** A survey that the pit holds when a phase is finished never counts for how
-  it was left. No season or decision is dated before the survey that it rests on. Both hold even if
-  the clock is set back. The pit can't notice a wrong clock that's later than its surveys.
-- **Plans and readings.** A plan that's accepted has the heights and phases that were sent, room for
-  topsoil, and no steep target beside a cell that's to be dug. A survey's readings are the ones that
-  were sent, and a `null` never becomes one. A new survey isn't dated before 1970. Reading the
-  request's JSON is only tested.
-- **Amendments.** An amended plan has the values that were sent, and the old ones elsewhere. Like a
-  new one, it has room for topsoil and no steep target beside a cell that's to be dug. The pit takes
-  it unless one of refusals 2 to 5 applies, and otherwise doesn't change. Seasons, levels and slopes
-  then change just as described above, and new rates alone change no cell. If it raises the floor of
-  a cell that's being dug, nothing is approved or released until a verified survey that's dated after
-  the amendment has measured that cell.
+- **Cells.** Stages, steep cells and levels are just as "How a pit is judged" says. So no cell that
+  the latest verified survey left out is restored.
+- **Decisions.** One is accepted just when it meets the rules above, and otherwise changes nothing.
+  An approval fits the permitted area, and makes only its own phase diggable, which is never phase 0
+  or a finished one. `may_dig` has just the cells that may be dug.
+- **The deposit.** After a decision, what's retained covers the remaining work, and isn't zero while
+  ground is open. That, the shortfall and the surplus are exact, and never overflow. Any amount up to
+  what's paid can be cancelled, which changes nothing else in the pit. No other step leaves more
+  released than is paid.
+- **The remaining work.** A cell in earthworks or aftercare needs just what brings it to its target,
+  within the tolerance, with its topsoil on and out of any hole below the floor. This takes it that
+  regrading cures a slope, and that topsoil can be used again. Other open ground needs the worst
+  case, which is never less than was last measured. Digging an approved cell, with its subsoil no
+  lower than the floor, never raises its needs. The total's price never overflows or is rounded down.
+- **Digging too deep.** The work is the sum over the cells, and none makes up for another. The figures
+  name each cell that's steep or below the floor, and count all of the volume below it.
+- **Seasons.** They're counted as described above. A survey that's otherwise acceptable is refused
+  just when it lacks topsoil that it has to give, and verifying one takes seasons only for something
+  that it measured. One that an earlier release left waiting has 0 for unmeasured topsoil, and may
+  still cost seasons.
+- **The order of events.** Even if the clock is set back, a survey that the pit holds when a phase is
+  finished never counts for how it was left, and no season or decision is dated before its survey.
+- **Plans and readings.** An accepted plan, amendment or survey has the values that were sent, and a
+  `null` leaves its cell out. A plan has room for topsoil, and no steep target beside a cell that's
+  to be dug. A new survey isn't dated before 1970.
+- **Amendments.** The pit accepts a sound one unless one of refusals 2 to 5 applies, and otherwise
+  doesn't change. Seasons, levels, slopes and raised floors then follow "Amending a plan", and new
+  rates alone change no cell.
 
 ### Proved for every route, and checked again on every write
 
-- Only the county adds a pit, which starts with nothing but its plan. No pit is removed. Only the
-  county appoints and dismisses a pit's people, and nobody changes role at a pit.
-- A plan changes only by the county's recorded amendment, which keeps the plan that it replaced. The
-  site, its original heights and the other terms never change.
-- An amendment makes no cell diggable, and raises no level. Unless it changes only rates, it leaves
-  the open ground within the permitted area and the work covered.
-- An amendment doesn't change how much of the digging that verified surveys have found counts as too
-  deep or unapproved. Digging that they haven't found yet is judged by the new plan, even if it was
-  done under the old one.
-- A record is added only by the right role, with that person's id and the time. It's never changed
-  or removed.
-- What a pit has been paid starts at zero, grows by just its recorded payments, and shrinks by just
-  the amount of each one that's cancelled. Only the county cancels a payment, and only once. So what's
-  paid is the sum of the payments that aren't cancelled.
-- What's released grows by just the recorded releases. After a recorded decision, no more is
-  released than is paid.
-- Ground becomes diggable just when a recorded decision approves its phase, which has to fit the
-  area. Every recorded decision leaves the work covered. Only the operator finishes a phase.
-- Heights and topsoil change only when the surveyor verifies the survey that was waiting, and then
-  to its readings. A season is added only where a recorded inspection passed that cell.
+- Only the county adds a pit, which starts with nothing but its plan and is never removed. Only the
+  county appoints and dismisses its people, and nobody changes role there.
+- A record is added only by the right role, with their id and the time, and is never changed or
+  removed. Only the operator finishes a phase.
+- What's paid is the sum of the payments that aren't cancelled, and what's released is the sum of the
+  recorded releases. Ground becomes diggable just when a recorded decision approves it, within the
+  area. Every decision leaves the work covered, and no more released than is paid.
+- Heights and topsoil change only when the waiting survey is verified, and then to its readings. A
+  season is added only where a recorded inspection passed that cell.
+- A plan changes only by a recorded amendment, which keeps the old plan. The site, its original
+  heights and its other terms never change. An amendment makes no cell diggable, and raises no level.
+  Unless only rates change, it leaves the open ground within the area and the work covered. It
+  doesn't change how much of the digging that verified surveys have found is too deep or unapproved,
+  but any that they find later is judged by the new plan.
 
-### Proved of who sees a pit
-
-A route can read a pit or its records only for the county, or for someone with a current role there.
-The check that lets them in gives anyone else the same 404 as for a pit that doesn't exist.
-
-It's only tested that no route skips that check to give away who works at a pit, or how many pits or
-records there are. Those tests compare every reply to outsiders, with and without a hidden pit and
-its records.
+It's also proved that a route can read a pit or its records only for the county or someone with a
+current role there, and that this check gives anyone else the same 404 as for no pit at all.
 
 ### Only tested
 
-- That each route passes the pit what was asked for, with the right date, and sends its answer back.
-- Which code a refusal gives, and the next phase's outlook.
-- The figures in an amendment's record, all of a preview, and that `/plans/:n` picks the right plan.
-- That an amendment which changes nothing is refused.
-- The other survey figures, and that they name no cell wrongly.
-- That a sound plan, new or amended, is accepted, and the checks on its phases' numbers and sizes.
-- Which references a payment may have, and that one is used again only once it's cancelled.
-- That the route cancels any payment that isn't cancelled yet, and that a pit can be read afterwards.
-- That the list of payments shows each with its own cancellation.
-- That only a chief appoints or dismisses an officer, that a pit's people can't be officers, which
-  chief may dismiss which, and that a dismissal lasts.
-- That a start warns just when `COUNTY_NAME` belongs to someone who isn't a sitting chief.
-- Which names may join, and that the county can appoint each of them.
-- That `GET /officers` has just those with the county's rights, and is only for chiefs.
-- That a pit from an earlier release keeps what it had, and gets its levels. That its slopes are
-  judged again is proved.
-- Races, crashes and retries.
+These have tests, and no proof.
 
-Open area, costs, figures, decisions, amendments and previews are also compared with a plain model
-over long random histories, on a level site and a hilly one. So are payments and cancellations, which
-also go through the routes in random orders. test/run.stet takes a site of 100,000 cells through the
-built server.
+- **Routes.** Each reads its JSON, passes the pit what was asked for with the right date, and sends
+  back the answer or the right refusal's code. It copes with races, crashes and retries. None tells
+  an outsider who works at a pit, or how many pits or records there are.
+- **Figures.** The other survey figures are right, and name no cell wrongly. So are the next phase's
+  outlook, an amendment's figures, all of a preview, and the plan that `/plans/:n` picks.
+- **Plans.** A sound plan is accepted, its phases' numbers and sizes are checked, and an amendment
+  that changes nothing is refused.
+- **Payments.** References are checked, and used again only once they're cancelled. The route cancels
+  any payment that isn't cancelled yet, and the pit and its list of payments then read correctly.
+- **Accounts.** All of the rules on joining, sessions, officers and chiefs are only tested, including
+  who is on the list of officers, and the warning at a start.
+- **Upgrades.** A pit from an earlier release keeps what it had, and gets its levels. That its slopes
+  are judged again is proved.
+
+A pit is also compared with a plain model over long random histories, and test/run.stet takes a site
+of 100,000 cells through the built server.
