@@ -31,53 +31,50 @@
 
 ## Other rules
 
+### People
+
 - Anyone may make an account, and it has no rights until the county appoints it by name. The county
   has to make sure whose name it is. Accounts can't be deleted.
 - A person keeps one role at a pit for good, even after a dismissal. An officer can't be given a
   role at a pit, and nobody who has had one can become an officer.
-- A dismissed chief keeps an ordinary account, which is never a chief's again. A sitting chief can't
-  be appointed as an officer.
+- A sitting chief can't be appointed as an officer.
 - The list of officers goes by the server's clock when each account was made. So one that's made
   after the clock is set back may be listed before an older one.
-- A survey, an inspection, an amendment of just the rates or a payment's cancellation is recorded
-  even if the work then costs more than the deposit holds. The pit shows a shortfall, and nothing is
-  approved or released until that's paid. Ground that's approved may still be dug.
-- Digging too deep is put right by filling that same cell. The volume that was once below the floor
-  stays in the figures for good.
-- No record can be corrected. A wrong survey is rejected, or followed by a new one. A wrong payment
-  is cancelled whole, and a cancellation can't be undone.
-- An amendment is judged by the values that it changes. One that sends new rates, and repeats the
-  area or a cell as it is, changes only rates. A field that's `null` is the same as one left out.
-- A survey that's verified after an amendment raises a finished cell's level even if it was measured
-  before it. Only a raised floor needs one that was measured later.
+
+### Plans
+
+- Heights are -500 to 5,500 m, topsoil and tolerance up to 10 m, cells 1 to 50 m wide, and rates
+  0.01 to 10,000. A plan has up to 1,000 phases, and asks for 1 to 30 seasons.
 - A plan is refused if a floor is above the ground or leaves no room for topsoil, a target is too
   steep beside a cell that's to be dug, a cell in phase 0 isn't to stay at its original height, a
   phase number is skipped, or one phase is larger than the permitted area.
+- An amendment is judged by the values that it changes. One that sends new rates, and repeats the
+  area or a cell as it is, changes only rates. A field that's `null` is the same as one left out.
+- A survey that's verified after an amendment raises a finished cell's level even if it was measured
+  before it.
+
+### Surveys and planting
+
 - One survey waits for review at a time. It can't be dated before 1970 (UTC) or in the future, and
-  has to be later than the last verified one. Topsoil that isn't measured counts as none, and a
-  survey's `/readings` show it as 0. Sending that 0 again is a measurement.
+  has to be later than the last verified one.
 - Dug and filled volumes are totals since registration: from the original ground down to the lowest
   that was seen, and from there up to the surface. Untouched ground adds nothing to them.
-- The tolerance applies to the original and target heights, and not to the floor or the topsoil.
-- A slope is measured between the centres of cells that share a side or a corner, with the last
-  known height of any that's left out. A slope that the plan itself leaves steep isn't reported.
+- Digging too deep is put right by filling that same cell. The volume that was once below the floor
+  stays in the figures for good.
+- A slope is measured between the centres of cells that share a side or a corner.
 - While the server's clock is earlier than a verified or waiting survey, that pit takes no decision,
   inspection, end of a phase, or amendment of more than its rates.
-- An inspection is dated when it arrives, and is refused whole if it passes a cell that isn't in
-  aftercare or restored.
-- Ground stays open, and counts against the permitted area, until its planting is established.
-- A season is a calendar year (UTC), and passes count only if they are at least 180 days apart. One
-  that comes too soon adds no season, but its year isn't a missed one.
-- A cell's count of seasons starts again if it fails, if it misses a year before it's established,
-  if a survey finds its earthworks unfinished, when its phase is approved, or if an amendment moves
-  its target to more than the tolerance from where it was last seen. A cell that an amendment makes
-  steep keeps its seasons until a survey finds it so.
-- A new payment can't have the reference of one at that pit that isn't cancelled, whatever its case
-  or the spaces around it. A new reference can't be only white space, or have a control or format
-  character (Unicode Cc or Cf). Those are ignored in one that's already stored. Any other difference
-  counts, even one that's hard to see.
-- Heights are -500 to 5,500 m, topsoil and tolerance up to 10 m, cells 1 to 50 m wide, and rates
-  0.01 to 10,000. A plan has up to 1,000 phases, and asks for 1 to 30 seasons.
+- An inspection is dated when it arrives, and is refused whole if it passes a cell that isn't ready.
+- A cell's seasons start again when its phase is approved.
 - A pit that was stored before cells had levels takes them from its latest verified survey. That
   survey's slopes are judged again too, by what's untouched now. A top that turns out steep keeps
   its seasons until the next survey.
+
+### The deposit
+
+- A survey or an inspection is recorded even if the work then costs more than the deposit holds. The
+  pit shows a shortfall, and ground that's approved may still be dug.
+- A cancellation can't be undone.
+- A new payment can't have the reference of one at that pit that isn't cancelled, whatever its case
+  or the spaces around it. A new reference can't be only white space, or have a control or format
+  character (Unicode Cc or Cf). Those are ignored in one that's already stored.
